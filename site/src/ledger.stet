@@ -1,0 +1,187 @@
+// Where all of the water and all of the heat are. Other modules decide what should move, but can
+// only move it through these methods, so the rules here hold whatever they do.
+import ./cells { Cell }
+
+// In micrograms.
+pub type Mass = Int where it >= 0
+
+// In microcalories, counted up from the temperature of the tap. One warms a microgram of water by
+// one degree.
+pub type Heat = Int where it >= 0
+
+pub const gram = 1_000_000
+
+// A microgram takes 80 to get from the tap to the boil, and 540 more to turn into steam.
+pub const heat_of_steam = 620
+
+// Each body of steam is kept in a pocket, whether it clings to the floor or floats free.
+pub const pocket_count = 1024
+pub type Pocket = Int where 0 <= it < pocket_count
+
+// `vapor` has escaped from the kettle. `supplied` came from the flame, and `lost` went to the room.
+pub type Ledger {
+  pub readonly poured: Mass = 0,
+  pub readonly water: Mass = 0,
+  pub readonly steam: List<Mass>,
+  pub readonly vapor: Mass = 0,
+  pub readonly supplied: Heat = 0,
+  pub readonly heat: List<Heat>,
+  pub readonly lost: Heat = 0,
+} where steam.size == pocket_count and heat.size == cells.count
+  // Water, steam and escaped vapor always total what was poured.
+  claim @water + @steam.sum() + @vapor == @poured
+  // All of the flame's heat is in a cell, in the steam or in the room.
+  claim @heat.sum() + @steam.sum() * heat_of_steam + @lost == @supplied
+
+pub fn Ledger.new() -> Ledger {
+  claim result.poured == 0 and result.supplied == 0
+
+  Ledger { steam: List.filled(pocket_count, 0), heat: List.filled(cells.count, 0) }
+}
+
+// Tap water brings no heat with it.
+pub fn Ledger.pour(edit self, mass: Mass) {
+  claim identical(self, Ledger { ..old self, poured: @poured, water: @water })
+  claim @water == old @water + mass
+
+  @poured += mass
+  @water += mass
+}
+
+// ## Heat
+
+pub fn Ledger.warm(edit self, cell: Cell, heat: Heat) {
+  claim identical(self, Ledger { ..old self, heat: @heat, supplied: @supplied })
+  claim is_changed_by(old @heat, @heat, cell, heat)
+
+  @heat[cell] += heat
+  @supplied += heat
+}
+
+// Gives heat to the room. Here and below, nothing gives more than it has.
+pub fn Ledger.cool(edit self, cell: Cell, wanted: Heat) {
+  claim identical(self, Ledger { ..old self, heat: @heat, lost: @lost })
+  claim is_changed_by(old @heat, @heat, cell, -min(wanted, old @heat[cell]))
+
+  heat = min(wanted, @heat[cell])
+  @heat[cell] -= heat
+  @lost += heat
+}
+
+// Moves heat from one cell to another, or the other way if `wanted` is negative.
+pub fn Ledger.trade(edit self, from: Cell, to: Cell, wanted: Int) {
+  claim identical(self, Ledger { ..old self, heat: @heat })
+  claim is_moved(old @heat, @heat, from, to, max(-(old @heat[to]), min(wanted, old @heat[from])))
+
+  heat = wanted.clamp(-@heat[to], @heat[from])
+  @heat[from] -= heat
+  @heat[to] += heat
+}
+
+// ## Steam
+
+// Turns water into steam with one cell's heat.
+pub fn Ledger.boil(edit self, cell: Cell, pocket: Pocket, wanted: Mass) {
+  spec made = min(wanted, min(old @water, old @heat[cell] / heat_of_steam))
+  claim identical(self, Ledger { ..old self, water: @water, steam: @steam, heat: @heat })
+  claim is_changed_by(old @steam, @steam, pocket, made)
+  claim is_changed_by(old @heat, @heat, cell, -made * heat_of_steam)
+
+  mass = min(wanted, @most_steam_from(cell))
+  @water -= mass
+  @steam[pocket] += mass
+  @heat[cell] -= mass * heat_of_steam
+}
+
+// Turns steam back into water, and gives its heat to one cell.
+pub fn Ledger.condense(edit self, pocket: Pocket, cell: Cell, wanted: Mass) {
+  spec gone = min(wanted, old @steam[pocket])
+  claim identical(self, Ledger { ..old self, water: @water, steam: @steam, heat: @heat })
+  claim is_changed_by(old @steam, @steam, pocket, -gone)
+  claim is_changed_by(old @heat, @heat, cell, gone * heat_of_steam)
+
+  mass = min(wanted, @steam[pocket])
+  @steam[pocket] -= mass
+  @water += mass
+  @heat[cell] += mass * heat_of_steam
+}
+
+// Moves steam between pockets, as when a bubble leaves the floor or joins another.
+pub fn Ledger.pass_steam(edit self, from: Pocket, to: Pocket, wanted: Mass) {
+  claim identical(self, Ledger { ..old self, steam: @steam })
+  claim is_moved(old @steam, @steam, from, to, min(wanted, old @steam[from]))
+
+  mass = min(wanted, @steam[from])
+  @steam[from] -= mass
+  @steam[to] += mass
+}
+
+// Lets all of a pocket's steam out of the kettle, and its heat with it.
+pub fn Ledger.burst(edit self, pocket: Pocket) {
+  claim identical(self, Ledger { ..old self, steam: @steam, vapor: @vapor, lost: @lost })
+  claim is_changed_by(old @steam, @steam, pocket, -(old @steam[pocket]))
+
+  @vapor += @steam[pocket]
+  @lost += @steam[pocket] * heat_of_steam
+  @steam[pocket] = 0
+}
+
+// Turns water straight into vapor, as happens at the surface.
+pub fn Ledger.evaporate(edit self, cell: Cell, wanted: Mass) {
+  spec made = min(wanted, min(old @water, old @heat[cell] / heat_of_steam))
+  claim @poured == old @poured and @supplied == old @supplied and @steam == old @steam
+  claim @vapor == old @vapor + made
+  claim is_changed_by(old @heat, @heat, cell, -made * heat_of_steam)
+
+  mass = min(wanted, @most_steam_from(cell))
+  @water -= mass
+  @vapor += mass
+  @heat[cell] -= mass * heat_of_steam
+  @lost += mass * heat_of_steam
+}
+
+fn Ledger.most_steam_from(self, cell: Cell) -> Mass { min(@water, @heat[cell] / heat_of_steam) }
+
+// ## For the claims
+
+// One entry has changed by `change`, and the rest are as they were.
+spec fn is_changed_by(before: [Int], after: [Int], at: Int, change: Int) -> Bool {
+  after.size == before.size and every k in 0..before.size {
+    after[k] == before[k] + (if k == at { change } else { 0 })
+  }
+}
+
+// One entry has given `amount` to another, and the rest are as they were.
+spec fn is_moved(before: [Int], after: [Int], from: Int, to: Int, amount: Int) -> Bool {
+  after.size == before.size and every k in 0..before.size {
+    after[k]
+      == before[k] - (if k == from { amount } else { 0 }) + (if k == to { amount } else { 0 })
+  }
+}
+
+// A collapsing bubble returns exactly the heat that it took to form. It forms in `early`, and
+// collapses in `late`, which is any kettle at all in which it still has that steam.
+pub proof fn collapse_repays(
+  early: Ledger,
+  late: Ledger,
+  bubble: Pocket,
+  source: Cell,
+  sink: Cell,
+  mass: Mass,
+) {
+  spec formed = after_boiling(early, source, bubble, mass)
+  spec collapsed = after_collapse(late, bubble, sink)
+  claim if early.steam[bubble] == 0 and late.steam[bubble] == formed.steam[bubble] {
+    collapsed.heat[sink] - late.heat[sink] == early.heat[source] - formed.heat[source]
+  }
+}
+
+fn after_boiling(take ledger: Ledger, cell: Cell, bubble: Pocket, mass: Mass) -> Ledger {
+  ledger.boil(cell, bubble, mass)
+  ledger
+}
+
+fn after_collapse(take ledger: Ledger, bubble: Pocket, cell: Cell) -> Ledger {
+  ledger.condense(bubble, cell, ledger.steam[bubble])
+  ledger
+}
