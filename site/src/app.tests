@@ -1,0 +1,42 @@
+import test_tabs { BrowserTab, TestColor, css, open_blank_tab, open_tab, wait }
+
+with test_tabs
+
+fn open_kitchen() -> BrowserTab {
+  tab = open_blank_tab()
+  tab.add_gpu()
+  tab.resize(1000, 640)
+  tab.set_frame_rate(10)
+  tab.visit("/")
+  wait(300ms)
+  tab
+}
+
+// Where a point of the kettle is on the canvas. This is worked out apart from the page's camera.
+fn on_canvas(tab: BrowserTab, x: F64, y: F64) -> (F64, F64) {
+  box = tab.bounding_box(css("canvas"))
+  scale = min(box.height / 70.0, box.width / 86.0)
+  (box.width / 2.0 + (x - 27.5) * scale, box.height / 2.0 - (y - 21.0) * scale)
+}
+
+fn color(tab: BrowserTab, x: F64, y: F64) -> TestColor {
+  (across, down) = on_canvas(tab, x, y)
+  tab.color_at(css("canvas"), across, down)
+}
+
+fn is_copper(seen: TestColor) -> Bool { seen.r > 120 and seen.r > seen.g + 35 and seen.g > seen.b }
+fn is_water(seen: TestColor) -> Bool { seen.b > 70 and seen.b > seen.r + 25 }
+fn is_dark(seen: TestColor) -> Bool { max(seen.r, max(seen.g, seen.b)) < 85 }
+
+test "the first screen has a copper kettle that's full of water" {
+  tab = open_kitchen()
+  expect is_copper(color(tab, -0.45, 20.0)) and is_copper(color(tab, 56.45, 20.0))
+  expect is_copper(color(tab, -7.5, 20.0))  // The spout.
+  expect is_water(color(tab, 2.0, 26.5)) and is_dark(color(tab, 2.0, 30.0))
+  expect is_dark(color(tab, 65.0, 38.0))
+  expect not tab.is_visible("This page needs WebGPU.")
+}
+
+test "a browser with no GPU is told so" {
+  expect open_tab("/").is_visible("This page needs WebGPU.")
+}

@@ -1,0 +1,45 @@
+// Draws the kettle from back to front. It keeps nothing from one frame to the next.
+import browser
+import graphics as g
+import shading { Camera2d, Rgb, Vec2, black, rgb, vec2 }
+import ../kettle { Kettle, step_seconds }
+import ../water
+import ./light { Light }
+import ./pot
+import ./room
+
+// Shows all of the kettle, whatever the picture's shape. Its height is negative, so y runs up.
+pub fn camera(aspect: F32) -> Camera2d {
+  height = max(70, 86 / aspect)
+  size = vec2(height * aspect, -height)
+  Camera2d { top_left: vec2(pot.middle - 0.5, 21) - size / 2, size }
+}
+
+pub fn draw(canvas: HTMLCanvasElement, kettle: Kettle) {
+  frame = g.Frame.new(canvas)
+  view = camera(F32(frame.width) / F32(frame.height))
+  light = Light {
+    time: F32(F64(kettle.steps) * step_seconds),
+    pixel: view.size.x / F32(frame.width),
+  }
+
+  depth = water.depth(kettle.books)
+
+  frame.render_to_screen(black, (edit pass) => {
+    pass.camera = view
+    pass.fill(pixel => backdrop(pixel.position_2d(), light, depth))
+  })
+}
+
+fn backdrop(at: Vec2, light: Light, depth: F32) -> Rgb {
+  is_inside = pot.hollow(at) < 0.3 and at.y < pot.rim
+  behind = if not is_inside {
+    room.color_at(at, light)
+  } else if at.y < depth {
+    pot.lining(at) + rgb(0.01, 0.08, 0.2)
+  } else {
+    pot.lining(at)
+  }
+
+  pot.with_walls(pot.with_fittings(behind, at, light), at, light)
+}
