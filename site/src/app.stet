@@ -3,7 +3,8 @@ import browser
 import gpu
 import graphics
 import ./draw/scene
-import ./kettle { Kettle, step_seconds }
+import ./heat { step_seconds }
+import ./kettle { Kettle }
 
 var has_gpu: Bool? = none
 

@@ -40,3 +40,9 @@ test "the first screen has a copper kettle that's full of water" {
 test "a browser with no GPU is told so" {
   expect open_tab("/").is_visible("This page needs WebGPU.")
 }
+
+test "blue flames stand in a row under the copper floor" {
+  tab = open_kitchen()
+  expect color(tab, 28.0, -7.6).b > 220 and color(tab, 29.4, -8.2).b < 120
+  expect is_copper(color(tab, 1.5, -1.8)) and is_copper(color(tab, 54.5, -1.8))
+}

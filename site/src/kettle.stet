@@ -1,15 +1,28 @@
 // The whole kettle, and the order in which its parts move. Nothing here needs a GPU.
+import ./cells
 import ./ledger { Ledger }
+import ./metal { Flame }
 import ./water
 
-pub const step_seconds = 1.0 / 60.0
+pub const first_flame = 35
 
-pub type Kettle { pub readonly books: Ledger, pub readonly steps: Int = 0 }
+pub type Kettle {
+  pub flame: Flame = first_flame,
+  pub readonly books: Ledger,
+  pub readonly steps: Int = 0,
+}
 
-pub fn Kettle.new() -> Kettle {
+// It has been on the stove for a while, so nobody has to wait for the first bubbles.
+pub fn Kettle.new(water_degrees: F32 = 74) -> Kettle {
   var books = Ledger()
   books.pour(water.full)
+  water.preheat(edit books, water_degrees)
+  metal.preheat(edit books, 116)
   Kettle { books }
 }
 
-pub fn Kettle.step(edit self) { @steps += 1 }
+pub fn Kettle.step(edit self) {
+  @steps += 1
+  metal.step(edit @books, @flame)
+  for column in 0..cells.columns { metal.touch_water(edit @books, column) }
+}

@@ -1,6 +1,7 @@
 // The water's depth and its warmth.
 // A length is counted in columns. x runs right from the left wall, and y runs up from the floor.
-import ./cells
+import ./cells { Cell }
+import ./heat { tap_temperature }
 import ./ledger { Ledger, gram }
 
 pub const width = F32(cells.columns)
@@ -9,3 +10,22 @@ pub const width = F32(cells.columns)
 pub const full = cells.water_count * gram
 
 pub fn depth(books: Ledger) -> F32 { F32(books.water) / F32(cells.columns * gram) }
+
+// The grams in each cell. The walls hold a little heat too, so this is never zero.
+fn share(books: Ledger) -> F32 { max(F32(books.water) / F32(full), 0.1) }
+
+pub fn temperature(books: Ledger, cell: Cell) -> F32 {
+  tap_temperature + F32(books.heat[cell]) / (share(books) * F32(gram))
+}
+
+pub fn temperatures(books: Ledger) -> List<F32> {
+  List.filled_by(cells.water_count, cell => temperature(books, cell))
+}
+
+pub fn mean_temperature(books: Ledger) -> F32 { temperatures(books).sum() / F32(cells.water_count) }
+
+pub fn preheat(edit books: Ledger, degrees: F32) {
+  for cell in 0..cells.water_count {
+    books.warm(cell, heat.of((degrees - tap_temperature) * share(books)))
+  }
+}

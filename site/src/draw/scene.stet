@@ -1,10 +1,14 @@
 // Draws the kettle from back to front. It keeps nothing from one frame to the next.
 import browser
+import gpu
 import graphics as g
 import shading { Camera2d, Rgb, Vec2, black, rgb, vec2 }
-import ../kettle { Kettle, step_seconds }
+import ../heat { step_seconds }
+import ../kettle { Kettle }
 import ../water
+import ./flames
 import ./light { Light }
+import ./plate { Strip }
 import ./pot
 import ./room
 
@@ -21,25 +25,29 @@ pub fn draw(canvas: HTMLCanvasElement, kettle: Kettle) {
   light = Light {
     time: F32(F64(kettle.steps) * step_seconds),
     pixel: view.size.x / F32(frame.width),
+    flame: F32(kettle.flame) / 100,
   }
+
+  strips = gpu.Buffer.of(plate.strips(kettle))
 
   depth = water.depth(kettle.books)
 
   frame.render_to_screen(black, (edit pass) => {
     pass.camera = view
-    pass.fill(pixel => backdrop(pixel.position_2d(), light, depth))
+    pass.fill(pixel => backdrop(pixel.position_2d(), light, depth, strips))
   })
 }
 
-fn backdrop(at: Vec2, light: Light, depth: F32) -> Rgb {
+fn backdrop(at: Vec2, light: Light, depth: F32, strips: gpu.Buffer<Strip>) -> Rgb {
   is_inside = pot.hollow(at) < 0.3 and at.y < pot.rim
   behind = if not is_inside {
-    room.color_at(at, light)
+    room.color_at(at, light) + flames.glow_at(at, light)
   } else if at.y < depth {
     pot.lining(at) + rgb(0.01, 0.08, 0.2)
   } else {
     pot.lining(at)
   }
 
-  pot.with_walls(pot.with_fittings(behind, at, light), at, light)
+  walled = pot.with_walls(pot.with_fittings(behind, at, light), at, light)
+  plate.with_floor(walled, at, light, strips)
 }

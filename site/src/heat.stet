@@ -1,0 +1,17 @@
+// The physics is written in calories, degrees and seconds. This turns it into the ledger's whole
+// numbers.
+import ./ledger { gram }
+
+pub const step_seconds = 1.0 / 60.0
+
+// The room is as warm as the tap.
+pub const tap_temperature: F32 = 20
+pub const boiling_point: F32 = 100
+
+const most_at_once = 2000 * gram
+
+pub fn of(calories: F32) -> Int {
+  (calories * F32(gram)).to_int_clamped(-most_at_once, most_at_once)
+}
+
+pub fn in_one_step(calories_a_second: F32) -> Int { of(calories_a_second * step_seconds) }

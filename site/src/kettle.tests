@@ -1,0 +1,21 @@
+pub fn run_for(edit kettle: Kettle, seconds: Int) {
+  for _ in 0..seconds * 60 { kettle.step() }
+}
+
+test "a full flame gives the floor 80 calories a second for each cell" {
+  var kettle = Kettle()
+  before = kettle.books.supplied
+  kettle.flame = 100
+  run_for(edit kettle, 1)
+  expect (kettle.books.supplied - before) / 1_000_000 == 80 * 56
+}
+
+test "with the flame out, the floor gives its heat to the water" {
+  var kettle = Kettle()
+  (floor_before, water_before) =
+    (metal.mean_temperature(kettle.books), water.mean_temperature(kettle.books))
+  kettle.flame = 0
+  run_for(edit kettle, 1)
+  expect metal.mean_temperature(kettle.books) < floor_before - 10
+  expect water.mean_temperature(kettle.books) > water_before
+}

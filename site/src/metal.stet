@@ -1,0 +1,65 @@
+// The heat in the kettle's floor. Each cell takes it from the flame, trades it with its neighbors,
+// and gives it to the water that touches it.
+import ./cells { Column, columns }
+import ./heat { in_one_step, tap_temperature }
+import ./ledger { Ledger, gram }
+import ./water
+
+// How far the gas is turned up, in percent.
+pub type Flame = Int where 0 <= it <= 100
+
+// The calories that warm one cell by a degree.
+const capacity: F32 = 0.7
+
+// The calories a second that a full flame gives to a cell.
+const full_flame: F32 = 80
+
+// These are in calories a second, for each degree of difference.
+const through_metal: F32 = 12
+const into_water: F32 = 0.9
+
+// Metal that's this far above the room's temperature radiates all that a full flame gives it.
+const hottest: F32 = 780
+
+pub fn temperature(books: Ledger, column: Column) -> F32 {
+  tap_temperature + F32(books.heat[cells.metal(column)]) / (capacity * F32(gram))
+}
+
+pub fn mean_temperature(books: Ledger) -> F32 {
+  var sum: F32 = 0
+  for column in 0..columns { sum += temperature(books, column) }
+  sum / F32(columns)
+}
+
+pub fn preheat(edit books: Ledger, degrees: F32) {
+  for column in 0..columns {
+    books.warm(cells.metal(column), heat.of((degrees - tap_temperature) * capacity))
+  }
+}
+
+pub fn step(edit books: Ledger, flame: Flame) {
+  before = List.filled_by(columns, column => temperature(books, column))
+  for column in 0..columns {
+    cell = cells.metal(column)
+    radiated = full_flame * ((before[column] - tap_temperature) / hottest).powi(3)
+    books.warm(cell, in_one_step(from_flame(column, flame)))
+    books.cool(cell, in_one_step(radiated))
+    if column > 0 {
+      difference = before[column] - before[column - 1]
+      books.trade(cell, cells.metal(column - 1), in_one_step(difference * through_metal))
+    }
+  }
+}
+
+// The flame is a little stronger in the middle.
+fn from_flame(column: Column, flame: Flame) -> F32 {
+  off_center = (F32(column) + 0.5) / F32(columns) * 2 - 1
+  full_flame * F32(flame) / 100 * (1.1 - 0.3 * off_center * off_center)
+}
+
+// Trades heat between a cell of metal and the water on it.
+pub fn touch_water(edit books: Ledger, column: Column) {
+  above = cells.water(column, 0)
+  difference = temperature(books, column) - water.temperature(books, above)
+  books.trade(cells.metal(column), above, in_one_step(difference * into_water))
+}
