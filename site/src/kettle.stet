@@ -1,5 +1,7 @@
 // The whole kettle, and the order in which its parts move. Nothing here needs a GPU.
 import ./cells
+import ./convection
+import ./currents { Currents }
 import ./ledger { Ledger }
 import ./metal { Flame }
 import ./water
@@ -9,6 +11,7 @@ pub const first_flame = 35
 pub type Kettle {
   pub flame: Flame = first_flame,
   pub readonly books: Ledger,
+  pub readonly currents: Currents = Currents(),
   pub readonly steps: Int = 0,
 }
 
@@ -25,4 +28,5 @@ pub fn Kettle.step(edit self) {
   @steps += 1
   metal.step(edit @books, @flame)
   for column in 0..cells.columns { metal.touch_water(edit @books, column) }
+  convection.step(edit @books, edit @currents)
 }

@@ -12,7 +12,7 @@ pub const full = cells.water_count * gram
 pub fn depth(books: Ledger) -> F32 { F32(books.water) / F32(cells.columns * gram) }
 
 // The grams in each cell. The walls hold a little heat too, so this is never zero.
-fn share(books: Ledger) -> F32 { max(F32(books.water) / F32(full), 0.1) }
+pub fn share(books: Ledger) -> F32 { max(F32(books.water) / F32(full), 0.1) }
 
 pub fn temperature(books: Ledger, cell: Cell) -> F32 {
   tap_temperature + F32(books.heat[cell]) / (share(books) * F32(gram))
