@@ -46,3 +46,31 @@ test "blue flames stand in a row under the copper floor" {
   expect color(tab, 28.0, -7.6).b > 220 and color(tab, 29.4, -8.2).b < 120
   expect is_copper(color(tab, 1.5, -1.8)) and is_copper(color(tab, 54.5, -1.8))
 }
+
+// The colors at 40 points along a line.
+fn colors_along(tab: BrowserTab, from: (F64, F64), to: (F64, F64)) -> List<TestColor> {
+  (start, end) = (on_canvas(tab, from.0, from.1), on_canvas(tab, to.0, to.1))
+  var colors = List<TestColor>()
+  for k in 0..40 {
+    part = F64(k) / 39.0
+    (x, y) = (start.0 + (end.0 - start.0) * part, start.1 + (end.1 - start.1) * part)
+    colors.push(tab.color_at(css("canvas"), x, y))
+  }
+
+  colors
+}
+
+// Drawing is slow in a test, so only the last moment is drawn.
+fn skip_ahead(tab: BrowserTab, time: Duration) {
+  tab.set_gpu_drawing(false)
+  wait(time)
+  tab.set_gpu_drawing(true)
+  wait(100ms)
+}
+
+test "the water blushes where the floor has warmed it, and has specks in it" {
+  tab = open_kitchen()
+  skip_ahead(tab, 1s)
+  expect color(tab, 2.0, 0.5).r > color(tab, 2.0, 20.0).r + 60
+  expect colors_along(tab, (10.0, 20.0), (46.0, 24.0)).any(seen => seen.r > 45)
+}

@@ -36,7 +36,13 @@ pub fn Currents.upward(self, column: Column, row: Row) -> F32 {
   @stream[row * stride + column] - @stream[row * stride + column + 1]
 }
 
-pub fn Currents.velocity(self, at: Vec2) -> Vec2 {
+// The velocity at a place in the kettle, allowing for cells that aren't square.
+pub fn Currents.flow_at(self, at: Vec2, depth: F32) -> Vec2 {
+  cell_size = vec2(1, depth / F32(rows))
+  @velocity(at / cell_size) * cell_size
+}
+
+fn Currents.velocity(self, at: Vec2) -> Vec2 {
   vec2(
     sample(@stream, at.x, at.y + 0.5) - sample(@stream, at.x, at.y - 0.5),
     sample(@stream, at.x - 0.5, at.y) - sample(@stream, at.x + 0.5, at.y),

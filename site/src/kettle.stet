@@ -4,6 +4,7 @@ import ./convection
 import ./currents { Currents }
 import ./ledger { Ledger }
 import ./metal { Flame }
+import ./specks { Speck }
 import ./water
 
 pub const first_flame = 35
@@ -12,6 +13,7 @@ pub type Kettle {
   pub flame: Flame = first_flame,
   pub readonly books: Ledger,
   pub readonly currents: Currents = Currents(),
+  pub readonly flour: List<Speck>,
   pub readonly steps: Int = 0,
 }
 
@@ -21,7 +23,7 @@ pub fn Kettle.new(water_degrees: F32 = 74) -> Kettle {
   books.pour(water.full)
   water.preheat(edit books, water_degrees)
   metal.preheat(edit books, 116)
-  Kettle { books }
+  Kettle { books, flour: specks.scatter(water.depth(books)) }
 }
 
 pub fn Kettle.step(edit self) {
@@ -29,4 +31,5 @@ pub fn Kettle.step(edit self) {
   metal.step(edit @books, @flame)
   for column in 0..cells.columns { metal.touch_water(edit @books, column) }
   convection.step(edit @books, edit @currents)
+  specks.step(edit @flour, @currents, water.depth(@books), @steps)
 }

@@ -1,5 +1,5 @@
 // The copper kettle itself, with its near half cut away.
-import shading { Rgb, Vec2, mix, noise, rgb, smoothstep, vec2 }
+import shading { Rgb, Vec2, mix, noise, rgb, saturate, smoothstep, vec2 }
 import ../water
 import ./light { Light, lamplight }
 import ./shapes { from_line, rounded_box, spot }
@@ -10,7 +10,6 @@ pub const rim: F32 = 42
 pub const copper = rgb(0.72, 0.24, 0.09)
 
 const wall_thickness: F32 = 0.9
-const spout_pieces = 14
 const spout_tip: F32 = 35
 
 // The distance from the space inside the kettle, which goes on upward through its mouth.
@@ -61,19 +60,22 @@ pub fn cut_copper(at: Vec2) -> Rgb {
 fn with_spout(behind: Rgb, at: Vec2, light: Light) -> Rgb {
   if at.x < -16 or at.y < 2 or at.y > 40 { return behind }
 
-  // The nearest points of the pieces are blended, so that their joints don't show.
-  var sum = Vec2.zero(), total: F32 = 0
-  for piece in 0..spout_pieces {
-    (start, end) = (F32(piece) / F32(spout_pieces), F32(piece + 1) / F32(spout_pieces))
-    from_piece = from_line(at, along_spout(start), along_spout(end))
-    weight = (from_piece.length() * -2).exp()
-    (sum, total) = (sum + from_piece * weight, total + weight)
+  // This slides along the curve to the point that's nearest.
+  var along = saturate((at.y - 4) / 32)
+  for _ in 0..6 {
+    heading = (along_spout(along + 0.01) - along_spout(along)) * 100
+    along =
+      saturate(along + (at - along_spout(along)).dot(heading) * 0.8 / heading.length_squared())
   }
 
-  offset = sum / total
-  radius = mix(3.6, 1.3, smoothstep(6, 32, at.y - offset.y))
   shade = 0.35 + 0.6 * smoothstep(0, -5, at.x)
-  behind.mix(light.rod(behind, offset, radius, copper * shade), light.cover(at.y - spout_tip))
+  spout = light.rod(
+    behind,
+    at - along_spout(along),
+    mix(3.6, 1.3, smoothstep(0, 0.8, along)),
+    copper * shade,
+  )
+  behind.mix(spout, light.cover(at.y - spout_tip))
 }
 
 // The spout is a Bézier curve in the shape of a swan's neck.

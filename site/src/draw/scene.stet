@@ -8,6 +8,7 @@ import ../kettle { Kettle }
 import ../water
 import ./flames
 import ./light { Light }
+import ./liquid { Liquid }
 import ./plate { Strip }
 import ./pot
 import ./room
@@ -20,7 +21,7 @@ pub fn camera(aspect: F32) -> Camera2d {
 }
 
 pub fn draw(canvas: HTMLCanvasElement, kettle: Kettle) {
-  frame = g.Frame.new(canvas)
+  var frame = g.Frame.new(canvas)
   view = camera(F32(frame.width) / F32(frame.height))
   light = Light {
     time: F32(F64(kettle.steps) * step_seconds),
@@ -30,20 +31,26 @@ pub fn draw(canvas: HTMLCanvasElement, kettle: Kettle) {
 
   strips = gpu.Buffer.of(plate.strips(kettle))
 
-  depth = water.depth(kettle.books)
+  pool = Liquid(edit frame, kettle)
 
   frame.render_to_screen(black, (edit pass) => {
     pass.camera = view
-    pass.fill(pixel => backdrop(pixel.position_2d(), light, depth, strips))
+    pass.fill(pixel => backdrop(pixel.position_2d(), light, pool, strips))
+    pass.draw_quads(
+      gpu.Buffer.of(kettle.flour),
+      :add,
+      liquid.speck_quad,
+      (pixel, speck) => liquid.speck_color(speck, pixel.position_2d(), light),
+    )
   })
 }
 
-fn backdrop(at: Vec2, light: Light, depth: F32, strips: gpu.Buffer<Strip>) -> Rgb {
+fn backdrop(at: Vec2, light: Light, pool: Liquid, strips: gpu.Buffer<Strip>) -> Rgb {
   is_inside = pot.hollow(at) < 0.3 and at.y < pot.rim
   behind = if not is_inside {
     room.color_at(at, light) + flames.glow_at(at, light)
-  } else if at.y < depth {
-    pot.lining(at) + rgb(0.01, 0.08, 0.2)
+  } else if at.y < pool.depth {
+    pool.color_at(at, light)
   } else {
     pot.lining(at)
   }
