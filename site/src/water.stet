@@ -1,6 +1,7 @@
 // The water's depth and its warmth.
 // A length is counted in columns. x runs right from the left wall, and y runs up from the floor.
-import ./cells { Cell }
+import shading { Vec2 }
+import ./cells { Cell, Column, Row }
 import ./heat { tap_temperature }
 import ./ledger { Ledger, gram }
 
@@ -10,6 +11,13 @@ pub const width = F32(cells.columns)
 pub const full = cells.water_count * gram
 
 pub fn depth(books: Ledger) -> F32 { F32(books.water) / F32(cells.columns * gram) }
+
+pub fn column_at(x: F32) -> Column { x.to_int_clamped(0, cells.columns - 1) }
+
+// The cell that's nearest to a place.
+pub fn cell_at(at: Vec2, deep: F32) -> (Column, Row) {
+  (column_at(at.x), (at.y / max(deep, 1) * F32(cells.rows)).to_int_clamped(0, cells.rows - 1))
+}
 
 // The grams in each cell. The walls hold a little heat too, so this is never zero.
 pub fn share(books: Ledger) -> F32 { max(F32(books.water) / F32(full), 0.1) }

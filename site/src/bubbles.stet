@@ -1,0 +1,138 @@
+// Bubbles that have left the floor. They shrink in water that's below the boil, and swell in water
+// that's above it.
+import math { pi, tau }
+import random { Rng }
+import shading { Vec2, direction, sqrt, vec2 }
+import ./cells { columns, rows }
+import ./currents { Currents }
+import ./heat { boiling_point, step_seconds }
+import ./ledger { Ledger, Mass, Pocket, gram, pocket_count }
+import ./water
+
+// A gram of steam fills this many cells. Real steam would fill 1,600, and hide everything.
+const expansion: F32 = 60
+
+// How fast a bubble's radius changes, for each degree that the water is from the boil.
+const shrinking: F32 = 0.05
+
+const smallest_radius: F32 = 0.12
+const largest_merged_radius: F32 = 2.2
+
+// How hard each cell of steam drags the water up.
+const lift: F32 = 22
+
+pub fn area_of(steam: Mass) -> F32 { F32(steam) / F32(gram) * expansion }
+pub fn radius_of(steam: Mass) -> F32 { sqrt(area_of(steam) / pi) }
+
+pub fn steam_to_fill(area: F32) -> Mass {
+  (area / expansion * F32(gram)).to_int_clamped(0, water.full)
+}
+
+// `pocket` is where the ledger keeps its steam.
+pub data Bubble { pocket: Pocket, at: Vec2, velocity: Vec2 = Vec2.zero(), age: F32 = 0 }
+
+pub type Fate = collapsed | burst
+pub data Ending { fate: Fate, at: Vec2, radius: F32 }
+
+// `spare` has the pockets that no bubble is using. The first few are the floor's, one to a column.
+pub type Swarm { pub readonly bubbles: List<Bubble> = [], spare: List<Pocket> }
+
+pub fn Swarm.new() -> Swarm {
+  var spare = List<Pocket>()
+  for pocket in columns..pocket_count { spare.push(pocket) }
+  Swarm { spare }
+}
+
+// Starts an empty bubble, and returns the pocket to fill. It's none if they're all in use.
+pub fn Swarm.start_bubble(edit self, at: Vec2) -> Pocket? {
+  pocket = try @spare.pop()
+  @bubbles.push(Bubble { pocket, at })
+  pocket
+}
+
+// Returns what became of the bubbles that ended in this step.
+pub fn Swarm.step(
+  edit self,
+  edit books: Ledger,
+  edit currents: Currents,
+  edit rng: Rng,
+) -> List<Ending> {
+  var endings = List<Ending>()
+  depth = water.depth(books)
+  for edit bubble in @bubbles {
+    bubble.rise(radius_of(books.steam[bubble.pocket]), edit currents, depth)
+    bubble.trade_heat(edit books, F32(rng.float()) * tau)
+    if bubble.end(edit books, depth) is some(ending) { endings.push(ending) }
+  }
+
+  @merge(edit books)
+  for bubble in @bubbles {
+    if books.steam[bubble.pocket] == 0 { @spare.push(bubble.pocket) }
+  }
+
+  @bubbles.retain(bubble => books.steam[bubble.pocket] > 0)
+  endings
+}
+
+// Larger bubbles rise faster, and all of them zigzag.
+fn Bubble.rise(edit self, radius: F32, edit currents: Currents, depth: F32) {
+  @age += step_seconds
+  zigzag = (@age * (5 + F32(@pocket % 5)) + F32(@pocket)).sin() * 3
+  goal = currents.flow_at(@at, depth) * 0.7 + vec2(zigzag, 3 + sqrt(radius) * 8)
+  @velocity = @velocity.mix(goal, 9 * step_seconds)
+  @at += @velocity * step_seconds
+  margin = min(radius, water.width / 2)
+  @at = vec2(@at.x.clamp(margin, water.width - margin), max(@at.y, 0))
+
+  (column, row) = water.cell_at(@at, depth)
+  currents.push(column, row, vec2(0, min(pi * radius * radius, 5) * lift * step_seconds))
+}
+
+// In each step it trades with the water at one angle around its edge.
+fn Bubble.trade_heat(self, edit books: Ledger, angle: F32) {
+  radius = radius_of(books.steam[@pocket])
+  (column, row) = water.cell_at(@at + direction(angle) * radius, water.depth(books))
+  cell = cells.water(column, row)
+  excess = water.temperature(books, cell) - boiling_point
+  steam = steam_to_fill(tau * radius * shrinking * excess.abs() * step_seconds)
+  if excess > 0 { books.boil(cell, @pocket, steam) } else { books.condense(@pocket, cell, steam) }
+}
+
+// Bursts it if it has broken the surface, or collapses it if it's too small to last.
+fn Bubble.end(self, edit books: Ledger, surface: F32) -> Ending? {
+  radius = radius_of(books.steam[@pocket])
+  if @at.y > surface {
+    books.burst(@pocket)
+    return Ending { fate: :burst, at: @at, radius }
+  }
+
+  if radius >= smallest_radius { return none }
+  (column, row) = water.cell_at(@at, water.depth(books))
+  books.condense(@pocket, cells.water(column, row), books.steam[@pocket])
+  Ending { fate: :collapsed, at: @at, radius }
+}
+
+// Comparing every pair would be slow, so each bubble meets just the last one that was found in the
+// same block of four cells.
+fn Swarm.merge(edit self, edit books: Ledger) {
+  var last_in_block: List<Int?> = List.filled(columns * rows / 4, none)
+  for index in 0..@bubbles.size {
+    (column, row) = water.cell_at(@bubbles[index].at, water.depth(books))
+    block = row / 2 * (columns / 2) + column / 2
+    if last_in_block[block] is some(other) { @absorb_if_touching(edit books, index, other) }
+    last_in_block[block] = index
+  }
+}
+
+fn Swarm.absorb_if_touching(edit self, edit books: Ledger, index: Int, other_index: Int) {
+  (pocket, at) = (@bubbles[other_index].pocket, @bubbles[other_index].at)
+  edit bubble = @bubbles[index]
+  (own, added) = (books.steam[bubble.pocket], books.steam[pocket])
+  radius = radius_of(own + added)
+  if own == 0 or radius > largest_merged_radius or (at - bubble.at).length() > radius * 0.7 {
+    return
+  }
+
+  bubble.at = bubble.at.mix(at, F32(added) / F32(own + added))
+  books.pass_steam(pocket, bubble.pocket, added)
+}

@@ -1,0 +1,46 @@
+data Trial { books: Ledger, endings: List<Ending>, heat_taken: Int, heat_returned: Int }
+
+// Boils a bubble at each place with the floor's heat, and follows them to their ends.
+fn release(degrees: F32, places: [Vec2]) -> Trial {
+  var books = Ledger(), swarm = Swarm(), currents = Currents(), rng = random.new(1)
+  books.pour(water.full)
+  water.preheat(edit books, degrees)
+  in_water = books.supplied
+  books.warm(cells.metal(0), 100 * gram)
+  for at in places {
+    books.boil(cells.metal(0), swarm.start_bubble(at) else panic("no pocket"), steam_to_fill(2))
+  }
+
+  var endings = List<Ending>()
+  for _ in 0..300 {
+    endings.append(swarm.step(edit books, edit currents, edit rng))
+  }
+
+  expect swarm.bubbles.is_empty() and swarm.spare.size == pocket_count - columns
+  heat_taken = 100 * gram - books.heat[cells.metal(0)]
+  heat_returned = books.heat[..cells.water_count].sum() - in_water
+  Trial { books, endings, heat_taken, heat_returned }
+}
+
+test "in cool water a bubble collapses, and returns exactly the heat that it took" {
+  trial = release(each(30.0, 70.0, 85.0), [vec2(20, 1)])
+  expect trial.endings.map(ending => ending.fate) == [:collapsed]
+  expect trial.heat_returned == trial.heat_taken and trial.heat_taken > 0
+  expect trial.books.water == water.full
+}
+
+test "the warmer the water, the higher a bubble gets" {
+  heights = [50, 70, 85].map(degrees => release(F32(degrees), [vec2(20, 1)]).endings[0].at.y)
+  expect heights[0] < heights[1] < heights[2]
+}
+
+test "in boiling water a bubble bursts at the top, and escapes as vapor" {
+  trial = release(100, [vec2(20, 1)])
+  expect trial.endings.map(ending => ending.fate) == [:burst] and trial.endings[0].at.y > 27
+  expect trial.books.vapor == steam_to_fill(2)
+}
+
+test "bubbles that overlap become one, and those that are apart don't" {
+  expect release(100, [vec2(20.5, 1), vec2(20.8, 1)]).endings.size == 1
+  expect release(100, [vec2(20, 1), vec2(30, 1)]).endings.size == 2
+}
