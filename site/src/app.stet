@@ -22,7 +22,7 @@ task find_gpu {
 }
 
 fn play(canvas: HTMLCanvasElement) {
-  var kettle = Kettle()
+  var kettle = Kettle.already_bubbling()
   var last_frame = await Window.next_frame(), unspent = step_seconds / 4.0
   loop {
     now = await Window.next_frame()

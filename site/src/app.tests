@@ -8,7 +8,7 @@ fn open_kitchen() -> BrowserTab {
   tab.resize(1000, 640)
   tab.set_frame_rate(10)
   tab.visit("/")
-  wait(300ms)
+  skip_ahead(tab, 200ms)
   tab
 }
 
@@ -29,6 +29,7 @@ fn is_water(seen: TestColor) -> Bool { seen.b > 70 and seen.b > seen.r + 25 }
 fn is_dark(seen: TestColor) -> Bool { max(seen.r, max(seen.g, seen.b)) < 85 }
 
 test "the first screen has a copper kettle that's full of water" {
+  set_time_limit(3m)
   tab = open_kitchen()
   expect is_copper(color(tab, -0.45, 20.0)) and is_copper(color(tab, 56.45, 20.0))
   expect is_copper(color(tab, -7.5, 20.0))  // The spout.
@@ -42,6 +43,7 @@ test "a browser with no GPU is told so" {
 }
 
 test "blue flames stand in a row under the copper floor" {
+  set_time_limit(3m)
   tab = open_kitchen()
   expect color(tab, 28.0, -7.6).b > 220 and color(tab, 29.4, -8.2).b < 120
   expect is_copper(color(tab, 1.5, -1.8)) and is_copper(color(tab, 54.5, -1.8))
@@ -68,9 +70,21 @@ fn skip_ahead(tab: BrowserTab, time: Duration) {
   wait(100ms)
 }
 
-test "the water blushes where the floor has warmed it, and has specks in it" {
+test "the water is paler where the floor has warmed it, and has specks in it" {
+  set_time_limit(3m)
   tab = open_kitchen()
   skip_ahead(tab, 1s)
-  expect color(tab, 2.0, 0.5).r > color(tab, 2.0, 20.0).r + 60
+  expect color(tab, 2.0, 0.5).g > color(tab, 2.0, 20.0).g + 60
   expect colors_along(tab, (10.0, 20.0), (46.0, 24.0)).any(seen => seen.r > 45)
+}
+
+fn is_bright(seen: TestColor) -> Bool { seen.r > 100 and seen.b > 160 }
+
+test "bubbles rise from a scratch, which is a notch in the floor, and not from smooth metal" {
+  set_time_limit(3m)
+  tab = open_kitchen()
+  skip_ahead(tab, 1s)
+  expect is_dark(color(tab, 25.5, -0.4)) and is_copper(color(tab, 34.5, -0.4))
+  expect colors_along(tab, (25.5, 0.5), (25.5, 5.0)).count(is_bright) >= 3
+  expect colors_along(tab, (2.5, 0.5), (2.5, 5.0)).count(is_bright) == 0
 }

@@ -13,13 +13,13 @@ import ./water
 const expansion: F32 = 60
 
 // How fast a bubble's radius changes, for each degree that the water is from the boil.
-const shrinking: F32 = 0.05
+const shrinking: F32 = 0.07
 
 const smallest_radius: F32 = 0.12
 const largest_merged_radius: F32 = 2.2
 
 // How hard each cell of steam drags the water up.
-const lift: F32 = 22
+const lift: F32 = 40
 
 pub fn area_of(steam: Mass) -> F32 { F32(steam) / F32(gram) * expansion }
 pub fn radius_of(steam: Mass) -> F32 { sqrt(area_of(steam) / pi) }

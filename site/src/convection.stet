@@ -7,7 +7,7 @@ import ./ledger { Ledger }
 import ./water
 
 // How quickly water gathers speed, for each degree that it's warmer than the rest.
-const lift: F32 = 1.1
+const lift: F32 = 1.8
 
 // The share of a difference in temperature that seeps between neighbors in a second.
 const seepage: F32 = 0.5

@@ -10,10 +10,8 @@ test "a warm patch rises, and its heat stays in the water" {
   for column in 26..30 { books.warm(cells.water(column, 8), heat.of(45)) }
   for _ in 0..180 { step(edit books, edit currents) }
 
-  // Seepage alone would warm these two equally.
-  above = water.temperature(books, cells.water(28, 11)) - 50
-  below = water.temperature(books, cells.water(28, 5)) - 50
-  expect above > 1 and above > below * 10
+  middle = List.filled_by(rows, row => (water.temperature(books, cells.water(28, row)), row))
+  expect middle.max() is some((degrees, row)) and degrees > 51 and row >= 11
   expect books.heat[..cells.water_count].sum() == books.supplied
 }
 

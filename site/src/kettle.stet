@@ -1,35 +1,51 @@
 // The whole kettle, and the order in which its parts move. Nothing here needs a GPU.
-import ./cells
+import random { Rng }
+import ./bubbles { Swarm }
 import ./convection
 import ./currents { Currents }
+import ./floor { Floor }
 import ./ledger { Ledger }
 import ./metal { Flame }
 import ./specks { Speck }
 import ./water
 
-pub const first_flame = 35
+pub const first_flame = 25
+pub const first_scratches = [11, 25, 43]
 
 pub type Kettle {
   pub flame: Flame = first_flame,
   pub readonly books: Ledger,
   pub readonly currents: Currents = Currents(),
+  pub readonly bottom: Floor,
+  pub readonly swarm: Swarm = Swarm(),
   pub readonly flour: List<Speck>,
   pub readonly steps: Int = 0,
+  rng: Rng = random.new(1),
 }
 
-// It has been on the stove for a while, so nobody has to wait for the first bubbles.
-pub fn Kettle.new(water_degrees: F32 = 74) -> Kettle {
+pub fn Kettle.new(water_degrees: F32 = 72) -> Kettle {
   var books = Ledger()
   books.pour(water.full)
   water.preheat(edit books, water_degrees)
-  metal.preheat(edit books, 116)
-  Kettle { books, flour: specks.scatter(water.depth(books)) }
+  metal.preheat(edit books, 110)
+  var bottom = Floor()
+  for column in first_scratches { bottom.refinish(column, :scratched) }
+  Kettle { books, bottom, flour: specks.scatter(water.depth(books)) }
+}
+
+// One that has been on the stove for a while, so that nobody has to wait for the first bubbles.
+pub fn Kettle.already_bubbling() -> Kettle {
+  var kettle = Kettle()
+  for _ in 0..300 { kettle.step() }
+  kettle
 }
 
 pub fn Kettle.step(edit self) {
   @steps += 1
   metal.step(edit @books, @flame)
-  for column in 0..cells.columns { metal.touch_water(edit @books, column) }
+  @bottom.step(edit @books, edit @swarm, edit @rng)
+  _ = @swarm.step(edit @books, edit @currents, edit @rng)
+  water.evaporate(edit @books)
   convection.step(edit @books, edit @currents)
   specks.step(edit @flour, @currents, water.depth(@books), @steps)
 }

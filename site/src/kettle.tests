@@ -19,3 +19,17 @@ test "with the flame out, the floor gives its heat to the water" {
   expect metal.mean_temperature(kettle.books) < floor_before - 10
   expect water.mean_temperature(kettle.books) > water_before
 }
+
+fn highest_bubble(kettle: Kettle) -> F32 {
+  kettle.swarm.bubbles.map(bubble => bubble.at.y).max() else 0
+}
+
+test "early bubbles die in the cool water, and later ones reach the top" {
+  var kettle = Kettle()
+  run_for(edit kettle, 3)
+  expect 2 < highest_bubble(kettle) < 20
+
+  run_for(edit kettle, 40)
+  expect highest_bubble(kettle) > water.depth(kettle.books) - 2
+  expect 99 < water.mean_temperature(kettle.books) < 103
+}

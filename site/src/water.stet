@@ -2,8 +2,8 @@
 // A length is counted in columns. x runs right from the left wall, and y runs up from the floor.
 import shading { Vec2 }
 import ./cells { Cell, Column, Row }
-import ./heat { tap_temperature }
-import ./ledger { Ledger, gram }
+import ./heat { boiling_point, in_one_step, tap_temperature }
+import ./ledger { Ledger, gram, heat_of_steam }
 
 pub const width = F32(cells.columns)
 
@@ -35,5 +35,15 @@ pub fn mean_temperature(books: Ledger) -> F32 { temperatures(books).sum() / F32(
 pub fn preheat(edit books: Ledger, degrees: F32) {
   for cell in 0..cells.water_count {
     books.warm(cell, heat.of((degrees - tap_temperature) * share(books)))
+  }
+}
+
+// The surface steams gently as it nears the boil, and quickly sheds any heat beyond that.
+pub fn evaporate(edit books: Ledger) {
+  for column in 0..cells.columns {
+    cell = cells.water(column, cells.rows - 1)
+    degrees = temperature(books, cell)
+    loss = (degrees / boiling_point).powi(8) * 2 + max(degrees - boiling_point, 0) * 8
+    books.evaporate(cell, in_one_step(loss * share(books)) / heat_of_steam)
   }
 }

@@ -49,8 +49,14 @@ pub fn Liquid.color_at(self, at: Vec2, light: Light) -> Rgb {
 
   // Warm water bends light, so the far wall wavers behind it.
   far_wall = pot.lining(at + vec2(warmth * 0.7, 0)).g * 9
-  plume = rgb(0.75, 0.2, 0.07) * (1 - (max(warmth - 0.2, 0) / -11).exp())
-  tint(@mean + min(warmth, 0) * 2.5) * ((lit + far_wall) * walls) + plume
+  tint(@mean + min(warmth, 0) * 2.5) * ((lit + far_wall) * walls) + plume(warmth)
+}
+
+// Water that's warmer than the rest is paler, and has faint lines that join equal temperatures.
+fn plume(warmth: F32) -> Rgb {
+  strength = 1 - (max(warmth, 0) / -9).exp()
+  contour = (0.5 - (strength * 42).cos() * 0.5).powi(4) * (1 - strength)
+  rgb(0.03, 0.26, 0.24) * (strength + contour * 0.13)
 }
 
 // Water goes from a deep blue when it's cold to turquoise at the boil.
@@ -60,9 +66,16 @@ fn tint(degrees: F32) -> Rgb {
 }
 
 // A speck is drawn as a streak, which is longer where the water is quicker.
-pub fn speck_quad(speck: Speck) -> Quad { Quad.stroke(speck.at, tail_of(speck), 0.3) }
+pub fn draw_specks(edit pass: g.RenderPass, flour: [Speck], light: Light) {
+  pass.draw_quads(
+    gpu.Buffer.of(flour),
+    :add,
+    speck => Quad.stroke(speck.at, tail_of(speck), 0.3),
+    (pixel, speck) => speck_color(speck, pixel.position_2d(), light),
+  )
+}
 
-pub fn speck_color(speck: Speck, at: Vec2, light: Light) -> Rgba {
+fn speck_color(speck: Speck, at: Vec2, light: Light) -> Rgba {
   strength = spot(from_line(at, speck.at, tail_of(speck)).length(), max(light.pixel * 0.7, 0.07))
   rgba(0.5, 0.8, 0.9, strength * speck.age * (1 - speck.age) * 0.5)
 }

@@ -2,16 +2,20 @@
 import gpu
 import shading { Rgb, Vec2, fract, rgb, smoothstep }
 import ../cells { columns }
+import ../finish { Finish }
 import ../kettle { Kettle }
 import ../metal
 import ./light { Light }
 import ./pot { floor_thickness, middle }
 
 // What the shaders know of one column.
-pub data Strip { temperature: F32 }
+pub data Strip { temperature: F32, finish: Finish }
 
 pub fn strips(kettle: Kettle) -> List<Strip> {
-  List.filled_by(columns, column => Strip { temperature: metal.temperature(kettle.books, column) })
+  List.filled_by(columns, column => Strip {
+    temperature: metal.temperature(kettle.books, column),
+    finish: kettle.bottom.sites[column].finish,
+  })
 }
 
 pub fn strip_at(all: gpu.Buffer<Strip>, x: F32) -> Strip {
@@ -23,8 +27,20 @@ pub fn with_floor(behind: Rgb, at: Vec2, light: Light, all: gpu.Buffer<Strip>) -
   if slab > 1 { return behind }
 
   seam = smoothstep(0.4, 0.5, (fract(at.x) - 0.5).abs())
-  color = hot_copper(at, strip_at(all, at.x).temperature) * (1 - seam * 0.35)
-  behind.mix(color, light.cover(slab))
+  strip = strip_at(all, at.x)
+  face = hot_copper(at, strip.temperature) * (1 - seam * 0.35)
+  behind.mix(
+    if strip.finish == :scratched { with_scratch(face, at, light) } else { face },
+    light.cover(slab),
+  )
+}
+
+// A scratch is a dark notch, with bright edges where the metal is fresh.
+fn with_scratch(face: Rgb, at: Vec2, light: Light) -> Rgb {
+  notch = (fract(at.x) - 0.5).abs() - (at.y + 1.4) * 0.3
+  face
+    .mix(rgb(1, 0.72, 0.5), light.cover(notch - 0.12))
+    .mix(rgb(0.01, 0.02, 0.04), light.cover(notch))
 }
 
 // Cool copper is drawn darker, which shows where heat is being drawn out of it. Far past the boil

@@ -12,6 +12,7 @@ import ./liquid { Liquid }
 import ./plate { Strip }
 import ./pot
 import ./room
+import ./steam { Skin }
 
 // Shows all of the kettle, whatever the picture's shape. Its height is negative, so y runs up.
 pub fn camera(aspect: F32) -> Camera2d {
@@ -19,6 +20,9 @@ pub fn camera(aspect: F32) -> Camera2d {
   size = vec2(height * aspect, -height)
   Camera2d { top_left: vec2(pot.middle - 0.5, 21) - size / 2, size }
 }
+
+// All that's needed to paint the room, the kettle and the water in one pass.
+data Backdrop { light: Light, pool: Liquid, strips: gpu.Buffer<Strip>, steam_field: g.Texture }
 
 pub fn draw(canvas: HTMLCanvasElement, kettle: Kettle) {
   var frame = g.Frame.new(canvas)
@@ -29,32 +33,32 @@ pub fn draw(canvas: HTMLCanvasElement, kettle: Kettle) {
     flame: F32(kettle.flame) / 100,
   }
 
-  strips = gpu.Buffer.of(plate.strips(kettle))
-
-  pool = Liquid(edit frame, kettle)
+  backdrop = Backdrop {
+    light,
+    pool: Liquid(edit frame, kettle),
+    strips: gpu.Buffer.of(plate.strips(kettle)),
+    steam_field: steam.field(edit frame, view, kettle),
+  }
 
   frame.render_to_screen(black, (edit pass) => {
     pass.camera = view
-    pass.fill(pixel => backdrop(pixel.position_2d(), light, pool, strips))
-    pass.draw_quads(
-      gpu.Buffer.of(kettle.flour),
-      :add,
-      liquid.speck_quad,
-      (pixel, speck) => liquid.speck_color(speck, pixel.position_2d(), light),
-    )
+    pass.fill(pixel => backdrop.color_at(pixel.position_2d(), pixel.uv))
+    liquid.draw_specks(edit pass, kettle.flour, light)
   })
 }
 
-fn backdrop(at: Vec2, light: Light, pool: Liquid, strips: gpu.Buffer<Strip>) -> Rgb {
-  is_inside = pot.hollow(at) < 0.3 and at.y < pot.rim
-  behind = if not is_inside {
-    room.color_at(at, light) + flames.glow_at(at, light)
-  } else if at.y < pool.depth {
-    pool.color_at(at, light)
+fn Backdrop.color_at(self, at: Vec2, uv: Vec2) -> Rgb {
+  behind = if pot.hollow(at) < 0.3 and at.y < pot.rim {
+    @contents(at, uv)
   } else {
-    pot.lining(at)
+    room.color_at(at, @light) + flames.glow_at(at, @light)
   }
 
-  walled = pot.with_walls(pot.with_fittings(behind, at, light), at, light)
-  plate.with_floor(walled, at, light, strips)
+  walled = pot.with_walls(pot.with_fittings(behind, at, @light), at, @light)
+  plate.with_floor(walled, at, @light, @strips)
+}
+
+fn Backdrop.contents(self, at: Vec2, uv: Vec2) -> Rgb {
+  if at.y > @pool.depth { return pot.lining(at) }
+  steam.decode(@steam_field.sample(uv)).over(@pool.color_at(at, @light), @light)
 }

@@ -1,0 +1,66 @@
+// The top of the floor, where water turns into steam. Each column keeps the steam that clings to it
+// in the pocket of the same number.
+import random { Rng }
+import shading { vec2 }
+import ./bubbles { Swarm, area_of, radius_of, steam_to_fill }
+import ./cells { Column, columns }
+import ./finish { Finish, degree }
+import ./heat { boiling_point, step_seconds }
+import ./ledger { Ledger }
+import ./metal
+import ./water
+
+// However fast a bubble grows, it takes about this many steps to pinch off.
+const pinching_steps = 9
+
+// The area that a clinging bubble loses in a second, for each degree that the water is below the
+// boil.
+const wilting: F32 = 0.03
+
+// `age` is the steps since its bubble began, and `grip` varies how long that one holds on.
+pub data Site { finish: Finish = :smooth, age: Int = 0, grip: F32 = 1 }
+
+pub type Floor { pub readonly sites: List<Site> } where sites.size == columns
+
+pub fn Floor.new() -> Floor {
+  Floor {
+    sites: List.filled_by(columns, column => Site { grip: 0.6 + shading.random(column) * 0.8 }),
+  }
+}
+
+pub fn Floor.refinish(edit self, column: Column, to: Finish) { @sites[column].finish = to }
+
+pub fn Floor.step(edit self, edit books: Ledger, edit swarm: Swarm, edit rng: Rng) {
+  for column in 0..columns {
+    edit site = @sites[column]
+    metal.touch_water(edit books, column)
+    site.grow_bubble(edit books, column)
+    if site.is_ripe(books, column) { site.let_go(edit books, edit swarm, edit rng, column) }
+  }
+}
+
+fn Site.grow_bubble(edit self, edit books: Ledger, column: Column) {
+  temperature = (metal.temperature(books, column) * F32(degree)).to_int_clamped(0, 10_000 * degree)
+  steam = @finish.steam_at(temperature)
+  books.boil(cells.metal(column), column, steam)
+  @age = if books.steam[column] > 0 { @age + 1 } else { 0 }
+  if steam > 0 { return }
+
+  above = cells.water(column, 0)
+  chill = boiling_point - water.temperature(books, above)
+  books.condense(column, above, steam_to_fill(chill * wilting * step_seconds))
+}
+
+// A rough cell holds on to a larger bubble.
+fn Site.is_ripe(self, books: Ledger, column: Column) -> Bool {
+  full_size: F32 = if @finish == :smooth { 0.35 } else { 1.9 }
+  F32(@age) >= F32(pinching_steps) * @grip
+    and area_of(books.steam[column]) >= full_size * @grip * @grip
+}
+
+fn Site.let_go(edit self, edit books: Ledger, edit swarm: Swarm, edit rng: Rng, column: Column) {
+  steam = books.steam[column]
+  pocket = swarm.start_bubble(vec2(F32(column) + 0.5, radius_of(steam))) else return
+  books.pass_steam(column, pocket, steam)
+  (@age, @grip) = (0, 0.6 + F32(rng.float()) * 0.8)
+}
