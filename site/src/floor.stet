@@ -4,9 +4,10 @@ import random { Rng }
 import shading { vec2 }
 import ./bubbles { Swarm, area_of, radius_of, steam_to_fill }
 import ./cells { Column, columns }
+import ./film { Film }
 import ./finish { Finish, degree }
 import ./heat { boiling_point, step_seconds }
-import ./ledger { Ledger }
+import ./ledger { Ledger, Mass }
 import ./metal
 import ./water
 
@@ -20,7 +21,7 @@ const wilting: F32 = 0.03
 // `age` is the steps since its bubble began, and `grip` varies how long that one holds on.
 pub data Site { finish: Finish = :smooth, age: Int = 0, grip: F32 = 1 }
 
-pub type Floor { pub readonly sites: List<Site> } where sites.size == columns
+pub type Floor { pub readonly sites: List<Site>, pub readonly film: Film = Film() } where sites.size == columns
 
 pub fn Floor.new() -> Floor {
   Floor {
@@ -31,23 +32,34 @@ pub fn Floor.new() -> Floor {
 pub fn Floor.refinish(edit self, column: Column, to: Finish) { @sites[column].finish = to }
 
 pub fn Floor.step(edit self, edit books: Ledger, edit swarm: Swarm, edit rng: Rng) {
+  var made: List<Mass> = List.filled(columns, 0)
   for column in 0..columns {
-    edit site = @sites[column]
-    metal.touch_water(edit books, column)
-    site.grow_bubble(edit books, column)
-    if site.is_ripe(books, column) { site.let_go(edit books, edit swarm, edit rng, column) }
+    if not @film.covers(column) {
+      edit site = @sites[column]
+      metal.touch_water(edit books, column)
+      made[column] = site.grow_bubble(edit books, column)
+      if site.is_ripe(books, column) { site.let_go(edit books, edit swarm, edit rng, column) }
+    }
+
+    if made[column] == 0 { wilt(edit books, column) }
   }
+
+  @film.spread(books, made)
+  @film.simmer(edit books, edit swarm)
 }
 
-fn Site.grow_bubble(edit self, edit books: Ledger, column: Column) {
-  temperature = (metal.temperature(books, column) * F32(degree)).to_int_clamped(0, 10_000 * degree)
-  steam = @finish.steam_at(temperature)
+// Returns the steam that it made.
+fn Site.grow_bubble(edit self, edit books: Ledger, column: Column) -> Mass {
+  temperature = metal.wet_temperature(books, column) * F32(degree)
+  steam = @finish.steam_at(temperature.to_int_clamped(0, 10_000 * degree))
   books.boil(cells.metal(column), column, steam)
   @age = if books.steam[column] > 0 { @age + 1 } else { 0 }
-  if steam > 0 { return }
+  steam
+}
 
+fn wilt(edit books: Ledger, column: Column) {
   above = cells.water(column, 0)
-  chill = boiling_point - water.temperature(books, above)
+  chill = max(boiling_point - water.temperature(books, above), 0)
   books.condense(column, above, steam_to_fill(chill * wilting * step_seconds))
 }
 

@@ -21,9 +21,14 @@ const into_water: F32 = 0.9
 // Metal that's this far above the room's temperature radiates all that a full flame gives it.
 const hottest: F32 = 780
 
+const hottest_when_wet: F32 = 155
+
 pub fn temperature(books: Ledger, column: Column) -> F32 {
   tap_temperature + F32(books.heat[cells.metal(column)]) / (capacity * F32(gram))
 }
+
+// Water chills the skin of the metal that it touches, however hot that is within.
+pub fn wet_temperature(books: Ledger, column: Column) -> F32 { min(temperature(books, column), hottest_when_wet) }
 
 pub fn mean_temperature(books: Ledger) -> F32 {
   var sum: F32 = 0
@@ -60,6 +65,6 @@ fn from_flame(column: Column, flame: Flame) -> F32 {
 // Trades heat between a cell of metal and the water on it.
 pub fn touch_water(edit books: Ledger, column: Column) {
   above = cells.water(column, 0)
-  difference = temperature(books, column) - water.temperature(books, above)
+  difference = wet_temperature(books, column) - water.temperature(books, above)
   books.trade(cells.metal(column), above, in_one_step(difference * into_water))
 }

@@ -1,0 +1,96 @@
+// A blanket of steam between the metal and the water. It forms where bubbles are made faster than
+// they can leave, and then the metal under it gets so hot that the water can't come back.
+import shading { sqrt, vec2 }
+import ./bubbles { Swarm, area_of, steam_to_fill }
+import ./cells { Column, columns }
+import ./heat { boiling_point, in_one_step, step_seconds }
+import ./ledger { Ledger, Mass, heat_of_steam }
+import ./metal
+
+// Bubbles join when the columns within `crowd_reach` make this much steam in a step, on average.
+const crowded = 1150
+const crowd_reach = 5
+
+// A film breaks if the metal is cooler than this, which is known as the Leidenfrost point.
+const lasting_temperature: F32 = 230
+
+// The steps that a film takes to drain away, and that bubbles take to join again afterward.
+const draining_steps = 80
+const joining_steps = 14
+
+// The calories a second that cross the film, for each square root of a degree above the boil.
+const leakage: F32 = 0.72
+
+// A crest that's this high pinches off as a bubble.
+const crest_height: F32 = 3.4
+const crest_reach = 2
+const fluidity: F32 = 5.5
+
+// `steps` is how long it has been as it is.
+data Patch { is_dry: Bool = false, steps: Int = 0 }
+
+pub type Film { patches: List<Patch> } where patches.size == columns
+
+pub fn Film.new() -> Film { Film { patches: List.filled(columns, Patch {}) } }
+
+pub fn Film.covers(self, column: Column) -> Bool { @patches[column].is_dry }
+
+pub fn Film.width(self) -> Int { @patches.count(patch => patch.is_dry) }
+
+pub fn Film.thickness(self, books: Ledger, column: Column) -> F32 {
+  if @covers(column) { area_of(books.steam[column]) } else { 0 }
+}
+
+// Joins crowded bubbles, and breaks the film on cool metal. `made` is the steam that each wet
+// column has just made.
+pub fn Film.spread(edit self, books: Ledger, made: [Mass]) {
+  crowding = List.filled_by(columns, column => if @covers(column) { crowded } else { made[column] })
+  for column in 0..columns {
+    edit patch = @patches[column]
+    is_dry = if patch.is_dry {
+      patch.steps < draining_steps or metal.temperature(books, column) > lasting_temperature
+    } else {
+      nearby = crowding[max(column - crowd_reach, 0)..min(column + crowd_reach + 1, columns)]
+      patch.steps >= joining_steps and made[column] > 0 and nearby.sum() > crowded * nearby.size
+    }
+
+    patch = Patch { is_dry, steps: if is_dry == patch.is_dry { patch.steps + 1 } else { 0 } }
+  }
+}
+
+// What little heat crosses the film keeps it supplied with steam, which gathers into crests.
+pub fn Film.simmer(self, edit books: Ledger, edit swarm: Swarm) {
+  for _ in 0..2 { @gather(edit books) }
+  for column in 0..columns {
+    if not @covers(column) { continue }
+    excess = max(metal.temperature(books, column) - boiling_point, 0)
+    books.boil(cells.metal(column), column, in_one_step(sqrt(excess) * leakage) / heat_of_steam)
+    if @thickness(books, column) > crest_height { @pinch_off(edit books, edit swarm, column) }
+  }
+}
+
+// The water's weight squeezes steam from thin places into thick ones, while surface tension smooths
+// out the shortest ripples.
+fn Film.gather(self, edit books: Ledger) {
+  heights = List.filled_by(columns, column => @thickness(books, column))
+  pull = List.filled_by(
+    columns,
+    column => heights[max(column - 1, 0)] + heights[min(column + 1, columns - 1)] - heights[column],
+  )
+  for right in 1..columns {
+    left = right - 1
+    if not (@covers(left) and @covers(right)) { continue }
+    (from, to) = if pull[right] > pull[left] { (left, right) } else { (right, left) }
+    rate = (pull[to] - pull[from]) * (heights[from] - 0.6).clamp(0, 1) * fluidity
+    books.pass_steam(from, to, steam_to_fill(rate * step_seconds))
+  }
+}
+
+fn Film.pinch_off(self, edit books: Ledger, edit swarm: Swarm, crest: Column) {
+  pocket = swarm.start_bubble(vec2(F32(crest) + 0.5, crest_height * 0.75)) else return
+  for column in max(crest - crest_reach, 0)..min(crest + crest_reach + 1, columns) {
+    if @covers(column) {
+      books.pass_steam(column, pocket, books.steam[column] * 3 / 5)
+    }
+  }
+}
