@@ -8,7 +8,7 @@ import ./ledger { Ledger, Mass, heat_of_steam }
 import ./metal
 
 // Bubbles join when the columns within `crowd_reach` make this much steam in a step, on average.
-const crowded = 1150
+const crowded = 1450
 const crowd_reach = 5
 
 // A film breaks if the metal is cooler than this, which is known as the Leidenfrost point.
@@ -42,12 +42,17 @@ pub fn Film.thickness(self, books: Ledger, column: Column) -> F32 {
 }
 
 // Joins crowded bubbles, and breaks the film on cool metal. `made` is the steam that each wet
-// column has just made.
-pub fn Film.spread(edit self, books: Ledger, made: [Mass]) {
-  crowding = List.filled_by(columns, column => if @covers(column) { crowded } else { made[column] })
+// column has just made, and `is_wicked` says which ones have water drawn down to them.
+pub fn Film.spread(edit self, books: Ledger, made: [Mass], is_wicked: [Bool]) {
+  crowding = List.filled_by(columns, column => {
+    if is_wicked[column] { 0 } else if @covers(column) { crowded } else { made[column] }
+  })
+
   for column in 0..columns {
     edit patch = @patches[column]
-    is_dry = if patch.is_dry {
+    is_dry = if is_wicked[column] {
+      false
+    } else if patch.is_dry {
       patch.steps < draining_steps or metal.temperature(books, column) > lasting_temperature
     } else {
       nearby = crowding[max(column - crowd_reach, 0)..min(column + crowd_reach + 1, columns)]

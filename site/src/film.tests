@@ -24,3 +24,26 @@ test "a film outlasts the flame that made it, and goes when the metal has cooled
   expect turned_down.bottom.film.width() == columns
   expect after(turned_down, 0, 25).bottom.film.width() == 0
 }
+
+fn with_ridges(take kettle: Kettle) -> Kettle {
+  for column in 3..columns by 7 { kettle.bottom.refinish(column, :ridged) }
+  kettle
+}
+
+test "one ridge keeps water on the three columns to each side of it" {
+  var kettle = after(Kettle(water_degrees: 99), 100, 10)
+  kettle.bottom.refinish(30, :ridged)
+  kettle.step()
+  for column in 0..columns {
+    expect kettle.bottom.film.covers(column) == not (27 <= column <= 33)
+  }
+
+  expect after(kettle, 100, 15).bottom.film.width() > 30
+}
+
+test "a row of ridges breaks up a film, and then a full flame boils hardest of all" {
+  blanketed = after(Kettle(water_degrees: 99), 100, 15)
+  ridged = after(with_ridges(blanketed), 100, 10)
+  expect ridged.bottom.film.width() == 0 and metal.mean_temperature(ridged.books) < 150
+  expect grams_boiled_off_next(ridged) > 3 * grams_boiled_off_next(blanketed)
+}

@@ -12,6 +12,7 @@ pub const degree = 1000
 pub table Finish | onset: Int | vigor: Int {
   smooth         | 122        | 80
   scratched      | 103        | 500
+  ridged         | 110        | 200
 }
 
 // How much steam a wet cell makes in one step.

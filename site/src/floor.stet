@@ -18,6 +18,9 @@ const pinching_steps = 9
 // boil.
 const wilting: F32 = 0.03
 
+// A ridge stands up through the steam, and wicks water down to this many columns on each side.
+pub const ridge_reach = 3
+
 // `age` is the steps since its bubble began, and `grip` varies how long that one holds on.
 pub data Site { finish: Finish = :smooth, age: Int = 0, grip: F32 = 1 }
 
@@ -30,6 +33,10 @@ pub fn Floor.new() -> Floor {
 }
 
 pub fn Floor.refinish(edit self, column: Column, to: Finish) { @sites[column].finish = to }
+
+pub fn Floor.has_ridge_near(self, column: Column, reach: Size = ridge_reach) -> Bool {
+  @sites[max(column - reach, 0)..min(column + reach + 1, columns)].any(site => site.finish == :ridged)
+}
 
 pub fn Floor.step(edit self, edit books: Ledger, edit swarm: Swarm, edit rng: Rng) {
   var made: List<Mass> = List.filled(columns, 0)
@@ -44,7 +51,7 @@ pub fn Floor.step(edit self, edit books: Ledger, edit swarm: Swarm, edit rng: Rn
     if made[column] == 0 { wilt(edit books, column) }
   }
 
-  @film.spread(books, made)
+  @film.spread(books, made, List.filled_by(columns, column => @has_ridge_near(column)))
   @film.simmer(edit books, edit swarm)
 }
 

@@ -16,7 +16,7 @@ pub type Kettle {
   pub flame: Flame = first_flame,
   pub readonly books: Ledger,
   pub readonly currents: Currents = Currents(),
-  pub readonly bottom: Floor,
+  pub bottom: Floor,
   pub readonly swarm: Swarm = Swarm(),
   pub readonly flour: List<Speck>,
   pub readonly steps: Int = 0,
