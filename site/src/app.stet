@@ -2,7 +2,10 @@
 import browser
 import gpu
 import graphics
+import shading { Vec2, vec2 }
+import ./controls { Toolbar }
 import ./draw/scene
+import ./hand { Hand }
 import ./heat { step_seconds }
 import ./kettle { Kettle }
 
@@ -22,7 +25,7 @@ task find_gpu {
 }
 
 fn play(canvas: HTMLCanvasElement) {
-  var kettle = Kettle.already_bubbling()
+  var kettle = Kettle.already_bubbling(), hand = Hand()
   var last_frame = await Window.next_frame(), unspent = step_seconds / 4.0
   loop {
     now = await Window.next_frame()
@@ -30,6 +33,7 @@ fn play(canvas: HTMLCanvasElement) {
     // Steps are all the same length. A hidden tab gets no frames, so the gap is limited.
     unspent = min(unspent + (now - last_frame) / 1000.0, 6.25 * step_seconds)
     last_frame = now
+    controls.apply(edit hand, edit kettle)
     while unspent >= step_seconds {
       kettle.step()
       unspent -= step_seconds
@@ -42,13 +46,27 @@ fn play(canvas: HTMLCanvasElement) {
   }
 }
 
+// Where the pointer is, in the kettle's units.
+fn place_of(event: PointerEvent) -> Vec2 {
+  size = vec2(F32(max(event.width, 1.0)), F32(max(event.height, 1.0)))
+  camera = scene.camera(size.x / size.y)
+  camera.top_left + vec2(F32(event.x), F32(event.y)) / size * camera.size
+}
+
 view Page() {
-  <main>
-    <canvas
-      role="img"
-      aria-label="A copper kettle on a gas flame, cut away to show the water inside."
-      on.mount={await play(element)}
-    ></canvas>
-    if @has_gpu == false { <p>"This page needs WebGPU."</p> }
+  <main class="kitchen dark" on.keydown={controls.press_key(event)}>
+    <div class="stage">
+      <canvas
+        role="img"
+        aria-label="A copper kettle on a gas flame, cut away to show the water inside."
+        on.mount={await play(element)}
+        on.pointerdown={controls.make(:press(place_of(event)))}
+        on.pointermove={controls.make(:move(place_of(event)))}
+        on.pointerup={controls.make(:release)}
+        on.pointercancel={controls.make(:release)}
+      ></canvas>
+      if @has_gpu == false { <p class="alert warning">"This page needs WebGPU."</p> }
+    </div>
+    <Toolbar/>
   </main>
 }

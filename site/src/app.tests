@@ -88,3 +88,40 @@ test "bubbles rise from a scratch, which is a notch in the floor, and not from s
   expect colors_along(tab, (25.5, 0.5), (25.5, 5.0)).count(is_bright) >= 3
   expect colors_along(tab, (2.5, 0.5), (2.5, 5.0)).count(is_bright) == 0
 }
+
+fn point(tab: BrowserTab, x: F64, y: F64) {
+  (across, down) = on_canvas(tab, x, y)
+  tab.point_at(css("canvas"), across, down)
+}
+
+fn touch(tab: BrowserTab, x: F64, y: F64) {
+  point(tab, x, y)
+  tab.pointer_down()
+  tab.pointer_up()
+}
+
+test "the pointer scratches and polishes the cell that it's on, and the keys do too" {
+  set_time_limit(3m)
+  tab = open_kitchen()
+  touch(tab, 34.5, 1.0)
+  for key in ["d", "d", "s"] { tab.press(key) }
+  skip_ahead(tab, 100ms)
+  tab.click("Polish")
+  touch(tab, 11.5, -1.0)
+  skip_ahead(tab, 100ms)
+  expect is_dark(color(tab, 34.5, -0.4)) and is_dark(color(tab, 36.5, -0.4))
+  expect is_copper(color(tab, 35.5, -0.4)) and is_copper(color(tab, 11.5, -0.4))
+}
+
+test "the slider and the arrow keys set the height of the flames" {
+  set_time_limit(3m)
+  tab = open_kitchen()
+  expect color(tab, 28.0, -3.8).b < 100
+  tab.type("Flame", "100")
+  tab.press("down")
+  skip_ahead(tab, 100ms)
+  expect color(tab, 28.0, -3.8).b > 150 and tab.texts(css("output")) == ["95%"]
+  tab.type("Flame", "0")
+  skip_ahead(tab, 100ms)
+  expect is_dark(color(tab, 28.0, -7.6))
+}

@@ -58,6 +58,13 @@ pub fn Currents.push(edit self, column: Column, row: Row, shove: Vec2) {
   @spin[corner + stride + 1] -= (shove.y - shove.x) / 2
 }
 
+// Shoves a cell and the eight around it.
+pub fn Currents.push_around(edit self, center: (Column, Row), shove: Vec2) {
+  for row in max(center.1 - 1, 0)..min(center.1 + 2, rows) {
+    for column in max(center.0 - 1, 0)..min(center.0 + 2, columns) { @push(column, row, shove) }
+  }
+}
+
 pub fn Currents.step(edit self) {
   @carry_spin()
   for _ in 0..relaxing_rounds { @relax() }

@@ -24,7 +24,8 @@ pub const ridge_reach = 3
 // `age` is the steps since its bubble began, and `grip` varies how long that one holds on.
 pub data Site { finish: Finish = :smooth, age: Int = 0, grip: F32 = 1 }
 
-pub type Floor { pub readonly sites: List<Site>, pub readonly film: Film = Film() } where sites.size == columns
+pub type Floor { pub readonly sites: List<Site>, pub readonly film: Film = Film() }
+  where sites.size == columns
 
 pub fn Floor.new() -> Floor {
   Floor {
@@ -34,8 +35,10 @@ pub fn Floor.new() -> Floor {
 
 pub fn Floor.refinish(edit self, column: Column, to: Finish) { @sites[column].finish = to }
 
-pub fn Floor.has_ridge_near(self, column: Column, reach: Size = ridge_reach) -> Bool {
-  @sites[max(column - reach, 0)..min(column + reach + 1, columns)].any(site => site.finish == :ridged)
+pub fn Floor.has_near(self, wanted: Finish, column: Column, reach: Size) -> Bool {
+  @sites[max(column - reach, 0)..min(column + reach + 1, columns)].any(
+    site => site.finish == wanted
+  )
 }
 
 pub fn Floor.step(edit self, edit books: Ledger, edit swarm: Swarm, edit rng: Rng) {
@@ -51,7 +54,8 @@ pub fn Floor.step(edit self, edit books: Ledger, edit swarm: Swarm, edit rng: Rn
     if made[column] == 0 { wilt(edit books, column) }
   }
 
-  @film.spread(books, made, List.filled_by(columns, column => @has_ridge_near(column)))
+  is_wicked = List.filled_by(columns, column => @has_near(:ridged, column, ridge_reach))
+  @film.spread(books, made, is_wicked)
   @film.simmer(edit books, edit swarm)
 }
 

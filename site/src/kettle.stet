@@ -1,5 +1,6 @@
 // The whole kettle, and the order in which its parts move. Nothing here needs a GPU.
 import random { Rng }
+import shading { Vec2 }
 import ./bubbles { Swarm }
 import ./convection
 import ./currents { Currents }
@@ -48,4 +49,19 @@ pub fn Kettle.step(edit self) {
   water.evaporate(edit @books)
   convection.step(edit @books, edit @currents)
   specks.step(edit @flour, @currents, water.depth(@books), @steps)
+}
+
+// Draws a spoon through whatever water lies between two places.
+pub fn Kettle.stir(edit self, from: Vec2, to: Vec2) {
+  depth = water.depth(@books)
+  pieces = (to - from).length().ceil().to_int_clamped(0, 100)
+  for piece in 0..pieces {
+    at = from.mix(to, F32(piece) / F32(pieces))
+    if 0 < at.x < water.width and 0 < at.y < depth {
+      @currents.push_around(
+        water.cell_at(at, depth),
+        (to - from) * 5 / max((to - from).length(), F32(pieces)),
+      )
+    }
+  }
 }

@@ -28,7 +28,9 @@ pub fn temperature(books: Ledger, column: Column) -> F32 {
 }
 
 // Water chills the skin of the metal that it touches, however hot that is within.
-pub fn wet_temperature(books: Ledger, column: Column) -> F32 { min(temperature(books, column), hottest_when_wet) }
+pub fn wet_temperature(books: Ledger, column: Column) -> F32 {
+  min(temperature(books, column), hottest_when_wet)
+}
 
 pub fn mean_temperature(books: Ledger) -> F32 {
   var sum: F32 = 0

@@ -1,0 +1,56 @@
+// The buttons and keys, and what they've asked of the kettle.
+import icons { Icon }
+import widgets/shortcuts
+import ./hand { Gesture, Hand, Tool }
+import ./kettle { Kettle, first_flame }
+import ./metal { Flame }
+
+pub var tool = Tool.scratch
+var flame: Flame = first_flame
+var gestures: List<Gesture> = []
+var listener = shortcuts.Listener()
+
+type Action = pick(Tool) | turn_flame(Int) | gesture(Gesture)
+
+const commands: List<shortcuts.Command<Action>> = [
+  shortcuts.Command { id: :turn_flame(5), label: "Turn the flame up", keys: "up" },
+  shortcuts.Command { id: :turn_flame(-5), label: "Turn the flame down", keys: "down" },
+  shortcuts.Command { id: :pick(:scratch), label: "Scratch", keys: "1" },
+  shortcuts.Command { id: :pick(:ridge), label: "Ridge", keys: "2" },
+  shortcuts.Command { id: :pick(:polish), label: "Polish", keys: "3" },
+  shortcuts.Command { id: :gesture(:shift_aim(-1)), label: "Move the tool left", keys: "a" },
+  shortcuts.Command { id: :gesture(:shift_aim(1)), label: "Move the tool right", keys: "d" },
+  shortcuts.Command { id: :gesture(:mark), label: "Use the tool", keys: "s" },
+]
+
+pub fn make(gesture: Gesture) { @gestures.push(gesture) }
+
+pub fn press_key(event: KeyEvent) {
+  action = @listener.press(event, commands) else return
+  match action {
+    :pick(picked) => @tool = picked
+    :turn_flame(by) => @flame = (@flame + by).clamp(0, 100)
+    :gesture(gesture) => make(gesture)
+  }
+}
+
+// Passes on all that has been asked since the last frame.
+pub fn apply(edit hand: Hand, edit kettle: Kettle) {
+  kettle.flame = @flame
+  for gesture in replace(edit @gestures, []) { hand.make(gesture, @tool, edit kettle) }
+}
+
+pub view Toolbar() {
+  <div class="toolbar">
+    <label class="flame">
+      <Icon name={icons.flame}/>
+      <input type="range" aria-label="Flame" min="0" max="100" value={edit @flame}/>
+      <output>"{@flame}%"</output>
+    </label>
+    <div class="segmented" role="group" aria-label="Tool for the floor">
+      for choice in Tool.all {
+        <button aria-pressed={@tool == choice} on.click={@tool = choice}>{choice.label}</button>
+      }
+    </div>
+  </div>
+}

@@ -1,0 +1,72 @@
+// What the cook's hand does to the kettle. Near the floor it works the metal, and higher up it
+// stirs.
+import shading { Vec2 }
+import ./cells { Column, columns }
+import ./finish { Finish }
+import ./kettle { Kettle }
+import ./water
+
+// As a tool is dragged, it leaves a `gap` of this many columns between its marks.
+pub table Tool | label: Str | leaves: Finish | gap: Size {
+  scratch      | "Scratch"  | :scratched     | 2
+  ridge        | "Ridge"    | :ridged        | 5
+  polish       | "Polish"   | :smooth        | 0
+}
+
+// The last two are for the keyboard, which moves the aim along the floor.
+pub type Gesture = press(Vec2) | move(Vec2) | release | shift_aim(Int) | mark
+
+type Grip = nothing | tool | spoon
+
+// `aim` is the column that the tool is over.
+pub type Hand { pub readonly aim: Column? = none, at: Vec2 = Vec2.zero(), grip: Grip = :nothing }
+
+pub fn Hand.new() -> Hand { Hand {} }
+
+pub fn Hand.make(edit self, gesture: Gesture, tool: Tool, edit kettle: Kettle) {
+  match gesture {
+    :press(at) => @press(at, tool, edit kettle)
+    :move(to) => @move(to, tool, edit kettle)
+    :release => @grip = :nothing
+    :shift_aim(by) =>
+      @aim = ((@aim else columns / 2) + by.clamp(-columns, columns)).clamp(0, columns - 1)
+    :mark => @mark(tool, edit kettle)
+  }
+}
+
+fn Hand.press(edit self, at: Vec2, tool: Tool, edit kettle: Kettle) {
+  (@at, @aim) = (at, aim_from(at))
+  @grip = if @aim is none { :spoon } else { :tool }
+  @mark(tool, edit kettle)
+}
+
+fn Hand.mark(self, tool: Tool, edit kettle: Kettle) {
+  if @aim is some(column) { kettle.bottom.refinish(column, tool.leaves) }
+}
+
+fn Hand.move(edit self, to: Vec2, tool: Tool, edit kettle: Kettle) {
+  match @grip {
+    :nothing => @aim = aim_from(to)
+    :tool => @drag_tool(water.column_at(to.x), tool, edit kettle)
+    :spoon => kettle.stir(@at, to)
+  }
+
+  @at = to
+}
+
+// A quick drag skips columns between one event and the next, so this visits them all.
+fn Hand.drag_tool(edit self, end: Column, tool: Tool, edit kettle: Kettle) {
+  var column = water.column_at(@at.x)
+  while column != end {
+    column += if column < end { 1 } else { -1 }
+    if not kettle.bottom.has_near(tool.leaves, column, tool.gap) {
+      kettle.bottom.refinish(column, tool.leaves)
+    }
+  }
+
+  @aim = end
+}
+
+fn aim_from(at: Vec2) -> Column? {
+  if -3 < at.x < water.width + 3 and -8 < at.y < 6 { water.column_at(at.x) } else { none }
+}

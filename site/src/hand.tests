@@ -1,0 +1,37 @@
+import shading { vec2 }
+
+fn after(tool: Tool, gestures: [Gesture]) -> Kettle {
+  var kettle = Kettle(), hand = Hand {}
+  for gesture in gestures { hand.make(gesture, tool, edit kettle) }
+  kettle
+}
+
+fn marked(kettle: Kettle, wanted: Finish) -> List<Int> {
+  List
+    .filled_by(columns, column => Int(column))
+    .filter(column => kettle.bottom.sites[column].finish == wanted)
+}
+
+test "a press by the floor marks one column, and the tool is put down when it ends" {
+  kettle = after(:scratch, [:move(vec2(1, 1)), :press(vec2(4.5, 1)), :release, :move(vec2(50, 1))])
+  expect marked(kettle, :scratched) == [4, 11, 25, 43]
+}
+
+test "a drag spaces its marks, in either direction, and stops at the wall" {
+  expect marked(after(:ridge, [:press(vec2(2, 0)), :move(vec2(21, 0))]), :ridged) == [2, 8, 14, 20]
+  expect marked(after(:ridge, [:press(vec2(15, 0)), :move(vec2(-90, 30))]), :ridged) == [3, 9, 15]
+}
+
+test "polishing takes out every mark that it passes" {
+  expect marked(after(:polish, [:press(vec2(0, 0)), :move(vec2(30, 0))]), :scratched) == [43]
+}
+
+test "the keyboard aims from the middle" {
+  expect marked(after(:ridge, [:shift_aim(-2), :mark, :shift_aim(99), :mark]), :ridged) == [26, 55]
+}
+
+test "a drag through the water stirs it, and marks nothing" {
+  var kettle = after(:ridge, [:press(vec2(20, 15)), :move(vec2(30, 15))])
+  for _ in 0..5 { kettle.step() }
+  expect kettle.currents.flow_at(vec2(25, 15), 28).x > 3 and marked(kettle, :ridged).is_empty()
+}
