@@ -41,7 +41,7 @@ fn play(canvas: HTMLCanvasElement) {
 
     if @has_gpu == true {
       graphics.resize_to_display(canvas, most_pixels: 2_500_000)
-      scene.draw(canvas, kettle)
+      scene.draw(canvas, kettle, hand.aim)
     }
   }
 }

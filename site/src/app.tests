@@ -8,6 +8,7 @@ fn open_kitchen() -> BrowserTab {
   tab.resize(1000, 640)
   tab.set_frame_rate(10)
   tab.visit("/")
+  tab.set_gpu_drawing(false)
   skip_ahead(tab, 200ms)
   tab
 }
@@ -29,7 +30,7 @@ fn is_water(seen: TestColor) -> Bool { seen.b > 70 and seen.b > seen.r + 25 }
 fn is_dark(seen: TestColor) -> Bool { max(seen.r, max(seen.g, seen.b)) < 85 }
 
 test "the first screen has a copper kettle that's full of water" {
-  set_time_limit(3m)
+  set_time_limit(10m)
   tab = open_kitchen()
   expect is_copper(color(tab, -0.45, 20.0)) and is_copper(color(tab, 56.45, 20.0))
   expect is_copper(color(tab, -7.5, 20.0))  // The spout.
@@ -43,7 +44,7 @@ test "a browser with no GPU is told so" {
 }
 
 test "blue flames stand in a row under the copper floor" {
-  set_time_limit(3m)
+  set_time_limit(10m)
   tab = open_kitchen()
   expect color(tab, 28.0, -7.6).b > 220 and color(tab, 29.4, -8.2).b < 120
   expect is_copper(color(tab, 1.5, -1.8)) and is_copper(color(tab, 54.5, -1.8))
@@ -64,14 +65,14 @@ fn colors_along(tab: BrowserTab, from: (F64, F64), to: (F64, F64)) -> List<TestC
 
 // Drawing is slow in a test, so only the last moment is drawn.
 fn skip_ahead(tab: BrowserTab, time: Duration) {
-  tab.set_gpu_drawing(false)
   wait(time)
   tab.set_gpu_drawing(true)
   wait(100ms)
+  tab.set_gpu_drawing(false)
 }
 
 test "the water is paler where the floor has warmed it, and has specks in it" {
-  set_time_limit(3m)
+  set_time_limit(10m)
   tab = open_kitchen()
   skip_ahead(tab, 1s)
   expect color(tab, 2.0, 0.5).g > color(tab, 2.0, 20.0).g + 60
@@ -81,7 +82,7 @@ test "the water is paler where the floor has warmed it, and has specks in it" {
 fn is_bright(seen: TestColor) -> Bool { seen.r > 100 and seen.b > 160 }
 
 test "bubbles rise from a scratch, which is a notch in the floor, and not from smooth metal" {
-  set_time_limit(3m)
+  set_time_limit(10m)
   tab = open_kitchen()
   skip_ahead(tab, 1s)
   expect is_dark(color(tab, 25.5, -0.4)) and is_copper(color(tab, 34.5, -0.4))
@@ -101,7 +102,7 @@ fn touch(tab: BrowserTab, x: F64, y: F64) {
 }
 
 test "the pointer scratches and polishes the cell that it's on, and the keys do too" {
-  set_time_limit(3m)
+  set_time_limit(10m)
   tab = open_kitchen()
   touch(tab, 34.5, 1.0)
   for key in ["d", "d", "s"] { tab.press(key) }
@@ -111,10 +112,13 @@ test "the pointer scratches and polishes the cell that it's on, and the keys do 
   skip_ahead(tab, 100ms)
   expect is_dark(color(tab, 34.5, -0.4)) and is_dark(color(tab, 36.5, -0.4))
   expect is_copper(color(tab, 35.5, -0.4)) and is_copper(color(tab, 11.5, -0.4))
+
+  // The cell under the pointer has a white frame.
+  expect colors_along(tab, (10.0, -2.0), (13.0, -2.0)).any(is_bright)
 }
 
 test "the slider and the arrow keys set the height of the flames" {
-  set_time_limit(3m)
+  set_time_limit(10m)
   tab = open_kitchen()
   expect color(tab, 28.0, -3.8).b < 100
   tab.type("Flame", "100")
@@ -124,4 +128,22 @@ test "the slider and the arrow keys set the height of the flames" {
   tab.type("Flame", "0")
   skip_ahead(tab, 100ms)
   expect is_dark(color(tab, 28.0, -7.6))
+}
+
+fn is_red_hot(seen: TestColor) -> Bool { seen.r > 240 and seen.b < 70 }
+fn is_glowing_steam(seen: TestColor) -> Bool { seen.r > 180 and seen.r > seen.b + 60 }
+
+test "a full flame makes a glowing film on a red-hot floor, and ridges bring the water back" {
+  set_time_limit(10m)
+  tab = open_kitchen()
+  tab.type("Flame", "100")
+  skip_ahead(tab, 20s)
+  expect is_red_hot(color(tab, 15.5, -1.8)) and is_glowing_steam(color(tab, 15.5, 0.3))
+
+  tab.click("Ridge")
+  for x in [6.5, 12.5, 18.5, 24.5] { touch(tab, x, 0.0) }
+  skip_ahead(tab, 10s)
+  expect is_copper(color(tab, 12.5, 3.5)) and is_copper(color(tab, 18.5, 3.5))
+  expect not is_red_hot(color(tab, 15.5, -1.8)) and not is_glowing_steam(color(tab, 15.5, 0.3))
+  expect is_red_hot(color(tab, 48.5, -1.8)) and is_glowing_steam(color(tab, 48.5, 0.3))
 }

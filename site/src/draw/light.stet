@@ -6,6 +6,9 @@ import ./shapes { bulge, spot }
 pub const to_lamp = vec3(-0.48, 0.62, 0.62)
 pub const lamplight = rgb(1, 0.86, 0.68)
 
+// The light from red-hot metal.
+pub const ember = rgb(1, 0.13, 0.02)
+
 // The conditions in one frame. `pixel` is the width of one, in the kettle's units, and `flame`
 // runs from 0 to 1.
 pub data Light { time: F32, pixel: F32, flame: F32 }

@@ -1,25 +1,54 @@
 // The kettle's floor, cut through so that each cell shows how hot it is.
 import gpu
-import shading { Rgb, Vec2, fract, rgb, smoothstep }
+import shading { Rgb, Vec2, fract, rgb, smoothstep, vec2 }
 import ../cells { columns }
 import ../finish { Finish }
 import ../kettle { Kettle }
 import ../metal
 import ./light { Light }
 import ./pot { floor_thickness, middle }
+import ./shapes { rounded_box }
 
-// What the shaders know of one column.
-pub data Strip { temperature: F32, finish: Finish }
+// What the shaders know of one column. `film` is the thickness of the steam on it.
+pub data Strip { temperature: F32, film: F32, finish: Finish }
+
+const ridge_height: F32 = 4.2
+
+// A film is drawn thicker by this much, so that even a starved one shows.
+const thinnest_film: F32 = 0.25
 
 pub fn strips(kettle: Kettle) -> List<Strip> {
   List.filled_by(columns, column => Strip {
     temperature: metal.temperature(kettle.books, column),
+    film: kettle.bottom.film.thickness(kettle.books, column)
+      + (if kettle.bottom.film.covers(column) { thinnest_film } else { 0 }),
     finish: kettle.bottom.sites[column].finish,
   })
 }
 
-pub fn strip_at(all: gpu.Buffer<Strip>, x: F32) -> Strip {
+fn strip_at(all: gpu.Buffer<Strip>, x: F32) -> Strip {
   all.items()[x.to_int_clamped(0, columns - 1)]
+}
+
+// The strip at x, with its numbers blended smoothly into its neighbors'.
+pub fn blended(all: gpu.Buffer<Strip>, x: F32) -> Strip {
+  (left, here, right) = (strip_at(all, x - 1), strip_at(all, x), strip_at(all, x + 1))
+  (to_left, to_right) = ((1 - fract(x)).powi(2) / 2, fract(x).powi(2) / 2)
+  own = 1 - to_left - to_right
+  Strip {
+    temperature: left.temperature * to_left + here.temperature * own + right.temperature * to_right,
+    film: left.film * to_left + here.film * own + right.film * to_right,
+    finish: here.finish,
+  }
+}
+
+// How strongly the floor's glow lights a place, from 0 to 1.
+pub fn glow_at(at: Vec2, all: gpu.Buffer<Strip>) -> F32 {
+  distance = max(
+    rounded_box(at, vec2(middle, -floor_thickness / 2), vec2(middle, floor_thickness / 2), 0),
+    0,
+  )
+  smoothstep(220, 750, blended(all, at.x).temperature) * (distance / -3.2).exp()
 }
 
 pub fn with_floor(behind: Rgb, at: Vec2, light: Light, all: gpu.Buffer<Strip>) -> Rgb {
@@ -49,4 +78,29 @@ fn hot_copper(at: Vec2, temperature: F32) -> Rgb {
   warm = pot.copper * (0.3 + smoothstep(95, 135, temperature) * 0.65)
   red = warm.mix(rgb(0.55, 0.02, 0.008), smoothstep(160, 330, temperature))
   red.mix(rgb(2.6, 0.36, 0.03), smoothstep(330, 800, temperature - at.y * 25))
+}
+
+// A ridge flares out over the columns on either side.
+pub fn with_ridges(behind: Rgb, at: Vec2, light: Light, all: gpu.Buffer<Strip>) -> Rgb {
+  if at.y > ridge_height + 1 { return behind }
+
+  var color = behind
+  for side in -1..=1 {
+    x = at.x + F32(side)
+    strip = strip_at(all, x)
+    if strip.finish != :ridged or (x - middle).abs() >= middle { continue }
+    across = fract(at.x) - 0.5 - F32(side)
+    half_width = 0.36 + (at.y * -0.9).exp() * 0.9
+    edge = vec2(across, max(at.y - ridge_height, 0)).length() - half_width
+    face = hot_copper(at, strip.temperature) * (1 - across / half_width * 0.45)
+    color = color.mix(pot.copper * 0.08, light.cover(edge - 0.1)).mix(face, light.cover(edge))
+  }
+
+  color
+}
+
+// A white frame shows which cell the tool is over.
+pub fn with_aim(behind: Rgb, at: Vec2, light: Light, aim: F32) -> Rgb {
+  box = rounded_box(at, vec2(aim, -floor_thickness / 2), vec2(0.7, floor_thickness / 2 + 0.2), 0.25)
+  behind.mix(shading.white, light.cover(box.abs() - 0.07))
 }

@@ -3,11 +3,12 @@ import browser
 import gpu
 import graphics as g
 import shading { Camera2d, Rgb, Vec2, black, rgb, vec2 }
+import ../cells { Column }
 import ../heat { step_seconds }
 import ../kettle { Kettle }
 import ../water
 import ./flames
-import ./light { Light }
+import ./light { Light, ember }
 import ./liquid { Liquid }
 import ./plate { Strip }
 import ./pot
@@ -21,10 +22,17 @@ pub fn camera(aspect: F32) -> Camera2d {
   Camera2d { top_left: vec2(pot.middle - 0.5, 21) - size / 2, size }
 }
 
-// All that's needed to paint the room, the kettle and the water in one pass.
-data Backdrop { light: Light, pool: Liquid, strips: gpu.Buffer<Strip>, steam_field: g.Texture }
+// All that's needed to paint the room, the kettle and the water in one pass. `aim` is the x of the
+// cell that the tool is over.
+data Backdrop {
+  light: Light,
+  aim: F32?,
+  pool: Liquid,
+  strips: gpu.Buffer<Strip>,
+  steam_field: g.Texture,
+}
 
-pub fn draw(canvas: HTMLCanvasElement, kettle: Kettle) {
+pub fn draw(canvas: HTMLCanvasElement, kettle: Kettle, aim: Column?) {
   var frame = g.Frame.new(canvas)
   view = camera(F32(frame.width) / F32(frame.height))
   light = Light {
@@ -33,11 +41,13 @@ pub fn draw(canvas: HTMLCanvasElement, kettle: Kettle) {
     flame: F32(kettle.flame) / 100,
   }
 
+  strips = gpu.Buffer.of(plate.strips(kettle))
   backdrop = Backdrop {
     light,
+    aim: aim.map(column => F32(column) + 0.5),
     pool: Liquid(edit frame, kettle),
-    strips: gpu.Buffer.of(plate.strips(kettle)),
-    steam_field: steam.field(edit frame, view, kettle),
+    steam_field: steam.field(edit frame, view, kettle, strips),
+    strips,
   }
 
   frame.render_to_screen(black, (edit pass) => {
@@ -51,14 +61,20 @@ fn Backdrop.color_at(self, at: Vec2, uv: Vec2) -> Rgb {
   behind = if pot.hollow(at) < 0.3 and at.y < pot.rim {
     @contents(at, uv)
   } else {
-    room.color_at(at, @light) + flames.glow_at(at, @light)
+    room.color_at(at, @light)
+      + flames.glow_at(at, @light)
+      + ember * (plate.glow_at(at, @strips) * 0.2)
   }
 
   walled = pot.with_walls(pot.with_fittings(behind, at, @light), at, @light)
-  plate.with_floor(walled, at, @light, @strips)
+  floored = plate.with_floor(walled, at, @light, @strips)
+  if @aim is some(x) { plate.with_aim(floored, at, @light, x) } else { floored }
 }
 
 fn Backdrop.contents(self, at: Vec2, uv: Vec2) -> Rgb {
   if at.y > @pool.depth { return pot.lining(at) }
-  steam.decode(@steam_field.sample(uv)).over(@pool.color_at(at, @light), @light)
+  glow = plate.glow_at(at, @strips)
+  lit = @pool.color_at(at, @light) * (1 - glow.sqrt() * 0.85)
+  bubbling = steam.decode(@steam_field.sample(uv)).over(lit, @light, glow)
+  plate.with_ridges(bubbling, at, @light, @strips)
 }

@@ -11,7 +11,9 @@ import shading {
 import ../bubbles { radius_of }
 import ../cells { columns }
 import ../kettle { Kettle }
-import ./light { Light, lamplight }
+import ./light { Light, ember, lamplight }
+import ./plate { Strip }
+import ./pot { middle }
 import ./shapes { spot }
 
 // The larger this is, the less that neighbors melt together.
@@ -25,7 +27,12 @@ data Blob { at: Vec2, radius: F32, wobble: F32 }
 // `distance` is from the edge of the steam.
 pub data Skin { distance: F32, tilt: Vec2 }
 
-pub fn field(edit frame: g.Frame, view: Camera2d, kettle: Kettle) -> g.Texture {
+pub fn field(
+  edit frame: g.Frame,
+  view: Camera2d,
+  kettle: Kettle,
+  strips: gpu.Buffer<Strip>,
+) -> g.Texture {
   frame.render_to_texture(frame.width, frame.height, transparent, (edit pass) => {
     pass.camera = view
     pass.draw_quads(
@@ -33,6 +40,12 @@ pub fn field(edit frame: g.Frame, view: Camera2d, kettle: Kettle) -> g.Texture {
       :sum,
       blob => Quad.square(blob.at, blob.radius * 1.3 + reach),
       (pixel, blob) => blob.field_at(pixel.position_2d()),
+    )
+    pass.draw_quads(
+      gpu.Buffer.of([Quad.rectangle(vec2(middle, 2.5), vec2(middle * 2, 6), 0)]),
+      :sum,
+      quad => quad,
+      (pixel, _) => film_field_at(pixel.position_2d(), strips),
     )
   })
 }
@@ -46,7 +59,7 @@ fn blobs(kettle: Kettle) -> List<Blob> {
 
   for column in 0..columns {
     radius = radius_of(kettle.books.steam[column])
-    if radius > 0 {
+    if radius > 0 and not kettle.bottom.film.covers(column) {
       all.push(Blob { at: vec2(F32(column) + 0.5, radius * 0.8), radius, wobble: 0 })
     }
   }
@@ -65,6 +78,17 @@ fn Blob.field_at(self, at: Vec2) -> Rgba {
   encode(Skin { distance: (tilt.length() - 1) * @radius, tilt: tilt / max(tilt.length(), 1) })
 }
 
+fn film_field_at(at: Vec2, strips: gpu.Buffer<Strip>) -> Rgba? {
+  thickness = plate.blended(strips, at.x).film
+  if thickness < 0.05 { return none }
+  slope = (plate.blended(strips, at.x + 0.2).film - thickness) * 5
+  outward = vec2(-slope, 1).normalize_or_zero()
+  encode(Skin {
+    distance: (at.y - thickness) * outward.y,
+    tilt: outward * (at.y / thickness).clamp(0, 1),
+  })
+}
+
 fn encode(skin: Skin) -> Rgba {
   weight = exp(min(-skin.distance, reach) * sharpness)
   rgba(weight, skin.tilt.x * weight, skin.tilt.y * weight, 0)
@@ -75,8 +99,9 @@ pub fn decode(sum: Rgba) -> Skin {
   Skin { distance: -ln(weight) / sharpness, tilt: sum.gb() / weight }
 }
 
-// A bubble is clear in the middle and a mirror at its edge, with a glint of the lamp.
-pub fn Skin.over(self, behind: Rgb, light: Light) -> Rgb {
+// A bubble is clear in the middle and a mirror at its edge, with a glint of the lamp. It fills
+// with the `glow` of the floor.
+pub fn Skin.over(self, behind: Rgb, light: Light, glow: F32) -> Rgb {
   slope = @tilt.length()
   mirror = slope.powi(5) * 0.55 + spot(@distance, max(light.pixel, 0.09)) * 0.45
   mirrored =
@@ -84,5 +109,5 @@ pub fn Skin.over(self, behind: Rgb, light: Light) -> Rgb {
   glint = spot((@tilt - vec2(-0.36, 0.46)).length(), 0.17)
   gleam = spot((@tilt - vec2(0.3, -0.55)).length(), 0.35) * 0.25
   inside = behind * 0.85 + rgb(0.02, 0.045, 0.06) + mirrored * (mirror + gleam) + lamplight * glint
-  behind.mix(inside, light.cover(@distance))
+  behind.mix(inside + ember * (glow * 0.8), light.cover(@distance))
 }
