@@ -147,3 +147,26 @@ test "a full flame makes a glowing film on a red-hot floor, and ridges bring the
   expect not is_red_hot(color(tab, 15.5, -1.8)) and not is_glowing_steam(color(tab, 15.5, 0.3))
   expect is_red_hot(color(tab, 48.5, -1.8)) and is_glowing_steam(color(tab, 48.5, 0.3))
 }
+
+fn surface_at(tab: BrowserTab, x: F64) -> F64 {
+  var height = 28.0
+  for stride in [3.2, 1.6, 0.8, 0.4, 0.2, 0.1] {
+    height += if is_water(color(tab, x, height)) { stride } else { -stride }
+  }
+
+  height
+}
+
+test "at the boil, the water turns turquoise, its surface heaves and vapor drifts out" {
+  set_time_limit(10m)
+  tab = open_kitchen()
+  expect colors_along(tab, (10.0, 44.0), (46.0, 44.0)).all(is_dark)
+  cool = color(tab, 2.0, 20.0)
+
+  tab.type("Flame", "55")
+  skip_ahead(tab, 22s)
+  expect colors_along(tab, (10.0, 44.0), (46.0, 44.0)).count(is_dark) < 35
+  expect color(tab, 2.0, 20.0).g > cool.g + 20
+  heights = [2.0, 10.0, 20.0, 36.0, 46.0, 54.0].map(x => surface_at(tab, x)).sorted()
+  expect heights[5] > 28.5 and heights[5] - heights[2] > 0.3
+}

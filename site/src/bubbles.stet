@@ -7,6 +7,7 @@ import ./cells { columns, rows }
 import ./currents { Currents }
 import ./heat { boiling_point, step_seconds }
 import ./ledger { Ledger, Mass, Pocket, gram, pocket_count }
+import ./surface { Surface }
 import ./water
 
 // A gram of steam fills this many cells. Real steam would fill 1,600, and hide everything.
@@ -55,6 +56,7 @@ pub fn Swarm.step(
   edit self,
   edit books: Ledger,
   edit currents: Currents,
+  top: Surface,
   edit rng: Rng,
 ) -> List<Ending> {
   var endings = List<Ending>()
@@ -62,7 +64,7 @@ pub fn Swarm.step(
   for edit bubble in @bubbles {
     bubble.rise(radius_of(books.steam[bubble.pocket]), edit currents, depth)
     bubble.trade_heat(edit books, F32(rng.float()) * tau)
-    if bubble.end(edit books, depth) is some(ending) { endings.push(ending) }
+    if bubble.end(edit books, top) is some(ending) { endings.push(ending) }
   }
 
   @merge(edit books)
@@ -99,9 +101,9 @@ fn Bubble.trade_heat(self, edit books: Ledger, angle: F32) {
 }
 
 // Bursts it if it has broken the surface, or collapses it if it's too small to last.
-fn Bubble.end(self, edit books: Ledger, surface: F32) -> Ending? {
+fn Bubble.end(self, edit books: Ledger, top: Surface) -> Ending? {
   radius = radius_of(books.steam[@pocket])
-  if @at.y > surface {
+  if @at.y > top.height_at(@at.x) {
     books.burst(@pocket)
     return Ending { fate: :burst, at: @at, radius }
   }

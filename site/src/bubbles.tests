@@ -13,7 +13,7 @@ fn release(degrees: F32, places: [Vec2]) -> Trial {
 
   var endings = List<Ending>()
   for _ in 0..300 {
-    endings.append(swarm.step(edit books, edit currents, edit rng))
+    endings.append(swarm.step(edit books, edit currents, Surface(28), edit rng))
   }
 
   expect swarm.bubbles.is_empty() and swarm.spare.size == pocket_count - columns

@@ -8,10 +8,15 @@ import ./floor { Floor }
 import ./ledger { Ledger }
 import ./metal { Flame }
 import ./specks { Speck }
+import ./spray { Spray }
+import ./surface { Surface }
 import ./water
 
 pub const first_flame = 25
 pub const first_scratches = [11, 25, 43]
+
+// The share of the bubbles' area by which they lift the surface.
+const swelling: F32 = 0.25
 
 pub type Kettle {
   pub flame: Flame = first_flame,
@@ -19,6 +24,8 @@ pub type Kettle {
   pub readonly currents: Currents = Currents(),
   pub bottom: Floor,
   pub readonly swarm: Swarm = Swarm(),
+  pub readonly top: Surface,
+  pub readonly splashes: Spray = Spray(),
   pub readonly flour: List<Speck>,
   pub readonly steps: Int = 0,
   rng: Rng = random.new(1),
@@ -31,7 +38,8 @@ pub fn Kettle.new(water_degrees: F32 = 72) -> Kettle {
   metal.preheat(edit books, 110)
   var bottom = Floor()
   for column in first_scratches { bottom.refinish(column, :scratched) }
-  Kettle { books, bottom, flour: specks.scatter(water.depth(books)) }
+  depth = water.depth(books)
+  Kettle { books, bottom, top: Surface(depth), flour: specks.scatter(depth) }
 }
 
 // One that has been on the stove for a while, so that nobody has to wait for the first bubbles.
@@ -45,10 +53,21 @@ pub fn Kettle.step(edit self) {
   @steps += 1
   metal.step(edit @books, @flame)
   @bottom.step(edit @books, edit @swarm, edit @rng)
-  _ = @swarm.step(edit @books, edit @currents, edit @rng)
+  @move_bubbles()
   water.evaporate(edit @books)
   convection.step(edit @books, edit @currents)
   specks.step(edit @flour, @currents, water.depth(@books), @steps)
+  @top.step(water.depth(@books) + bubbles.area_of(@books.steam.sum()) / water.width * swelling)
+  @splashes.step(@books.vapor, @top, edit @rng)
+}
+
+fn Kettle.move_bubbles(edit self) {
+  for ending in @swarm.step(edit @books, edit @currents, @top, edit @rng) {
+    @splashes.mark(ending, edit @rng)
+    if ending.fate == :burst {
+      @top.toss(ending.at.x, ending.radius + 0.8, min(ending.radius, 2) * 5.5)
+    }
+  }
 }
 
 // Draws a spoon through whatever water lies between two places.

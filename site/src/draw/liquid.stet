@@ -59,6 +59,11 @@ fn plume(warmth: F32) -> Rgb {
   rgb(0.03, 0.26, 0.24) * (strength + contour * 0.13)
 }
 
+// The underside of the surface catches the light.
+pub fn sheen(above_surface: F32) -> Rgb {
+  rgb(0.45, 0.7, 0.75) * spot(above_surface, 0.2) + rgb(0.02, 0.1, 0.12) * spot(above_surface, 1.2)
+}
+
 // Water goes from a deep blue when it's cold to turquoise at the boil.
 fn tint(degrees: F32) -> Rgb {
   cool = rgb(0.004, 0.015, 0.13).mix(rgb(0.006, 0.06, 0.22), smoothstep(25, 82, degrees))
@@ -66,9 +71,9 @@ fn tint(degrees: F32) -> Rgb {
 }
 
 // A speck is drawn as a streak, which is longer where the water is quicker.
-pub fn draw_specks(edit pass: g.RenderPass, flour: [Speck], light: Light) {
+pub fn draw_specks(edit pass: g.RenderPass, kettle: Kettle, light: Light) {
   pass.draw_quads(
-    gpu.Buffer.of(flour),
+    gpu.Buffer.of(kettle.flour.filter(speck => speck.at.y < kettle.top.height_at(speck.at.x))),
     :add,
     speck => Quad.stroke(speck.at, tail_of(speck), 0.3),
     (pixel, speck) => speck_color(speck, pixel.position_2d(), light),

@@ -9,8 +9,9 @@ import ./light { Light }
 import ./pot { floor_thickness, middle }
 import ./shapes { rounded_box }
 
-// What the shaders know of one column. `film` is the thickness of the steam on it.
-pub data Strip { temperature: F32, film: F32, finish: Finish }
+// What the shaders know of one column. `film` is the thickness of the steam on it, and `surface` is
+// the height of the water.
+pub data Strip { temperature: F32, surface: F32, film: F32, finish: Finish }
 
 const ridge_height: F32 = 4.2
 
@@ -20,6 +21,7 @@ const thinnest_film: F32 = 0.25
 pub fn strips(kettle: Kettle) -> List<Strip> {
   List.filled_by(columns, column => Strip {
     temperature: metal.temperature(kettle.books, column),
+    surface: kettle.top.height_at(F32(column) + 0.5),
     film: kettle.bottom.film.thickness(kettle.books, column)
       + (if kettle.bottom.film.covers(column) { thinnest_film } else { 0 }),
     finish: kettle.bottom.sites[column].finish,
@@ -37,6 +39,7 @@ pub fn blended(all: gpu.Buffer<Strip>, x: F32) -> Strip {
   own = 1 - to_left - to_right
   Strip {
     temperature: left.temperature * to_left + here.temperature * own + right.temperature * to_right,
+    surface: left.surface * to_left + here.surface * own + right.surface * to_right,
     film: left.film * to_left + here.film * own + right.film * to_right,
     finish: here.finish,
   }

@@ -10,6 +10,7 @@ import ../water
 import ./flames
 import ./light { Light, ember }
 import ./liquid { Liquid }
+import ./mist
 import ./plate { Strip }
 import ./pot
 import ./room
@@ -50,10 +51,16 @@ pub fn draw(canvas: HTMLCanvasElement, kettle: Kettle, aim: Column?) {
     strips,
   }
 
+  vapor = mist.thickness(edit frame, view, kettle.splashes)
   frame.render_to_screen(black, (edit pass) => {
     pass.camera = view
     pass.fill(pixel => backdrop.color_at(pixel.position_2d(), pixel.uv))
-    liquid.draw_specks(edit pass, kettle.flour, light)
+    liquid.draw_specks(edit pass, kettle, light)
+    mist.draw_flecks(edit pass, kettle.splashes, light)
+    pass.fill_with_alpha(
+      :alpha,
+      pixel => mist.color_at(pixel.position_2d(), light, vapor.sample(pixel.uv).r),
+    )
   })
 }
 
@@ -72,9 +79,12 @@ fn Backdrop.color_at(self, at: Vec2, uv: Vec2) -> Rgb {
 }
 
 fn Backdrop.contents(self, at: Vec2, uv: Vec2) -> Rgb {
-  if at.y > @pool.depth { return pot.lining(at) }
+  above_surface = at.y - plate.blended(@strips, at.x).surface
+  if above_surface > 6 { return pot.lining(at) }
+
   glow = plate.glow_at(at, @strips)
-  lit = @pool.color_at(at, @light) * (1 - glow.sqrt() * 0.85)
-  bubbling = steam.decode(@steam_field.sample(uv)).over(lit, @light, glow)
+  wet = @pool.color_at(at, @light) * (1 - glow.sqrt() * 0.85) + liquid.sheen(above_surface)
+  filled = pot.lining(at).mix(wet, @light.cover(above_surface))
+  bubbling = steam.decode(@steam_field.sample(uv)).over(filled, @light, glow)
   plate.with_ridges(bubbling, at, @light, @strips)
 }
