@@ -170,3 +170,18 @@ test "at the boil, the water turns turquoise, its surface heaves and vapor drift
   heights = [2.0, 10.0, 20.0, 36.0, 46.0, 54.0].map(x => surface_at(tab, x)).sorted()
   expect heights[5] > 28.5 and heights[5] - heights[2] > 0.3
 }
+
+fn is_crust(seen: TestColor) -> Bool { seen.r > 100 and seen.r > seen.b + 20 }
+
+test "a bagel floats at the surface, has a hole, and can be dragged under" {
+  set_time_limit(10m)
+  tab = open_kitchen()
+  afloat = Kettle.already_bubbling().floating[0].at.to_f64()
+  expect is_crust(color(tab, afloat.x - 3.0, 28.8)) and is_water(color(tab, 31.0, 15.0))
+
+  point(tab, afloat.x, afloat.y)
+  tab.pointer_down()
+  point(tab, 34.0, 15.0)
+  skip_ahead(tab, 1s)
+  expect is_crust(color(tab, 31.0, 15.0)) and is_water(color(tab, 34.0, 15.0))
+}

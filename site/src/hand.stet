@@ -1,6 +1,7 @@
-// What the cook's hand does to the kettle. Near the floor it works the metal, and higher up it
-// stirs.
+// What the cook's hand does to the kettle. It works the metal, picks up a bagel or stirs the water,
+// depending on where it's pressed.
 import shading { Vec2 }
+import ./bagels
 import ./cells { Column, columns }
 import ./finish { Finish }
 import ./kettle { Kettle }
@@ -16,7 +17,7 @@ pub table Tool | label: Str | leaves: Finish | gap: Size {
 // The last two are for the keyboard, which moves the aim along the floor.
 pub type Gesture = press(Vec2) | move(Vec2) | release | shift_aim(Int) | mark
 
-type Grip = nothing | tool | spoon
+type Grip = nothing | tool | spoon | bagel(Int)
 
 // `aim` is the column that the tool is over.
 pub type Hand { pub readonly aim: Column? = none, at: Vec2 = Vec2.zero(), grip: Grip = :nothing }
@@ -27,7 +28,7 @@ pub fn Hand.make(edit self, gesture: Gesture, tool: Tool, edit kettle: Kettle) {
   match gesture {
     :press(at) => @press(at, tool, edit kettle)
     :move(to) => @move(to, tool, edit kettle)
-    :release => @grip = :nothing
+    :release => @let_go(edit kettle)
     :shift_aim(by) =>
       @aim = ((@aim else columns / 2) + by.clamp(-columns, columns)).clamp(0, columns - 1)
     :mark => @mark(tool, edit kettle)
@@ -35,9 +36,24 @@ pub fn Hand.make(edit self, gesture: Gesture, tool: Tool, edit kettle: Kettle) {
 }
 
 fn Hand.press(edit self, at: Vec2, tool: Tool, edit kettle: Kettle) {
+  // A second finger may land before the first has lifted.
+  @let_go(edit kettle)
   (@at, @aim) = (at, aim_from(at))
-  @grip = if @aim is none { :spoon } else { :tool }
-  @mark(tool, edit kettle)
+  touched = kettle.floating.find_where(bagel => (bagel.at - at).length() < bagels.radius)
+  if @aim is not none {
+    @grip = :tool
+    @mark(tool, edit kettle)
+  } else if touched is some(index) {
+    @grip = :bagel(index)
+    kettle.floating[index].held_at = at
+  } else {
+    @grip = :spoon
+  }
+}
+
+fn Hand.let_go(edit self, edit kettle: Kettle) {
+  if @grip is :bagel(index) { kettle.floating[index].held_at = none }
+  @grip = :nothing
 }
 
 fn Hand.mark(self, tool: Tool, edit kettle: Kettle) {
@@ -49,6 +65,7 @@ fn Hand.move(edit self, to: Vec2, tool: Tool, edit kettle: Kettle) {
     :nothing => @aim = aim_from(to)
     :tool => @drag_tool(water.column_at(to.x), tool, edit kettle)
     :spoon => kettle.stir(@at, to)
+    :bagel(index) => kettle.floating[index].held_at = to
   }
 
   @at = to

@@ -35,3 +35,15 @@ test "a drag through the water stirs it, and marks nothing" {
   for _ in 0..5 { kettle.step() }
   expect kettle.currents.flow_at(vec2(25, 15), 28).x > 3 and marked(kettle, :ridged).is_empty()
 }
+
+test "a bagel can be held under, and comes up when it's let go or another finger lands" {
+  ending = each(Gesture.release, Gesture.press(vec2(5, 15)))
+  dunk: List<Gesture> = [:press(vec2(28, 28)), :move(vec2(30, 12))]
+  var held = after(:scratch, dunk), freed = after(:scratch, dunk + [ending])
+  for _ in 0..180 {
+    held.step()
+    freed.step()
+  }
+
+  expect (held.floating[1].at - vec2(30, 12)).length() < 0.1 and freed.floating[1].at.y > 26
+}

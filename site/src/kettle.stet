@@ -1,6 +1,7 @@
 // The whole kettle, and the order in which its parts move. Nothing here needs a GPU.
 import random { Rng }
-import shading { Vec2 }
+import shading { Vec2, vec2 }
+import ./bagels { Bagel }
 import ./bubbles { Swarm }
 import ./convection
 import ./currents { Currents }
@@ -23,6 +24,7 @@ pub type Kettle {
   pub readonly books: Ledger,
   pub readonly currents: Currents = Currents(),
   pub bottom: Floor,
+  pub floating: List<Bagel>,
   pub readonly swarm: Swarm = Swarm(),
   pub readonly top: Surface,
   pub readonly splashes: Spray = Spray(),
@@ -39,7 +41,13 @@ pub fn Kettle.new(water_degrees: F32 = 72) -> Kettle {
   var bottom = Floor()
   for column in first_scratches { bottom.refinish(column, :scratched) }
   depth = water.depth(books)
-  Kettle { books, bottom, top: Surface(depth), flour: specks.scatter(depth) }
+  Kettle {
+    books,
+    bottom,
+    floating: bagels.batch(depth),
+    top: Surface(depth),
+    flour: specks.scatter(depth),
+  }
 }
 
 // One that has been on the stove for a while, so that nobody has to wait for the first bubbles.
@@ -58,6 +66,7 @@ pub fn Kettle.step(edit self) {
   convection.step(edit @books, edit @currents)
   specks.step(edit @flour, @currents, water.depth(@books), @steps)
   @top.step(water.depth(@books) + bubbles.area_of(@books.steam.sum()) / water.width * swelling)
+  @move_bagels()
   @splashes.step(@books.vapor, @top, edit @rng)
 }
 
@@ -66,8 +75,19 @@ fn Kettle.move_bubbles(edit self) {
     @splashes.mark(ending, edit @rng)
     if ending.fate == :burst {
       @top.toss(ending.at.x, ending.radius + 0.8, min(ending.radius, 2) * 5.5)
+      for edit bagel in @floating { bagel.jostle(ending) }
     }
   }
+}
+
+fn Kettle.move_bagels(edit self) {
+  depth = water.depth(@books)
+  for edit bagel in @floating {
+    under = vec2(bagel.at.x, min(bagel.at.y, depth - 2))
+    bagel.float(edit @top, @currents.flow_at(under, depth))
+  }
+
+  bagels.bump(edit @floating)
 }
 
 // Draws a spoon through whatever water lies between two places.

@@ -7,6 +7,7 @@ import ../cells { Column }
 import ../heat { step_seconds }
 import ../kettle { Kettle }
 import ../water
+import ./dough
 import ./flames
 import ./light { Light, ember }
 import ./liquid { Liquid }
@@ -56,6 +57,7 @@ pub fn draw(canvas: HTMLCanvasElement, kettle: Kettle, aim: Column?) {
     pass.camera = view
     pass.fill(pixel => backdrop.color_at(pixel.position_2d(), pixel.uv))
     liquid.draw_specks(edit pass, kettle, light)
+    dough.draw_bagels(edit pass, kettle.floating, light, backdrop.strips)
     mist.draw_flecks(edit pass, kettle.splashes, light)
     pass.fill_with_alpha(
       :alpha,
