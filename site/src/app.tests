@@ -185,3 +185,18 @@ test "a bagel floats at the surface, has a hole, and can be dragged under" {
   skip_ahead(tab, 1s)
   expect is_crust(color(tab, 31.0, 15.0)) and is_water(color(tab, 34.0, 15.0))
 }
+
+test "the brass tap pours a stream and raises the water, and starting over lowers it again" {
+  set_time_limit(10m)
+  tab = open_kitchen()
+  expect color(tab, 48.0, 51.3).r > 150 and is_dark(color(tab, 41.0, 44.0))
+  tab.click("Pour")
+  skip_ahead(tab, 500ms)
+  expect is_water(color(tab, 41.0, 44.0))
+  skip_ahead(tab, 5s)
+  expect is_dark(color(tab, 41.0, 44.0)) and is_water(color(tab, 0.3, 29.3))
+
+  tab.click("Start over")
+  skip_ahead(tab, 100ms)
+  expect is_dark(color(tab, 0.3, 29.3))
+}

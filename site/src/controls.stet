@@ -8,6 +8,7 @@ import ./metal { Flame }
 pub var tool = Tool.scratch
 var flame: Flame = first_flame
 var gestures: List<Gesture> = []
+var wants_new_kettle = false
 var listener = shortcuts.Listener()
 
 type Action = pick(Tool) | turn_flame(Int) | gesture(Gesture)
@@ -21,6 +22,7 @@ const commands: List<shortcuts.Command<Action>> = [
   shortcuts.Command { id: :gesture(:shift_aim(-1)), label: "Move the tool left", keys: "a" },
   shortcuts.Command { id: :gesture(:shift_aim(1)), label: "Move the tool right", keys: "d" },
   shortcuts.Command { id: :gesture(:mark), label: "Use the tool", keys: "s" },
+  shortcuts.Command { id: :gesture(:open_tap), label: "Pour cold water", keys: "p" },
 ]
 
 pub fn make(gesture: Gesture) { @gestures.push(gesture) }
@@ -34,8 +36,15 @@ pub fn press_key(event: KeyEvent) {
   }
 }
 
+fn start_over() {
+  @wants_new_kettle = true
+  @flame = first_flame
+  @tool = :scratch
+}
+
 // Passes on all that has been asked since the last frame.
 pub fn apply(edit hand: Hand, edit kettle: Kettle) {
+  if replace(edit @wants_new_kettle, false) { (hand, kettle) = (Hand(), Kettle.already_bubbling()) }
   kettle.flame = @flame
   for gesture in replace(edit @gestures, []) { hand.make(gesture, @tool, edit kettle) }
 }
@@ -52,5 +61,9 @@ pub view Toolbar() {
         <button aria-pressed={@tool == choice} on.click={@tool = choice}>{choice.label}</button>
       }
     </div>
+    <button on.click={make(:open_tap)}><Icon name={icons.droplet}/>"Pour"</button>
+    <button class="ghost" on.click={start_over()}>
+      <Icon name={icons.rotate_ccw}/>"Start over"
+    </button>
   </div>
 }

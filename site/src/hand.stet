@@ -5,6 +5,7 @@ import ./bagels
 import ./cells { Column, columns }
 import ./finish { Finish }
 import ./kettle { Kettle }
+import ./tap
 import ./water
 
 // As a tool is dragged, it leaves a `gap` of this many columns between its marks.
@@ -15,7 +16,7 @@ pub table Tool | label: Str | leaves: Finish | gap: Size {
 }
 
 // The last two are for the keyboard, which moves the aim along the floor.
-pub type Gesture = press(Vec2) | move(Vec2) | release | shift_aim(Int) | mark
+pub type Gesture = press(Vec2) | move(Vec2) | release | open_tap | shift_aim(Int) | mark
 
 type Grip = nothing | tool | spoon | bagel(Int)
 
@@ -29,6 +30,7 @@ pub fn Hand.make(edit self, gesture: Gesture, tool: Tool, edit kettle: Kettle) {
     :press(at) => @press(at, tool, edit kettle)
     :move(to) => @move(to, tool, edit kettle)
     :release => @let_go(edit kettle)
+    :open_tap => kettle.cold_tap.open()
     :shift_aim(by) =>
       @aim = ((@aim else columns / 2) + by.clamp(-columns, columns)).clamp(0, columns - 1)
     :mark => @mark(tool, edit kettle)
@@ -46,6 +48,8 @@ fn Hand.press(edit self, at: Vec2, tool: Tool, edit kettle: Kettle) {
   } else if touched is some(index) {
     @grip = :bagel(index)
     kettle.floating[index].held_at = at
+  } else if is_on_tap(at) {
+    kettle.cold_tap.open()
   } else {
     @grip = :spoon
   }
@@ -86,4 +90,8 @@ fn Hand.drag_tool(edit self, end: Column, tool: Tool, edit kettle: Kettle) {
 
 fn aim_from(at: Vec2) -> Column? {
   if -3 < at.x < water.width + 3 and -8 < at.y < 6 { water.column_at(at.x) } else { none }
+}
+
+fn is_on_tap(at: Vec2) -> Bool {
+  -2 < at.x - tap.nozzle.x < 17 and 0 < at.y - tap.nozzle.y < 10
 }

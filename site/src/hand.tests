@@ -26,6 +26,12 @@ test "polishing takes out every mark that it passes" {
   expect marked(after(:polish, [:press(vec2(0, 0)), :move(vec2(30, 0))]), :scratched) == [43]
 }
 
+test "a press on the tap opens it" {
+  var kettle = after(:scratch, [:press(vec2(54, 51))])
+  kettle.step()
+  expect kettle.books.poured > water.full
+}
+
 test "the keyboard aims from the middle" {
   expect marked(after(:ridge, [:shift_aim(-2), :mark, :shift_aim(99), :mark]), :ridged) == [26, 55]
 }

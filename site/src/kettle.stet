@@ -11,6 +11,7 @@ import ./metal { Flame }
 import ./specks { Speck }
 import ./spray { Spray }
 import ./surface { Surface }
+import ./tap { Tap }
 import ./water
 
 pub const first_flame = 25
@@ -23,6 +24,7 @@ pub type Kettle {
   pub flame: Flame = first_flame,
   pub readonly books: Ledger,
   pub readonly currents: Currents = Currents(),
+  pub cold_tap: Tap = Tap(),
   pub bottom: Floor,
   pub floating: List<Bagel>,
   pub readonly swarm: Swarm = Swarm(),
@@ -59,6 +61,8 @@ pub fn Kettle.already_bubbling() -> Kettle {
 
 pub fn Kettle.step(edit self) {
   @steps += 1
+  @cold_tap.step(edit @books, edit @currents)
+  @top.toss(tap.nozzle.x, 1.5, @cold_tap.stream * F32(@rng.float()) * -2)
   metal.step(edit @books, @flame)
   @bottom.step(edit @books, edit @swarm, edit @rng)
   @move_bubbles()

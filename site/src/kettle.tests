@@ -1,4 +1,6 @@
-pub fn run_for(edit kettle: Kettle, seconds: Int) {
+import ./hand { Hand, Tool }
+
+fn run_for(edit kettle: Kettle, seconds: Int) {
   for _ in 0..seconds * 60 { kettle.step() }
 }
 
@@ -32,4 +34,48 @@ test "early bubbles die in the cool water, and later ones reach the top" {
   run_for(edit kettle, 40)
   expect highest_bubble(kettle) > water.depth(kettle.books) - 2
   expect 99 < water.mean_temperature(kettle.books) < 103
+}
+
+// All of the ledger's steam is somewhere that's drawn, and nothing has run away.
+fn expect_sound(kettle: Kettle) {
+  books = kettle.books
+  afloat = kettle.swarm.bubbles.sum(bubble => books.steam[bubble.pocket])
+  expect books.water + books.steam[..56].sum() + afloat + books.vapor == books.poured
+  expect 18.5 < water.depth(books) < 30.5
+  expect water.temperatures(books).all(degrees => degrees < 160)
+  expect metal.mean_temperature(books) < 800
+  expect kettle.swarm.bubbles.all(bubble => 0 <= bubble.at.x <= 56 and 0 <= bubble.at.y < 42)
+  expect kettle.floating.all(bagel => 0 < bagel.at.x < 56 and 0 < bagel.at.y < 42)
+}
+
+test "the tap keeps the fiercest boil from running dry for five minutes" {
+  set_time_limit(5m)
+  var kettle = Kettle()
+  kettle.flame = 100
+  for column in 0..56 {
+    kettle.bottom.refinish(column, if column % 6 == 1 { :ridged } else { :scratched })
+  }
+
+  for _ in 0..300 {
+    run_for(edit kettle, 1)
+    expect_sound(kettle)
+  }
+
+  expect kettle.books.vapor > water.full
+}
+
+data Meddling { flame: Flame, tool: Tool, from: (u8, u8), to: (i8, i8) }
+type Session = List<Meddling> where it.size <= 5
+
+test "no meddling upsets the kettle" (session: Session) {
+  set_time_limit(5m)
+  var kettle = Kettle(water_degrees: 98), cook = Hand()
+  for meddling in session {
+    kettle.flame = meddling.flame
+    from = vec2(F32(meddling.from.0 % 64), F32(meddling.from.1 % 64))
+    cook.make(:press(from), meddling.tool, edit kettle)
+    cook.make(:move(vec2(F32(meddling.to.0), F32(meddling.to.1))), meddling.tool, edit kettle)
+    run_for(edit kettle, 1)
+    expect_sound(kettle)
+  }
 }

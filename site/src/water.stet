@@ -7,7 +7,7 @@ import ./ledger { Ledger, gram, heat_of_steam }
 
 pub const width = F32(cells.columns)
 
-// A full kettle has a gram in each cell, and its cells are square.
+// The kettle starts with a gram in each cell, which makes the cells square.
 pub const full = cells.water_count * gram
 
 pub fn depth(books: Ledger) -> F32 { F32(books.water) / F32(cells.columns * gram) }

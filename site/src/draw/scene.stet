@@ -8,6 +8,7 @@ import ../heat { step_seconds }
 import ../kettle { Kettle }
 import ../water
 import ./dough
+import ./faucet
 import ./flames
 import ./light { Light, ember }
 import ./liquid { Liquid }
@@ -29,6 +30,7 @@ pub fn camera(aspect: F32) -> Camera2d {
 data Backdrop {
   light: Light,
   aim: F32?,
+  stream: F32,
   pool: Liquid,
   strips: gpu.Buffer<Strip>,
   steam_field: g.Texture,
@@ -47,6 +49,7 @@ pub fn draw(canvas: HTMLCanvasElement, kettle: Kettle, aim: Column?) {
   backdrop = Backdrop {
     light,
     aim: aim.map(column => F32(column) + 0.5),
+    stream: kettle.cold_tap.stream,
     pool: Liquid(edit frame, kettle),
     steam_field: steam.field(edit frame, view, kettle, strips),
     strips,
@@ -67,7 +70,7 @@ pub fn draw(canvas: HTMLCanvasElement, kettle: Kettle, aim: Column?) {
 }
 
 fn Backdrop.color_at(self, at: Vec2, uv: Vec2) -> Rgb {
-  behind = if pot.hollow(at) < 0.3 and at.y < pot.rim {
+  var color = if pot.hollow(at) < 0.3 and at.y < pot.rim {
     @contents(at, uv)
   } else {
     room.color_at(at, @light)
@@ -75,9 +78,12 @@ fn Backdrop.color_at(self, at: Vec2, uv: Vec2) -> Rgb {
       + ember * (plate.glow_at(at, @strips) * 0.2)
   }
 
-  walled = pot.with_walls(pot.with_fittings(behind, at, @light), at, @light)
-  floored = plate.with_floor(walled, at, @light, @strips)
-  if @aim is some(x) { plate.with_aim(floored, at, @light, x) } else { floored }
+  color = pot.with_fittings(color, at, @light)
+  color = pot.with_walls(color, at, @light)
+  color = plate.with_floor(color, at, @light, @strips)
+  color = faucet.with_stream(color, at, @light, @stream, plate.blended(@strips, at.x).surface)
+  color = faucet.with_tap(color, at, @light, @stream)
+  if @aim is some(x) { plate.with_aim(color, at, @light, x) } else { color }
 }
 
 fn Backdrop.contents(self, at: Vec2, uv: Vec2) -> Rgb {
