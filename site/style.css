@@ -6,7 +6,7 @@ html, body { height: 100%; margin: 0; background: #0b1113; }
 
 .kitchen {
   display: grid;
-  grid-template: "stage" minmax(0, 1fr) "toolbar" auto / minmax(0, 1fr);
+  grid-template: "stage panel" minmax(0, 1fr) "toolbar panel" auto / minmax(0, 1fr) min(21rem, 36vw);
   height: 100dvh;
 }
 
@@ -29,3 +29,45 @@ html, body { height: 100%; margin: 0; background: #0b1113; }
 .flame svg { color: var(--primary-text); font-size: 1.3rem; }
 .flame input { flex: 1; }
 .flame output { width: 2.6rem; font-variant-numeric: tabular-nums; }
+
+.panel {
+  grid-area: panel;
+  display: flex;
+  flex-direction: column;
+  gap: 1.2rem;
+  padding: 1.4rem 1.5rem;
+  overflow-y: auto;
+  border-left: 1px solid #1d282b;
+  background: #0b1113;
+  font-variant-numeric: tabular-nums;
+}
+
+.panel :is(h1, h2, h3, p, dl, dd) { margin: 0; }
+.panel :is(h1, h3) { color: #93a5a8; font-size: 0.72rem; font-weight: 600; letter-spacing: 0.1em; text-transform: uppercase; }
+.panel section { display: grid; gap: 0.55rem; }
+.panel dt { color: #93a5a8; font-weight: 400; }
+
+.story { display: grid; gap: 0.5rem; align-content: start; min-height: 8.6rem; }
+.story h2 { color: #f6e9d8; font: 1.8rem/1.15 Georgia, "Times New Roman", serif; }
+.story .advice { color: #f0a468; }
+
+.figures { display: grid; grid-template-columns: repeat(3, 1fr); gap: 0; }
+.figures dt { font-size: 0.8rem; }
+.figures dd { font-size: 1.3rem; }
+
+.water { --swatch: #2a9db8; }
+.steam { --swatch: #fff; }
+.vapor { --swatch: #77838a; }
+.shares { display: flex; gap: 1px; height: 0.5rem; }
+.shares span { min-width: 1px; background: var(--swatch); }
+
+.books { display: grid; grid-template-columns: 1fr; gap: 0.15rem; }
+.books div { display: flex; justify-content: space-between; }
+.books dt::before { content: ""; display: inline-block; width: 0.5rem; height: 0.5rem; margin-right: 0.5rem; border-radius: 50%; background: var(--swatch); }
+.books .total { padding-top: 0.2rem; border-top: 1px solid #2a383c; font-weight: 600; }
+
+/* A tall window has the panel under the kettle. */
+@media (max-aspect-ratio: 1/1) {
+  .kitchen { grid-template: "stage" min(88vw, 62dvh) "toolbar" auto "panel" 1fr / minmax(0, 1fr); height: auto; min-height: 100dvh; }
+  .panel { border-left: 0; border-top: 1px solid #1d282b; }
+}

@@ -5,10 +5,13 @@ import graphics
 import shading { Vec2, vec2 }
 import ./controls { Toolbar }
 import ./draw/scene
+import ./gauges { Gauges }
 import ./hand { Hand }
 import ./heat { step_seconds }
 import ./kettle { Kettle }
+import ./panel { Panel }
 
+var screen: HTMLCanvasElement? = none
 var has_gpu: Bool? = none
 
 // A browser may take its GPU away, as after a long sleep, and then have none for a while.
@@ -24,8 +27,13 @@ task find_gpu {
   }
 }
 
-fn play(canvas: HTMLCanvasElement) {
+// The kettle is all on the CPU, so it boils on while the GPU is away.
+task play {
+  run while @screen is some(canvas)
+  restart on controls.restarts
+
   var kettle = Kettle.already_bubbling(), hand = Hand()
+  var dials = Gauges(kettle)
   var last_frame = await Window.next_frame(), unspent = step_seconds / 4.0
   loop {
     now = await Window.next_frame()
@@ -36,6 +44,7 @@ fn play(canvas: HTMLCanvasElement) {
     controls.apply(edit hand, edit kettle)
     while unspent >= step_seconds {
       kettle.step()
+      if dials.read(kettle) is some(reading) { panel.show(reading) }
       unspent -= step_seconds
     }
 
@@ -59,7 +68,7 @@ view Page() {
       <canvas
         role="img"
         aria-label="A copper kettle on a gas flame, cut away to show the water inside."
-        on.mount={await play(element)}
+        on.mount={@screen = element}
         on.pointerdown={controls.make(:press(place_of(event)))}
         on.pointermove={controls.make(:move(place_of(event)))}
         on.pointerup={controls.make(:release)}
@@ -68,5 +77,6 @@ view Page() {
       if @has_gpu == false { <p class="alert warning">"This page needs WebGPU."</p> }
     </div>
     <Toolbar/>
+    <Panel/>
   </main>
 }

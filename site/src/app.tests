@@ -200,3 +200,28 @@ test "the brass tap pours a stream and raises the water, and starting over lower
   skip_ahead(tab, 100ms)
   expect is_dark(color(tab, 0.3, 29.3))
 }
+
+// The numbers that are shown, without their units.
+fn numbers(tab: BrowserTab, selector: Str) -> List<F64> {
+  tab.texts(css(selector))
+    .map(text => text.cut(' ').0.replace(",", "").to_float() else panic("not a number"))
+}
+
+test "the panel names the boil, gives its temperatures, and accounts for the water" {
+  set_time_limit(10m)
+  tab = open_tab("/")
+  tab.set_frame_rate(10)
+  wait(500ms)
+  expect tab.texts(css("h2")) == ["Shy bubbles"]
+    and tab.is_visible("Drag along the copper floor to scratch it.")
+  figures = numbers(tab, ".figures dd")
+  expect 74 <= figures[0] <= 77 and 105 < figures[1] < 122 and 4.2 < figures[2] < 5.2
+
+  tab.type("Flame", "60")
+  wait(25s)
+  expect tab.texts(css("h2")) == ["A rolling boil"]
+  expect tab.texts(css(".books dt")) == ["Water", "Steam", "Escaped vapor", "Poured"]
+  books = numbers(tab, ".books dd")
+  expect books[3] == 1568 and (books[0] + books[1] + books[2] - 1568).abs() < 0.001
+  expect 2 < books[1] < 15 and 20 < books[2] < 80
+}

@@ -8,7 +8,7 @@ import ./metal { Flame }
 pub var tool = Tool.scratch
 var flame: Flame = first_flame
 var gestures: List<Gesture> = []
-var wants_new_kettle = false
+pub var restarts = 0
 var listener = shortcuts.Listener()
 
 type Action = pick(Tool) | turn_flame(Int) | gesture(Gesture)
@@ -37,14 +37,14 @@ pub fn press_key(event: KeyEvent) {
 }
 
 fn start_over() {
-  @wants_new_kettle = true
+  @restarts += 1
+  @gestures = []
   @flame = first_flame
   @tool = :scratch
 }
 
 // Passes on all that has been asked since the last frame.
 pub fn apply(edit hand: Hand, edit kettle: Kettle) {
-  if replace(edit @wants_new_kettle, false) { (hand, kettle) = (Hand(), Kettle.already_bubbling()) }
   kettle.flame = @flame
   for gesture in replace(edit @gestures, []) { hand.make(gesture, @tool, edit kettle) }
 }

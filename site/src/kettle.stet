@@ -20,6 +20,9 @@ pub const first_scratches = [11, 25, 43]
 // The share of the bubbles' area by which they lift the surface.
 const swelling: F32 = 0.25
 
+// Running totals, for the gauges. `delivered` is the heat that has left the top of the floor.
+pub data Tally { collapses: Int = 0, bursts: Int = 0, delivered: Int = 0 }
+
 pub type Kettle {
   pub flame: Flame = first_flame,
   pub readonly books: Ledger,
@@ -31,6 +34,7 @@ pub type Kettle {
   pub readonly top: Surface,
   pub readonly splashes: Spray = Spray(),
   pub readonly flour: List<Speck>,
+  pub readonly tally: Tally = Tally {},
   pub readonly steps: Int = 0,
   rng: Rng = random.new(1),
 }
@@ -64,7 +68,7 @@ pub fn Kettle.step(edit self) {
   @cold_tap.step(edit @books, edit @currents)
   @top.toss(tap.nozzle.x, 1.5, @cold_tap.stream * F32(@rng.float()) * -2)
   metal.step(edit @books, @flame)
-  @bottom.step(edit @books, edit @swarm, edit @rng)
+  @boil()
   @move_bubbles()
   water.evaporate(edit @books)
   convection.step(edit @books, edit @currents)
@@ -74,10 +78,19 @@ pub fn Kettle.step(edit self) {
   @splashes.step(@books.vapor, @top, edit @rng)
 }
 
+fn Kettle.boil(edit self) {
+  before = metal.total_heat(@books)
+  @bottom.step(edit @books, edit @swarm, edit @rng)
+  @tally.delivered += before - metal.total_heat(@books)
+}
+
 fn Kettle.move_bubbles(edit self) {
   for ending in @swarm.step(edit @books, edit @currents, @top, edit @rng) {
     @splashes.mark(ending, edit @rng)
-    if ending.fate == :burst {
+    if ending.fate == :collapsed {
+      @tally.collapses += 1
+    } else {
+      @tally.bursts += 1
       @top.toss(ending.at.x, ending.radius + 0.8, min(ending.radius, 2) * 5.5)
       for edit bagel in @floating { bagel.jostle(ending) }
     }

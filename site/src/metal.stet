@@ -38,6 +38,8 @@ pub fn mean_temperature(books: Ledger) -> F32 {
   sum / F32(columns)
 }
 
+pub fn total_heat(books: Ledger) -> Int { books.heat[cells.metal(0)..].sum() }
+
 pub fn preheat(edit books: Ledger, degrees: F32) {
   for column in 0..columns {
     books.warm(cells.metal(column), heat.of((degrees - tap_temperature) * capacity))
