@@ -4,6 +4,7 @@ import gpu
 import graphics
 import shading { Vec2, vec2 }
 import ./controls { Toolbar }
+import ./curve
 import ./draw/scene
 import ./gauges { Gauges }
 import ./hand { Hand }
@@ -32,6 +33,7 @@ task play {
   run while @screen is some(canvas)
   restart on controls.restarts
 
+  curve.clear()
   var kettle = Kettle.already_bubbling(), hand = Hand()
   var dials = Gauges(kettle)
   var last_frame = await Window.next_frame(), unspent = step_seconds / 4.0

@@ -225,3 +225,34 @@ test "the panel names the boil, gives its temperatures, and accounts for the wat
   expect books[3] == 1568 and (books[0] + books[1] + books[2] - 1568).abs() < 0.001
   expect 2 < books[1] < 15 and 20 < books[2] < 80
 }
+
+fn dot_on_curve(tab: BrowserTab, axis: Str) -> F64 {
+  tab.attribute(css(".curve .now"), axis)?.to_float() else panic("there's no dot")
+}
+
+test "the curve ends up far right and low under a film, and starting over wipes it" {
+  set_time_limit(10m)
+  tab = open_tab("/")
+  tab.set_frame_rate(10)
+  tab.type("Flame", "100")
+  wait(25s)
+
+  // 700 degrees is at x = 271, and 4 kilowatts is at y = 111.
+  expect tab.texts(css("h2")) == ["A blanket of steam"] and tab.count(css(".past")) > 20
+  expect 268 < dot_on_curve(tab, "cx") < 278 and 106 < dot_on_curve(tab, "cy") < 114
+
+  tab.click("Start over")
+  wait(1s)
+  expect tab.count(css(".past")) < 5 and tab.value("Flame") == "25"
+}
+
+test "the picture comes back after the GPU is lost, and fits a phone" {
+  set_time_limit(10m)
+  tab = open_kitchen()
+  tab.resize(390, 800)
+  touch(tab, 34.5, 1.0)
+  tab.lose_gpu(missing_for: 1s)
+  skip_ahead(tab, 5s)
+  expect is_water(color(tab, 2.0, 20.0)) and not is_copper(color(tab, 34.5, -0.3))
+  expect not tab.overflows_horizontally(css("html"))
+}

@@ -1,9 +1,13 @@
 // The panel beside the kettle, which says what's happening in it and why.
+import ./curve { Curve }
 import ./gauges { Balance, Reading, Stage }
 
 var latest: Reading? = none
 
-pub fn show(reading: Reading) { @latest = reading }
+pub fn show(reading: Reading) {
+  @latest = reading
+  curve.plot(reading)
+}
 
 table title(stage: Stage) -> Str {
   :still   => "Still water"
@@ -49,6 +53,7 @@ pub view Panel() {
         <div><dt>"Floor"</dt><dd>"{reading.floor_degrees.to_fixed(0)} °C"</dd></div>
         <div><dt>"Heat passed"</dt><dd>"{(max(reading.watts, 0) / 1000).to_fixed(1)} kW"</dd></div>
       </dl>
+      <Curve/>
       <Books balance={reading.balance}/>
     }
   </aside>
