@@ -67,7 +67,7 @@ html, body { height: 100%; margin: 0; background: #0b1113; }
 .shares span { min-width: 1px; background: var(--swatch); }
 
 .books { display: grid; grid-template-columns: 1fr; gap: 0.15rem; }
-.books div { display: flex; justify-content: space-between; }
+.books div { display: flex; align-items: baseline; justify-content: space-between; }
 .books dt::before { content: ""; display: inline-block; width: 0.5rem; height: 0.5rem; margin-right: 0.5rem; border-radius: 50%; background: var(--swatch); }
 .books .total { padding-top: 0.2rem; border-top: 1px solid #2a383c; font-weight: 600; }
 

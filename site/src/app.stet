@@ -78,7 +78,7 @@ view Page() {
       ></canvas>
       if @has_gpu == false { <p class="alert warning">"This page needs WebGPU."</p> }
     </div>
-    <Toolbar/>
+    <Toolbar is_full={panel.is_full}/>
     <Panel/>
   </main>
 }

@@ -256,3 +256,13 @@ test "the picture comes back after the GPU is lost, and fits a phone" {
   expect is_water(color(tab, 2.0, 20.0)) and not is_copper(color(tab, 34.5, -0.3))
   expect not tab.overflows_horizontally(css("html"))
 }
+
+test "Pour is disabled once the kettle is full to the brim" {
+  set_time_limit(10m)
+  tab = open_tab("/")
+  tab.set_frame_rate(10)
+  expect not tab.is_disabled("Pour")
+  tab.press("p")
+  wait(2s)
+  expect tab.is_disabled("Pour")
+}

@@ -49,7 +49,7 @@ pub fn apply(edit hand: Hand, edit kettle: Kettle) {
   for gesture in replace(edit @gestures, []) { hand.make(gesture, @tool, edit kettle) }
 }
 
-pub view Toolbar() {
+pub view Toolbar(is_full: Bool) {
   <div class="toolbar">
     <label class="flame">
       <Icon name={icons.flame}/>
@@ -61,9 +61,17 @@ pub view Toolbar() {
         <button aria-pressed={@tool == choice} on.click={@tool = choice}>{choice.label}</button>
       }
     </div>
-    <button on.click={make(:open_tap)}><Icon name={icons.droplet}/>"Pour"</button>
+    <button disabled={is_full} on.click={make(:open_tap)}>
+      <Icon name={icons.droplet}/>"Pour"
+    </button>
     <button class="ghost" on.click={start_over()}>
       <Icon name={icons.rotate_ccw}/>"Start over"
     </button>
   </div>
+}
+
+pub view Keys() {
+  <details class="wide-only">
+    <summary>"Keys"</summary><shortcuts.Sheet commands={commands}/>
+  </details>
 }

@@ -5,6 +5,7 @@ import ./heat { step_seconds }
 import ./kettle { Kettle, Tally }
 import ./ledger { Ledger, gram }
 import ./metal
+import ./tap
 import ./water
 
 const steps_between_readings = 15
@@ -26,11 +27,13 @@ pub data Reading {
   floor_degrees: F32,
   watts: F32,
   balance: Balance,
+  is_full: Bool,
 }
 
 // `collapses` and `bursts` are for each second. Like `watts`, they're smoothed over a few readings.
 pub type Gauges {
   last: Tally,
+  last_step: Int,
   collapses: F32 = 0,
   bursts: F32 = 0,
   watts: F32? = none,
@@ -38,16 +41,19 @@ pub type Gauges {
   doubts: Int = 0,
 }
 
-pub fn Gauges.new(kettle: Kettle) -> Gauges { Gauges { last: kettle.tally } }
+pub fn Gauges.new(kettle: Kettle) -> Gauges {
+  Gauges { last: kettle.tally, last_step: kettle.steps }
+}
 
-// Call this after each step. It gives a reading four times a second.
+// Call this after each step. It gives a reading the first time, and then four times a second.
 pub fn Gauges.read(edit self, kettle: Kettle) -> Reading? {
-  if kettle.steps % steps_between_readings != 0 { return none }
+  if @watts is not none and kettle.steps - @last_step < steps_between_readings { return none }
 
+  seconds = F32(kettle.steps - replace(edit @last_step, kettle.steps)) * step_seconds
   (last, now) = (replace(edit @last, kettle.tally), kettle.tally)
-  @collapses = mix(@collapses, each_second(now.collapses - last.collapses), 0.35)
-  @bursts = mix(@bursts, each_second(now.bursts - last.bursts), 0.35)
-  latest = each_second(now.delivered - last.delivered) / F32(gram) * joules_in_a_calorie
+  @collapses = mix(@collapses, F32(now.collapses - last.collapses) / seconds, 0.35)
+  @bursts = mix(@bursts, F32(now.bursts - last.bursts) / seconds, 0.35)
+  latest = F32(now.delivered - last.delivered) / seconds / F32(gram) * joules_in_a_calorie
   watts = mix(@watts else latest, latest, 0.5)
   @watts = watts
   @settle_on(@stage_of(kettle, watts))
@@ -58,10 +64,9 @@ pub fn Gauges.read(edit self, kettle: Kettle) -> Reading? {
     floor_degrees: metal.mean_temperature(kettle.books),
     watts,
     balance: balance_of(kettle.books),
+    is_full: kettle.books.water >= tap.brim,
   }
 }
-
-fn each_second(change: Int) -> F32 { F32(change) / (F32(steps_between_readings) * step_seconds) }
 
 fn Gauges.stage_of(self, kettle: Kettle, watts: F32) -> Stage {
   covered = kettle.bottom.film.width()

@@ -1,8 +1,10 @@
 // The panel beside the kettle, which says what's happening in it and why.
+import ./controls { Keys }
 import ./curve { Curve }
 import ./gauges { Balance, Reading, Stage }
 
 var latest: Reading? = none
+pub live is_full = @latest?.is_full == true
 
 pub fn show(reading: Reading) {
   @latest = reading
@@ -56,6 +58,7 @@ pub view Panel() {
       <Curve/>
       <Books balance={reading.balance}/>
     }
+    <Keys/>
   </aside>
 }
 

@@ -9,7 +9,7 @@ import ./water
 pub const nozzle = vec2(41, 46)
 
 const lowest = 19 * columns * gram
-const brim = 30 * columns * gram
+pub const brim = 30 * columns * gram
 const in_each_step = 3 * gram / 2
 
 // The block of cells, under the nozzle, that the cold water plunges into.

@@ -80,8 +80,10 @@ pub fn draw_specks(edit pass: g.RenderPass, kettle: Kettle, light: Light) {
   )
 }
 
+// In a small picture it has to be drawn too wide, so it's made fainter to match.
 fn speck_color(speck: Speck, at: Vec2, light: Light) -> Rgba {
-  strength = spot(from_line(at, speck.at, tail_of(speck)).length(), max(light.pixel * 0.7, 0.07))
+  width = max(light.pixel * 0.7, 0.07)
+  strength = spot(from_line(at, speck.at, tail_of(speck)).length(), width) * 0.07 / width
   rgba(0.5, 0.8, 0.9, strength * speck.age * (1 - speck.age) * 0.5)
 }
 
