@@ -266,3 +266,18 @@ test "Pour is disabled once the kettle is full to the brim" {
   wait(2s)
   expect tab.is_disabled("Pour")
 }
+
+test "collapsing bubbles leave warm rings, and bursting ones throw droplets" {
+  set_time_limit(10m)
+  tab = open_kitchen()
+  tab.type("Flame", "60")
+  skip_ahead(tab, 3s)
+
+  // Rings are thin and soon fade, so one line can miss them all.
+  in_water = [3.0, 5.0, 7.0, 9.0, 11.0].flat_map(y => colors_along(tab, (2.0, y), (54.0, y)))
+  expect in_water.any(seen => seen.r > 110 and seen.r > seen.b)
+
+  skip_ahead(tab, 20s)
+  over_surface = [32.0, 32.4, 32.8].flat_map(y => colors_along(tab, (2.0, y), (54.0, y)))
+  expect over_surface.any(seen => seen.b > 220 and seen.b > seen.r + 40)
+}
