@@ -1,6 +1,8 @@
 # Watching the Pot Boil
 
-A copper kettle on a gas flame, cut away so that you can see why one kind of boiling differs from another. Its first bubbles collapse in the cool water. Later ones reach the top and jostle three bagels. Too much heat joins them into a film, under which the floor glows while the boil dies down, until you add ridges to bring the water back.
+A copper kettle on a gas flame, cut away so that you can see why one kind of boiling differs from another. Its first bubbles collapse in the cool water. Later ones reach the top and jostle three bagels. Too much heat joins them into a film, under which the floor glows while the boil dies down, until you add ridges to bring the water back. A panel names each stage, and plots the boiling curve as you explore it.
+
+The floor starts with three scratches, so that there's something to see. Polish takes them out.
 
     stet run     # serves it at http://127.0.0.1:8080, for a browser that has WebGPU
     stet prove
@@ -20,7 +22,7 @@ A copper kettle on a gas flame, cut away so that you can see why one kind of boi
 
 - Water, steam and escaped vapor always total what was poured. So do the rounded figures that the panel is given.
 - All of the heat that was supplied is in a cell, in the steam, or lost to the room.
-- A collapsing bubble returns exactly the heat that its steam took to form, whatever has happened to the rest of the kettle meanwhile. Growing and shrinking trade heat at that same rate, and merging loses no steam.
+- A collapsing bubble returns exactly the heat that its steam took to form, whatever has happened to the rest of the kettle meanwhile. Growing and shrinking trade heat at that same rate, and merging loses no steam. That a bubble on the screen is collapsed by this rule is only tested.
 - A scratched cell's rule starts making steam at least 15 degrees below a smooth one's, and never makes less. No cell's rule makes any at or below 100 °C.
 
 **Only tested.** What decides when and where those moves are made is floating-point physics, and none of it is proved. Tests check these things:
