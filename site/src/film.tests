@@ -1,3 +1,4 @@
+import ./helpers { Stove }
 import ./kettle { Kettle }
 
 fn after(take kettle: Kettle, flame: metal.Flame, seconds: Int) -> Kettle {
@@ -46,4 +47,56 @@ test "a row of ridges breaks up a film, and then a full flame boils hardest of a
   ridged = after(with_ridges(blanketed), 100, 10)
   expect ridged.bottom.film.width() == 0 and metal.mean_temperature(ridged.books) < 150
   expect grams_boiled_off_next(ridged) > 3 * grams_boiled_off_next(blanketed)
+}
+
+fn expect_no_film(stove: Stove) {
+  expect stove.kettle.bottom.film.width() == 0
+  expect stove.latest.stage is not (:patchy | :blanket)
+}
+
+fn expect_cool_rolling_boil(stove: Stove) {
+  expect_no_film(stove)
+  expect stove.latest.stage == :rolling and stove.latest.floor_degrees < 115
+}
+
+test "scratching a rolling boil at half a flame makes no film, and cools the floor" {
+  set_time_limit(5m)
+  var stove = Stove()
+  stove.hold(50, 40)
+  stove.drag(:scratch)
+  stove.watch(15, expect_no_film)
+  stove.watch(45, expect_cool_rolling_boil)
+}
+
+test "a drag with Scratch during the boil settles to the boil that it gives when it's made first" {
+  set_time_limit(5m)
+  flame: metal.Flame = each(55, 60, 65)
+  var first = Stove(), during = Stove()
+  first.drag(:scratch)
+  first.hold(flame, 55)
+
+  during.hold(flame, 40)
+  during.drag(:scratch)
+  during.hold(flame, 15)
+  expect (during.latest.floor_degrees - first.latest.floor_degrees).abs() < 1
+  expect (during.latest.watts - first.latest.watts).abs() < 300
+  during.watch(15, expect_cool_rolling_boil)
+}
+
+test "scratching a simmer makes no film" {
+  set_time_limit(5m)
+  var stove = Stove()
+  stove.hold(25, 45)
+  stove.drag(:scratch)
+  stove.watch(30, expect_no_film)
+}
+
+test "a full flame blankets a scratched floor, and that film outlasts it" {
+  set_time_limit(5m)
+  var stove = Stove()
+  stove.drag(:scratch)
+  stove.hold(100, 20)
+  expect stove.latest.stage == :blanket and stove.latest.floor_degrees > 500
+  stove.hold(40, 20)
+  expect stove.latest.stage == :blanket
 }

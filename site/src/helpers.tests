@@ -1,0 +1,45 @@
+import shading { vec2 }
+import ./gauges { Gauges, Reading }
+import ./hand { Hand, Tool }
+import ./kettle { Kettle }
+import ./metal
+
+// What a fresh page has, without the browser. `latest` is the reading that's on the panel.
+pub data Stove { kettle: Kettle, dials: Gauges, latest: Reading }
+
+pub fn Stove.new() -> Stove { Stove.under(Kettle.already_bubbling()) }
+
+pub fn Stove.under(take kettle: Kettle) -> Stove {
+  var dials = Gauges(kettle)
+  kettle.step()
+  latest = dials.read(kettle) else panic("the first step has a reading")
+  Stove { kettle, dials, latest }
+}
+
+pub fn Stove.step(edit self) {
+  @kettle.step()
+  if @dials.read(@kettle) is some(reading) { @latest = reading }
+}
+
+// Calls `check` after each step.
+pub fn Stove.watch(edit self, seconds: Int, check: fn(Stove)) {
+  for _ in 0..seconds * 60 {
+    @step()
+    check(self)
+  }
+}
+
+pub fn Stove.hold(edit self, flame: metal.Flame, seconds: Int) {
+  @kettle.flame = flame
+  for _ in 0..seconds * 60 { @step() }
+}
+
+// One drag along the whole floor, from left to right, in two seconds.
+pub fn Stove.drag(edit self, tool: Tool) {
+  var cook = Hand()
+  cook.make(:press(vec2(0.5, 0)), tool, edit @kettle)
+  for moment in 1..=120 {
+    cook.make(:move(vec2(0.5 + 55 * F32(moment) / 120, 0)), tool, edit @kettle)
+    @step()
+  }
+}
