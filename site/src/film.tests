@@ -1,3 +1,4 @@
+import ./finish { Finish }
 import ./helpers { Stove }
 import ./kettle { Kettle }
 
@@ -99,4 +100,32 @@ test "a full flame blankets a scratched floor, and that film outlasts it" {
   expect stove.latest.stage == :blanket and stove.latest.floor_degrees > 500
   stove.hold(40, 20)
   expect stove.latest.stage == :blanket
+}
+
+// Gives a stretch of the floor a finish all at once, which is harsher than any drag, and waits.
+data Working {
+  flame: GentleFlame,
+  to: Finish,
+  from: Column,
+  until: Column,
+  stride: Stride,
+  steps: u8,
+}
+
+type GentleFlame = Int where 0 <= it <= 50
+type Stride = Int where 1 <= it <= 4
+type Workings = List<Working> where it.size <= 5
+
+test "no working of the floor makes a film over a gentle flame" (is_hot: Bool, all: Workings) {
+  set_time_limit(5m)
+  var kettle = after(Kettle(water_degrees: if is_hot { 100 } else { 72 }), 50, 1)
+  for working in all {
+    kettle.flame = working.flame
+    (left, right) = (min(working.from, working.until), max(working.from, working.until))
+    for column in left..=right by working.stride { kettle.bottom.refinish(column, working.to) }
+    for _ in 0..=working.steps {
+      kettle.step()
+      expect kettle.bottom.film.width() == 0
+    }
+  }
 }
