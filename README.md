@@ -24,11 +24,13 @@ The floor starts with three scratches, so that there's something to see. Polish 
 - All of the heat that was supplied is in a cell, in the steam, or lost to the room.
 - A collapsing bubble returns exactly the heat that its steam took to form, whatever has happened to the rest of the kettle meanwhile. Growing and shrinking trade heat at that same rate, and merging loses no steam. That a bubble on the screen is collapsed by this rule is only tested.
 - A scratched cell's rule starts making steam at least 15 degrees below a smooth one's, and never makes less. No cell's rule makes any at or below 100 °C.
+- The film's rule starts none over a flame of 65% or less, however many bubbles there are, unless some metal is overheated (above 155 °C). That such a flame never overheats wet metal is only tested.
 
-**Only tested.** What decides when and where those moves are made is floating-point physics, and none of it is proved. Tests check these things:
+**Only tested.** What decides when and where those moves are made is floating-point physics, and no more of it is proved. Tests check these things:
 
 - The floor applies those rules, so scratches start at 103 °C and smooth metal at 122.
 - All of the ledger's steam is on the floor or in a bubble. Bubbles collapse in cool water, and burst at the top in hot.
+- A film comes from too much heat: a flame of 72% or more, or metal nearby that an earlier film has overheated. So no scratching, ridging or polishing makes one over a gentle flame, and a drag with Scratch during the boil settles to the boil that it gives when it's made first.
 - A film makes the metal hotter and the boil weaker, and outlasts the flame that made it. A ridge keeps three cells wet on each side.
 - The kettle doesn't boil dry in five minutes at its fiercest.
 - The picture has each kind of thing in its place, and the controls and the panel work.

@@ -1,15 +1,18 @@
-// A blanket of steam between the metal and the water. It forms where bubbles are made faster than
-// they can leave, and then the metal under it gets so hot that the water can't come back.
+// A blanket of steam between the metal and the water. It forms where too much heat makes bubbles
+// faster than they can leave. Then the metal under it gets so hot that the water can't come back.
 import shading { sqrt, vec2 }
 import ./bubbles { Swarm, area_of, steam_to_fill }
 import ./cells { Column, columns }
 import ./heat { boiling_point, in_one_step, step_seconds }
 import ./ledger { Ledger, Mass, heat_of_steam }
-import ./metal
+import ./metal { Flame }
 
 // Bubbles join when the columns within `crowd_reach` make this much steam in a step, on average.
 const crowded = 1450
 const crowd_reach = 5
+
+// The weakest flame that can keep them crowded, which is where an untouched floor gets a film.
+const crowding_flame = 72
 
 // A film breaks if the metal is cooler than this, which is known as the Leidenfrost point.
 const lasting_temperature: F32 = 230
@@ -43,20 +46,32 @@ pub fn Film.thickness(self, books: Ledger, column: Column) -> F32 {
 
 // Joins crowded bubbles, and breaks the film on cool metal. `made` is the steam that each wet
 // column has just made, and `is_wicked` says which ones have water drawn down to them.
-pub fn Film.spread(edit self, books: Ledger, made: [Mass], is_wicked: [Bool]) {
+pub fn Film.spread(edit self, books: Ledger, made: [Mass], is_wicked: [Bool], flame: Flame) {
+  // However many bubbles there are, a flame of up to 65% starts no film unless metal is overheated.
+  spec is_overheated = any column in 0..columns { metal.is_overheated(books, column) }
+  claim if flame <= 65 and not is_overheated {
+    every column in 0..columns { old @covers(column) or not @covers(column) }
+  }
+
+  overheated = List.filled_by(columns, column => metal.is_overheated(books, column))
   crowding = List.filled_by(columns, column => {
     if is_wicked[column] { 0 } else if @covers(column) { crowded } else { made[column] }
   })
 
   for column in 0..columns {
     edit patch = @patches[column]
+    (from, to) = (max(column - crowd_reach, 0), min(column + crowd_reach + 1, columns))
     is_dry = if is_wicked[column] {
       false
     } else if patch.is_dry {
       patch.steps < draining_steps or metal.temperature(books, column) > lasting_temperature
     } else {
-      nearby = crowding[max(column - crowd_reach, 0)..min(column + crowd_reach + 1, columns)]
-      patch.steps >= joining_steps and made[column] > 0 and nearby.sum() > crowded * nearby.size
+      is_crowded = made[column] > 0 and crowding[from..to].sum() > crowded * (to - from)
+
+      // A fresh scratch gives a rush of steam too, as it cools the metal. That soon passes, so it
+      // also takes too much heat, either in the flame or in metal that a film has overheated.
+      has_heat = flame >= crowding_flame or overheated[from..to].has(true)
+      patch.steps >= joining_steps and is_crowded and has_heat
     }
 
     patch = Patch { is_dry, steps: if is_dry == patch.is_dry { patch.steps + 1 } else { 0 } }

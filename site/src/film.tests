@@ -27,6 +27,17 @@ test "a film outlasts the flame that made it, and goes when the metal has cooled
   expect after(turned_down, 0, 25).bottom.film.width() == 0
 }
 
+test "a film spreads back over metal that it has overheated, even over a gentle flame" {
+  var kettle = Kettle(water_degrees: 99)
+  for column in 0..columns by 3 { kettle.bottom.refinish(column, :scratched) }
+  kettle = after(kettle, 100, 15)
+  kettle.bottom.refinish(30, :ridged)
+  kettle = after(kettle, 50, 3)
+  expect not kettle.bottom.film.covers(30)
+  kettle.bottom.refinish(30, :smooth)
+  expect after(kettle, 50, 10).bottom.film.width() == columns
+}
+
 fn with_ridges(take kettle: Kettle) -> Kettle {
   for column in 3..columns by 7 { kettle.bottom.refinish(column, :ridged) }
   kettle

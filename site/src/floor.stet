@@ -8,7 +8,7 @@ import ./film { Film }
 import ./finish { Finish, degree }
 import ./heat { boiling_point, step_seconds }
 import ./ledger { Ledger, Mass }
-import ./metal
+import ./metal { Flame }
 import ./water
 
 // However fast a bubble grows, it takes about this many steps to pinch off.
@@ -41,7 +41,7 @@ pub fn Floor.has_near(self, wanted: Finish, column: Column, reach: Size) -> Bool
   )
 }
 
-pub fn Floor.step(edit self, edit books: Ledger, edit swarm: Swarm, edit rng: Rng) {
+pub fn Floor.step(edit self, edit books: Ledger, edit swarm: Swarm, edit rng: Rng, flame: Flame) {
   var made: List<Mass> = List.filled(columns, 0)
   for column in 0..columns {
     if not @film.covers(column) {
@@ -55,7 +55,7 @@ pub fn Floor.step(edit self, edit books: Ledger, edit swarm: Swarm, edit rng: Rn
   }
 
   is_wicked = List.filled_by(columns, column => @has_near(:ridged, column, ridge_reach))
-  @film.spread(books, made, is_wicked)
+  @film.spread(books, made, is_wicked, flame)
   @film.simmer(edit books, edit swarm)
 }
 

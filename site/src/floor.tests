@@ -8,7 +8,7 @@ fn first_bubble_at(all_over: Finish) -> F32 {
   for column in 0..columns { floor.refinish(column, all_over) }
   loop {
     metal.step(edit books, 20)
-    floor.step(edit books, edit swarm, edit rng)
+    floor.step(edit books, edit swarm, edit rng, 20)
     if books.steam.find_where(steam => steam > 0) is some(column) {
       return metal.temperature(books, column)
     }

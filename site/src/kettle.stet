@@ -80,7 +80,7 @@ pub fn Kettle.step(edit self) {
 
 fn Kettle.boil(edit self) {
   before = metal.total_heat(@books)
-  @bottom.step(edit @books, edit @swarm, edit @rng)
+  @bottom.step(edit @books, edit @swarm, edit @rng, @flame)
   @tally.delivered += before - metal.total_heat(@books)
 }
 

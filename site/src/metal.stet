@@ -32,6 +32,11 @@ pub fn wet_temperature(books: Ledger, column: Column) -> F32 {
   min(temperature(books, column), hottest_when_wet)
 }
 
+// Only a film lets the metal get this hot.
+pub fn is_overheated(books: Ledger, column: Column) -> Bool {
+  temperature(books, column) > hottest_when_wet
+}
+
 pub fn mean_temperature(books: Ledger) -> F32 {
   var sum: F32 = 0
   for column in 0..columns { sum += temperature(books, column) }
