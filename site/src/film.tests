@@ -140,3 +140,10 @@ test "no working of the floor makes a film over a gentle flame" (is_hot: Bool, a
     }
   }
 }
+
+test "a full flame blankets a floor that's scratched all over" {
+  var kettle = Kettle.already_bubbling()
+  for column in 0..columns { kettle.bottom.refinish(column, :scratched) }
+  kettle = after(after(kettle, 25, 10), 100, 20)
+  expect kettle.bottom.film.width() == columns and metal.mean_temperature(kettle.books) > 500
+}
