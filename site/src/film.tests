@@ -147,3 +147,17 @@ test "a full flame blankets a floor that's scratched all over" {
   kettle = after(after(kettle, 25, 10), 100, 20)
   expect kettle.bottom.film.width() == columns and metal.mean_temperature(kettle.books) > 500
 }
+
+// `polished` has the columns that are left smooth, and `before` is the flame until it's turned up.
+test "a full flame blankets any floor that has no ridges" (
+  stride: Stride,
+  polished: List<Column>,
+  before: metal.Flame,
+) {
+  set_time_limit(5m)
+  var kettle = Kettle(water_degrees: 99)
+  for column in 0..columns by stride { kettle.bottom.refinish(column, :scratched) }
+  for column in polished { kettle.bottom.refinish(column, :smooth) }
+  kettle = after(after(kettle, before, 3), 100, 15)
+  expect kettle.bottom.film.width() == columns and metal.mean_temperature(kettle.books) > 500
+}
