@@ -64,7 +64,12 @@ pub fn Film.spread(edit self, books: Ledger, made: [Mass], is_wicked: [Bool], fl
     is_dry = if is_wicked[column] {
       false
     } else if patch.is_dry {
-      patch.steps < draining_steps or metal.temperature(books, column) > lasting_temperature
+      // Scratches can cool their neighbors enough to drain a young film, again and again. Over a
+      // full flame, only a ridge can.
+      is_held = flame == 100 and not is_wicked[from..to].has(true)
+      is_held
+        or patch.steps < draining_steps
+        or metal.temperature(books, column) > lasting_temperature
     } else {
       is_crowded = made[column] > 0 and crowding[from..to].sum() > crowded * (to - from)
 
