@@ -1,4 +1,4 @@
-import test_tabs { BrowserTab, TestColor, css, open_blank_tab, open_tab, wait }
+import test_tabs { BrowserTab, TestColor, becomes_true, css, open_blank_tab, open_tab, wait }
 
 with test_tabs
 
@@ -224,6 +224,68 @@ test "the panel names the boil, gives its temperatures, and accounts for the wat
   books = numbers(tab, ".books dd")
   expect books[3] == 1568 and (books[0] + books[1] + books[2] - 1568).abs() < 0.001
   expect 2 < books[1] < 15 and 20 < books[2] < 80
+}
+
+// These tests only read the panel, so the page has no GPU.
+fn open_panel() -> BrowserTab {
+  tab = open_blank_tab()
+  tab.resize(1000, 640)
+  tab.set_frame_rate(10)
+  tab.visit("/")
+  wait(200ms)
+  tab
+}
+
+// One drag along the whole floor, from left to right, in two seconds. It calls `check` as it goes.
+fn drag_floor(tab: BrowserTab, tool: Str, check: fn()) {
+  tab.click(tool)
+  point(tab, 0.5, 0.0)
+  tab.pointer_down()
+  for part in 1..=20 {
+    point(tab, 0.5 + 55.0 * F64(part) / 20.0, 0.0)
+    wait(100ms)
+    check()
+  }
+
+  tab.pointer_up()
+}
+
+// The stage's name, its reason and the advice.
+fn story(tab: BrowserTab) -> List<Text> { tab.texts(css(".story > *")) }
+
+test "the panel credits the scratches for a rolling boil on a scratched floor" {
+  set_time_limit(10m)
+  tab = open_panel()
+  drag_floor(tab, "Scratch", () => {})
+  tab.type("Flame", "50")
+  wait(45s)
+  expect story(tab)[..2] == [
+    "A rolling boil",
+    "The scratches are doing the work. They keep the floor too cool for smooth metal to start.",
+  ]
+  expect numbers(tab, ".figures dd")[1] < 115
+}
+
+test "the panel credits smooth metal for a rolling boil on a polished floor" {
+  set_time_limit(10m)
+  tab = open_panel()
+  drag_floor(tab, "Polish", () => {})
+  tab.type("Flame", "50")
+  wait(45s)
+  expect story(tab)[..2] == [
+    "A rolling boil",
+    "Even smooth metal is bubbling, and every bubble carries heat away from it.",
+  ]
+  expect numbers(tab, ".figures dd")[1] > 122
+}
+
+test "the panel speaks of red metal only once a film has made some" {
+  set_time_limit(10m)
+  tab = open_panel()
+  tab.type("Flame", "75")
+  expect becomes_true(60s, () => story(tab)[0] == "Patches of film")
+  expect story(tab)[2] == "Put a ridge where the film is."
+  expect becomes_true(10s, () => story(tab)[2] == "Put a ridge where the metal is turning red.")
 }
 
 fn dot_on_curve(tab: BrowserTab, axis: Str) -> F64 {
