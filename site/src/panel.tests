@@ -1,0 +1,123 @@
+// Reads what the panel says as a cook would, and looks in the kettle for each thing that it names.
+import ./cells { Column, columns }
+import ./finish { Finish }
+import ./helpers { Stove }
+import ./kettle { Kettle }
+import ./metal { Flame }
+import ./tap
+import ./water
+
+fn words(reading: Reading) -> Text { "{reason(reading.stage)} {advice(reading.stage)}" }
+
+fn count_columns(is_wanted: fn(Column) -> Bool) -> Int {
+  List.filled_by(columns, column => is_wanted(column)).count(found => found)
+}
+
+// Whether any wet cell with this finish is above `onset`.
+fn bubbles(kettle: Kettle, wanted: Finish, onset: F32) -> Bool {
+  0 < count_columns(
+    column => kettle.bottom.sites[column].finish == wanted
+      and not kettle.bottom.film.covers(column)
+      and metal.temperature(kettle.books, column) > onset - 0.01
+  )
+}
+
+// Each phrase that the panel might use, and whether it's true of the kettle.
+fn truths(kettle: Kettle) -> List<(Str, Bool)> {
+  hottest = List.filled_by(columns, column => metal.temperature(kettle.books, column)).max() else 0
+  ridges = kettle.bottom.sites.count(site => site.finish == :ridged)
+  has_film = kettle.bottom.film.width() > 0
+  (smooth, scratched, ridged) =
+    (bubbles(kettle, :smooth, 122), bubbles(kettle, :scratched, 103), bubbles(kettle, :ridged, 110))
+  has_steam = smooth or scratched or ridged or has_film
+  [
+    ("smooth metal is bubbling", smooth),
+    ("too cool for smooth metal", hottest <= 122),
+    ("scratches", scratched),
+    ("ridges are doing", ridged),
+    ("are doing the work", not smooth),
+    ("wick", ridges > 0),
+    ("Polish a ridge", ridges > 0),
+    ("a few ridges", ridges >= 3),
+    ("stays wet and cool", not has_film and hottest < 160),
+    ("film", has_film),
+    ("Steam insulates", has_film),
+    ("shut the water out", has_film),
+    ("faster than they can leave", kettle.flame > 65),
+    ("outlast the flame", kettle.flame < 75),
+    (" red", hottest > 200),
+    ("isn't hot enough", not has_steam),
+    ("Steam forms on the floor", has_steam),
+    ("starting to form", has_steam),
+    ("bubbles live to reach the top", has_steam or not kettle.swarm.bubbles.is_empty()),
+    ("Warm water just rises", kettle.flame > 0 or hottest > water.mean_temperature(kettle.books)),
+    ("Turn up the flame", kettle.flame < 100),
+    ("up to about half", kettle.flame < 50),
+    ("flame is high enough", kettle.flame >= 50),
+    ("what a full flame does", kettle.flame < 100),
+    ("pour in", kettle.books.water < tap.brim),
+  ]
+}
+
+// Sets the flame, may give a stretch of the floor a finish or open the tap, and waits.
+data Turn {
+  flame: Flame,
+  to: Finish? = none,
+  from: Column = 0,
+  until: Column = 55,
+  stride: Stride = 1,
+  pours: Bool = false,
+  seconds: Seconds,
+}
+
+type Stride = Int where 1 <= it <= 7
+type Seconds = Int where 1 <= it <= 8
+
+// Five readings take a second from the first to the last, which is how long a name takes to settle.
+const allowed_lag = 60
+
+fn expect_true_words(take kettle: Kettle, turns: [Turn]) {
+  var stove = Stove.under(kettle), last_true = Map<Text, Int>()
+  for turn in turns {
+    stove.kettle.flame = turn.flame
+    if turn.pours { stove.kettle.cold_tap.open() }
+    if turn.to is some(to) {
+      for column in min(turn.from, turn.until)..=max(turn.from, turn.until) by turn.stride {
+        stove.kettle.bottom.refinish(column, to)
+      }
+    }
+
+    for _ in 0..turn.seconds * 4 {
+      for _ in 0..15 { stove.step() }
+      said = words(stove.latest)
+      for (phrase, is_true) in truths(stove.kettle) {
+        if is_true { last_true[phrase] = stove.kettle.steps }
+        is_stale = stove.kettle.steps - (last_true.get(phrase) else 1) > allowed_lag
+        if is_stale { expect not said.contains(phrase) }
+      }
+    }
+  }
+}
+
+type Session = List<Turn> where it.size <= 5
+
+test "the panel names nothing that the kettle doesn't have" (is_hot: Bool, session: Session) {
+  set_time_limit(5m)
+  expect_true_words(Kettle(water_degrees: if is_hot { 100 } else { 72 }), session)
+}
+
+test "the panel's words stay true through every stage, and as the flame goes out and comes back" {
+  set_time_limit(5m)
+  (to, stride) =
+    each((Finish.smooth, 1), (Finish.scratched, 3), (Finish.ridged, 6), (Finish.ridged, 1))
+  expect_true_words(Kettle(water_degrees: 97), [
+    Turn { flame: 25, to, stride, seconds: 8 },
+    Turn { flame: 50, seconds: 8 },
+    Turn { flame: 0, seconds: 8 },
+    Turn { flame: 0, seconds: 8 },
+    Turn { flame: 100, seconds: 8 },
+    Turn { flame: 100, to: :ridged, stride: 6, pours: true, seconds: 8 },
+    Turn { flame: 100, to: :smooth, from: 20, until: 35, seconds: 8 },
+    Turn { flame: 0, seconds: 8 },
+  ])
+}
