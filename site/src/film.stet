@@ -12,7 +12,7 @@ const crowded = 1450
 const crowd_reach = 5
 
 // The weakest flame that can keep them crowded, which is where an untouched floor gets a film.
-const crowding_flame = 72
+pub const crowding_flame = 72
 
 // A film breaks if the metal is cooler than this, which is known as the Leidenfrost point.
 const lasting_temperature: F32 = 230

@@ -21,8 +21,9 @@ const wilting: F32 = 0.03
 // A ridge stands up through the steam, and wicks water down to this many columns on each side.
 pub const ridge_reach = 3
 
-// `age` is the steps since its bubble began, and `grip` varies how long that one holds on.
-pub data Site { finish: Finish = :smooth, age: Int = 0, grip: F32 = 1 }
+// `age` is the steps since its bubble began, and `grip` varies how long that one holds on. `made`
+// is the steam that it made in the latest step, which is none under a film.
+pub data Site { finish: Finish = :smooth, age: Int = 0, grip: F32 = 1, made: Mass = 0 }
 
 pub type Floor { pub readonly sites: List<Site>, pub readonly film: Film = Film() }
   where sites.size == columns
@@ -41,21 +42,25 @@ pub fn Floor.has_near(self, wanted: Finish, column: Column, reach: Size) -> Bool
   )
 }
 
+// For each column, whether a ridge draws water down to it.
+pub fn Floor.wicked(self) -> List<Bool> {
+  List.filled_by(columns, column => @has_near(:ridged, column, ridge_reach))
+}
+
 pub fn Floor.step(edit self, edit books: Ledger, edit swarm: Swarm, edit rng: Rng, flame: Flame) {
-  var made: List<Mass> = List.filled(columns, 0)
   for column in 0..columns {
+    edit site = @sites[column]
+    site.made = 0
     if not @film.covers(column) {
-      edit site = @sites[column]
       metal.touch_water(edit books, column)
-      made[column] = site.grow_bubble(edit books, column)
+      site.made = site.grow_bubble(edit books, column)
       if site.is_ripe(books, column) { site.let_go(edit books, edit swarm, edit rng, column) }
     }
 
-    if made[column] == 0 { wilt(edit books, column) }
+    if site.made == 0 { wilt(edit books, column) }
   }
 
-  is_wicked = List.filled_by(columns, column => @has_near(:ridged, column, ridge_reach))
-  @film.spread(books, made, is_wicked, flame)
+  @film.spread(books, @sites.map(site => site.made), @wicked(), flame)
   @film.simmer(edit books, edit swarm)
 }
 

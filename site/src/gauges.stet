@@ -4,13 +4,14 @@ import ./cells { columns }
 import ./heat { step_seconds }
 import ./kettle { Kettle, Tally }
 import ./ledger { Ledger, gram }
-import ./metal
+import ./metal { Flame }
+import ./signs { Signs }
 import ./tap
 import ./water
 
 const steps_between_readings = 15
 
-// A new stage has to last for this many readings, so that its name doesn't flicker.
+// A new stage or sign has to last for this many readings, so that the panel's words don't flicker.
 const settling_readings = 5
 
 const joules_in_a_calorie: F32 = 4.184
@@ -23,11 +24,21 @@ pub data Balance { water: Int, steam: Int, vapor: Int, poured: Int }
 // `watts` is the heat that's getting from the floor into the water and its steam.
 pub data Reading {
   stage: Stage,
+  signs: Signs,
+  flame: Flame,
   water_degrees: F32,
   floor_degrees: F32,
   watts: F32,
   balance: Balance,
   is_full: Bool,
+}
+
+// `doubts` counts the readings in a row that have seen something other than what's `shown`.
+data Settled<T> { shown: T, doubts: Int = 0 }
+
+fn Settled.see<T: Equal + Copy>(edit self, take seen: T) {
+  @doubts = if seen == @shown { 0 } else { @doubts + 1 }
+  if @doubts >= settling_readings { (@shown, @doubts) = (seen, 0) }
 }
 
 // `collapses` and `bursts` are for each second. Like `watts`, they're smoothed over a few readings.
@@ -37,12 +48,12 @@ pub type Gauges {
   collapses: F32 = 0,
   bursts: F32 = 0,
   watts: F32? = none,
-  stage: Stage = :shy,
-  doubts: Int = 0,
+  stage: Settled<Stage> = Settled { shown: :shy },
+  signs: Settled<Signs>,
 }
 
 pub fn Gauges.new(kettle: Kettle) -> Gauges {
-  Gauges { last: kettle.tally, last_step: kettle.steps }
+  Gauges { last: kettle.tally, last_step: kettle.steps, signs: Settled { shown: Signs(kettle) } }
 }
 
 // Call this after each step. It gives a reading the first time, and then four times a second.
@@ -56,10 +67,13 @@ pub fn Gauges.read(edit self, kettle: Kettle) -> Reading? {
   latest = F32(now.delivered - last.delivered) / seconds / F32(gram) * joules_in_a_calorie
   watts = mix(@watts else latest, latest, 0.5)
   @watts = watts
-  @settle_on(@stage_of(kettle, watts))
+  @stage.see(@stage_of(kettle, watts))
+  @signs.see(Signs(kettle))
 
   Reading {
-    stage: @stage,
+    stage: @stage.shown,
+    signs: @signs.shown,
+    flame: kettle.flame,
     water_degrees: water.mean_temperature(kettle.books),
     floor_degrees: metal.mean_temperature(kettle.books),
     watts,
@@ -78,11 +92,6 @@ fn Gauges.stage_of(self, kettle: Kettle, watts: F32) -> Stage {
 
   has_ridges = kettle.bottom.sites.any(site => site.finish == :ridged)
   if has_ridges and kettle.flame >= 80 { :tamed } else { :rolling }
-}
-
-fn Gauges.settle_on(edit self, seen: Stage) {
-  @doubts = if seen == @stage { 0 } else { @doubts + 1 }
-  if @doubts >= settling_readings { (@stage, @doubts) = (seen, 0) }
 }
 
 // Running totals are what's rounded, so that the figures on the page add up too.

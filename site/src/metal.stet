@@ -43,6 +43,15 @@ pub fn mean_temperature(books: Ledger) -> F32 {
   sum / F32(columns)
 }
 
+pub fn hottest_column(books: Ledger) -> Column {
+  var found: Column = 0
+  for column in 1..columns {
+    if temperature(books, column) > temperature(books, found) { found = column }
+  }
+
+  found
+}
+
 pub fn total_heat(books: Ledger) -> Int { books.heat[cells.metal(0)..].sum() }
 
 pub fn preheat(edit books: Ledger, degrees: F32) {

@@ -1,7 +1,9 @@
 // The panel beside the kettle, which says what's happening in it and why.
 import ./controls { Keys }
 import ./curve { Curve }
+import ./film
 import ./gauges { Balance, Reading, Stage }
+import ./signs { Marks, Signs }
 
 var latest: Reading? = none
 pub live is_full = @latest?.is_full == true
@@ -21,24 +23,67 @@ table title(stage: Stage) -> Str {
   :tamed   => "A roaring boil"
 }
 
-table reason(stage: Stage) -> Str {
-  :still   => "The floor isn't hot enough to start a bubble. Warm water just rises off it."
-  :shy     => "Steam forms on the floor, collapses in the cool water, and gives back its heat."
-  :simmer  => "The water is now so hot that bubbles live to reach the top."
-  :rolling => "Even smooth metal is bubbling, and every bubble carries heat away from it."
-  :patchy  => "Bubbles come faster than they can leave, so they join and shut the water out."
-  :blanket => "Steam insulates. The metal gets far hotter, and yet the water boils less."
-  :tamed   => "Ridges wick water down through the steam, so the floor stays wet and cool."
+fn reason(reading: Reading) -> Text {
+  seen = reading.signs
+  match reading.stage {
+    :patchy if reading.flame >= film.crowding_flame =>
+      "Bubbles come faster than they can leave, so they join and shut the water out."
+    :patchy => "Patches of film outlast the flame that made them, and still shut the water out."
+    :blanket => insulation
+    _ if seen.source == :film => insulation
+    :still if seen.source != :nothing => "Steam is only just starting to form on the floor."
+    :still if reading.flame > 0 =>
+      "The floor isn't hot enough to start a bubble. Warm water just rises off it."
+    :still => "With the flame out, the floor isn't hot enough to start a bubble."
+
+    // A stage is named for the bubbles in the water, so it can outlast those on the floor.
+    _ if seen.source == :nothing => "For now, the floor isn't hot enough to start another bubble."
+    :shy => "Steam forms on the floor, collapses in the cool water, and gives back its heat."
+    :simmer => "The water is now so hot that bubbles live to reach the top."
+    :rolling => reason_for_rolling(seen)
+    :tamed if seen.is_all_wicked and seen.hottest is (:cool | :hot) =>
+      "Ridges wick water down through the steam, so the floor stays wet and cool."
+    :tamed => "Each ridge wicks water down through the steam, which cools the metal near it."
+  }
 }
 
-table advice(stage: Stage) -> Str {
-  :still   => "Turn up the flame. A scratch bubbles at 103 °C, and smooth copper at 122."
-  :shy     => "Drag along the copper floor to scratch it."
-  :simmer  => "Turn the flame up to about half."
-  :rolling => "Dunk a bagel, or see what a full flame does."
-  :patchy  => "Put a ridge where the metal is turning red."
-  :blanket => "Choose Ridge, and drag along the floor."
-  :tamed   => "Polish a few ridges away, or pour in cold water."
+const insulation = "Steam insulates. The metal gets far hotter, and yet the water boils less."
+
+fn reason_for_rolling(seen: Signs) -> Text {
+  :marks(marks) = seen.source
+    else return "Even smooth metal is bubbling, and every bubble carries heat away from it."
+  if seen.is_smooth_bubbling {
+    "The {name(marks)} are doing most of the work, but some smooth metal is bubbling too."
+  } else if seen.hottest == :cool {
+    "The {name(marks)} are doing the work. They keep the floor too cool for smooth metal to start."
+  } else {
+    "The {name(marks)} are doing the work, and every bubble carries heat away from the floor."
+  }
+}
+
+table name(marks: Marks) -> Str {
+  :scratches => "scratches"
+  :ridges    => "ridges"
+  :both      => "scratches and ridges"
+}
+
+fn advice(reading: Reading) -> Text {
+  match reading.stage {
+    :still | :simmer if reading.flame >= 50 => "The flame is high enough, so give it time."
+    :still => "Turn up the flame. A scratch bubbles at 103 °C, and smooth copper at 122."
+    :shy => "Drag along the copper floor to scratch it."
+    :simmer => "Turn the flame up to about half."
+    :rolling if reading.flame < 100 => "Dunk a bagel, or see what a full flame does."
+    :rolling => "Dunk a bagel, or keep an eye on the floor."
+    :patchy if reading.signs.hottest == :red => "Put a ridge where the metal is turning red."
+    :patchy => "Put a ridge where the film is."
+    :blanket => "Choose Ridge, and drag along the floor."
+    :tamed => {
+      ridges = if reading.signs.is_all_wicked { "a few ridges" } else { "a ridge" }
+      other = if reading.is_full { "dunk a bagel" } else { "pour in cold water" }
+      "Polish {ridges} away, or {other}."
+    }
+  }
 }
 
 pub view Panel() {
@@ -47,8 +92,8 @@ pub view Panel() {
     if @latest is some(reading) {
       <div class="story" role="status">
         <h2>{title(reading.stage)}</h2>
-        <p>{reason(reading.stage)}</p>
-        <p class="advice">{advice(reading.stage)}</p>
+        <p>{reason(reading)}</p>
+        <p class="advice">{advice(reading)}</p>
       </div>
       <dl class="figures">
         <div><dt>"Water"</dt><dd>"{reading.water_degrees.to_fixed(0)} °C"</dd></div>

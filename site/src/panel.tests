@@ -7,7 +7,7 @@ import ./metal { Flame }
 import ./tap
 import ./water
 
-fn words(reading: Reading) -> Text { "{reason(reading.stage)} {advice(reading.stage)}" }
+fn words(reading: Reading) -> Text { "{reason(reading)} {advice(reading)}" }
 
 fn count_columns(is_wanted: fn(Column) -> Bool) -> Int {
   List.filled_by(columns, column => is_wanted(column)).count(found => found)
@@ -51,6 +51,7 @@ fn truths(kettle: Kettle) -> List<(Str, Bool)> {
     ("starting to form", has_steam),
     ("bubbles live to reach the top", has_steam or not kettle.swarm.bubbles.is_empty()),
     ("Warm water just rises", kettle.flame > 0 or hottest > water.mean_temperature(kettle.books)),
+    ("the flame out", kettle.flame == 0),
     ("Turn up the flame", kettle.flame < 100),
     ("up to about half", kettle.flame < 50),
     ("flame is high enough", kettle.flame >= 50),
@@ -119,5 +120,42 @@ test "the panel's words stay true through every stage, and as the flame goes out
     Turn { flame: 100, to: :ridged, stride: 6, pours: true, seconds: 8 },
     Turn { flame: 100, to: :smooth, from: 20, until: 35, seconds: 8 },
     Turn { flame: 0, seconds: 8 },
+    Turn { flame: 70, to: :smooth, seconds: 8 },
+    Turn { flame: 100, seconds: 8 },
+    Turn { flame: 50, to: :ridged, seconds: 8 },
   ])
+}
+
+// The reason for a rolling boil on a floor that repeats a pattern of finishes.
+fn reason_on(pattern: [Finish], flame: Flame) -> Text {
+  var stove = Stove.under(Kettle(water_degrees: 100))
+  for column in 0..columns {
+    stove.kettle.bottom.refinish(column, pattern[column % pattern.size])
+  }
+
+  stove.hold(flame, 10)
+  expect stove.latest.stage == :rolling
+  reason(stove.latest)
+}
+
+test "a rolling boil is credited to the marks that make it, and to smooth metal if that helps" {
+  set_time_limit(5m)
+  too_cool = "are doing the work. They keep the floor too cool for smooth metal to start."
+  expect reason_on([:ridged, :smooth], 50) == "The ridges {too_cool}"
+  expect reason_on([:ridged, :smooth, :scratched, :smooth], 70)
+    == "The scratches and ridges {too_cool}"
+  expect reason_on([:ridged, :smooth, :smooth, :smooth, :smooth, :smooth], 50)
+    == "The ridges are doing most of the work, but some smooth metal is bubbling too."
+}
+
+test "a hot floor isn't called too cool just because it has no wet smooth metal" {
+  seen = Signs {
+    source: :marks(:ridges),
+    is_smooth_bubbling: false,
+    hottest: each(signs.Warmth.hot, signs.Warmth.overheated, signs.Warmth.red),
+    is_all_wicked: true,
+  }
+
+  expect reason_for_rolling(seen)
+    == "The ridges are doing the work, and every bubble carries heat away from the floor."
 }
