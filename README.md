@@ -33,6 +33,7 @@ The floor starts with three scratches, so that there's something to see. Polish 
 - A film comes from too much heat: a flame of 72% or more, or metal nearby that an earlier film has overheated. So no scratching, ridging or polishing makes one over a gentle flame, and a drag with Scratch during the boil settles to the boil that it gives when it's made first.
 - A full flame blankets any floor that has no ridges. A film makes the metal hotter and the boil weaker, and outlasts the flame that made it. A ridge keeps three cells wet on each side.
 - The panel's reason and advice speak only of what the kettle has, or had within the last second. A rolling boil is credited to whichever makes more of its steam, the marks or the smooth metal, and metal is called red above 230 °C.
+- Each dot of the boiling curve stands at the figures that it was read at. The scales start at 90 °C and end at 20 kW, and gain a labeled line whenever a dot needs one, until you start over. Each line above 20 kW doubles the last, so an ordinary boil keeps at least a third of the scale.
 - The kettle doesn't boil dry in five minutes at its fiercest.
 - The picture has each kind of thing in its place, and the controls and the panel work.
 

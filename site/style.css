@@ -58,7 +58,7 @@ html, body { height: 100%; margin: 0; background: #0b1113; }
 .curve line { stroke: #1d282b; }
 .curve text { fill: #93a5a8; font-size: 10px; }
 .curve .past { fill: #f0a468; opacity: 0.7; }
-.curve .now { fill: #fff; transition: cx 0.25s linear, cy 0.25s linear; }
+.curve .now { fill: #fff; }
 
 .water { --swatch: #2a9db8; }
 .steam { --swatch: #fff; }

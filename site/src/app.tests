@@ -299,7 +299,7 @@ test "the curve ends up far right and low under a film, and starting over wipes 
   tab.type("Flame", "100")
   wait(25s)
 
-  // 700 degrees is at x = 271, and 4 kilowatts is at y = 111.
+  // 700 degrees is at x = 271, and 4 kilowatts is at y = 110.
   expect tab.texts(css("h2")) == ["A blanket of steam"] and tab.count(css(".past")) > 20
   expect 268 < dot_on_curve(tab, "cx") < 278 and 106 < dot_on_curve(tab, "cy") < 114
 

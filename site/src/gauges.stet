@@ -21,7 +21,8 @@ pub type Stage = still | shy | simmer | rolling | patchy | blanket | tamed
 // In tenths of a gram.
 pub data Balance { water: Int, steam: Int, vapor: Int, poured: Int }
 
-// `watts` is the heat that's getting from the floor into the water and its steam.
+// `watts` is the heat that's getting from the floor into the water and its steam, which is none
+// while the water is the hotter of the two.
 pub data Reading {
   stage: Stage,
   signs: Signs,
@@ -76,7 +77,7 @@ pub fn Gauges.read(edit self, kettle: Kettle) -> Reading? {
     flame: kettle.flame,
     water_degrees: water.mean_temperature(kettle.books),
     floor_degrees: metal.mean_temperature(kettle.books),
-    watts,
+    watts: max(watts, 0),
     balance: balance_of(kettle.books),
     is_full: kettle.books.water >= tap.brim,
   }

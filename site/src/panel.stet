@@ -98,7 +98,7 @@ pub view Panel() {
       <dl class="figures">
         <div><dt>"Water"</dt><dd>"{reading.water_degrees.to_fixed(0)} °C"</dd></div>
         <div><dt>"Floor"</dt><dd>"{reading.floor_degrees.to_fixed(0)} °C"</dd></div>
-        <div><dt>"Heat passed"</dt><dd>"{(max(reading.watts, 0) / 1000).to_fixed(1)} kW"</dd></div>
+        <div><dt>"Heat passed"</dt><dd>"{(reading.watts / 1000).to_fixed(1)} kW"</dd></div>
       </dl>
       <Curve/>
       <Books balance={reading.balance}/>
