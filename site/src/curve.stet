@@ -32,8 +32,12 @@ pub view Curve() {
       }
       <text x={left - 6} y={top + 4} text-anchor="end">"kW"</text>
       <text x={(left + right) / 2} y={bottom + 30} text-anchor="middle">"Floor, °C"</text>
-      for index, dot in @drawn.trail key index { <circle class="past" cx={@drawn.x_of(dot.degrees)} cy={@drawn.y_of(dot.kilowatts)} r="1.7"/> }
-      if @drawn.now is some(dot) { <circle class="now" cx={@drawn.x_of(dot.degrees)} cy={@drawn.y_of(dot.kilowatts)} r="4"/> }
+      for index, dot in @drawn.trail key index {
+        <circle class="past" cx={@drawn.x_of(dot.degrees)} cy={@drawn.y_of(dot.kilowatts)} r="1.7"/>
+      }
+      if @drawn.now is some(dot) {
+        <circle class="now" cx={@drawn.x_of(dot.degrees)} cy={@drawn.y_of(dot.kilowatts)} r="4"/>
+      }
     </svg>
   </section>
 }

@@ -1,4 +1,4 @@
-// What's to be seen on the floor. A stage can come about in several ways, and these tell them apart.
+// What's to be seen on the floor, which tells apart the ways that a stage can come about.
 import ./finish { Finish }
 import ./floor { Floor }
 import ./kettle { Kettle }
@@ -15,7 +15,7 @@ pub type Marks = scratches | ridges | both
 // `cool` is too cool for smooth metal to bubble.
 pub type Warmth = cool | hot | overheated | red
 
-// `hottest` is the warmth of the hottest cell. `is_all_wicked` means that ridges reach every column.
+// `hottest` is the warmth of the hottest cell. `is_all_wicked` means that ridges reach them all.
 pub data Signs { source: Source, is_smooth_bubbling: Bool, hottest: Warmth, is_all_wicked: Bool }
 
 pub fn Signs.new(kettle: Kettle) -> Signs {
