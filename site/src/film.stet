@@ -48,7 +48,7 @@ pub fn Film.thickness(self, books: Ledger, column: Column) -> F32 {
 // column has just made, and `is_wicked` says which ones have water drawn down to them.
 pub fn Film.spread(edit self, books: Ledger, made: [Mass], is_wicked: [Bool], flame: Flame) {
   // However many bubbles there are, a flame of up to 65% starts no film unless metal is overheated.
-  spec is_overheated = any column in 0..columns { metal.is_overheated(books, column) }
+  spec is_overheated = any column in 0..columns { metal.temperature(books, column) > 155 }
   claim if flame <= 65 and not is_overheated {
     every column in 0..columns { old @covers(column) or not @covers(column) }
   }

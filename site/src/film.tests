@@ -123,7 +123,7 @@ data Working {
   steps: u8,
 }
 
-type GentleFlame = Int where 0 <= it <= 50
+type GentleFlame = Int where 0 <= it < 72
 type Stride = Int where 1 <= it <= 4
 type Workings = List<Working> where it.size <= 5
 
@@ -137,6 +137,7 @@ test "no working of the floor makes a film over a gentle flame" (is_hot: Bool, a
     for _ in 0..=working.steps {
       kettle.step()
       expect kettle.bottom.film.width() == 0
+      expect metal.temperature(kettle.books, metal.hottest_column(kettle.books)) < 155
     }
   }
 }
