@@ -18,7 +18,7 @@ fn bubbles(kettle: Kettle, wanted: Finish, onset: F32) -> Bool {
   0 < count_columns(
     column => kettle.bottom.sites[column].finish == wanted
       and not kettle.bottom.film.covers(column)
-      and metal.temperature(kettle.books, column) > onset - 0.01
+      and metal.temperature(kettle.books, column) > onset
   )
 }
 
@@ -27,15 +27,20 @@ fn truths(kettle: Kettle) -> List<(Str, Bool)> {
   hottest = List.filled_by(columns, column => metal.temperature(kettle.books, column)).max() else 0
   ridges = kettle.bottom.sites.count(site => site.finish == :ridged)
   has_film = kettle.bottom.film.width() > 0
-  (smooth, scratched, ridged) =
-    (bubbles(kettle, :smooth, 122), bubbles(kettle, :scratched, 103), bubbles(kettle, :ridged, 110))
+
+  // Making its first trace of steam can cool a cell to just below its onset.
+  smooth = bubbles(kettle, :smooth, 121.99)
+  (scratched, ridged) = (bubbles(kettle, :scratched, 102.99), bubbles(kettle, :ridged, 109.99))
   has_steam = smooth or scratched or ridged or has_film
+  is_smooth_quiet = not bubbles(kettle, :smooth, 122.001)
+  is_quiet = is_smooth_quiet
+    and not (bubbles(kettle, :scratched, 103.001) or bubbles(kettle, :ridged, 110.001) or has_film)
   [
     ("smooth metal is bubbling", smooth),
     ("too cool for smooth metal", hottest <= 122),
     ("scratches", scratched),
     ("ridges are doing", ridged),
-    ("are doing the work", not smooth),
+    ("are doing the work", is_smooth_quiet),
     ("wick", ridges > 0),
     ("Polish a ridge", ridges > 0),
     ("a few ridges", ridges >= 3),
@@ -46,7 +51,7 @@ fn truths(kettle: Kettle) -> List<(Str, Bool)> {
     ("faster than they can leave", kettle.flame > 65),
     ("outlast the flame", kettle.flame < 75),
     (" red", hottest > 200),
-    ("isn't hot enough", not has_steam),
+    ("isn't hot enough", is_quiet),
     ("Steam forms on the floor", has_steam),
     ("starting to form", has_steam),
     ("bubbles live to reach the top", has_steam or not kettle.swarm.bubbles.is_empty()),
@@ -123,6 +128,14 @@ test "the panel's words stay true through every stage, and as the flame goes out
     Turn { flame: 70, to: :smooth, seconds: 8 },
     Turn { flame: 100, seconds: 8 },
     Turn { flame: 50, to: :ridged, seconds: 8 },
+  ])
+}
+
+test "the panel's words stay true as a chilled floor creeps back to its first bubble" {
+  expect_true_words(Kettle(), [
+    Turn { flame: 58, seconds: 4 },
+    Turn { flame: 74, to: :smooth, until: 11, pours: true, seconds: 3 },
+    Turn { flame: 15, seconds: 8 },
   ])
 }
 
