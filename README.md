@@ -41,6 +41,6 @@ It's a toy, and not a model to cook by. The stove is several times too strong, a
 
 ## The code
 
-It's in site/src. Start with `kettle.stet`, which steps each part in turn on the CPU. `draw/scene.stet` paints it, with no images or meshes, and keeps nothing between frames.
+It's in site/src. Start with `kettle.stet`, which steps each part in turn on the CPU. `draw/scene.stet` paints it, with no images or meshes, and keeps nothing between frames. `gauges.stet` and `signs.stet` read it for the panel, and `chart.stet` has the curve's scales.
 
 The page uses Stet's look, icons and shortcuts. It leaves out tooltips, toasts and dialogs, since the panel's advice is always in view and nothing should cover the kettle.
