@@ -10,7 +10,15 @@ import ./gauges { Gauges }
 import ./hand { Hand }
 import ./heat { step_seconds }
 import ./kettle { Kettle }
+import ./ledger { Ledger }
+import ./metal
 import ./panel { Panel }
+import ./tap { Tap }
+
+// Once the kettle is made, only the tap pours and only the flame supplies heat.
+claim never uses Ledger.pour except [Kettle.new, Tap.step]
+claim never uses Ledger.warm except [Kettle.new, metal.step]
+claim never uses Tap.open except [Hand.make]
 
 var screen: HTMLCanvasElement? = none
 var has_gpu: Bool? = none

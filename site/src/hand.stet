@@ -26,6 +26,8 @@ pub type Hand { pub readonly aim: Column? = none, at: Vec2 = Vec2.zero(), grip: 
 pub fn Hand.new() -> Hand { Hand {} }
 
 pub fn Hand.make(edit self, gesture: Gesture, tool: Tool, edit kettle: Kettle) {
+  claim identical(kettle.books, old kettle.books)
+
   match gesture {
     :press(at) => @press(at, tool, edit kettle)
     :move(to) => @move(to, tool, edit kettle)

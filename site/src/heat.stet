@@ -14,4 +14,8 @@ pub fn of(calories: F32) -> Int {
   (calories * F32(gram)).to_int_clamped(-most_at_once, most_at_once)
 }
 
-pub fn in_one_step(calories_a_second: F32) -> Int { of(calories_a_second * step_seconds) }
+pub fn in_one_step(calories_a_second: F32) -> Int {
+  claim if calories_a_second == 0 { result == 0 }
+
+  of(calories_a_second * step_seconds)
+}

@@ -3,6 +3,7 @@ import random { Rng }
 import shading { Vec2, vec2 }
 import ./bagels { Bagel }
 import ./bubbles { Swarm }
+import ./cells
 import ./convection
 import ./currents { Currents }
 import ./floor { Floor }
@@ -38,8 +39,12 @@ pub type Kettle {
   pub readonly steps: Int = 0,
   rng: Rng = random.new(1),
 }
+  // Nothing but a step moves any water or heat.
+  claim every pub method except [step] { identical(@books, old @books) }
 
 pub fn Kettle.new(water_degrees: F32 = 72) -> Kettle {
+  claim result.books.poured == water.full and not result.cold_tap.is_open
+
   var books = Ledger()
   books.pour(water.full)
   water.preheat(edit books, water_degrees)
@@ -64,6 +69,11 @@ pub fn Kettle.already_bubbling() -> Kettle {
 }
 
 pub fn Kettle.step(edit self) {
+  // Only the tap pours, and only the flame supplies heat.
+  claim @books.poured == old @books.poured + (old @cold_tap).flow(old @books.water)
+  claim @books.supplied == old @books.supplied + metal.supply(old @flame, cells.columns)
+  claim if old @flame == 0 { @books.supplied == old @books.supplied }
+
   @steps += 1
   @cold_tap.step(edit @books, edit @currents)
   @top.toss(tap.nozzle.x, 1.5, @cold_tap.stream * F32(@rng.float()) * -2)

@@ -12,6 +12,18 @@ test "a full flame gives the floor 80 calories a second for each cell" {
   expect (kettle.books.supplied - before) / 1_000_000 == 80 * 56
 }
 
+// A step's heat is proved to depend on the flame alone, so one kettle stands for them all.
+test "every flame gives its share of that, to within a hundredth of a percent" {
+  var kettle = Kettle()
+  for flame in 0..=100 {
+    before = kettle.books.supplied
+    kettle.flame = flame
+    kettle.step()
+    share = 80_000_000 * 56 * flame / 100 / 60
+    expect (kettle.books.supplied - before - share).abs() * 10_000 <= share
+  }
+}
+
 test "with the flame out, the floor gives its heat to the water" {
   var kettle = Kettle()
   (floor_before, water_before) =

@@ -53,6 +53,7 @@ pub fn Ledger.pour(edit self, mass: Mass) {
 pub fn Ledger.warm(edit self, cell: Cell, heat: Heat) {
   claim identical(self, Ledger { ..old self, heat: @heat, supplied: @supplied })
   claim is_changed_by(old @heat, @heat, cell, heat)
+  claim @supplied == old @supplied + heat
 
   @heat[cell] += heat
   @supplied += heat

@@ -60,9 +60,23 @@ pub fn preheat(edit books: Ledger, degrees: F32) {
   }
 }
 
+// The heat that the flame gives to the first `width` columns in one step.
+pub spec fn supply(flame: Flame, width: Int) -> Int {
+  require 0 <= width <= columns
+
+  range_list(0, width).sum(column => in_one_step(from_flame(column, flame)))
+}
+
 pub fn step(edit books: Ledger, flame: Flame) {
+  claim books.supplied == old books.supplied + supply(flame, columns)
+  claim if flame == 0 { books.supplied == old books.supplied }
+  claim books.poured == old books.poured
+
   before = List.filled_by(columns, column => temperature(books, column))
   for column in 0..columns {
+    invariant books.supplied == old books.supplied + supply(flame, column)
+    invariant if flame == 0 { books.supplied == old books.supplied }
+
     cell = cells.metal(column)
     radiated = full_flame * ((before[column] - tap_temperature) / hottest).powi(3)
     books.warm(cell, in_one_step(from_flame(column, flame)))
@@ -76,6 +90,8 @@ pub fn step(edit books: Ledger, flame: Flame) {
 
 // The flame is a little stronger in the middle.
 fn from_flame(column: Column, flame: Flame) -> F32 {
+  claim if flame == 0 { result == 0 }
+
   off_center = (F32(column) + 0.5) / F32(columns) * 2 - 1
   full_flame * F32(flame) / 100 * (1.1 - 0.3 * off_center * off_center)
 }

@@ -3,7 +3,7 @@
 import shading { vec2 }
 import ./cells { columns, rows }
 import ./currents { Currents }
-import ./ledger { Ledger, gram }
+import ./ledger { Ledger, Mass, gram }
 import ./water
 
 pub const nozzle = vec2(41, 46)
@@ -17,13 +17,22 @@ const plunge_width = 4
 const plunge_depth = 8
 
 // `stream` eases between 0 and 1 as the tap opens and closes.
-pub type Tap { is_open: Bool = false, pub readonly stream: F32 = 0 }
+pub type Tap { pub readonly is_open: Bool = false, pub readonly stream: F32 = 0 }
 
 pub fn Tap.new() -> Tap { Tap {} }
 
 pub fn Tap.open(edit self) { @is_open = true }
 
+// The water that a step lets in. It's 1.5 g if the tap is open or the water is low, up to the brim.
+pub spec fn Tap.flow(self, held: Mass) -> Int {
+  if held < 1064 * gram or (@is_open and held < 1680 * gram) { 1_500_000 } else { 0 }
+}
+
 pub fn Tap.step(edit self, edit books: Ledger, edit currents: Currents) {
+  claim books.poured == old books.poured + (old self).flow(old books.water)
+  claim books.supplied == old books.supplied
+  claim @is_open == (books.poured > old books.poured)
+
   @is_open = (@is_open or books.water < lowest) and books.water < brim
   @stream = (@stream + (if @is_open { 0.15 } else { -0.08 })).clamp(0, 1)
   if not @is_open { return }
