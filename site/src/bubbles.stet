@@ -37,8 +37,40 @@ pub data Ending { fate: Fate, at: Vec2, radius: F32 }
 
 // `spare` has the pockets that no bubble is using. The first few are the floor's, one to a column.
 pub type Swarm { pub readonly bubbles: List<Bubble> = [], spare: List<Pocket> }
+  // Each of the others is either spare or one bubble's, so none is shared or mislaid.
+  claim every pocket in 0..pocket_count {
+    users(@bubbles, pocket) + @spare.count_of(pocket) == if pocket < columns { 0 } else { 1 }
+  }
+  claim @bubbles.size + @spare.size == pocket_count - columns
+
+spec fn users(bubbles: [Bubble], pocket: Int) -> Int {
+  bubbles.count(bubble => bubble.pocket == pocket)
+}
+
+spec fn is_same_pockets(bubbles: [Bubble], others: [Bubble]) -> Bool {
+  bubbles.size == others.size
+    and every pocket in 0..pocket_count { users(bubbles, pocket) == users(others, pocket) }
+}
+
+// No bubble shares its pocket with another, or with a column of the floor.
+pub proof fn pockets_are_unshared(swarm: Swarm, one: Int, other: Int) {
+  require 0 <= one < swarm.bubbles.size, 0 <= other < swarm.bubbles.size
+
+  claim swarm.bubbles[one].pocket >= columns
+  claim one == other or swarm.bubbles[one].pocket != swarm.bubbles[other].pocket
+
+  pocket = swarm.bubbles[one].pocket
+  count_range(swarm.bubbles, bubble => bubble.pocket == pocket)
+  prove users(swarm.bubbles, pocket) == 1
+  if one != other {
+    prove users(swarm.bubbles.without(one), pocket) == 0
+    prove swarm.bubbles.without(one)[if other < one { other } else { other - 1 }].pocket != pocket
+  }
+}
 
 pub fn Swarm.new() -> Swarm {
+  claim result.bubbles.is_empty()
+
   var spare = List<Pocket>()
   for pocket in columns..pocket_count { spare.push(pocket) }
   Swarm { spare }
@@ -46,6 +78,10 @@ pub fn Swarm.new() -> Swarm {
 
 // Starts an empty bubble, and returns the pocket to fill. It's none if they're all in use.
 pub fn Swarm.start_bubble(edit self, at: Vec2) -> Pocket? {
+  claim (result is none) == (old @bubbles.size == pocket_count - columns)
+  claim if result is none { identical(self, old self) }
+  claim if result is some(pocket) { identical(@bubbles, old @bubbles + [Bubble { pocket, at }]) }
+
   pocket = try @spare.pop()
   @bubbles.push(Bubble { pocket, at })
   pocket
@@ -62,18 +98,35 @@ pub fn Swarm.step(
   var endings = List<Ending>()
   depth = water.depth(books)
   for edit bubble in @bubbles {
+    invariant is_same_pockets(@bubbles, old @bubbles)
+
     bubble.rise(radius_of(books.steam[bubble.pocket]), edit currents, depth)
     bubble.trade_heat(edit books, F32(rng.float()) * tau)
     if bubble.end(edit books, top) is some(ending) { endings.push(ending) }
   }
 
   @merge(edit books)
-  for bubble in @bubbles {
+  @retire_empty(books)
+  endings
+}
+
+fn Swarm.retire_empty(edit self, books: Ledger) {
+  claim identical(@bubbles, (old @bubbles).filter(bubble => books.steam[bubble.pocket] > 0))
+
+  for done, bubble in @bubbles {
+    invariant every pocket in 0..pocket_count {
+      @spare.count_of(pocket)
+        == (old @spare).count_of(pocket)
+          + (if books.steam[pocket] == 0 { users(@bubbles[..done], pocket) } else { 0 })
+    }
+
+    invariant @spare.size
+      == old @spare.size + @bubbles[..done].count(one => books.steam[one.pocket] == 0)
+
     if books.steam[bubble.pocket] == 0 { @spare.push(bubble.pocket) }
   }
 
   @bubbles.retain(bubble => books.steam[bubble.pocket] > 0)
-  endings
 }
 
 // Larger bubbles rise faster, and all of them zigzag.
@@ -117,6 +170,8 @@ fn Bubble.end(self, edit books: Ledger, top: Surface) -> Ending? {
 // Comparing every pair would be slow, so each bubble meets just the last one that was found in the
 // same block of four cells.
 fn Swarm.merge(edit self, edit books: Ledger) {
+  claim is_same_pockets(@bubbles, old @bubbles)
+
   var last_in_block: List<Int?> = List.filled(columns * rows / 4, none)
   for index in 0..@bubbles.size {
     (column, row) = water.cell_at(@bubbles[index].at, water.depth(books))

@@ -44,3 +44,25 @@ test "bubbles that overlap become one, and those that are apart don't" {
   expect release(100, [vec2(20.5, 1), vec2(20.8, 1)]).endings.size == 1
   expect release(100, [vec2(20, 1), vec2(30, 1)]).endings.size == 2
 }
+
+test "there are 968 pockets for bubbles, and each comes back when its bubble ends" {
+  var books = Ledger(), swarm = Swarm(), currents = Currents(), rng = random.new(1)
+  books.pour(water.full)
+  books.warm(cells.metal(0), 100_000 * gram)
+  for _ in 0..2 {
+    var given = Set<Pocket>()
+    for k in 0..968 {
+      pocket = swarm.start_bubble(vec2(F32(k % 56), F32(k / 56))) else panic("no pocket")
+      expect pocket >= columns and not given.has(pocket) and books.steam[pocket] == 0
+      given.add(pocket)
+      books.boil(cells.metal(0), pocket, steam_to_fill(0.3))
+    }
+
+    expect swarm.start_bubble(vec2(1, 1)) is none and swarm.bubbles.size == 968
+    for _ in 0..300 {
+      _ = swarm.step(edit books, edit currents, Surface(28), edit rng)
+    }
+
+    expect swarm.bubbles.is_empty() and books.steam.sum() == 0
+  }
+}

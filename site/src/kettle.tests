@@ -76,6 +76,25 @@ test "the tap keeps the fiercest boil from running dry for five minutes" {
   expect kettle.books.vapor > water.full
 }
 
+test "a boil that runs out of pockets stays sound, and picks up again" {
+  var kettle = Kettle(water_degrees: 100)
+  kettle.flame = each(60, 100)
+  run_for(edit kettle, 5)
+  for _ in 0..120 {
+    while kettle.swarm.start_bubble(vec2(1, 1)) is not none {}
+    kettle.step()
+    expect_sound(kettle)
+  }
+
+  for _ in 0..10 {
+    run_for(edit kettle, 1)
+    expect_sound(kettle)
+  }
+
+  expect kettle.swarm.bubbles.any(bubble => bubble.age < 1)
+  expect kettle.books.steam[..56].all(steam => bubbles.area_of(steam) < 6)
+}
+
 data Meddling { flame: Flame, tool: Tool, from: (u8, u8), to: (i8, i8) }
 type Session = List<Meddling> where it.size <= 5
 
