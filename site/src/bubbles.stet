@@ -52,6 +52,11 @@ spec fn is_same_pockets(bubbles: [Bubble], others: [Bubble]) -> Bool {
     and every pocket in 0..pocket_count { users(bubbles, pocket) == users(others, pocket) }
 }
 
+// All of the steam that has left the floor is in one of these bubbles.
+pub spec fn Swarm.holds(self, steam: [Mass]) -> Bool {
+  every pocket in columns..steam.size { steam[pocket] == 0 or users(@bubbles, pocket) > 0 }
+}
+
 // No bubble shares its pocket with another, or with a column of the floor.
 pub proof fn pockets_are_unshared(swarm: Swarm, one: Int, other: Int) {
   require 0 <= one < swarm.bubbles.size, 0 <= other < swarm.bubbles.size
@@ -95,10 +100,14 @@ pub fn Swarm.step(
   top: Surface,
   edit rng: Rng,
 ) -> List<Ending> {
+  proved require @holds(books.steam)
+  claim @holds(books.steam)
+  claim every bubble in @bubbles { books.steam[bubble.pocket] > 0 }
+
   var endings = List<Ending>()
   depth = water.depth(books)
   for edit bubble in @bubbles {
-    invariant is_same_pockets(@bubbles, old @bubbles)
+    invariant is_same_pockets(@bubbles, old @bubbles) and (old self).holds(books.steam)
 
     bubble.rise(radius_of(books.steam[bubble.pocket]), edit currents, depth)
     bubble.trade_heat(edit books, F32(rng.float()) * tau)
@@ -170,7 +179,8 @@ fn Bubble.end(self, edit books: Ledger, top: Surface) -> Ending? {
 // Comparing every pair would be slow, so each bubble meets just the last one that was found in the
 // same block of four cells.
 fn Swarm.merge(edit self, edit books: Ledger) {
-  claim is_same_pockets(@bubbles, old @bubbles)
+  proved require @holds(books.steam)
+  claim @holds(books.steam)
 
   var last_in_block: List<Int?> = List.filled(columns * rows / 4, none)
   for index in 0..@bubbles.size {
@@ -182,6 +192,9 @@ fn Swarm.merge(edit self, edit books: Ledger) {
 }
 
 fn Swarm.absorb_if_touching(edit self, edit books: Ledger, index: Int, other_index: Int) {
+  proved require @holds(books.steam)
+  claim @holds(books.steam)
+
   (pocket, at) = (@bubbles[other_index].pocket, @bubbles[other_index].at)
   edit bubble = @bubbles[index]
   (own, added) = (books.steam[bubble.pocket], books.steam[pocket])

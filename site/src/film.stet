@@ -85,6 +85,9 @@ pub fn Film.spread(edit self, books: Ledger, made: [Mass], is_wicked: [Bool], fl
 
 // What little heat crosses the film keeps it supplied with steam, which gathers into crests.
 pub fn Film.simmer(self, edit books: Ledger, edit swarm: Swarm) {
+  proved require swarm.holds(books.steam)
+  claim swarm.holds(books.steam)
+
   for _ in 0..2 { @gather(edit books) }
   for column in 0..columns {
     if not @covers(column) { continue }
@@ -97,6 +100,8 @@ pub fn Film.simmer(self, edit books: Ledger, edit swarm: Swarm) {
 // The water's weight squeezes steam from thin places into thick ones, while surface tension smooths
 // out the shortest ripples.
 fn Film.gather(self, edit books: Ledger) {
+  claim every pocket in columns..books.steam.size { books.steam[pocket] == old books.steam[pocket] }
+
   heights = List.filled_by(columns, column => @thickness(books, column))
   pull = List.filled_by(
     columns,
@@ -112,6 +117,9 @@ fn Film.gather(self, edit books: Ledger) {
 }
 
 fn Film.pinch_off(self, edit books: Ledger, edit swarm: Swarm, crest: Column) {
+  proved require swarm.holds(books.steam)
+  claim swarm.holds(books.steam)
+
   pocket = swarm.start_bubble(vec2(F32(crest) + 0.5, crest_height * 0.75)) else return
   for column in max(crest - crest_reach, 0)..min(crest + crest_reach + 1, columns) {
     if @covers(column) {

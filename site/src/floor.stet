@@ -48,7 +48,12 @@ pub fn Floor.wicked(self) -> List<Bool> {
 }
 
 pub fn Floor.step(edit self, edit books: Ledger, edit swarm: Swarm, edit rng: Rng, flame: Flame) {
+  proved require swarm.holds(books.steam)
+  claim swarm.holds(books.steam)
+
   for column in 0..columns {
+    invariant swarm.holds(books.steam)
+
     edit site = @sites[column]
     site.made = 0
     if not @film.covers(column) {
@@ -87,6 +92,9 @@ fn Site.is_ripe(self, books: Ledger, column: Column) -> Bool {
 }
 
 fn Site.let_go(edit self, edit books: Ledger, edit swarm: Swarm, edit rng: Rng, column: Column) {
+  proved require swarm.holds(books.steam)
+  claim swarm.holds(books.steam)
+
   steam = books.steam[column]
   pocket = swarm.start_bubble(vec2(F32(column) + 0.5, radius_of(steam))) else return
   books.pass_steam(column, pocket, steam)

@@ -39,6 +39,8 @@ pub type Kettle {
   pub readonly steps: Int = 0,
   rng: Rng = random.new(1),
 }
+  // All of the steam is on the floor or in a bubble.
+  claim @swarm.holds(@books.steam)
   // Nothing but a step moves any water or heat.
   claim every pub method except [step] { identical(@books, old @books) }
 

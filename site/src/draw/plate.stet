@@ -1,6 +1,7 @@
 // The kettle's floor, cut through so that each cell shows how hot it is.
 import gpu
 import shading { Rgb, Vec2, fract, rgb, smoothstep, vec2 }
+import ../bubbles { area_of }
 import ../cells { columns }
 import ../finish { Finish }
 import ../kettle { Kettle }
@@ -19,6 +20,16 @@ const ridge_height: F32 = 4.2
 const thinnest_film: F32 = 0.25
 
 pub fn strips(kettle: Kettle) -> List<Strip> {
+  // A film is drawn as thick as the steam that's in it.
+  claim result.size == columns
+  claim every column in 0..columns {
+    steam = kettle.books.steam[column]
+    identical(
+      result[column].film,
+      if kettle.bottom.film.covers(column) { area_of(steam) + thinnest_film } else { 0 },
+    )
+  }
+
   List.filled_by(columns, column => Strip {
     temperature: metal.temperature(kettle.books, column),
     surface: kettle.top.height_at(F32(column) + 0.5),

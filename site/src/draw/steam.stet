@@ -9,8 +9,9 @@ import shading {
   Camera2d, Quad, Rgb, Rgba, Vec2, exp, ln, rgb, rgba, smoothstep, transparent, vec2,
 }
 import ../bubbles { radius_of }
-import ../cells { columns }
+import ../cells { Column, columns }
 import ../kettle { Kettle }
+import ../ledger { Mass }
 import ./light { Light, ember, lamplight }
 import ./plate { Strip }
 import ./pot { middle }
@@ -51,6 +52,15 @@ pub fn field(
 }
 
 fn blobs(kettle: Kettle) -> List<Blob> {
+  // Each bubble is drawn where it is and at its size, and so is the steam on each wet column.
+  claim result.size >= kettle.swarm.bubbles.size
+  claim every index, bubble in kettle.swarm.bubbles {
+    result[index].shows(kettle.books.steam[bubble.pocket], bubble.at.x)
+      and identical(result[index].at, bubble.at)
+  }
+
+  claim every column in 0..columns { is_floor_shown(result, kettle, column) }
+
   var all = kettle.swarm.bubbles.map(bubble => Blob {
     at: bubble.at,
     radius: radius_of(kettle.books.steam[bubble.pocket]),
@@ -58,13 +68,27 @@ fn blobs(kettle: Kettle) -> List<Blob> {
   })
 
   for column in 0..columns {
+    invariant every done in 0..column { is_floor_shown(all, kettle, done) }
+
     radius = radius_of(kettle.books.steam[column])
-    if radius > 0 and not kettle.bottom.film.covers(column) {
+    if kettle.books.steam[column] > 0 and not kettle.bottom.film.covers(column) {
       all.push(Blob { at: vec2(F32(column) + 0.5, radius * 0.8), radius, wobble: 0 })
     }
   }
 
   all
+}
+
+spec fn Blob.shows(self, steam: Mass, x: F32) -> Bool {
+  identical(@radius, radius_of(steam)) and identical(@at.x, x)
+}
+
+// A film's steam is drawn from the strips instead.
+spec fn is_floor_shown(all: [Blob], kettle: Kettle, column: Column) -> Bool {
+  steam = kettle.books.steam[column]
+  steam == 0
+    or kettle.bottom.film.covers(column)
+    or any blob in all { blob.shows(steam, F32(column) + 0.5) }
 }
 
 // A small bubble is round, and a large one flattens and wobbles as it rises.
