@@ -3,6 +3,7 @@ import browser
 import gpu
 import graphics
 import shading { Vec2, vec2 }
+import ./bubbles { Bubble }
 import ./controls { Toolbar }
 import ./curve
 import ./draw/scene
@@ -14,11 +15,17 @@ import ./ledger { Ledger }
 import ./metal
 import ./panel { Panel }
 import ./tap { Tap }
+import ./water
 
 // Once the kettle is made, only the tap pours and only the flame supplies heat.
 claim never uses Ledger.pour except [Kettle.new, Tap.step]
 claim never uses Ledger.warm except [Kettle.new, metal.step]
 claim never uses Tap.open except [Hand.make]
+
+// Steam and heat only leave by a burst, from the surface, or as the metal radiates.
+claim never uses Ledger.burst except [Bubble.end]
+claim never uses Ledger.evaporate except [water.evaporate]
+claim never uses Ledger.cool except [metal.step]
 
 var screen: HTMLCanvasElement? = none
 var has_gpu: Bool? = none

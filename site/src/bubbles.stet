@@ -6,7 +6,7 @@ import shading { Vec2, direction, sqrt, vec2 }
 import ./cells { columns, rows }
 import ./currents { Currents }
 import ./heat { boiling_point, step_seconds }
-import ./ledger { Ledger, Mass, Pocket, gram, pocket_count }
+import ./ledger { Ledger, Mass, Pocket, gram, heat_of_steam, is_changed_by, is_moved, pocket_count }
 import ./surface { Surface }
 import ./water
 
@@ -104,6 +104,13 @@ pub fn Swarm.step(
   claim @holds(books.steam)
   claim every bubble in @bubbles { books.steam[bubble.pocket] > 0 }
 
+  // Unless one bursts, all that the bubbles give up goes to the water.
+  claim if result.all(ending => ending.fate == :collapsed) {
+    books.vapor == old books.vapor and books.lost == old books.lost
+  }
+
+  claim every cell in cells.water_count..cells.count { books.heat[cell] == old books.heat[cell] }
+
   var endings = List<Ending>()
   depth = water.depth(books)
   for edit bubble in @bubbles {
@@ -154,6 +161,9 @@ fn Bubble.rise(edit self, radius: F32, edit currents: Currents, depth: F32) {
 
 // In each step it trades with the water at one angle around its edge.
 fn Bubble.trade_heat(self, edit books: Ledger, angle: F32) {
+  // What it has paid changes by just what the cells give or get.
+  claim is_changed_by(old books.paid, books.paid, @pocket, old books.heat.sum() - books.heat.sum())
+
   radius = radius_of(books.steam[@pocket])
   (column, row) = water.cell_at(@at + direction(angle) * radius, water.depth(books))
   cell = cells.water(column, row)
@@ -164,6 +174,19 @@ fn Bubble.trade_heat(self, edit books: Ledger, angle: F32) {
 
 // Bursts it if it has broken the surface, or collapses it if it's too small to last.
 fn Bubble.end(self, edit books: Ledger, top: Surface) -> Ending? {
+  // A collapsing bubble returns exactly the heat that it took to form, to one cell of the water.
+  claim if result?.fate == :collapsed {
+    books.water == old books.water + old books.steam[@pocket] and any cell in 0..cells.water_count {
+      is_changed_by(old books.heat, books.heat, cell, old books.paid[@pocket])
+    }
+  }
+
+  claim if result?.fate == :burst { books.vapor == old books.vapor + old books.steam[@pocket] }
+  claim if result is none { identical(books, old books) }
+  claim if result is not none {
+    is_changed_by(old books.steam, books.steam, @pocket, -(old books.steam[@pocket]))
+  }
+
   radius = radius_of(books.steam[@pocket])
   if @at.y > top.height_at(@at.x) {
     books.burst(@pocket)
@@ -192,8 +215,14 @@ fn Swarm.merge(edit self, edit books: Ledger) {
 }
 
 fn Swarm.absorb_if_touching(edit self, edit books: Ledger, index: Int, other_index: Int) {
+  spec kept = old @bubbles[index].pocket
+  spec absorbed = old @bubbles[other_index].pocket
   proved require @holds(books.steam)
   claim @holds(books.steam)
+
+  // A merged bubble has paid what both of them had.
+  claim identical(books, old books)
+    or is_moved(old books.paid, books.paid, absorbed, kept, old books.paid[absorbed])
 
   (pocket, at) = (@bubbles[other_index].pocket, @bubbles[other_index].at)
   edit bubble = @bubbles[index]

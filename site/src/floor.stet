@@ -51,6 +51,9 @@ pub fn Floor.step(edit self, edit books: Ledger, edit swarm: Swarm, edit rng: Rn
   proved require swarm.holds(books.steam)
   claim swarm.holds(books.steam)
 
+  // All of the heat that it takes from the cells pays for steam.
+  claim books.vapor == old books.vapor and books.lost == old books.lost
+
   for column in 0..columns {
     invariant swarm.holds(books.steam)
 

@@ -1,3 +1,7 @@
+import ./bubbles { Fate }
+import ./currents { Currents }
+import ./surface { Surface }
+
 // Heats a floor that has one finish, and gives the temperature of the first cell to have steam on
 // it.
 fn first_bubble_at(all_over: Finish) -> F32 {
@@ -40,4 +44,70 @@ test "with every pocket in use, steam waits on the floor, and leaves once there'
   var roomy = Swarm()
   floor.step(edit books, edit roomy, edit rng, flame)
   expect roomy.bubbles.sum(bubble => books.steam[bubble.pocket]) > waiting / 2
+}
+
+type Cool = Int where 20 <= it <= 99
+type Hot = Int where 135 <= it <= 300
+
+fn cool_water_on_hot_metal(water_degrees: Cool, metal_degrees: Hot) -> Ledger {
+  var books = Ledger()
+  books.pour(water.full)
+  water.preheat(edit books, F32(water_degrees))
+  metal.preheat(edit books, F32(metal_degrees))
+  books
+}
+
+// Grows a bubble until it lets go, over heat that keeps the metal as hot as it was. Returns the
+// heat that the metal gave it.
+fn grow_one(edit books: Ledger, edit swarm: Swarm, take site: Site, column: Column) -> Int {
+  var taken = 0, rng = random.new(1)
+  while not site.is_ripe(books, column) {
+    before = metal.total_heat(books)
+    _ = site.grow_bubble(edit books, column)
+    drop = before - metal.total_heat(books)
+    books.warm(cells.metal(column), drop)
+    taken += drop
+  }
+
+  site.let_go(edit books, edit swarm, edit rng, column)
+  taken
+}
+
+// Follows the bubbles to their ends. Returns their fates, and the heat that the water got.
+fn follow(edit books: Ledger, edit swarm: Swarm) -> (List<Fate>, Int) {
+  var currents = Currents(), rng = random.new(1), fates = List<Fate>()
+  before = books.heat[..cells.water_count].sum()
+  while not swarm.bubbles.is_empty() {
+    endings = swarm.step(edit books, edit currents, Surface(28), edit rng)
+    fates.append(endings.map(ending => ending.fate))
+  }
+
+  (fates, books.heat[..cells.water_count].sum() - before)
+}
+
+test "a bubble that grew on the floor returns exactly the heat that the metal gave it" (
+  water_degrees: Cool,
+  metal_degrees: Hot,
+  made_on: Finish,
+  column: Column,
+) {
+  var books = cool_water_on_hot_metal(water_degrees, metal_degrees), swarm = Swarm()
+  taken = grow_one(edit books, edit swarm, Site { finish: made_on, grip: each(0.6, 1.4) }, column)
+  (fates, returned) = follow(edit books, edit swarm)
+  if fates == [:collapsed] {
+    expect returned == taken and taken > 0 and books.water == water.full
+  } else {
+    // A large bubble can outlast water that's nearly boiling, and then takes some heat away.
+    expect fates == [:burst] and water_degrees > 70 and returned + books.vapor * 620 == taken
+  }
+}
+
+test "two bubbles that merge return the heat of both, in one collapse" (made_on: Finish) {
+  var books = cool_water_on_hot_metal(each(40, 70), 140), swarm = Swarm()
+  taken = grow_one(edit books, edit swarm, Site { finish: made_on }, 20)
+    + grow_one(edit books, edit swarm, Site { finish: made_on, grip: 0.8 }, 20)
+  expect swarm.bubbles.size == 2
+
+  (fates, returned) = follow(edit books, edit swarm)
+  expect fates == [:collapsed] and returned == taken and books.water == water.full
 }

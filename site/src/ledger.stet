@@ -19,6 +19,8 @@ pub const pocket_count = 1024
 pub type Pocket = Int where 0 <= it < pocket_count
 
 // `vapor` has escaped from the kettle. `supplied` came from the flame, and `lost` went to the room.
+// `paid` is the heat that the cells have given up for each pocket's steam, less what they've had
+// back. Only the proofs keep it.
 pub type Ledger {
   pub readonly poured: Mass = 0,
   pub readonly water: Mass = 0,
@@ -27,11 +29,15 @@ pub type Ledger {
   pub readonly supplied: Heat = 0,
   pub readonly heat: List<Heat>,
   pub readonly lost: Heat = 0,
+  pub readonly paid: ProofOnly<List<Int>> = proof_only(List.filled(pocket_count, 0)),
 } where steam.size == pocket_count and heat.size == cells.count
   // Water, steam and escaped vapor always total what was poured.
   claim @water + @steam.sum() + @vapor == @poured
   // All of the flame's heat is in a cell, in the steam or in the room.
   claim @heat.sum() + @steam.sum() * heat_of_steam + @lost == @supplied
+  // However a pocket came by its steam, that holds exactly the heat that was paid for it.
+  claim @paid.size == pocket_count
+  claim every pocket in 0..pocket_count { @paid[pocket] == @steam[pocket] * heat_of_steam }
 
 pub fn Ledger.new() -> Ledger {
   claim result.poured == 0 and result.supplied == 0
@@ -84,47 +90,75 @@ pub fn Ledger.trade(edit self, from: Cell, to: Cell, wanted: Int) {
 // Turns water into steam with one cell's heat.
 pub fn Ledger.boil(edit self, cell: Cell, pocket: Pocket, wanted: Mass) {
   spec made = min(wanted, min(old @water, old @heat[cell] / heat_of_steam))
-  claim identical(self, Ledger { ..old self, water: @water, steam: @steam, heat: @heat })
+  claim identical(self, Ledger {
+    ..old self,
+    water: @water,
+    steam: @steam,
+    heat: @heat,
+    paid: @paid,
+  })
+
   claim is_changed_by(old @steam, @steam, pocket, made)
   claim is_changed_by(old @heat, @heat, cell, -made * heat_of_steam)
 
   mass = min(wanted, @most_steam_from(cell))
   @water -= mass
   @steam[pocket] += mass
+  spec before = @heat[cell]
   @heat[cell] -= mass * heat_of_steam
+  @paid = proof_only(changed_by(@paid, pocket, before - @heat[cell]))
 }
 
 // Turns steam back into water, and gives its heat to one cell.
 pub fn Ledger.condense(edit self, pocket: Pocket, cell: Cell, wanted: Mass) {
   spec gone = min(wanted, old @steam[pocket])
-  claim identical(self, Ledger { ..old self, water: @water, steam: @steam, heat: @heat })
+  claim identical(self, Ledger {
+    ..old self,
+    water: @water,
+    steam: @steam,
+    heat: @heat,
+    paid: @paid,
+  })
+
   claim is_changed_by(old @steam, @steam, pocket, -gone)
   claim is_changed_by(old @heat, @heat, cell, gone * heat_of_steam)
 
   mass = min(wanted, @steam[pocket])
   @steam[pocket] -= mass
   @water += mass
+  spec before = @heat[cell]
   @heat[cell] += mass * heat_of_steam
+  @paid = proof_only(changed_by(@paid, pocket, before - @heat[cell]))
 }
 
 // Moves steam between pockets, as when a bubble leaves the floor or joins another.
 pub fn Ledger.pass_steam(edit self, from: Pocket, to: Pocket, wanted: Mass) {
-  claim identical(self, Ledger { ..old self, steam: @steam })
+  claim identical(self, Ledger { ..old self, steam: @steam, paid: @paid })
   claim is_moved(old @steam, @steam, from, to, min(wanted, old @steam[from]))
 
   mass = min(wanted, @steam[from])
   @steam[from] -= mass
   @steam[to] += mass
+  spec share = mass * heat_of_steam
+  @paid = proof_only(changed_by(changed_by(@paid, from, -share), to, share))
 }
 
 // Lets all of a pocket's steam out of the kettle, and its heat with it.
 pub fn Ledger.burst(edit self, pocket: Pocket) {
-  claim identical(self, Ledger { ..old self, steam: @steam, vapor: @vapor, lost: @lost })
+  claim identical(self, Ledger {
+    ..old self,
+    steam: @steam,
+    vapor: @vapor,
+    lost: @lost,
+    paid: @paid,
+  })
+
   claim is_changed_by(old @steam, @steam, pocket, -(old @steam[pocket]))
 
   @vapor += @steam[pocket]
   @lost += @steam[pocket] * heat_of_steam
   @steam[pocket] = 0
+  @paid = proof_only(@paid.with_item_at(pocket, 0))
 }
 
 // Turns water straight into vapor, as happens at the surface.
@@ -146,43 +180,22 @@ fn Ledger.most_steam_from(self, cell: Cell) -> Mass { min(@water, @heat[cell] / 
 // ## For the claims
 
 // One entry has changed by `change`, and the rest are as they were.
-spec fn is_changed_by(before: [Int], after: [Int], at: Int, change: Int) -> Bool {
+pub spec fn is_changed_by(before: [Int], after: [Int], at: Int, change: Int) -> Bool {
   after.size == before.size and every k in 0..before.size {
     after[k] == before[k] + (if k == at { change } else { 0 })
   }
 }
 
 // One entry has given `amount` to another, and the rest are as they were.
-spec fn is_moved(before: [Int], after: [Int], from: Int, to: Int, amount: Int) -> Bool {
+pub spec fn is_moved(before: [Int], after: [Int], from: Int, to: Int, amount: Int) -> Bool {
   after.size == before.size and every k in 0..before.size {
     after[k]
       == before[k] - (if k == from { amount } else { 0 }) + (if k == to { amount } else { 0 })
   }
 }
 
-// A collapsing bubble returns exactly the heat that it took to form. It forms in `early`, and
-// collapses in `late`, which is any kettle at all in which it still has that steam.
-pub proof fn collapse_repays(
-  early: Ledger,
-  late: Ledger,
-  bubble: Pocket,
-  source: Cell,
-  sink: Cell,
-  mass: Mass,
-) {
-  spec formed = after_boiling(early, source, bubble, mass)
-  spec collapsed = after_collapse(late, bubble, sink)
-  claim if early.steam[bubble] == 0 and late.steam[bubble] == formed.steam[bubble] {
-    collapsed.heat[sink] - late.heat[sink] == early.heat[source] - formed.heat[source]
-  }
-}
+spec fn changed_by(before: [Int], at: Int, change: Int) -> [Int] {
+  require 0 <= at < before.size
 
-fn after_boiling(take ledger: Ledger, cell: Cell, bubble: Pocket, mass: Mass) -> Ledger {
-  ledger.boil(cell, bubble, mass)
-  ledger
-}
-
-fn after_collapse(take ledger: Ledger, bubble: Pocket, cell: Cell) -> Ledger {
-  ledger.condense(bubble, cell, ledger.steam[bubble])
-  ledger
+  before.with_item_at(at, before[at] + change)
 }
