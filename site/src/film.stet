@@ -87,6 +87,9 @@ pub fn Film.spread(edit self, books: Ledger, made: [Mass], is_wicked: [Bool], fl
 pub fn Film.simmer(self, edit books: Ledger, edit swarm: Swarm) {
   proved require swarm.holds(books.steam)
   claim swarm.holds(books.steam)
+  claim every column in 0..columns {
+    @covers(column) or books.heat[cells.metal(column)] == old books.heat[cells.metal(column)]
+  }
 
   for _ in 0..2 { @gather(edit books) }
   for column in 0..columns {

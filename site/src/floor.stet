@@ -5,9 +5,9 @@ import shading { vec2 }
 import ./bubbles { Swarm, area_of, radius_of, steam_to_fill }
 import ./cells { Column, columns }
 import ./film { Film }
-import ./finish { Finish, degree }
+import ./finish { Finish, Temperature, degree }
 import ./heat { boiling_point, step_seconds }
-import ./ledger { Ledger, Mass }
+import ./ledger { Ledger, Mass, gram, heat_of_steam, is_changed_by }
 import ./metal { Flame }
 import ./water
 
@@ -34,7 +34,15 @@ pub fn Floor.new() -> Floor {
   }
 }
 
-pub fn Floor.refinish(edit self, column: Column, to: Finish) { @sites[column].finish = to }
+pub fn Floor.refinish(edit self, column: Column, to: Finish) {
+  claim every k in 0..columns {
+    @sites[k].finish == if k == column { to } else { old @sites[k].finish }
+  }
+
+  claim identical(@film, old @film)
+
+  @sites[column].finish = to
+}
 
 pub fn Floor.has_near(self, wanted: Finish, column: Column, reach: Size) -> Bool {
   @sites[max(column - reach, 0)..min(column + reach + 1, columns)].any(
@@ -54,8 +62,18 @@ pub fn Floor.step(edit self, edit books: Ledger, edit swarm: Swarm, edit rng: Rn
   // All of the heat that it takes from the cells pays for steam.
   claim books.vapor == old books.vapor and books.lost == old books.lost
 
+  claim every column in 0..columns { @sites[column].finish == old @sites[column].finish }
+  claim if old books.water >= enough_water { @has_boiled_by_finish(old @film, books) }
+
   for column in 0..columns {
     invariant swarm.holds(books.steam)
+    invariant books.water >= old books.water - column * most_steam
+    invariant every k in 0..columns { @sites[k].finish == old @sites[k].finish }
+    invariant if old books.water >= enough_water {
+      every k in 0..column {
+        @film.covers(k) or @sites[k].fits(books.heat[cells.metal(k)])
+      }
+    }
 
     edit site = @sites[column]
     site.made = 0
@@ -74,11 +92,24 @@ pub fn Floor.step(edit self, edit books: Ledger, edit swarm: Swarm, edit rng: Rn
 
 // Returns the steam that it made.
 fn Site.grow_bubble(edit self, edit books: Ledger, column: Column) -> Mass {
-  temperature = metal.wet_temperature(books, column) * F32(degree)
-  steam = @finish.steam_at(temperature.to_int_clamped(0, 10_000 * degree))
+  spec cell = cells.metal(column)
+  claim @finish == old @finish and result <= most_steam and books.water >= old books.water - result
+  claim if old books.water >= most_steam {
+    is_changed_by(old books.heat, books.heat, cell, -result * heat_of_steam)
+      and is_changed_by(old books.steam, books.steam, column, result)
+  }
+
+  claim is_by_onset(@finish, metal.thousandths(old books.heat[cell]), result)
+
+  proof skin_is_accurate(books, column)
+  steam = @finish.steam_at(skin_temperature(books, column))
   books.boil(cells.metal(column), column, steam)
   @age = if books.steam[column] > 0 { @age + 1 } else { 0 }
   steam
+}
+
+fn skin_temperature(books: Ledger, column: Column) -> Temperature {
+  (metal.wet_temperature(books, column) * F32(degree)).to_int_clamped(0, 10_000 * degree)
 }
 
 fn wilt(edit books: Ledger, column: Column) {
@@ -102,4 +133,94 @@ fn Site.let_go(edit self, edit books: Ledger, edit swarm: Swarm, edit rng: Rng, 
   pocket = swarm.start_bubble(vec2(F32(column) + 0.5, radius_of(steam))) else return
   books.pass_steam(column, pocket, steam)
   (@age, @grip) = (0, 0.6 + F32(rng.float()) * 0.8)
+}
+
+// ## For the claims
+
+// No cell makes more than this in a step, so `enough_water` is enough for them all.
+const most_steam = 27_000
+pub const enough_water = 2 * gram
+
+// A cell makes steam if it's above its onset, and not if it's below, to within 0.002 degrees.
+spec fn is_by_onset(surface: Finish, temperature: Int, made: Int) -> Bool {
+  if made > 0 {
+    temperature > surface.onset * degree - 2
+  } else {
+    temperature <= surface.onset * degree + 2
+  }
+}
+
+// How hot it was just before it made its steam, given the heat that that left.
+spec fn Site.boiled_at(self, left: Int) -> Int { metal.thousandths(left + @made * heat_of_steam) }
+
+spec fn Site.fits(self, left: Int) -> Bool { is_by_onset(@finish, @boiled_at(left), @made) }
+
+// In the step that began with the film `before`, each cell that stayed wet went by its own finish
+// and its own temperature.
+pub spec fn Floor.has_boiled_by_finish(self, before: Film, books: Ledger) -> Bool {
+  every column in 0..columns {
+    before.covers(column)
+      or @film.covers(column)
+      or @sites[column].fits(books.heat[cells.metal(column)])
+  }
+}
+
+// On any floor, however it has been worked, no smooth cell bubbles unless each wet scratch that's
+// within 15 degrees of it, or hotter, does too.
+pub proof fn scratches_lead(
+  bottom: Floor,
+  before: Film,
+  books: Ledger,
+  smooth: Column,
+  scratch: Column,
+) {
+  require bottom.has_boiled_by_finish(before, books)
+  require bottom.sites[smooth].finish == :smooth and bottom.sites[scratch].finish == :scratched
+  require every column in [smooth, scratch] {
+    not before.covers(column) and not bottom.film.covers(column)
+  }
+
+  spec smooth_at = bottom.sites[smooth].boiled_at(books.heat[cells.metal(smooth)])
+  spec scratch_at = bottom.sites[scratch].boiled_at(books.heat[cells.metal(scratch)])
+  claim if bottom.sites[smooth].made > 0 and scratch_at >= smooth_at - 15_000 {
+    bottom.sites[scratch].made > 0
+  }
+
+  claim if (scratch_at - 103_000).abs() > 2 {
+    (bottom.sites[scratch].made > 0) == (scratch_at > 103_000)
+  }
+
+  claim if (smooth_at - 122_000).abs() > 2 {
+    (bottom.sites[smooth].made > 0) == (smooth_at > 122_000)
+  }
+}
+
+// The floats that read a cell's temperature are off by no more than two thousandths of a degree.
+proof fn skin_is_accurate(books: Ledger, column: Column) {
+  spec held = books.heat[cells.metal(column)]
+  claim (skin_temperature(books, column) - min(metal.thousandths(held), 155_000)).abs() <= 2
+
+  skin = metal.wet_temperature(books, column) * F32(degree)
+  whole = skin_temperature(books, column)
+  prove if held <= 95_000_000 {
+    (F64(metal.temperature(books, column)) - (20 + F64(held) / 700_000)).abs() <= 0.0002
+  }
+
+  prove if held > 95_000_000 { metal.temperature(books, column) > 155 }
+  prove if held > 95_000_000 { skin == 155_000 }
+  prove if held <= 94_500_000 { (F64(skin) - (20_000 + F64(held) / 700)).abs() <= 0.5 }
+  prove if held > 94_500_000 { (F64(skin) - 155_000).abs() <= 0.5 }
+  prove 19_000 <= skin <= 156_000
+  prove F64(whole) <= F64(skin) < F64(whole) + 1
+  prove if held > 94_500_000 { 154_999 <= whole <= 155_000 }
+  if held <= 94_500_000 {
+    prove (F64(whole) - (20_000 + F64(held) / 700)).abs() <= 1.6
+    prove (700 * (F64(whole) - 20_000) - F64(held)).abs() <= 1200
+    scaled = 700 * (whole - 20_000)
+    prove (F64(scaled) - 700 * (F64(whole) - 20_000)).abs() <= 1
+    prove (F64(scaled) - F64(held)).abs() <= 1250
+    prove (F64(scaled - held)).abs() <= 1260
+    prove scaled - held <= 1300
+    prove scaled - held >= -1300
+  }
 }

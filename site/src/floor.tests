@@ -111,3 +111,70 @@ test "two bubbles that merge return the heat of both, in one collapse" (made_on:
   (fates, returned) = follow(edit books, edit swarm)
   expect fates == [:collapsed] and returned == taken and books.water == water.full
 }
+
+// Gives a cell a finish, sets the flame, and waits.
+data Stroke { column: Column, to: Finish, flame: Flame, steps: u8 }
+type Strokes = List<Stroke> where it.size <= 12
+
+// The steam that a wet cell is about to make, worked out apart from the code.
+fn expected_steam(books: Ledger, column: Column, surface: Finish) -> F64 {
+  (onset, vigor) = match surface {
+    :smooth => (122.0, 80.0)
+    :scratched => (103.0, 500.0)
+    :ridged => (110.0, 200.0)
+  }
+
+  within = 20 + F64(books.heat[cells.metal(column)]) / 700_000
+  above = 20 + F64(books.heat[column]) * 1568 / F64(books.water)
+  touched = within - (min(within, 155) - above) * 0.9 / 60 / 0.7
+  max(min(touched, 155) - onset, 0) * vigor
+}
+
+test "each cell of a mixed floor boils by its own finish, even as it's worked hot" (
+  pattern: (Finish, Finish, Finish),
+  first_degrees: u8,
+  strokes: Strokes,
+) {
+  var books = Ledger(), floor = Floor(), swarm = Swarm(), rng = random.new(1)
+  books.pour(water.full)
+  water.preheat(edit books, 95)
+  metal.preheat(edit books, F32(first_degrees % 100) + 80)
+  var finishes = List.filled_by(columns, column => [pattern.0, pattern.1, pattern.2][column % 3])
+  for column in 0..columns { floor.refinish(column, finishes[column]) }
+  for stroke in strokes {
+    floor.refinish(stroke.column, stroke.to)
+    finishes[stroke.column] = stroke.to
+    for _ in 0..=stroke.steps % 32 {
+      metal.step(edit books, stroke.flame)
+      expected = List.filled_by(columns, column => {
+        if floor.film.covers(column) {
+          0.0
+        } else {
+          expected_steam(books, column, finishes[column])
+        }
+      })
+
+      floor.step(edit books, edit swarm, edit rng, stroke.flame)
+      for column, site in floor.sites { expect (F64(site.made) - expected[column]).abs() < 3 }
+    }
+  }
+}
+
+test "as a mixed floor warms, every scratch has steam on it before any smooth cell does" {
+  stride = each(2, 5, 11, 28)
+  var books = Ledger(), floor = Floor(), swarm = Swarm(), rng = random.new(1)
+  books.pour(water.full)
+  water.preheat(edit books, 90)
+  metal.preheat(edit books, 90)
+  for column in 0..columns by stride { floor.refinish(column, :scratched) }
+
+  var bubbled = Set<Int>()
+  while bubbled.size < columns.ceil_div(stride) {
+    metal.step(edit books, 60)
+    floor.step(edit books, edit swarm, edit rng, 60)
+    for column in 0..columns {
+      if books.steam[column] > 0 { bubbled.add(column) }
+      expect books.steam[column] == 0 or column % stride == 0
+    }
+  }
+}

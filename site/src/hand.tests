@@ -53,3 +53,15 @@ test "a bagel can be held under, and comes up when it's let go or another finger
 
   expect (held.floating[1].at - vec2(30, 12)).length() < 0.1 and freed.floating[1].at.y > 26
 }
+
+test "hot metal bubbles as soon as it's scratched, and stops as soon as it's polished" {
+  var kettle = Kettle.already_bubbling(), hand = Hand {}
+  for (tool, bubbles) in [(Tool.scratch, true), (Tool.polish, false), (Tool.scratch, true)] {
+    expect (kettle.bottom.sites[34].made > 0) != bubbles
+    hand.make(:press(vec2(34.5, 0)), tool, edit kettle)
+    for _ in 0..30 {
+      kettle.step()
+      expect (kettle.bottom.sites[34].made > 0) == bubbles and kettle.bottom.sites[35].made == 0
+    }
+  }
+}

@@ -76,6 +76,11 @@ pub fn Kettle.step(edit self) {
   claim @books.supplied == old @books.supplied + metal.supply(old @flame, cells.columns)
   claim if old @flame == 0 { @books.supplied == old @books.supplied }
 
+  // On any floor, each wet cell bubbles by its own finish.
+  claim if old @books.water >= floor.enough_water {
+    @bottom.has_boiled_by_finish(old @bottom.film, @books)
+  }
+
   @steps += 1
   @cold_tap.step(edit @books, edit @currents)
   @top.toss(tap.nozzle.x, 1.5, @cold_tap.stream * F32(@rng.float()) * -2)

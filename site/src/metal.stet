@@ -27,6 +27,9 @@ pub fn temperature(books: Ledger, column: Column) -> F32 {
   tap_temperature + F32(books.heat[cells.metal(column)]) / (capacity * F32(gram))
 }
 
+// The temperature of a cell that has this heat, exactly and in thousandths of a degree.
+pub spec fn thousandths(held: Int) -> Int { 20_000 + held / 700 }
+
 // Water chills the skin of the metal that it touches, however hot that is within.
 pub fn wet_temperature(books: Ledger, column: Column) -> F32 {
   min(temperature(books, column), hottest_when_wet)
