@@ -32,9 +32,26 @@ const fluidity: F32 = 5.5
 // `steps` is how long it has been as it is.
 data Patch { is_dry: Bool = false, steps: Int = 0 }
 
-pub type Film { patches: List<Patch> } where patches.size == columns
+// `has_scorched` means that some metal has been overheated ever since there was a film.
+// `strongest_flame` is the most that it has ever had under it, which only the proofs keep.
+pub type Film {
+  patches: List<Patch>,
+  has_scorched: Bool = false,
+  pub readonly strongest_flame: ProofOnly<Flame> = proof_only(0),
+} where patches.size == columns
+  // Until the flame has been at 72% or more, there's never a film, whatever else has been done.
+  claim @strongest_flame >= 72 or @is_gone()
 
-pub fn Film.new() -> Film { Film { patches: List.filled(columns, Patch {}) } }
+// There's no film, and no metal that one has left overheated.
+pub spec fn Film.is_gone(self) -> Bool {
+  not @has_scorched and every column in 0..columns { not @covers(column) }
+}
+
+pub fn Film.new() -> Film {
+  claim result.strongest_flame == 0
+
+  Film { patches: List.filled(columns, Patch {}) }
+}
 
 pub fn Film.covers(self, column: Column) -> Bool { @patches[column].is_dry }
 
@@ -47,13 +64,36 @@ pub fn Film.thickness(self, books: Ledger, column: Column) -> F32 {
 // Joins crowded bubbles, and breaks the film on cool metal. `made` is the steam that each wet
 // column has just made, and `is_wicked` says which ones have water drawn down to them.
 pub fn Film.spread(edit self, books: Ledger, made: [Mass], is_wicked: [Bool], flame: Flame) {
-  // However many bubbles there are, a flame of up to 65% starts no film unless metal is overheated.
-  spec is_overheated = any column in 0..columns { metal.temperature(books, column) > 155 }
-  claim if flame <= 65 and not is_overheated {
-    every column in 0..columns { old @covers(column) or not @covers(column) }
+  require is_wicked.size == columns
+
+  claim @strongest_flame == max(old @strongest_flame, flame)
+
+  // However many bubbles there are, a flame below 72% only spreads a film to a column that's near
+  // metal which an earlier film has overheated.
+  claim if flame < 72 and (old self).is_gone() { @is_gone() }
+  claim every column in 0..columns {
+    if flame < 72 and @covers(column) and not old @covers(column) {
+      any near in max(column - 5, 0)..min(column + 6, columns) {
+        metal.temperature(books, near) > 155
+      }
+    }
   }
 
+  // Once a film has drained and the metal has cooled, it's as if there had been none.
+  spec is_cool = every column in 0..columns { metal.temperature(books, column) <= 155 }
+  claim if is_cool and @width() == 0 { @is_gone() }
+
+  // Wicking always breaks a film. Nothing else does while the metal is above 230 degrees.
+  claim every column in 0..columns { not (is_wicked[column] and @covers(column)) }
+  claim every column in 0..columns {
+    if old @covers(column) and metal.temperature(books, column) > 230 {
+      is_wicked[column] or @covers(column)
+    }
+  }
+
+  @strongest_flame = proof_only(max(@strongest_flame, flame))
   overheated = List.filled_by(columns, column => metal.is_overheated(books, column))
+  @has_scorched = (@has_scorched or @width() > 0) and overheated.has(true)
   crowding = List.filled_by(columns, column => {
     if is_wicked[column] { 0 } else if @covers(column) { crowded } else { made[column] }
   })
@@ -75,7 +115,7 @@ pub fn Film.spread(edit self, books: Ledger, made: [Mass], is_wicked: [Bool], fl
 
       // A fresh scratch gives a rush of steam too, as it cools the metal. That soon passes, so it
       // also takes too much heat, either in the flame or in metal that a film has overheated.
-      has_heat = flame >= crowding_flame or overheated[from..to].has(true)
+      has_heat = flame >= crowding_flame or (@has_scorched and overheated[from..to].has(true))
       patch.steps >= joining_steps and is_crowded and has_heat
     }
 

@@ -38,6 +38,25 @@ test "a film spreads back over metal that it has overheated, even over a gentle 
   expect after(kettle, 50, 10).bottom.film.width() == columns
 }
 
+test "a flame of 72% is enough to start a film on an untouched floor" {
+  set_time_limit(5m)
+  var kettle = after(Kettle(water_degrees: 99), 71, 30)
+  expect kettle.bottom.film.width() == 0
+  kettle.flame = 72
+  while kettle.bottom.film.width() == 0 {
+    kettle.step()
+    expect kettle.steps < 90 * 60
+  }
+}
+
+test "a film that has drained and cooled doesn't come back over a gentle flame" {
+  set_time_limit(5m)
+  var stove = Stove.under(after(after(Kettle(water_degrees: 99), 100, 10), 0, 25))
+  stove.hold(71, 10)
+  stove.drag(:scratch)
+  stove.watch(10, expect_no_film)
+}
+
 fn with_ridges(take kettle: Kettle) -> Kettle {
   for column in 3..columns by 7 { kettle.bottom.refinish(column, :ridged) }
   kettle

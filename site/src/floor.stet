@@ -29,6 +29,8 @@ pub type Floor { pub readonly sites: List<Site>, pub readonly film: Film = Film(
   where sites.size == columns
 
 pub fn Floor.new() -> Floor {
+  claim result.film.strongest_flame == 0
+
   Floor {
     sites: List.filled_by(columns, column => Site { grip: 0.6 + shading.random(column) * 0.8 }),
   }
@@ -64,6 +66,10 @@ pub fn Floor.step(edit self, edit books: Ledger, edit swarm: Swarm, edit rng: Rn
 
   claim every column in 0..columns { @sites[column].finish == old @sites[column].finish }
   claim if old books.water >= enough_water { @has_boiled_by_finish(old @film, books) }
+
+  claim @film.strongest_flame == max(old @film.strongest_flame, flame)
+  claim if flame < 72 and (old @film).is_gone() { @film.is_gone() }
+  claim @is_wet_by_ridges()
 
   for column in 0..columns {
     invariant swarm.holds(books.steam)
@@ -162,6 +168,15 @@ pub spec fn Floor.has_boiled_by_finish(self, before: Film, books: Ledger) -> Boo
     before.covers(column)
       or @film.covers(column)
       or @sites[column].fits(books.heat[cells.metal(column)])
+  }
+}
+
+// Each ridge keeps itself wet, and three cells on each side.
+pub spec fn Floor.is_wet_by_ridges(self) -> Bool {
+  every ridge in 0..columns {
+    every column in 0..columns {
+      @sites[ridge].finish != :ridged or (column - ridge).abs() > 3 or not @film.covers(column)
+    }
   }
 }
 

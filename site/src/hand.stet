@@ -27,6 +27,7 @@ pub fn Hand.new() -> Hand { Hand {} }
 
 pub fn Hand.make(edit self, gesture: Gesture, tool: Tool, edit kettle: Kettle) {
   claim identical(kettle.books, old kettle.books)
+    and identical(kettle.bottom.film, old kettle.bottom.film)
 
   match gesture {
     :press(at) => @press(at, tool, edit kettle)

@@ -46,6 +46,7 @@ pub type Kettle {
 
 pub fn Kettle.new(water_degrees: F32 = 72) -> Kettle {
   claim result.books.poured == water.full and not result.cold_tap.is_open
+  claim result.flame == first_flame and result.bottom.film.strongest_flame == 0
 
   var books = Ledger()
   books.pour(water.full)
@@ -65,6 +66,8 @@ pub fn Kettle.new(water_degrees: F32 = 72) -> Kettle {
 
 // One that has been on the stove for a while, so that nobody has to wait for the first bubbles.
 pub fn Kettle.already_bubbling() -> Kettle {
+  claim result.bottom.film.strongest_flame <= first_flame
+
   var kettle = Kettle()
   for _ in 0..300 { kettle.step() }
   kettle
@@ -80,6 +83,11 @@ pub fn Kettle.step(edit self) {
   claim if old @books.water >= floor.enough_water {
     @bottom.has_boiled_by_finish(old @bottom.film, @books)
   }
+
+  // A gentle flame brings no film, and a ridge keeps one off.
+  claim @bottom.film.strongest_flame == max(old @bottom.film.strongest_flame, old @flame)
+  claim if old @flame < 72 and (old @bottom.film).is_gone() { @bottom.film.is_gone() }
+  claim @bottom.is_wet_by_ridges()
 
   @steps += 1
   @cold_tap.step(edit @books, edit @currents)
