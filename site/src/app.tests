@@ -400,6 +400,18 @@ test "Pour is disabled once the kettle is full to the brim" {
   expect tab.is_disabled("Pour")
 }
 
+test "the panel counts what the tap pours, and its figures still add up" {
+  set_time_limit(10m)
+  tab = open_panel()
+  tab.click("Pour")
+  wait(3s)
+
+  // The brim is at 1,680 g, and the tap lets in 1.5 g at a time.
+  books = numbers(tab, ".books dd")
+  expect books[3] == 1568 + 75 * 1.5 and 1679 < books[0] < books[3]
+  expect (books[0] + books[1] + books[2] - books[3]).abs() < 0.001
+}
+
 test "collapsing bubbles leave warm rings, and bursting ones throw droplets" {
   set_time_limit(10m)
   tab = open_kitchen()

@@ -59,6 +59,9 @@ pub fn Gauges.new(kettle: Kettle) -> Gauges {
 
 // Call this after each step. It gives a reading the first time, and then four times a second.
 pub fn Gauges.read(edit self, kettle: Kettle) -> Reading? {
+  claim if result is some(reading) { reading.balance.is_true_of(kettle.books) }
+  claim if kettle.steps - old @last_step >= 15 { result is not none }
+
   if @watts is not none and kettle.steps - @last_step < steps_between_readings { return none }
 
   seconds = F32(kettle.steps - replace(edit @last_step, kettle.steps)) * step_seconds
@@ -97,9 +100,7 @@ fn Gauges.stage_of(self, kettle: Kettle, watts: F32) -> Stage {
 
 // Running totals are what's rounded, so that the figures on the page add up too.
 fn balance_of(books: Ledger) -> Balance {
-  claim result.water + result.steam + result.vapor == result.poured
-  claim result.poured == books.poured / 100_000 and result.water == books.water / 100_000
-  claim -100_000 < result.vapor * 100_000 - books.vapor < 100_000
+  claim result.is_true_of(books)
 
   tenth = gram / 10
   held = books.water + books.steam.sum()
@@ -109,4 +110,14 @@ fn balance_of(books: Ledger) -> Balance {
     vapor: (held + books.vapor) / tenth - held / tenth,
     poured: books.poured / tenth,
   }
+}
+
+// The figures add up, none is negative, and each is within a tenth of a gram of the ledger's.
+spec fn Balance.is_true_of(self, books: Ledger) -> Bool {
+  @water + @steam + @vapor == @poured
+    and @poured == books.poured / 100_000
+    and @water == books.water / 100_000
+    and (@steam * 100_000 - books.steam.sum()).abs() < 100_000
+    and (@vapor * 100_000 - books.vapor).abs() < 100_000
+    and min(@steam, @vapor) >= 0
 }
