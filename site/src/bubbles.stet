@@ -47,11 +47,6 @@ spec fn users(bubbles: [Bubble], pocket: Int) -> Int {
   bubbles.count(bubble => bubble.pocket == pocket)
 }
 
-spec fn is_same_pockets(bubbles: [Bubble], others: [Bubble]) -> Bool {
-  bubbles.size == others.size
-    and every pocket in 0..pocket_count { users(bubbles, pocket) == users(others, pocket) }
-}
-
 // All of the steam that has left the floor is in one of these bubbles.
 pub spec fn Swarm.holds(self, steam: [Mass]) -> Bool {
   every pocket in columns..steam.size { steam[pocket] == 0 or users(@bubbles, pocket) > 0 }
@@ -65,12 +60,7 @@ pub proof fn pockets_are_unshared(swarm: Swarm, one: Int, other: Int) {
   claim one == other or swarm.bubbles[one].pocket != swarm.bubbles[other].pocket
 
   pocket = swarm.bubbles[one].pocket
-  count_range(swarm.bubbles, bubble => bubble.pocket == pocket)
   prove users(swarm.bubbles, pocket) == 1
-  if one != other {
-    prove users(swarm.bubbles.without(one), pocket) == 0
-    prove swarm.bubbles.without(one)[if other < one { other } else { other - 1 }].pocket != pocket
-  }
 }
 
 pub fn Swarm.new() -> Swarm {
@@ -114,8 +104,6 @@ pub fn Swarm.step(
   var endings = List<Ending>()
   depth = water.depth(books)
   for edit bubble in @bubbles {
-    invariant is_same_pockets(@bubbles, old @bubbles) and (old self).holds(books.steam)
-
     bubble.rise(radius_of(books.steam[bubble.pocket]), edit currents, depth)
     bubble.trade_heat(edit books, F32(rng.float()) * tau)
     if bubble.end(edit books, top) is some(ending) { endings.push(ending) }

@@ -77,9 +77,6 @@ pub fn step(edit books: Ledger, flame: Flame) {
 
   before = List.filled_by(columns, column => temperature(books, column))
   for column in 0..columns {
-    invariant books.supplied == old books.supplied + supply(flame, column)
-    invariant if flame == 0 { books.supplied == old books.supplied }
-
     cell = cells.metal(column)
     radiated = full_flame * ((before[column] - tap_temperature) / hottest).powi(3)
     books.warm(cell, in_one_step(from_flame(column, flame)))

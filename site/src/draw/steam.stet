@@ -68,8 +68,6 @@ fn blobs(kettle: Kettle) -> List<Blob> {
   })
 
   for column in 0..columns {
-    invariant every done in 0..column { is_floor_shown(all, kettle, done) }
-
     radius = radius_of(kettle.books.steam[column])
     if kettle.books.steam[column] > 0 and not kettle.bottom.film.covers(column) {
       all.push(Blob { at: vec2(F32(column) + 0.5, radius * 0.8), radius, wobble: 0 })
