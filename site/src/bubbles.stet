@@ -23,7 +23,13 @@ const largest_merged_radius: F32 = 2.2
 const lift: F32 = 40
 
 pub fn area_of(steam: Mass) -> F32 { F32(steam) / F32(gram) * expansion }
-pub fn radius_of(steam: Mass) -> F32 { sqrt(area_of(steam) / pi) }
+
+pub fn radius_of(steam: Mass) -> F32 {
+  // Any steam at all has a size to be drawn at.
+  claim (result > 0) == (steam > 0)
+
+  sqrt(area_of(steam) / pi)
+}
 
 pub fn steam_to_fill(area: F32) -> Mass {
   (area / expansion * F32(gram)).to_int_clamped(0, water.full)

@@ -22,6 +22,12 @@ fn release(degrees: F32, places: [Vec2]) -> Trial {
   Trial { books, endings, heat_taken, heat_returned }
 }
 
+test "a gram of steam fills 60 cells, and a bubble is a circle of its steam's area" {
+  expect area_of(1_000_000) == 60 and steam_to_fill(30) == 500_000
+  expect (radius_of(1_000_000) - 4.3702).abs() < 0.0001
+  expect (radius_of(250_000) - 2.1851).abs() < 0.0001
+}
+
 test "in cool water a bubble collapses, and returns exactly the heat that it took" {
   trial = release(each(30.0, 70.0, 85.0), [vec2(20, 1)])
   expect trial.endings.map(ending => ending.fate) == [:collapsed]
