@@ -18,20 +18,27 @@ The floor starts with three scratches, so that there's something to see. Polish 
 
 ## Its rules
 
-**Proved.** All of the water and heat are whole numbers in `ledger.stet`, and other code can only move them through its methods.
+**Proved.** All of the water and heat are whole numbers in `ledger.stet`, and other code can only move them through its methods. Each rule here says where its proof stops.
 
-- Water, steam and escaped vapor always total what was poured. So do the rounded figures that the panel is given.
+- Water, steam and escaped vapor always total what was poured. So do the rounded figures that the panel is given, and each is within a tenth of a gram of the truth. Showing them is only tested.
 - All of the heat that was supplied is in a cell, in the steam, or lost to the room.
-- A collapsing bubble returns exactly the heat that its steam took to form, whatever has happened to the rest of the kettle meanwhile. Growing and shrinking trade heat at that same rate, and merging loses no steam. That a bubble on the screen is collapsed by this rule is only tested.
+- Once the kettle is made, only the tap pours. It lets in 1.5 g a step while it's open or the water is low, and none at the brim. Nothing but a gesture or low water opens it, though which gestures do is only tested.
+- Only the flame supplies heat, by an amount that depends on its setting alone, and none when it's out. That amount is tested at all 101 settings. No gesture moves any water or heat by itself.
+- A collapsing bubble returns to the water exactly the heat that its steam took to form, less what it has already given back by shrinking. That holds however it grew or merged. When a bubble collapses, and which cell of water gets the heat, are only tested.
+- The ledger keeps each body of steam in a pocket. No bubble shares one with another, or with a column of the floor. A new bubble is refused only when there are 968 already.
+- All of the steam is on the floor or in a bubble, and the lists that are made for the GPU have each of those at the size that its steam gives it. Working out that size, and painting it, are only tested.
 - A scratched cell's rule starts making steam at least 15 degrees below a smooth one's, and never makes less. No cell's rule makes any at or below 100 °C.
-- The film's rule starts none over a flame of 65% or less, however many bubbles there are, unless some metal is overheated (above 155 °C). That such a flame never overheats wet metal is only tested.
+- On any floor, however it's mixed or worked, each wet cell bubbles by its own finish: a scratch above 103 °C and smooth metal above 122, to within 0.002 degrees. So no smooth cell bubbles unless each wet scratch that's hotter, or within 15 degrees, does too. This leaves out a cell in the step that a film covers or leaves it, and a kettle with less than 2 g of water. How much steam each cell of the floor makes is only tested.
+- Until the flame has been at 72% or more, there's never a film, whatever is done to the floor and for however long. After that, a lower flame only starts one within five cells of metal that's above 155 °C. Once the film has drained and no metal is that hot, a lower flame starts none at all. That a film ever forms is only tested.
+- After each step, a ridge is wet, and so are three cells on each side. The film's rule breaks it nowhere else while the metal under it is above 230 °C.
 
-**Only tested.** What decides when and where those moves are made is floating-point physics, and no more of it is proved. Tests check these things:
+**Checked as it runs.** An index out of range, or a sum that's too large, stops the kettle. That none happens is only tested, and the proofs are about steps that finish.
 
-- The floor applies those rules, so scratches start at 103 °C and smooth metal at 122.
-- All of the ledger's steam is on the floor or in a bubble. Bubbles collapse in cool water, and burst at the top in hot.
-- A film comes from too much heat: a flame of 72% or more, or metal nearby that an earlier film has overheated. So no scratching, ridging or polishing makes one over a gentle flame, and a drag with Scratch during the boil settles to the boil that it gives when it's made first.
-- A full flame blankets any floor that has no ridges. A film makes the metal hotter and the boil weaker, and outlasts the flame that made it. A ridge keeps three cells wet on each side.
+**Only tested.** The rest of what decides when and where those moves are made is floating-point physics. Tests check these things:
+
+- Bubbles collapse in cool water, burst at the top in hot, and merge when they overlap. If the pockets run out, steam waits on the floor until there's room.
+- Wet metal stays below 155 °C over a flame of less than 72%, unless a film has heated it. A drag with Scratch during the boil settles to the boil that it gives when it's made first.
+- A flame of 72% starts a film on an untouched floor, and a full flame blankets any floor that has no ridges. A film makes the metal hotter and the boil weaker, and outlasts the flame that made it.
 - The panel's reason and advice speak only of what the kettle has, or had within the last second. A rolling boil is credited to whichever makes more of its steam, the marks or the smooth metal, and metal is called red above 230 °C.
 - Each dot of the boiling curve stands at the figures that it was read at. The scales start at 90 °C and end at 20 kW, and gain a labeled line whenever a dot needs one, until you start over. Each line above 20 kW doubles the last, so an ordinary boil keeps at least a third of the scale.
 - The kettle doesn't boil dry in five minutes at its fiercest.
@@ -41,6 +48,6 @@ It's a toy, and not a model to cook by. The stove is several times too strong, a
 
 ## The code
 
-It's in site/src. Start with `kettle.stet`, which steps each part in turn on the CPU. `draw/scene.stet` paints it, with no images or meshes, and keeps nothing between frames. `gauges.stet` and `signs.stet` read it for the panel, and `chart.stet` has the curve's scales.
+It's in site/src. Start with `kettle.stet`, which steps each part in turn on the CPU. `draw/scene.stet` paints it, with no images or meshes, and keeps nothing between frames. `gauges.stet` and `signs.stet` read it for the panel, and `chart.stet` has the curve's scales. The claims about a whole step are on `Kettle.step`, and those about who may pour or supply heat are at the top of `app.stet`.
 
 The page uses Stet's look, icons and shortcuts. It leaves out tooltips, toasts and dialogs, since the panel's advice is always in view and nothing should cover the kettle.
