@@ -35,6 +35,20 @@ test "in cool water a bubble collapses, and returns exactly the heat that it too
   expect trial.books.water == water.full
 }
 
+test "a collapsing bubble warms the water where it is, and nowhere else" {
+  trial = release(30, [vec2(20.5, 6)])
+  ending = trial.endings[0].at
+  untouched = trial.books.heat[0]
+  for row in 0..rows {
+    for column in 0..columns {
+      (center, held) =
+        (vec2(F32(column) + 0.5, F32(row) + 0.5), trial.books.heat[cells.water(column, row)])
+      if (center - ending).length() > 3 { expect held == untouched }
+      if (column, row) == water.cell_at(ending, 28) { expect held > untouched }
+    }
+  }
+}
+
 test "the warmer the water, the higher a bubble gets" {
   heights = [50, 70, 85].map(degrees => release(F32(degrees), [vec2(20, 1)]).endings[0].at.y)
   expect heights[0] < heights[1] < heights[2]

@@ -32,6 +32,21 @@ test "a press on the tap opens it" {
   expect kettle.books.poured > water.full
 }
 
+test "no other gesture opens the tap" {
+  elsewhere =
+    each(vec2(41, 0), vec2(41, 15), vec2(28, 28), vec2(41, 44), vec2(20, 51), vec2(60, 51))
+  gestures: List<Gesture> = [
+    :press(elsewhere),
+    :move(vec2(54, 51)),
+    :release,
+    :shift_aim(13),
+    :mark,
+  ]
+  var kettle = after(:scratch, gestures)
+  kettle.step()
+  expect kettle.books.poured == water.full
+}
+
 test "the keyboard aims from the middle" {
   expect marked(after(:ridge, [:shift_aim(-2), :mark, :shift_aim(99), :mark]), :ridged) == [26, 55]
 }

@@ -76,6 +76,7 @@ pub fn Kettle.already_bubbling() -> Kettle {
 pub fn Kettle.step(edit self) {
   // Only the tap pours, and only the flame supplies heat.
   claim @books.poured == old @books.poured + (old @cold_tap).flow(old @books.water)
+  claim @cold_tap.is_open == (@books.poured > old @books.poured)
   claim @books.supplied == old @books.supplied + metal.supply(old @flame, cells.columns)
   claim if old @flame == 0 { @books.supplied == old @books.supplied }
 
