@@ -132,6 +132,18 @@ test "a full flame blankets a scratched floor, and that film outlasts it" {
   expect stove.latest.stage == :blanket
 }
 
+test "a film insulates a scratched floor over three quarters of a flame too, and outlasts that" {
+  set_time_limit(5m)
+  var stove = Stove()
+  stove.drag(:scratch)
+  stove.hold(50, 30)
+  before = stove.latest.watts
+  stove.hold(75, 25)
+  expect stove.latest.floor_degrees > 500 and stove.latest.watts * 2 < before
+  stove.hold(40, 10)
+  expect stove.latest.stage == :blanket
+}
+
 // Gives a stretch of the floor a finish all at once, which is harsher than any drag, and waits.
 data Working {
   flame: GentleFlame,
