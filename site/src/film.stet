@@ -91,6 +91,13 @@ pub fn Film.spread(edit self, books: Ledger, made: [Mass], is_wicked: [Bool], fl
     }
   }
 
+  // While the flame is strong enough to make a film, one only drains near where water is wicked.
+  claim every column in 0..columns {
+    if flame >= 72 and old @covers(column) and not @covers(column) {
+      any near in max(column - 5, 0)..min(column + 6, columns) { is_wicked[near] }
+    }
+  }
+
   @strongest_flame = proof_only(max(@strongest_flame, flame))
   overheated = List.filled_by(columns, column => metal.is_overheated(books, column))
   @has_scorched = (@has_scorched or @width() > 0) and overheated.has(true)

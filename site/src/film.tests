@@ -193,3 +193,28 @@ test "a full flame blankets any floor that has no ridges" (
   kettle = after(after(kettle, before, 3), 100, 15)
   expect kettle.bottom.film.width() == columns and metal.mean_temperature(kettle.books) > 500
 }
+
+type StrongFlame = Int where 72 <= it <= 100
+
+// A full flame starts the film, since a weaker one doesn't on every floor.
+test "over any strong flame, a film on a floor with no ridges insulates it and outlasts the flame" (
+  flame: StrongFlame,
+  stride: Stride,
+  polished: List<Column>,
+) {
+  set_time_limit(5m)
+  var stove = Stove.under(Kettle(water_degrees: 99))
+  for column in 0..columns by stride { stove.kettle.bottom.refinish(column, :scratched) }
+  for column in polished { stove.kettle.bottom.refinish(column, :smooth) }
+  stove.kettle.flame = 100
+  while stove.kettle.bottom.film.width() == 0 {
+    stove.step()
+    expect stove.kettle.steps < 15 * 60
+  }
+
+  // The weakest of these flames gives 13.5 kilowatts, and a wet floor passes on nearly all of that.
+  stove.hold(flame, 15)
+  expect stove.latest.floor_degrees > 500 and stove.latest.watts < 5000
+  stove.hold(40, 3)
+  expect stove.kettle.bottom.film.width() == columns
+}

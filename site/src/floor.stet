@@ -70,6 +70,7 @@ pub fn Floor.step(edit self, edit books: Ledger, edit swarm: Swarm, edit rng: Rn
   claim @film.strongest_flame == max(old @film.strongest_flame, flame)
   claim if flame < 72 and (old @film).is_gone() { @film.is_gone() }
   claim @is_wet_by_ridges()
+  claim if flame >= 72 { @has_drained_only_by_ridges(old @film) }
 
   for column in 0..columns {
     invariant swarm.holds(books.steam)
@@ -176,6 +177,17 @@ pub spec fn Floor.is_wet_by_ridges(self) -> Bool {
   every ridge in 0..columns {
     every column in 0..columns {
       @sites[ridge].finish != :ridged or (column - ridge).abs() > 3 or not @film.covers(column)
+    }
+  }
+}
+
+// Wherever the film `before` has gone, there's a ridge within eight cells.
+pub spec fn Floor.has_drained_only_by_ridges(self, before: Film) -> Bool {
+  every column in 0..columns {
+    if before.covers(column) and not @film.covers(column) {
+      any ridge in 0..columns {
+        @sites[ridge].finish == :ridged and (column - ridge).abs() <= 8
+      }
     }
   }
 }

@@ -90,6 +90,9 @@ pub fn Kettle.step(edit self) {
   claim if old @flame < 72 and (old @bottom.film).is_gone() { @bottom.film.is_gone() }
   claim @bottom.is_wet_by_ridges()
 
+  // Over a strong flame, nothing but a ridge brings the water back.
+  claim if old @flame >= 72 { @bottom.has_drained_only_by_ridges(old @bottom.film) }
+
   @steps += 1
   @cold_tap.step(edit @books, edit @currents)
   @top.toss(tap.nozzle.x, 1.5, @cold_tap.stream * F32(@rng.float()) * -2)
