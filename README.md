@@ -30,7 +30,7 @@ The floor starts with three scratches, so that there's something to see. Polish 
 - A scratched cell's rule starts making steam at least 15 degrees below a smooth one's, and never makes less. No cell's rule makes any at or below 100 °C.
 - On any floor, however it's mixed or worked, each wet cell bubbles by its own finish: a scratch above 103 °C and smooth metal above 122, to within 0.002 degrees. So no smooth cell bubbles unless each wet scratch that's hotter, or within 15 degrees, does too. This leaves out a cell in the step that a film covers or leaves it, and a kettle with less than 2 g of water. How much steam each cell of the floor makes is only tested.
 - Until the flame has been at 72% or more, there's never a film, whatever is done to the floor and for however long. After that, the film's rule only starts one over a lower flame within five cells of metal that's above 155 °C. Once the film has drained and no metal is that hot, a lower flame starts none at all. That a film ever forms is only tested.
-- After each step, a ridge is wet, and so are three cells on each side. The film's rule breaks it nowhere else while the metal under it is above 230 °C.
+- After each step, a ridge is wet, and so are three cells on each side. The film's rule breaks it nowhere else while the metal under it is above 230 °C. Over a flame of 72% or more, a film only drains within eight cells of a ridge.
 
 **Checked as it runs.** An index out of range, or a sum that's too large, stops the kettle. That none happens is only tested, and the proofs are about steps that finish.
 
@@ -38,7 +38,7 @@ The floor starts with three scratches, so that there's something to see. Polish 
 
 - Bubbles collapse in cool water, burst at the top in hot, and merge when they overlap. If the pockets run out, steam waits on the floor until there's room.
 - Wet metal stays below 155 °C over a flame of less than 72%, unless a film has heated it. A drag with Scratch during the boil settles to the boil that it gives when it's made first.
-- A flame of 72% starts a film on an untouched floor, and a full flame blankets any floor that has no ridges. A film makes the metal hotter and the boil weaker, and outlasts the flame that made it.
+- A flame of 72% starts a film on an untouched floor, and a full flame blankets any floor that has no ridges. On a floor with no ridges, a film that stays over 72% or more makes the metal hotter and the boil weaker, and then outlasts the flame.
 - The panel's reason and advice speak only of what the kettle has, or had within the last second. A rolling boil is credited to whichever makes more of its steam, the marks or the smooth metal, and metal is called red above 230 °C.
 - Each dot of the boiling curve stands at the figures that it was read at. The scales start at 90 °C and end at 20 kW, and gain a labeled line whenever a dot needs one, until you start over. Each line above 20 kW doubles the last, so an ordinary boil keeps at least a third of the scale.
 - The kettle doesn't boil dry in five minutes at its fiercest.

@@ -112,8 +112,8 @@ pub fn Film.spread(edit self, books: Ledger, made: [Mass], is_wicked: [Bool], fl
       false
     } else if patch.is_dry {
       // Scratches can cool their neighbors enough to drain a young film, again and again. Over a
-      // full flame, only a ridge can.
-      is_held = flame == 100 and not is_wicked[from..to].has(true)
+      // flame that's strong enough to make one, only a ridge can.
+      is_held = flame >= crowding_flame and not is_wicked[from..to].has(true)
       is_held
         or patch.steps < draining_steps
         or metal.temperature(books, column) > lasting_temperature
