@@ -117,6 +117,29 @@ test "the pointer scratches and polishes the cell that it's on, and the keys do 
   expect colors_along(tab, (10.0, -2.0), (13.0, -2.0)).any(is_bright)
 }
 
+test "a finger that's in the water doesn't drag the tool that another has put on the floor" {
+  set_time_limit(10m)
+  tab = open_kitchen()
+  (in_water, on_floor) = (on_canvas(tab, 50.0, 15.0), on_canvas(tab, 2.5, 0.0))
+  tab.finger_down(css("canvas"), in_water.0, in_water.1, finger: 1)
+  tab.finger_down(css("canvas"), on_floor.0, on_floor.1, finger: 2)
+  tab.finger_move(css("canvas"), in_water.0 + 10.0, in_water.1, finger: 1)
+  tab.finger_up(finger: 1)
+
+  // The second finger still has the tool.
+  tab.finger_move(css("canvas"), on_canvas(tab, 6.5, 0.0).0, on_floor.1, finger: 2)
+  tab.finger_up(finger: 2)
+  skip_ahead(tab, 100ms)
+  expect notches(tab) == [2, 5, 11, 25, 43]
+}
+
+// The columns that are drawn with a scratch.
+fn notches(tab: BrowserTab) -> List<Int> {
+  List
+    .filled_by(56, column => column)
+    .filter(column => is_dark(color(tab, F64(column) + 0.5, -0.4)))
+}
+
 test "the slider and the arrow keys set the height of the flames" {
   set_time_limit(10m)
   tab = open_kitchen()
