@@ -86,10 +86,10 @@ view Page() {
         role="img"
         aria-label="A copper kettle on a gas flame, cut away to show the water inside."
         on.mount={@screen = element}
-        on.pointerdown={controls.make(:press(place_of(event)))}
-        on.pointermove={controls.make(:move(place_of(event)))}
-        on.pointerup={controls.make(:release)}
-        on.pointercancel={controls.make(:release)}
+        on.pointerdown={controls.make(:press(event.id, place_of(event)))}
+        on.pointermove={controls.make(:move(event.id, place_of(event)))}
+        on.pointerup={controls.make(:release(event.id))}
+        on.pointercancel={controls.make(:release(event.id))}
       ></canvas>
       if @has_gpu == false { <p class="alert warning">"This page needs WebGPU."</p> }
     </div>

@@ -15,13 +15,27 @@ pub table Tool | label: Str | leaves: Finish | gap: Size {
   polish       | "Polish"   | :smooth        | 0
 }
 
+// The browser's number for the mouse, or for one finger.
+pub type Pointer = Int
+
 // The last two are for the keyboard, which moves the aim along the floor.
-pub type Gesture = press(Vec2) | move(Vec2) | release | open_tap | shift_aim(Int) | mark
+pub type Gesture =
+  | press(Pointer, Vec2)
+  | move(Pointer, Vec2)
+  | release(Pointer)
+  | open_tap
+  | shift_aim(Int)
+  | mark
 
 type Grip = nothing | tool | spoon | bagel(Int)
 
-// `aim` is the column that the tool is over.
-pub type Hand { pub readonly aim: Column? = none, at: Vec2 = Vec2.zero(), grip: Grip = :nothing }
+// `aim` is the column that the tool is over. `holder` is the pointer that pressed last.
+pub type Hand {
+  pub readonly aim: Column? = none,
+  at: Vec2 = Vec2.zero(),
+  grip: Grip = :nothing,
+  holder: Pointer? = none,
+}
 
 pub fn Hand.new() -> Hand { Hand {} }
 
@@ -29,10 +43,16 @@ pub fn Hand.make(edit self, gesture: Gesture, tool: Tool, edit kettle: Kettle) {
   claim identical(kettle.books, old kettle.books)
     and identical(kettle.bottom.film, old kettle.bottom.film)
 
+  // Only the pointer that pressed last can drag what it holds, or let go of it.
+  claim if gesture is :press(pointer, _) { @holder == pointer } else { @holder == old @holder }
+  claim if gesture is (:move(pointer, _) | :release(pointer)) and @holder != pointer {
+    identical(kettle, old kettle) and (old @grip == :nothing or identical(self, old self))
+  }
+
   match gesture {
-    :press(at) => @press(at, tool, edit kettle)
-    :move(to) => @move(to, tool, edit kettle)
-    :release => @let_go(edit kettle)
+    :press(pointer, at) => @press(pointer, at, tool, edit kettle)
+    :move(_, to) => @move(to, tool, edit kettle)
+    :release(_) => @let_go(edit kettle)
     :open_tap => kettle.cold_tap.open()
     :shift_aim(by) =>
       @aim = ((@aim else columns / 2) + by.clamp(-columns, columns)).clamp(0, columns - 1)
@@ -40,10 +60,10 @@ pub fn Hand.make(edit self, gesture: Gesture, tool: Tool, edit kettle: Kettle) {
   }
 }
 
-fn Hand.press(edit self, at: Vec2, tool: Tool, edit kettle: Kettle) {
+fn Hand.press(edit self, pointer: Pointer, at: Vec2, tool: Tool, edit kettle: Kettle) {
   // A second finger may land before the first has lifted.
   @let_go(edit kettle)
-  (@at, @aim) = (at, aim_from(at))
+  (@holder, @at, @aim) = (pointer, at, aim_from(at))
   touched = kettle.floating.find_where(bagel => (bagel.at - at).length() < bagels.radius)
   if @aim is not none {
     @grip = :tool

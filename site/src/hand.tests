@@ -13,21 +13,25 @@ fn marked(kettle: Kettle, wanted: Finish) -> List<Int> {
 }
 
 test "a press by the floor marks one column, and the tool is put down when it ends" {
-  kettle = after(:scratch, [:move(vec2(1, 1)), :press(vec2(4.5, 1)), :release, :move(vec2(50, 1))])
+  kettle = after(:scratch, [
+    :move(1, vec2(1, 1)), :press(1, vec2(4.5, 1)), :release(1), :move(1, vec2(50, 1)),
+  ])
   expect marked(kettle, :scratched) == [4, 11, 25, 43]
 }
 
 test "a drag spaces its marks, in either direction, and stops at the wall" {
-  expect marked(after(:ridge, [:press(vec2(2, 0)), :move(vec2(21, 0))]), :ridged) == [2, 8, 14, 20]
-  expect marked(after(:ridge, [:press(vec2(15, 0)), :move(vec2(-90, 30))]), :ridged) == [3, 9, 15]
+  expect marked(after(:ridge, [:press(1, vec2(2, 0)), :move(1, vec2(21, 0))]), :ridged)
+    == [2, 8, 14, 20]
+  expect marked(after(:ridge, [:press(1, vec2(15, 0)), :move(1, vec2(-90, 30))]), :ridged)
+    == [3, 9, 15]
 }
 
 test "polishing takes out every mark that it passes" {
-  expect marked(after(:polish, [:press(vec2(0, 0)), :move(vec2(30, 0))]), :scratched) == [43]
+  expect marked(after(:polish, [:press(1, vec2(0, 0)), :move(1, vec2(30, 0))]), :scratched) == [43]
 }
 
 test "a press on the tap opens it" {
-  var kettle = after(:scratch, [:press(vec2(54, 51))])
+  var kettle = after(:scratch, [:press(1, vec2(54, 51))])
   kettle.step()
   expect kettle.books.poured > water.full
 }
@@ -36,9 +40,9 @@ test "no other gesture opens the tap" {
   elsewhere =
     each(vec2(41, 0), vec2(41, 15), vec2(28, 28), vec2(41, 44), vec2(20, 51), vec2(60, 51))
   gestures: List<Gesture> = [
-    :press(elsewhere),
-    :move(vec2(54, 51)),
-    :release,
+    :press(1, elsewhere),
+    :move(1, vec2(54, 51)),
+    :release(1),
     :shift_aim(13),
     :mark,
   ]
@@ -52,14 +56,14 @@ test "the keyboard aims from the middle" {
 }
 
 test "a drag through the water stirs it, and marks nothing" {
-  var kettle = after(:ridge, [:press(vec2(20, 15)), :move(vec2(30, 15))])
+  var kettle = after(:ridge, [:press(1, vec2(20, 15)), :move(1, vec2(30, 15))])
   for _ in 0..5 { kettle.step() }
   expect kettle.currents.flow_at(vec2(25, 15), 28).x > 3 and marked(kettle, :ridged).is_empty()
 }
 
 test "a bagel can be held under, and comes up when it's let go or another finger lands" {
-  ending = each(Gesture.release, Gesture.press(vec2(5, 15)))
-  dunk: List<Gesture> = [:press(vec2(28, 28)), :move(vec2(30, 12))]
+  ending = each(Gesture.release(1), Gesture.press(2, vec2(5, 15)))
+  dunk: List<Gesture> = [:press(1, vec2(28, 28)), :move(1, vec2(30, 12))]
   var held = after(:scratch, dunk), freed = after(:scratch, dunk + [ending])
   for _ in 0..180 {
     held.step()
@@ -73,7 +77,7 @@ test "hot metal bubbles as soon as it's scratched, and stops as soon as it's pol
   var kettle = Kettle.already_bubbling(), hand = Hand {}
   for (tool, bubbles) in [(Tool.scratch, true), (Tool.polish, false), (Tool.scratch, true)] {
     expect (kettle.bottom.sites[34].made > 0) != bubbles
-    hand.make(:press(vec2(34.5, 0)), tool, edit kettle)
+    hand.make(:press(1, vec2(34.5, 0)), tool, edit kettle)
     for _ in 0..30 {
       kettle.step()
       expect (kettle.bottom.sites[34].made > 0) == bubbles and kettle.bottom.sites[35].made == 0

@@ -37,9 +37,9 @@ pub fn Stove.hold(edit self, flame: metal.Flame, seconds: Int) {
 // One drag along the whole floor, from left to right, in two seconds.
 pub fn Stove.drag(edit self, tool: Tool) {
   var cook = Hand()
-  cook.make(:press(vec2(0.5, 0)), tool, edit @kettle)
+  cook.make(:press(1, vec2(0.5, 0)), tool, edit @kettle)
   for moment in 1..=120 {
-    cook.make(:move(vec2(0.5 + 55 * F32(moment) / 120, 0)), tool, edit @kettle)
+    cook.make(:move(1, vec2(0.5 + 55 * F32(moment) / 120, 0)), tool, edit @kettle)
     @step()
   }
 }

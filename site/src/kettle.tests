@@ -104,8 +104,8 @@ test "no meddling upsets the kettle" (session: Session) {
   for meddling in session {
     kettle.flame = meddling.flame
     from = vec2(F32(meddling.from.0 % 64), F32(meddling.from.1 % 64))
-    cook.make(:press(from), meddling.tool, edit kettle)
-    cook.make(:move(vec2(F32(meddling.to.0), F32(meddling.to.1))), meddling.tool, edit kettle)
+    cook.make(:press(1, from), meddling.tool, edit kettle)
+    cook.make(:move(1, vec2(F32(meddling.to.0), F32(meddling.to.1))), meddling.tool, edit kettle)
     run_for(edit kettle, 1)
     expect_sound(kettle)
   }
