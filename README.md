@@ -31,6 +31,7 @@ The floor starts with three scratches, so that there's something to see. Polish 
 - On any floor, however it's mixed or worked, each wet cell bubbles by its own finish: a scratch above 103 °C and smooth metal above 122, to within 0.002 degrees. So no smooth cell bubbles unless each wet scratch that's hotter, or within 15 degrees, does too. This leaves out a cell in the step that a film covers or leaves it, and a kettle with less than 2 g of water. How much steam each cell of the floor makes is only tested.
 - Until the flame has been at 72% or more, there's never a film, whatever is done to the floor and for however long. After that, the film's rule only starts one over a lower flame within five cells of metal that's above 155 °C. Once the film has drained and no metal is that hot, a lower flame starts none at all. That a film ever forms is only tested.
 - After each step, a ridge is wet, and so are three cells on each side. The film's rule breaks it nowhere else while the metal under it is above 230 °C. Over a flame of 72% or more, a film only drains within eight cells of a ridge.
+- Only the finger that touched last can drag the tool, the spoon or a bagel, or let go of it. Telling the fingers apart is only tested.
 
 **Checked as it runs.** An index out of range, or a sum that's too large, stops the kettle. That none happens is only tested, and the proofs are about steps that finish.
 

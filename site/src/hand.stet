@@ -51,8 +51,10 @@ pub fn Hand.make(edit self, gesture: Gesture, tool: Tool, edit kettle: Kettle) {
 
   match gesture {
     :press(pointer, at) => @press(pointer, at, tool, edit kettle)
-    :move(_, to) => @move(to, tool, edit kettle)
-    :release(_) => @let_go(edit kettle)
+    :move(pointer, to) => if @grip == :nothing or @holder == pointer {
+      @move(to, tool, edit kettle)
+    }
+    :release(pointer) => if @holder == pointer { @let_go(edit kettle) }
     :open_tap => kettle.cold_tap.open()
     :shift_aim(by) =>
       @aim = ((@aim else columns / 2) + by.clamp(-columns, columns)).clamp(0, columns - 1)
