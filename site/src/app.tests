@@ -140,6 +140,22 @@ fn notches(tab: BrowserTab) -> List<Int> {
     .filter(column => is_dark(color(tab, F64(column) + 0.5, -0.4)))
 }
 
+test "a right click neither works the floor nor opens the tap" {
+  set_time_limit(10m)
+  tab = open_kitchen()
+  for (x, y) in [(34.5, 1.0), (54.0, 51.0)] {
+    point(tab, x, y)
+    tab.right_click(css("canvas"))
+  }
+
+  skip_ahead(tab, 500ms)
+  expect notches(tab) == [11, 25, 43] and numbers(tab, ".books dd")[3] == 1568
+
+  touch(tab, 54.0, 51.0)
+  wait(500ms)
+  expect numbers(tab, ".books dd")[3] > 1568
+}
+
 test "the slider and the arrow keys set the height of the flames" {
   set_time_limit(10m)
   tab = open_kitchen()
