@@ -79,6 +79,11 @@ fn place_of(event: PointerEvent) -> Vec2 {
   camera.top_left + vec2(F32(event.x), F32(event.y)) / size * camera.size
 }
 
+// A finger counts as the main button. The others are left to the browser, as for its menu.
+fn press(event: PointerEvent) {
+  if event.button == 0 { controls.make(:press(event.id, place_of(event))) }
+}
+
 view Page() {
   <main class="kitchen dark" on.keydown={controls.press_key(event)}>
     <div class="stage">
@@ -86,7 +91,7 @@ view Page() {
         role="img"
         aria-label="A copper kettle on a gas flame, cut away to show the water inside."
         on.mount={@screen = element}
-        on.pointerdown={controls.make(:press(event.id, place_of(event)))}
+        on.pointerdown={press(event)}
         on.pointermove={controls.make(:move(event.id, place_of(event)))}
         on.pointerup={controls.make(:release(event.id))}
         on.pointercancel={controls.make(:release(event.id))}
