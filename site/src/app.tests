@@ -292,6 +292,17 @@ fn drag_floor(tab: BrowserTab, tool: Str, check: fn()) {
 // The stage's name, its reason and the advice.
 fn story(tab: BrowserTab) -> List<Text> { tab.texts(css(".story > *")) }
 
+test "a cook who has Polish in hand, and does as the panel says of shy bubbles, scratches the floor" {
+  set_time_limit(10m)
+  tab = open_kitchen()
+  tab.click("Polish")
+  expect story(tab)[0] == "Shy bubbles"
+  named = ["Scratch", "Ridge"].first_where(tool => story(tab)[2].contains("Choose {tool}"))
+  drag_floor(tab, named else "Polish", () => {})
+  skip_ahead(tab, 100ms)
+  expect notches(tab).size > 15
+}
+
 test "the panel credits the scratches for a rolling boil on a scratched floor" {
   set_time_limit(10m)
   tab = open_panel()
