@@ -1,6 +1,7 @@
 // Reads what the panel says as a cook would, and looks in the kettle for each thing that it names.
 import ./cells { Column, columns }
 import ./finish { Finish }
+import ./hand { Tool }
 import ./helpers { Stove }
 import ./kettle { Kettle }
 import ./metal { Flame }
@@ -171,4 +172,12 @@ test "a hot floor isn't called too cool just because it has no wet smooth metal"
 
   expect reason_for_rolling(seen)
     == "The ridges are doing the work, and every bubble carries heat away from the floor."
+}
+
+// What a drag does depends on the tool, which the panel doesn't know.
+test "advice to drag or press always says which tool to choose" (reading: Reading) {
+  said = advice(reading)
+  if ["drag", "press"].any(gesture => said.lower_ascii().contains(gesture)) {
+    expect Tool.all.any(tool => said.starts_with("Choose {tool.label}, "))
+  }
 }
