@@ -252,7 +252,7 @@ test "the panel names the boil, gives its temperatures, and accounts for the wat
   tab.set_frame_rate(10)
   wait(500ms)
   expect tab.texts(css("h2")) == ["Shy bubbles"]
-    and tab.is_visible("Drag along the copper floor to scratch it.")
+    and tab.is_visible("Choose Scratch, and drag along the copper floor.")
   figures = numbers(tab, ".figures dd")
   expect 74 <= figures[0] <= 77 and 105 < figures[1] < 122 and 4.2 < figures[2] < 5.2
 

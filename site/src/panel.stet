@@ -71,7 +71,7 @@ fn advice(reading: Reading) -> Text {
   match reading.stage {
     :still | :simmer if reading.flame >= 50 => "The flame is high enough, so give it time."
     :still => "Turn up the flame. A scratch bubbles at 103 °C, and smooth copper at 122."
-    :shy => "Drag along the copper floor to scratch it."
+    :shy => "Choose Scratch, and drag along the copper floor."
     :simmer => "Turn the flame up to about half."
     :rolling if reading.flame < 100 => "Dunk a bagel, or see what a full flame does."
     :rolling => "Dunk a bagel, or keep an eye on the floor."
