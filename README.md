@@ -20,7 +20,7 @@ The floor starts with three scratches, so that there's something to see. Polish 
 
 SPEC.md doesn't settle these, so they're the owner's to decide.
 
-1. **Should a young film last over a gentle flame?** Turn the flame below 72% within two seconds of the first patch, and patches may then drain and form again for good, even at 40%. The panel says "Patches of film", but the floor passes as much heat as a wet one. They could be made to die out instead, or to grow into a blanket.
+1. **Should a young film last over a gentle flame?** Turn the flame below 72% within two seconds of the first patch, and patches may then drain and form again for good, even at 40%. The panel says "Patches of film", but the floor passes nearly as much heat as a wet one. They could be made to die out instead, or to grow into a blanket.
 2. **Should the stage be named sooner?** It goes by the bubbles that have lately burst or collapsed, which keeps it from flickering. So hot water that's relit is called still for up to four seconds as its first bubbles rise. And just after a pour, bubbles can be said to reach the top three seconds after the last one did.
 3. **Should there be keys to stir, and to dunk a bagel?** Both need a pointer, though the panel suggests dunking to everyone.
 4. **Should the kettle boil over?** A quick drag with Ridge across a glowing floor can swell the water past the rim for a moment, and none spills.
@@ -48,7 +48,7 @@ SPEC.md doesn't settle these, so they're the owner's to decide.
 
 - Bubbles collapse in cool water, burst at the top in hot, and merge when they overlap. If the pockets run out, steam waits on the floor until there's room.
 - Wet metal stays below 155 °C over a flame of less than 72%, unless a film has heated it. A drag with Scratch during the boil settles to the boil that it gives when it's made first.
-- A flame of 72% starts a film on an untouched floor, and a full flame blankets any floor that has no ridges. On a floor with no ridges, a film that stays over 72% or more makes the metal hotter and the boil weaker, and then outlasts the flame.
+- A flame of 72% starts a film on an untouched floor, and a full flame blankets any floor that has no ridges. On such a floor, a flame that's kept at 72% or more turns any film into a blanket. That makes the metal hotter and the boil weaker, and outlasts the flame.
 - The panel's reason and advice speak only of marks, steam, film and hot metal that the kettle has, or had within the last second. What they say of the bubbles' fate can lag further, as question 2 says. A rolling boil is credited to whichever makes more of its steam, the marks or the smooth metal, and metal is called red above 230 °C.
 - Each dot of the boiling curve stands at the figures that it was read at. The scales start at 90 °C and end at 20 kW, and gain a labeled line whenever a dot needs one, until you start over. Each line above 20 kW doubles the last, so an ordinary boil keeps at least a third of the scale.
 - The kettle doesn't boil dry in five minutes at its fiercest.
