@@ -218,3 +218,27 @@ test "over any strong flame, a film on a floor with no ridges insulates it and o
   stove.hold(40, 3)
   expect stove.kettle.bottom.film.width() == columns
 }
+
+test "young patches die out when the flame is turned down" {
+  set_time_limit(5m)
+  var stove = Stove()
+  stove.kettle.flame = 80
+  while stove.latest.stage != :patchy {
+    stove.step()
+    expect stove.kettle.steps < 60 * 60
+  }
+
+  stove.hold(40, 30)
+  stove.watch(30, now => {
+    expect_no_film(now)
+    expect now.latest.stage == :rolling and now.latest.floor_degrees < 130
+  })
+}
+
+test "a blanket is still glowing a minute after the flame is turned down" {
+  set_time_limit(5m)
+  var stove = Stove()
+  stove.hold(100, 20)
+  stove.hold(40, 60)
+  expect stove.latest.stage == :blanket and stove.latest.floor_degrees > 400
+}
