@@ -242,3 +242,65 @@ test "a blanket is still glowing a minute after the flame is turned down" {
   stove.hold(40, 60)
   expect stove.latest.stage == :blanket and stove.latest.floor_degrees > 400
 }
+
+fn dry_columns(kettle: Kettle) -> List<Int> {
+  List.filled_by(columns, column => column).filter(column => kettle.bottom.film.covers(column))
+}
+
+fn is_red_under_film(kettle: Kettle) -> Bool {
+  dry_columns(kettle).all(column => metal.temperature(kettle.books, column) > 230)
+}
+
+// A film that has had `head_start` steps over a strong flame.
+fn young_film(scratches: [Column], flame: StrongFlame, head_start: Int) -> Kettle {
+  var kettle = Kettle(water_degrees: 99)
+  for column in scratches { kettle.bottom.refinish(column, :scratched) }
+
+  // Only a full flame is sure to start one on every floor.
+  kettle.flame = flame
+  while kettle.bottom.film.width() == 0 {
+    kettle.step()
+    if kettle.steps == 5 * 60 { kettle.flame = 100 }
+    expect kettle.steps < 20 * 60
+  }
+
+  for _ in 0..head_start { kettle.step() }
+  kettle
+}
+
+fn expect_to_settle(take kettle: Kettle, flame: GentleFlame) {
+  for second in 1..=60 {
+    before = metal.total_heat(kettle.books)
+    kettle = after(kettle, flame, 1)
+    width = kettle.bottom.film.width()
+
+    // It's proved that no film comes back from this.
+    if width == 0 and not kettle.bottom.film.has_scorched { return }
+
+    // A blanket that's still cooling may take longer, and may have begun to drain by the minute.
+    if second > 50 and width == columns and metal.total_heat(kettle.books) < before { return }
+  }
+
+  settled = dry_columns(kettle)
+  for _ in 0..10 * 60 {
+    kettle.step()
+    expect dry_columns(kettle) == settled and is_red_under_film(kettle)
+  }
+}
+
+test "over any gentle flame, a film goes for good or settles on red-hot metal within a minute" (
+  scratches: List<Column>,
+  strong: StrongFlame,
+  head_start: u8,
+  gentle: GentleFlame,
+) {
+  set_time_limit(5m)
+  expect_to_settle(young_film(scratches, strong, head_start), gentle)
+}
+
+// Between a third and a half of a flame, a film gains about as fast as it drains.
+test "a film settles over the flames that nearly balance it, however old it is" {
+  set_time_limit(5m)
+  kettle = young_film([], 80, each(30, 90, 150, 210))
+  expect_to_settle(kettle, each(30, 35, 40, 43, 44, 45, 48, 50))
+}
