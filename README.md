@@ -20,10 +20,9 @@ The floor starts with three scratches, so that there's something to see. Polish 
 
 SPEC.md doesn't settle these, so they're the owner's to decide.
 
-1. **Should a young film last over a gentle flame?** Turn the flame below 72% within two seconds of the first patch, and patches may then drain and form again for good, even at 40%. The panel says "Patches of film", but the floor passes nearly as much heat as a wet one. They could be made to die out instead, or to grow into a blanket.
-2. **Should the stage be named sooner?** It goes by the bubbles that have lately burst or collapsed, which keeps it from flickering. So hot water that's relit is called still for up to four seconds as its first bubbles rise. And just after a pour, bubbles can be said to reach the top three seconds after the last one did.
-3. **Should there be keys to stir, and to dunk a bagel?** Both need a pointer, though the panel suggests dunking to everyone.
-4. **Should the kettle boil over?** A quick drag with Ridge across a glowing floor can swell the water past the rim for a moment, and none spills.
+1. **Should the stage be named sooner?** It goes by the bubbles that have lately burst or collapsed, which keeps it from flickering. So hot water that's relit is called still for up to four seconds as its first bubbles rise. And just after a pour, bubbles can be said to reach the top three seconds after the last one did.
+2. **Should there be keys to stir, and to dunk a bagel?** Both need a pointer, though the panel suggests dunking to everyone.
+3. **Should the kettle boil over?** A quick drag with Ridge across a glowing floor can swell the water past the rim for a moment, and none spills.
 
 ## Its rules
 
@@ -40,6 +39,7 @@ SPEC.md doesn't settle these, so they're the owner's to decide.
 - On any floor, however it's mixed or worked, each wet cell bubbles by its own finish: a scratch above 103 °C and smooth metal above 122, to within 0.002 degrees. So no smooth cell bubbles unless each wet scratch that's hotter, or within 15 degrees, does too. This leaves out a cell in the step that a film covers or leaves it, and a kettle with less than 2 g of water. How much steam each cell of the floor makes is only tested.
 - Until the flame has been at 72% or more, there's never a film, whatever is done to the floor and for however long. After that, the film's rule only starts one over a lower flame within five cells of metal that's above 155 °C. Once the film has drained and no metal is that hot, a lower flame starts none at all. That a film ever forms is only tested.
 - After each step, a ridge is wet, and so are three cells on each side. The film's rule breaks it nowhere else while the metal under it is above 230 °C. Over a flame of 72% or more, a film only drains within eight cells of a ridge.
+- After ten seconds with no ridges and a flame below 72%, the film's rule stops it from coming and going. It can only grow while there's metal above 230 °C and the flame is at 44% or more, and otherwise it can only drain. How soon that ends is only tested.
 - Only the finger that touched last can drag the tool, the spoon or a bagel, or let go of it. Telling the fingers apart is only tested.
 
 **Checked as it runs.** An index out of range, or a sum that's too large, stops the kettle. That none happens is only tested, and the proofs are about steps that finish.
@@ -49,7 +49,8 @@ SPEC.md doesn't settle these, so they're the owner's to decide.
 - Bubbles collapse in cool water, burst at the top in hot, and merge when they overlap. If the pockets run out, steam waits on the floor until there's room.
 - Wet metal stays below 155 °C over a flame of less than 72%, unless a film has heated it. A drag with Scratch during the boil settles to the boil that it gives when it's made first.
 - A flame of 72% starts a film on an untouched floor, and a full flame blankets any floor that has no ridges. On such a floor, a flame that's kept at 72% or more turns any film into a blanket. That makes the metal hotter and the boil weaker, and outlasts the flame.
-- The panel's reason and advice speak only of marks, steam, film and hot metal that the kettle has, or had within the last second. What they say of the bubbles' fate can lag further, as question 2 says. A rolling boil is credited to whichever makes more of its steam, the marks or the smooth metal, and metal is called red above 230 °C.
+- Over a steady flame below 72%, on a floor with no ridges that's left alone, a film either goes for good or settles on red-hot metal. That takes a minute at most, unless it's a blanket that's still cooling.
+- The panel's reason and advice speak only of marks, steam, film and hot metal that the kettle has, or had within the last second. What they say of the bubbles' fate can lag further, as question 1 says. A rolling boil is credited to whichever makes more of its steam, the marks or the smooth metal, and metal is called red above 230 °C.
 - Each dot of the boiling curve stands at the figures that it was read at. The scales start at 90 °C and end at 20 kW, and gain a labeled line whenever a dot needs one, until you start over. Each line above 20 kW doubles the last, so an ordinary boil keeps at least a third of the scale.
 - The kettle doesn't boil dry in five minutes at its fiercest.
 - The picture has each kind of thing in its place, and the controls and the panel work.

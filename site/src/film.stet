@@ -21,6 +21,13 @@ const lasting_temperature: F32 = 230
 const draining_steps = 80
 const joining_steps = 14
 
+// Over a gentle flame, a film may drain and form again for this many steps. Then it has to settle.
+const wavering_steps = 600
+
+// A settling film grows if it has red-hot metal and this much flame, and otherwise it only drains.
+// Over a little more, draining would take minutes. Over a little less, its growth would stall.
+const feeding_flame = 44
+
 // The calories a second that cross the film, for each square root of a degree above the boil.
 const leakage: F32 = 0.72
 
@@ -33,10 +40,12 @@ const fluidity: F32 = 5.5
 data Patch { is_dry: Bool = false, steps: Int = 0 }
 
 // `has_scorched` means that some metal has been overheated ever since there was a film.
-// `strongest_flame` is the most that it has ever had under it, which only the proofs keep.
+// `idle_steps` is how long it's been since a strong flame, or a ridge on a floor with red-hot
+// metal. `strongest_flame` is the most that it has ever had under it, which only the proofs keep.
 pub type Film {
   patches: List<Patch>,
   has_scorched: Bool = false,
+  idle_steps: Size = 0,
   pub readonly strongest_flame: ProofOnly<Flame> = proof_only(0),
 } where patches.size == columns
   // Until the flame has been at 72% or more, there's never a film, whatever else has been done.
@@ -98,9 +107,28 @@ pub fn Film.spread(edit self, books: Ledger, made: [Mass], is_wicked: [Bool], fl
     }
   }
 
+  // After ten seconds of a gentle flame and no ridges, a film no longer comes and goes. It only
+  // grows if there's red-hot metal and the flame is 44% or more, and otherwise it only drains.
+  spec is_left_alone = flame < 72 and not is_wicked.has(true)
+  spec is_glowing = any column in 0..columns { metal.temperature(books, column) > 230 }
+  claim if is_left_alone { @idle_steps == old @idle_steps + 1 }
+  claim every column in 0..columns {
+    if is_left_alone and @idle_steps > 600 and @covers(column) != old @covers(column) {
+      @covers(column) == (is_glowing and flame >= 44)
+    }
+  }
+
   @strongest_flame = proof_only(max(@strongest_flame, flame))
   overheated = List.filled_by(columns, column => metal.is_overheated(books, column))
   @has_scorched = (@has_scorched or @width() > 0) and overheated.has(true)
+  is_strong = flame >= crowding_flame
+  has_red_metal = List
+    .filled_by(columns, column => metal.temperature(books, column) > lasting_temperature)
+    .has(true)
+  is_provoked = is_strong or (has_red_metal and is_wicked.has(true))
+  @idle_steps = if is_provoked { 0 } else { @idle_steps + 1 }
+  is_settling = @idle_steps > wavering_steps
+  is_growing = is_settling and has_red_metal and flame >= feeding_flame
   crowding = List.filled_by(columns, column => {
     if is_wicked[column] { 0 } else if @covers(column) { crowded } else { made[column] }
   })
@@ -112,8 +140,8 @@ pub fn Film.spread(edit self, books: Ledger, made: [Mass], is_wicked: [Bool], fl
       false
     } else if patch.is_dry {
       // Scratches can cool their neighbors enough to drain a young film, again and again. Over a
-      // flame that's strong enough to make one, only a ridge can.
-      is_held = flame >= crowding_flame and not is_wicked[from..to].has(true)
+      // flame that's strong enough to make one or to grow it, only a ridge can.
+      is_held = (is_strong or is_growing) and not is_wicked[from..to].has(true)
       is_held
         or patch.steps < draining_steps
         or metal.temperature(books, column) > lasting_temperature
@@ -122,8 +150,8 @@ pub fn Film.spread(edit self, books: Ledger, made: [Mass], is_wicked: [Bool], fl
 
       // A fresh scratch gives a rush of steam too, as it cools the metal. That soon passes, so it
       // also takes too much heat, either in the flame or in metal that a film has overheated.
-      has_heat = flame >= crowding_flame or (@has_scorched and overheated[from..to].has(true))
-      patch.steps >= joining_steps and is_crowded and has_heat
+      has_heat = is_strong or (@has_scorched and overheated[from..to].has(true))
+      patch.steps >= joining_steps and is_crowded and has_heat and (is_growing or not is_settling)
     }
 
     patch = Patch { is_dry, steps: if is_dry == patch.is_dry { patch.steps + 1 } else { 0 } }

@@ -219,7 +219,7 @@ test "over any strong flame, a film on a floor with no ridges insulates it and o
   expect stove.kettle.bottom.film.width() == columns
 }
 
-test "young patches die out when the flame is turned down" {
+test "young patches die out when the flame is turned down, with or without a far-off ridge" {
   set_time_limit(5m)
   var stove = Stove()
   stove.kettle.flame = 80
@@ -228,6 +228,7 @@ test "young patches die out when the flame is turned down" {
     expect stove.kettle.steps < 60 * 60
   }
 
+  if each(false, true) { stove.kettle.bottom.refinish(0, :ridged) }
   stove.hold(40, 30)
   stove.watch(30, now => {
     expect_no_film(now)
