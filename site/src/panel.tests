@@ -181,3 +181,23 @@ test "advice to drag or press always says which tool to choose" (reading: Readin
     expect Tool.all.any(tool => said.starts_with("Choose {tool.label}, "))
   }
 }
+
+const scratch_advice = "Choose Scratch, and drag along the copper floor."
+
+test "a cook who has ridged the floor isn't told to scratch it when the tap refills the kettle" {
+  set_time_limit(5m)
+  var stove = Stove()
+  stove.drag(:ridge)
+  stove.kettle.flame = 100
+  stove.watch(100, now => expect advice(now.latest) != scratch_advice)
+  expect stove.kettle.books.poured > water.full
+}
+
+test "a cook who has scratched the floor as advised is next told to turn up the flame" {
+  var stove = Stove()
+  expect advice(stove.latest) == scratch_advice
+  stove.drag(:scratch)
+  stove.hold(25, 3)
+  expect title(stove.latest.stage) == "Shy bubbles"
+  expect advice(stove.latest) == "Turn the flame up to about half."
+}
