@@ -27,6 +27,7 @@ fn bubbles(kettle: Kettle, wanted: Finish, onset: F32) -> Bool {
 fn truths(kettle: Kettle) -> List<(Str, Bool)> {
   hottest = List.filled_by(columns, column => metal.temperature(kettle.books, column)).max() else 0
   ridges = kettle.bottom.sites.count(site => site.finish == :ridged)
+  scratches = kettle.bottom.sites.count(site => site.finish == :scratched)
   has_film = kettle.bottom.film.width() > 0
 
   // Making its first trace of steam can cool a cell to just below its onset.
@@ -43,6 +44,7 @@ fn truths(kettle: Kettle) -> List<(Str, Bool)> {
     ("ridges are doing", ridged),
     ("are doing the work", is_smooth_quiet),
     ("wick", ridges > 0),
+    ("Choose Scratch", ridges == 0 and scratches < 10),
     ("Polish a ridge", ridges > 0),
     ("a few ridges", ridges >= 3),
     ("stays wet and cool", not has_film and hottest < 160),
@@ -200,4 +202,25 @@ test "a cook who has scratched the floor as advised is next told to turn up the 
   stove.hold(25, 3)
   expect title(stove.latest.stage) == "Shy bubbles"
   expect advice(stove.latest) == "Turn the flame up to about half."
+}
+
+type Scratches = Int where 0 <= it <= 20
+type Ridges = Int where 0 <= it <= 2
+
+test "shy bubbles call for scratches on a floor with few and no ridges, and else flame or time" (
+  scratches: Scratches,
+  ridges: Ridges,
+  flame: Flame,
+) {
+  var kettle = Kettle()
+  kettle.flame = flame
+  for column in 0..columns { kettle.bottom.refinish(column, :smooth) }
+  for k in 0..scratches { kettle.bottom.refinish(k * 2, :scratched) }
+  for k in 0..ridges { kettle.bottom.refinish(columns - 1 - k, :ridged) }
+
+  said = advice(Reading { ..Stove.under(kettle).latest, stage: :shy })
+  expect (said == scratch_advice) == (ridges == 0 and scratches < 10)
+  if said != scratch_advice {
+    expect said.contains(if flame < 50 { "Turn the flame up" } else { "give it time" })
+  }
 }
