@@ -51,6 +51,7 @@ SPEC.md doesn't settle these, so they're the owner's to decide.
 - A flame of 72% starts a film on an untouched floor, and a full flame blankets any floor that has no ridges. On such a floor, a flame that's kept at 72% or more turns any film into a blanket. That makes the metal hotter and the boil weaker, and outlasts the flame.
 - Over a steady flame below 72%, on a floor with no ridges that's left alone, a film either goes for good or settles on red-hot metal. That takes a minute at most, unless it's a blanket that's still cooling.
 - The panel's reason and advice speak only of marks, steam, film and hot metal that the kettle has, or had within the last second. What they say of the bubbles' fate can lag further, as question 1 says. A rolling boil is credited to whichever makes more of its steam, the marks or the smooth metal, and metal is called red above 230 °C.
+- For shy bubbles, the advice is to scratch only while the floor has no ridges and fewer than ten scratches. Otherwise it's more flame if that's below half, and else patience.
 - Each dot of the boiling curve stands at the figures that it was read at. The scales start at 90 °C and end at 20 kW, and gain a labeled line whenever a dot needs one, until you start over. Each line above 20 kW doubles the last, so an ordinary boil keeps at least a third of the scale.
 - The kettle doesn't boil dry in five minutes at its fiercest.
 - The picture has each kind of thing in its place, and the controls and the panel work.

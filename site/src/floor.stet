@@ -46,6 +46,8 @@ pub fn Floor.refinish(edit self, column: Column, to: Finish) {
   @sites[column].finish = to
 }
 
+pub fn Floor.count(self, wanted: Finish) -> Int { @sites.count(site => site.finish == wanted) }
+
 pub fn Floor.has_near(self, wanted: Finish, column: Column, reach: Size) -> Bool {
   @sites[max(column - reach, 0)..min(column + reach + 1, columns)].any(
     site => site.finish == wanted

@@ -27,6 +27,8 @@ pub data Reading {
   stage: Stage,
   signs: Signs,
   flame: Flame,
+  scratches: Int,
+  ridges: Int,
   water_degrees: F32,
   floor_degrees: F32,
   watts: F32,
@@ -78,6 +80,8 @@ pub fn Gauges.read(edit self, kettle: Kettle) -> Reading? {
     stage: @stage.shown,
     signs: @signs.shown,
     flame: kettle.flame,
+    scratches: kettle.bottom.count(:scratched),
+    ridges: kettle.bottom.count(:ridged),
     water_degrees: water.mean_temperature(kettle.books),
     floor_degrees: metal.mean_temperature(kettle.books),
     watts: max(watts, 0),
@@ -94,8 +98,7 @@ fn Gauges.stage_of(self, kettle: Kettle, watts: F32) -> Stage {
   if @collapses > @bursts * 2 { return :shy }
   if watts < 7000 or @collapses > @bursts { return :simmer }
 
-  has_ridges = kettle.bottom.sites.any(site => site.finish == :ridged)
-  if has_ridges and kettle.flame >= 80 { :tamed } else { :rolling }
+  if kettle.bottom.count(:ridged) > 0 and kettle.flame >= 80 { :tamed } else { :rolling }
 }
 
 // Running totals are what's rounded, so that the figures on the page add up too.

@@ -69,10 +69,12 @@ table name(marks: Marks) -> Str {
 
 fn advice(reading: Reading) -> Text {
   match reading.stage {
-    :still | :simmer if reading.flame >= 50 => "The flame is high enough, so give it time."
+    // Scratching would wipe out any ridges, and add little to a floor that has ten scratches.
+    :shy if reading.ridges == 0 and reading.scratches < 10 =>
+      "Choose Scratch, and drag along the copper floor."
+    :still | :shy | :simmer if reading.flame >= 50 => "The flame is high enough, so give it time."
     :still => "Turn up the flame. A scratch bubbles at 103 °C, and smooth copper at 122."
-    :shy => "Choose Scratch, and drag along the copper floor."
-    :simmer => "Turn the flame up to about half."
+    :shy | :simmer => "Turn the flame up to about half."
     :rolling if reading.flame < 100 => "Dunk a bagel, or see what a full flame does."
     :rolling => "Dunk a bagel, or keep an eye on the floor."
     :patchy if reading.signs.hottest == :red => "Put a ridge where the metal is turning red."
