@@ -186,13 +186,21 @@ test "advice to drag or press always says which tool to choose" (reading: Readin
 
 const scratch_advice = "Choose Scratch, and drag along the copper floor."
 
-test "a cook who has ridged the floor isn't told to scratch it when the tap refills the kettle" {
+test "when the tap refills a ridged kettle, the panel says why, and doesn't advise scratching" {
   set_time_limit(5m)
-  var stove = Stove()
+  var stove = Stove(), steps_open = 0
   stove.drag(:ridge)
   stove.kettle.flame = 100
-  stove.watch(100, now => expect advice(now.latest) != scratch_advice)
-  expect stove.kettle.books.poured > water.full
+  stove.watch(100, now => {
+    expect advice(now.latest) != scratch_advice
+    if now.kettle.cold_tap.is_open { steps_open += 1 }
+    if now.kettle.cold_tap.is_open and steps_open > 90 {
+      expect reason(now.latest).contains("cold water is cooling the kettle")
+      expect reason(now.latest).contains("water was low")
+    }
+  })
+
+  expect steps_open > 5 * 60
 }
 
 test "a cook who has scratched the floor as advised is next told to turn up the flame" {
@@ -223,4 +231,20 @@ test "shy bubbles call for scratches on a floor with few and no ridges, and else
   if said != scratch_advice {
     expect said.contains(if flame < 50 { "Turn the flame up" } else { "give it time" })
   }
+}
+
+test "after a pour into a simmer, the panel speaks of the cold water until the simmer is back" {
+  set_time_limit(5m)
+  var stove = Stove()
+  stove.hold(25, 120)
+  stove.kettle.cold_tap.open()
+  stove.hold(25, 2)
+  stove.watch(10, now => {
+    said = reason(now.latest)
+    expect said.contains("cold water") and not said.contains("hot") and not said.contains("low")
+  })
+
+  stove.hold(25, 48)
+  expect title(stove.latest.stage) == "A simmer"
+  expect reason(stove.latest) == "The water is now so hot that bubbles live to reach the top."
 }
