@@ -85,17 +85,20 @@ type Seconds = Int where 1 <= it <= 8
 // Five readings take a second from the first to the last, which is how long a name takes to settle.
 const allowed_lag = 60
 
+fn Turn.begin(self, edit kettle: Kettle) {
+  kettle.flame = @flame
+  if @pours { kettle.cold_tap.open() }
+  if @to is some(to) {
+    for column in min(@from, @until)..=max(@from, @until) by @stride {
+      kettle.bottom.refinish(column, to)
+    }
+  }
+}
+
 fn expect_true_words(take kettle: Kettle, turns: [Turn]) {
   var stove = Stove.under(kettle), last_true = Map<Text, Int>()
   for turn in turns {
-    stove.kettle.flame = turn.flame
-    if turn.pours { stove.kettle.cold_tap.open() }
-    if turn.to is some(to) {
-      for column in min(turn.from, turn.until)..=max(turn.from, turn.until) by turn.stride {
-        stove.kettle.bottom.refinish(column, to)
-      }
-    }
-
+    turn.begin(edit stove.kettle)
     for _ in 0..turn.seconds * 4 {
       for _ in 0..15 { stove.step() }
       said = words(stove.latest)
@@ -247,4 +250,74 @@ test "after a pour into a simmer, the panel speaks of the cold water until the s
   stove.hold(25, 48)
   expect title(stove.latest.stage) == "A simmer"
   expect reason(stove.latest) == "The water is now so hot that bubbles live to reach the top."
+}
+
+// What a reason tells of the tap.
+type News = nothing | running | running_as_low | has_run
+
+fn news_in(said: Str) -> News {
+  if not said.contains("cold water") { return :nothing }
+  expect not said.contains("hot")
+  if not said.contains("is cooling the kettle") { return :has_run }
+  if said.contains("water was low") { :running_as_low } else { :running }
+}
+
+// Works out the news from the water that comes in, and allows the panel a second and a half.
+fn expect_news_of_tap(take stove: Stove, turns: [Turn]) {
+  var due = News.nothing, last_due = List.filled(News.all.size, -1000)
+  for turn in turns {
+    turn.begin(edit stove.kettle)
+    for _ in 0..turn.seconds * 60 {
+      (poured, held) = (copy stove.kettle.books.poured, copy stove.kettle.books.water)
+      stove.step()
+      now = stove.kettle.steps
+      last_ran = max(last_due[Int(News.running)], last_due[Int(News.running_as_low)])
+      if stove.kettle.books.poured > poured {
+        if last_ran < now - 1 {
+          due = if held < 1_064_000_000 { :running_as_low } else { :running }
+        }
+      } else if due != :nothing {
+        is_over = now - last_ran > 600 or water.mean_temperature(stove.kettle.books) >= 99
+        due = if is_over { :nothing } else { :has_run }
+      }
+
+      last_due[Int(due)] = now
+      told = news_in(reason(stove.latest))
+      if stove.latest.stage is (:patchy | :blanket) {
+        expect told == :nothing
+      } else if now > 90 {
+        expect now - last_due[Int(told)] <= 90
+      }
+    }
+  }
+}
+
+test "the reason follows the tap, whatever the cook does" (is_hot: Bool, session: Session) {
+  set_time_limit(5m)
+  expect_news_of_tap(Stove.under(Kettle(water_degrees: if is_hot { 100 } else { 72 })), session)
+}
+
+test "the cold water is spoken of for ten seconds after the tap shuts, or until it's at 99 degrees" {
+  flame: Flame = each(0, 25, 70)
+  expect_news_of_tap(Stove.under(Kettle(water_degrees: 100)), [
+    Turn { flame, pours: true, seconds: 8 },
+    Turn { flame, seconds: 8 },
+    Turn { flame, pours: true, seconds: 8 },
+    Turn { flame: 0, seconds: 8 },
+  ])
+}
+
+test "the water is called low all through a refill, and not for a pour that follows one" {
+  set_time_limit(5m)
+  var stove = Stove()
+  stove.drag(:ridge)
+  while stove.kettle.books.water > 1_085_000_000 { stove.hold(100, 1) }
+  expect_news_of_tap(stove, [
+    Turn { flame: 100, seconds: 5 },
+    Turn { flame: 100, pours: true, seconds: 8 },
+    Turn { flame: 100, seconds: 8 },
+    Turn { flame: 100, seconds: 8 },
+    Turn { flame: 100, seconds: 8 },
+    Turn { flame: 100, pours: true, seconds: 8 },
+  ])
 }
