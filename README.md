@@ -20,7 +20,7 @@ The floor starts with three scratches, so that there's something to see. Polish 
 
 SPEC.md doesn't settle these, so they're the owner's to decide.
 
-1. **Should the stage be named sooner?** It goes by the bubbles that have lately burst or collapsed, which keeps it from flickering. So hot water that's relit is called still for up to four seconds as its first bubbles rise. And just after a pour, bubbles can be said to reach the top three seconds after the last one did.
+1. **Should the stage be named sooner?** It goes by the bubbles that have lately burst or collapsed, which keeps it from flickering. So hot water that's relit is called still for up to four seconds as its first bubbles rise.
 2. **Should there be keys to stir, and to dunk a bagel?** Both need a pointer, though the panel suggests dunking to everyone.
 3. **Should the kettle boil over?** A quick drag with Ridge across a glowing floor can swell the water past the rim for a moment, and none spills.
 
@@ -51,6 +51,7 @@ SPEC.md doesn't settle these, so they're the owner's to decide.
 - A flame of 72% starts a film on an untouched floor, and a full flame blankets any floor that has no ridges. On such a floor, a flame that's kept at 72% or more turns any film into a blanket. That makes the metal hotter and the boil weaker, and outlasts the flame.
 - Over a steady flame below 72%, on a floor with no ridges that's left alone, a film either goes for good or settles on red-hot metal. That takes a minute at most, unless it's a blanket that's still cooling.
 - The panel's reason and advice speak only of marks, steam, film and hot metal that the kettle has, or had within the last second. What they say of the bubbles' fate can lag further, as question 1 says. A rolling boil is credited to whichever makes more of its steam, the marks or the smooth metal, and metal is called red above 230 °C.
+- While the tap runs, the reason says that cold water is cooling the kettle, and that the water was low if the tap opened by itself. After it shuts, the reason speaks of the cold water for ten seconds, or until the water is at 99 °C. Patches and a blanket keep their own reasons.
 - For shy bubbles, the advice is to scratch only while the floor has no ridges and fewer than ten scratches. Otherwise it's more flame if that's below half, and else patience.
 - Each dot of the boiling curve stands at the figures that it was read at. The scales start at 90 °C and end at 20 kW, and gain a labeled line whenever a dot needs one, until you start over. Each line above 20 kW doubles the last, so an ordinary boil keeps at least a third of the scale.
 - The kettle doesn't boil dry in five minutes at its fiercest.

@@ -476,3 +476,16 @@ test "collapsing bubbles leave warm rings, and bursting ones throw droplets" {
   over_surface = [32.0, 32.4, 32.8].flat_map(y => colors_along(tab, (2.0, y), (54.0, y)))
   expect over_surface.any(seen => seen.b > 220 and seen.b > seen.r + 40)
 }
+
+test "the panel tells of a pour as it runs and once it's over, and starting over forgets it" {
+  set_time_limit(10m)
+  tab = open_panel()
+  tab.click("Pour")
+  wait(1s)
+  expect story(tab)[1] == "The tap is running, and its cold water is cooling the kettle."
+  wait(2s)
+  expect story(tab)[1] == "The tap has shut, but its cold water has cooled the kettle."
+  tab.click("Start over")
+  wait(500ms)
+  expect story(tab)[1].starts_with("Steam forms on the floor")
+}

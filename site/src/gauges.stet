@@ -14,9 +14,17 @@ const steps_between_readings = 15
 // A new stage or sign has to last for this many readings, so that the panel's words don't flicker.
 const settling_readings = 5
 
+// After the tap shuts, its cold water counts for this many steps, or until the water is this warm.
+const chill_steps = 600
+const recovered_degrees: F32 = 99
+
 const joules_in_a_calorie: F32 = 4.184
 
 pub type Stage = still | shy | simmer | rolling | patchy | blanket | tamed
+
+// The tap's cold water is coming in at the cook's asking or because the water was low, or it
+// lately has.
+pub type Chill = pouring | refilling | lingering
 
 // In tenths of a gram.
 pub data Balance { water: Int, steam: Int, vapor: Int, poured: Int }
@@ -26,6 +34,7 @@ pub data Balance { water: Int, steam: Int, vapor: Int, poured: Int }
 pub data Reading {
   stage: Stage,
   signs: Signs,
+  chill: Chill?,
   flame: Flame,
   scratches: Int,
   ridges: Int,
@@ -53,6 +62,7 @@ pub type Gauges {
   watts: F32? = none,
   stage: Settled<Stage> = Settled { shown: :shy },
   signs: Settled<Signs>,
+  chill_steps_left: Size = 0,
 }
 
 pub fn Gauges.new(kettle: Kettle) -> Gauges {
@@ -64,6 +74,8 @@ pub fn Gauges.read(edit self, kettle: Kettle) -> Reading? {
   claim if result is some(reading) { reading.balance.is_true_of(kettle.books) }
   claim if kettle.steps - old @last_step >= 15 { result is not none }
 
+  // A pour can begin and end between two readings.
+  chill = @follow_tap(kettle)
   if @watts is not none and kettle.steps - @last_step < steps_between_readings { return none }
 
   seconds = F32(kettle.steps - replace(edit @last_step, kettle.steps)) * step_seconds
@@ -79,6 +91,7 @@ pub fn Gauges.read(edit self, kettle: Kettle) -> Reading? {
   Reading {
     stage: @stage.shown,
     signs: @signs.shown,
+    chill,
     flame: kettle.flame,
     scratches: kettle.bottom.count(:scratched),
     ridges: kettle.bottom.count(:ridged),
@@ -88,6 +101,21 @@ pub fn Gauges.read(edit self, kettle: Kettle) -> Reading? {
     balance: balance_of(kettle.books),
     is_full: kettle.books.water >= tap.brim,
   }
+}
+
+fn Gauges.follow_tap(edit self, kettle: Kettle) -> Chill? {
+  if kettle.cold_tap.is_open {
+    @chill_steps_left = chill_steps
+    return if kettle.cold_tap.is_refilling { :refilling } else { :pouring }
+  }
+
+  if @chill_steps_left == 0 or water.mean_temperature(kettle.books) >= recovered_degrees {
+    @chill_steps_left = 0
+    return none
+  }
+
+  @chill_steps_left -= 1
+  :lingering
 }
 
 fn Gauges.stage_of(self, kettle: Kettle, watts: F32) -> Stage {

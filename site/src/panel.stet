@@ -2,7 +2,7 @@
 import ./controls { Keys }
 import ./curve { Curve }
 import ./film
-import ./gauges { Balance, Reading, Stage }
+import ./gauges { Balance, Chill, Reading, Stage }
 import ./signs { Marks, Signs }
 
 var latest: Reading? = none
@@ -30,6 +30,7 @@ fn reason(reading: Reading) -> Text {
       "Bubbles come faster than they can leave, so they join and shut the water out."
     :patchy => "Patches of film outlast the flame that made them, and still shut the water out."
     :blanket => insulation
+    _ if reading.chill is some(chill) => reason_for_chill(chill)
     _ if seen.source == :film => insulation
     :still if seen.source != :nothing => "Steam is only just starting to form on the floor."
     :still if reading.flame > 0 =>
@@ -48,6 +49,12 @@ fn reason(reading: Reading) -> Text {
 }
 
 const insulation = "Steam insulates. The metal gets far hotter, and yet the water boils less."
+
+table reason_for_chill(chill: Chill) -> Str {
+  :pouring   => "The tap is running, and its cold water is cooling the kettle."
+  :refilling => "The water was low, so the tap opened, and cold water is cooling the kettle."
+  :lingering => "The tap has shut, but its cold water has cooled the kettle."
+}
 
 fn reason_for_rolling(seen: Signs) -> Text {
   :marks(marks) = seen.source

@@ -16,8 +16,13 @@ const in_each_step = 3 * gram / 2
 const plunge_width = 4
 const plunge_depth = 8
 
-// `stream` eases between 0 and 1 as the tap opens and closes.
-pub type Tap { pub readonly is_open: Bool = false, pub readonly stream: F32 = 0 }
+// `is_refilling` means that it's open, and opened by itself. `stream` eases between 0 and 1 as the
+// tap opens and closes.
+pub type Tap {
+  pub readonly is_open: Bool = false,
+  pub readonly is_refilling: Bool = false,
+  pub readonly stream: F32 = 0,
+}
 
 pub fn Tap.new() -> Tap { Tap {} }
 
@@ -33,6 +38,7 @@ pub fn Tap.step(edit self, edit books: Ledger, edit currents: Currents) {
   claim books.supplied == old books.supplied
   claim @is_open == (books.poured > old books.poured)
 
+  @is_refilling = if @is_open { @is_refilling and books.water < brim } else { books.water < lowest }
   @is_open = (@is_open or books.water < lowest) and books.water < brim
   @stream = (@stream + (if @is_open { 0.15 } else { -0.08 })).clamp(0, 1)
   if not @is_open { return }
