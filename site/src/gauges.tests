@@ -1,3 +1,5 @@
+import ./helpers { Stove }
+
 // The stages that are named, in order, while the flame is held at one setting.
 fn stages(
   edit kettle: Kettle,
@@ -36,4 +38,25 @@ test "the gauges find that a steady boil takes nearly all of the flame's heat" {
 
   // Half a flame is 40 calories a second for each of 56 cells, or 9,372 watts.
   expect gauges.watts is some(watts) and 9100 < watts < 9600
+}
+
+fn is_lifeless(kettle: Kettle) -> Bool {
+  kettle.swarm.bubbles.is_empty()
+    and kettle.bottom.film.width() == 0
+    and kettle.bottom.sites.all(site => site.made == 0)
+}
+
+test "hot water is still as soon as its bubbles end, and boils as soon as it's relit" {
+  set_time_limit(5m)
+  var stove = Stove(), lifeless_steps = 0
+  stove.hold(50, 40)
+  stove.kettle.flame = 0
+  stove.watch(14, now => {
+    lifeless_steps = if is_lifeless(now.kettle) { lifeless_steps + 1 } else { 0 }
+    if lifeless_steps >= 90 { expect now.latest.stage == :still }
+  })
+
+  stove.kettle.flame = 50
+  for _ in 0..150 { stove.step() }
+  stove.watch(10, now => expect now.latest.stage is (:simmer | :rolling))
 }
