@@ -46,7 +46,7 @@ pub data Reading {
 }
 
 // `doubts` counts the readings in a row that have seen something other than what's `shown`.
-data Settled<T> { shown: T, doubts: Int = 0 }
+data Settled<T> { shown: T, doubts: Size = 0 }
 
 fn Settled.see<T: Equal + Copy>(edit self, take seen: T) {
   @doubts = if seen == @shown { 0 } else { @doubts + 1 }
@@ -73,6 +73,11 @@ pub fn Gauges.new(kettle: Kettle) -> Gauges {
 pub fn Gauges.read(edit self, kettle: Kettle) -> Reading? {
   claim if result is some(reading) { reading.balance.is_true_of(kettle.books) }
   claim if kettle.steps - old @last_step >= 15 { result is not none }
+
+  // No more than four readings in a row call ten bubbles still, or lifeless water anything else.
+  claim if result is some(reading) and belies(kettle, reading.stage) {
+    0 < @stage.doubts == old @stage.doubts + 1 and @stage.doubts <= 4
+  }
 
   // A pour can begin and end between two readings.
   chill = @follow_tap(kettle)
@@ -140,6 +145,13 @@ fn balance_of(books: Ledger) -> Balance {
     steam: held / tenth - books.water / tenth,
     vapor: (held + books.vapor) / tenth - held / tenth,
     poured: books.poured / tenth,
+  }
+}
+
+spec fn belies(kettle: Kettle, stage: Stage) -> Bool {
+  if stage == :still { return kettle.swarm.bubbles.size >= 10 }
+  kettle.swarm.bubbles.is_empty() and every column in 0..columns {
+    kettle.bottom.sites[column].made == 0 and not kettle.bottom.film.covers(column)
   }
 }
 

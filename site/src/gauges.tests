@@ -1,4 +1,4 @@
-import ./helpers { Stove }
+import ./helpers { Stove, is_lifeless }
 
 // The stages that are named, in order, while the flame is held at one setting.
 fn stages(
@@ -38,12 +38,6 @@ test "the gauges find that a steady boil takes nearly all of the flame's heat" {
 
   // Half a flame is 40 calories a second for each of 56 cells, or 9,372 watts.
   expect gauges.watts is some(watts) and 9100 < watts < 9600
-}
-
-fn is_lifeless(kettle: Kettle) -> Bool {
-  kettle.swarm.bubbles.is_empty()
-    and kettle.bottom.film.width() == 0
-    and kettle.bottom.sites.all(site => site.made == 0)
 }
 
 test "hot water is still as soon as its bubbles end, and boils as soon as it's relit" {

@@ -43,3 +43,10 @@ pub fn Stove.drag(edit self, tool: Tool) {
     @step()
   }
 }
+
+// There's no bubble, no film and no new steam.
+pub fn is_lifeless(kettle: Kettle) -> Bool {
+  kettle.swarm.bubbles.is_empty()
+    and kettle.bottom.film.width() == 0
+    and kettle.bottom.sites.all(site => site.made == 0)
+}

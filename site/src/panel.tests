@@ -252,6 +252,61 @@ test "after a pour into a simmer, the panel speaks of the cold water until the s
   expect reason(stove.latest) == "The water is now so hot that bubbles live to reach the top."
 }
 
+// The steps for which each of these has been so.
+data Spells { busy: Int = 0, lifeless: Int = 0, no_collapse: Int = 0, no_burst: Int = 0 }
+
+fn longer_if(is_so: Bool, steps: Int) -> Int {
+  if is_so { steps + 1 } else { 0 }
+}
+
+fn expect_timely_names(take kettle: Kettle, turns: [Turn]) {
+  var stove = Stove.under(kettle), spells = Spells {}
+  for turn in turns {
+    turn.begin(edit stove.kettle)
+    for _ in 0..turn.seconds * 60 {
+      before = copy stove.kettle.tally
+      stove.step()
+      spells = Spells {
+        busy: longer_if(stove.kettle.swarm.bubbles.size >= 10, spells.busy),
+        lifeless: longer_if(helpers.is_lifeless(stove.kettle), spells.lifeless),
+        no_collapse: longer_if(
+          stove.kettle.tally.collapses == before.collapses,
+          spells.no_collapse,
+        ),
+        no_burst: longer_if(stove.kettle.tally.bursts == before.bursts, spells.no_burst),
+      }
+
+      named = title(stove.latest.stage)
+      if spells.busy >= 90 { expect named != "Still water" }
+      if spells.lifeless >= 90 { expect named == "Still water" }
+      if spells.no_collapse >= 150 { expect named != "Shy bubbles" }
+      if spells.no_burst >= 90 {
+        expect not reason(stove.latest).contains("live to reach the top")
+      }
+    }
+  }
+}
+
+type Warm = Int where 70 <= it <= 100
+
+test "the stage's name keeps up with the bubbles, whatever the cook does" (
+  water_degrees: Warm,
+  session: Session,
+) {
+  set_time_limit(5m)
+  expect_timely_names(Kettle(water_degrees: F32(water_degrees)), session)
+}
+
+test "the stage's name keeps up when water of any warmth is relit" {
+  set_time_limit(5m)
+  flame: Flame = each(10, 30, 60)
+  expect_timely_names(Kettle(water_degrees: each(80.0, 90.0, 94.0, 97.0, 100.0)), [
+    Turn { flame, seconds: 6 },
+    Turn { flame: 0, seconds: each(2, 8) },
+    Turn { flame, seconds: 6 },
+  ])
+}
+
 // What a reason tells of the tap.
 type News = nothing | running | running_as_low | has_run
 
