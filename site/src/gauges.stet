@@ -14,6 +14,12 @@ const steps_between_readings = 15
 // A new stage or sign has to last for this many readings, so that the panel's words don't flicker.
 const settling_readings = 5
 
+// Bubbles have stopped collapsing, or bursting, once this many readings in a row have found none.
+const pause_readings = 4
+
+// Water that holds this many bubbles isn't still, even if none has ended yet.
+const lively_bubbles = 10
+
 // After the tap shuts, its cold water counts for this many steps, or until the water is this warm.
 const chill_steps = 600
 const recovered_degrees: F32 = 99
@@ -35,6 +41,7 @@ pub data Reading {
   stage: Stage,
   signs: Signs,
   chill: Chill?,
+  is_bursting: Bool,
   flame: Flame,
   scratches: Int,
   ridges: Int,
@@ -53,12 +60,21 @@ fn Settled.see<T: Equal + Copy>(edit self, take seen: T) {
   if @doubts >= settling_readings { (@shown, @doubts) = (seen, 0) }
 }
 
-// `collapses` and `bursts` are for each second. Like `watts`, they're smoothed over a few readings.
+// How often bubbles end in some way. It's smoothed over a few readings, and is 0 after a pause.
+data Rate { each_second: F32 = 0, idle_readings: Size = 0 }
+
+fn Rate.see(edit self, count: Int, seconds: F32) {
+  @idle_readings = if count > 0 { 0 } else { @idle_readings + 1 }
+  is_paused = @idle_readings >= pause_readings
+  @each_second = if is_paused { 0 } else { mix(@each_second, F32(count) / seconds, 0.35) }
+}
+
+// `watts` is smoothed too.
 pub type Gauges {
   last: Tally,
   last_step: Int,
-  collapses: F32 = 0,
-  bursts: F32 = 0,
+  collapses: Rate = Rate {},
+  bursts: Rate = Rate {},
   watts: F32? = none,
   stage: Settled<Stage> = Settled { shown: :shy },
   signs: Settled<Signs>,
@@ -85,8 +101,8 @@ pub fn Gauges.read(edit self, kettle: Kettle) -> Reading? {
 
   seconds = F32(kettle.steps - replace(edit @last_step, kettle.steps)) * step_seconds
   (last, now) = (replace(edit @last, kettle.tally), kettle.tally)
-  @collapses = mix(@collapses, F32(now.collapses - last.collapses) / seconds, 0.35)
-  @bursts = mix(@bursts, F32(now.bursts - last.bursts) / seconds, 0.35)
+  @collapses.see(now.collapses - last.collapses, seconds)
+  @bursts.see(now.bursts - last.bursts, seconds)
   latest = F32(now.delivered - last.delivered) / seconds / F32(gram) * joules_in_a_calorie
   watts = mix(@watts else latest, latest, 0.5)
   @watts = watts
@@ -97,6 +113,7 @@ pub fn Gauges.read(edit self, kettle: Kettle) -> Reading? {
     stage: @stage.shown,
     signs: @signs.shown,
     chill,
+    is_bursting: @bursts.each_second > 0,
     flame: kettle.flame,
     scratches: kettle.bottom.count(:scratched),
     ridges: kettle.bottom.count(:ridged),
@@ -127,9 +144,21 @@ fn Gauges.stage_of(self, kettle: Kettle, watts: F32) -> Stage {
   covered = kettle.bottom.film.width()
   if covered > columns * 9 / 10 { return :blanket }
   if covered > columns / 10 { return :patchy }
-  if @collapses + @bursts < 0.5 { return :still }
-  if @collapses > @bursts * 2 { return :shy }
-  if watts < 7000 or @collapses > @bursts { return :simmer }
+
+  afloat = kettle.swarm.bubbles.size
+  if afloat == 0 and covered == 0 and kettle.bottom.sites.all(site => site.made == 0) {
+    return :still
+  }
+
+  (collapses, bursts) = (@collapses.each_second, @bursts.each_second)
+  if collapses + bursts < 0.5 {
+    // A slow simmer keeps its name between one burst and the next.
+    is_lively = afloat >= lively_bubbles or (afloat > 0 and @stage.shown == :simmer)
+    return if is_lively { :simmer } else { :still }
+  }
+
+  if collapses > bursts * 2 { return :shy }
+  if watts < 7000 or collapses > bursts { return :simmer }
 
   if kettle.bottom.count(:ridged) > 0 and kettle.flame >= 80 { :tamed } else { :rolling }
 }

@@ -40,7 +40,9 @@ fn reason(reading: Reading) -> Text {
     // A stage is named for the bubbles in the water, so it can outlast those on the floor.
     _ if seen.source == :nothing => "For now, the floor isn't hot enough to start another bubble."
     :shy => "Steam forms on the floor, collapses in the cool water, and gives back its heat."
-    :simmer => "The water is now so hot that bubbles live to reach the top."
+    :simmer if reading.is_bursting or reading.water_degrees >= 99 =>
+      "The water is now so hot that bubbles live to reach the top."
+    :simmer => "Steam forms on the floor, but no bubble is reaching the top just now."
     :rolling => reason_for_rolling(seen)
     :tamed if seen.is_all_wicked and seen.hottest is (:cool | :hot) =>
       "Ridges wick water down through the steam, so the floor stays wet and cool."

@@ -280,7 +280,7 @@ fn expect_timely_names(take kettle: Kettle, turns: [Turn]) {
       if spells.busy >= 90 { expect named != "Still water" }
       if spells.lifeless >= 90 { expect named == "Still water" }
       if spells.no_collapse >= 150 { expect named != "Shy bubbles" }
-      if spells.no_burst >= 90 {
+      if spells.no_burst >= 90 and stove.latest.water_degrees < 99 {
         expect not reason(stove.latest).contains("live to reach the top")
       }
     }
@@ -305,6 +305,19 @@ test "the stage's name keeps up when water of any warmth is relit" {
     Turn { flame: 0, seconds: each(2, 8) },
     Turn { flame, seconds: 6 },
   ])
+}
+
+test "a steady boil keeps one name, and a steady simmer one reason" {
+  set_time_limit(5m)
+  flame: Flame = each(3, 10, 25, 50, 70)
+  var stove = Stove.under(Kettle(water_degrees: 100))
+  stove.hold(flame, 30)
+  first = copy stove.latest
+  expect first.stage == if flame < 50 { :simmer } else { :rolling }
+  stove.watch(30, now => {
+    expect now.latest.stage == first.stage
+    if first.stage == :simmer { expect reason(now.latest) == reason(first) }
+  })
 }
 
 // What a reason tells of the tap.
