@@ -46,7 +46,7 @@ SPEC.md doesn't settle these, so they're the owner's to decide.
 
 **Only tested.** The rest of what decides when and where those moves are made is floating-point physics. Tests check these things:
 
-- Bubbles collapse in cool water, burst at the top in hot, and merge when they overlap. If the pockets run out, steam waits on the floor until there's room.
+- Bubbles collapse in cool water, burst at the top in hot, and merge when they overlap. Boiling water lets even the smallest that leaves the floor live. If the pockets run out, steam waits on the floor until there's room.
 - Wet metal stays below 155 °C over a flame of less than 72%, unless a film has heated it. A drag with Scratch during the boil settles to the boil that it gives when it's made first.
 - A flame of 72% starts a film on an untouched floor, and a full flame blankets any floor that has no ridges. On such a floor, a flame that's kept at 72% or more turns any film into a blanket. That makes the metal hotter and the boil weaker, and outlasts the flame.
 - Over a steady flame below 72%, on a floor with no ridges that's left alone, a film either goes for good or settles on red-hot metal. That takes a minute at most, unless it's a blanket that's still cooling.

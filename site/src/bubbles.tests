@@ -1,3 +1,5 @@
+import ./helpers { Stove }
+
 data Trial { books: Ledger, endings: List<Ending>, heat_taken: Int, heat_returned: Int }
 
 // Boils a bubble at each place with the floor's heat, and follows them to their ends.
@@ -85,4 +87,15 @@ test "there are 968 pockets for bubbles, and each comes back when its bubble end
 
     expect swarm.bubbles.is_empty() and books.steam.sum() == 0
   }
+}
+
+test "on a polished floor at a rolling boil, no bubble collapses" {
+  set_time_limit(5m)
+  var stove = Stove()
+  stove.drag(:polish)
+  stove.hold(50, 60)
+  before = copy stove.kettle.tally
+  stove.watch(10, now => expect now.latest.stage == :rolling)
+  expect stove.kettle.tally.collapses == before.collapses
+  expect stove.kettle.tally.bursts - before.bursts > 500
 }

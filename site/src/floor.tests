@@ -102,6 +102,22 @@ test "a bubble that grew on the floor returns exactly the heat that the metal ga
   }
 }
 
+type Bubbling = Int where 123 <= it <= 155
+
+// Metal that's barely bubbling, with the weakest grip, lets go of the smallest bubbles.
+test "boiling water lets any bubble from the floor live to the top" (
+  metal_degrees: Bubbling,
+  made_on: Finish,
+  column: Column,
+) {
+  var books = Ledger(), swarm = Swarm()
+  books.pour(water.full)
+  water.preheat(edit books, each(100.0, 101.0))
+  metal.preheat(edit books, F32(metal_degrees))
+  _ = grow_one(edit books, edit swarm, Site { finish: made_on, grip: each(0.6, 1.4) }, column)
+  expect follow(edit books, edit swarm).0 == [:burst]
+}
+
 test "two bubbles that merge return the heat of both, in one collapse" (made_on: Finish) {
   var books = cool_water_on_hot_metal(each(40, 70), 140), swarm = Swarm()
   taken = grow_one(edit books, edit swarm, Site { finish: made_on }, 20)
