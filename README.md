@@ -16,12 +16,11 @@ The floor starts with three scratches, so that there's something to see. Polish 
 | Add cold water | Press Pour, or the tap. It stops at the brim, and opens by itself when the water is low | P |
 | Stir, or dunk a bagel | Drag it | |
 
-## Open questions
+## Limits
 
-SPEC.md doesn't settle these, so they're the owner's to decide.
-
-1. **Should there be keys to stir, and to dunk a bagel?** Both need a pointer, though the panel suggests dunking to everyone.
-2. **Should the kettle boil over?** A quick drag with Ridge across a glowing floor can swell the water past the rim for a moment, and none spills.
+- There are no keys to stir or to dunk a bagel. Both need a pointer.
+- The kettle doesn't spill. A quick drag with Ridge across a glowing floor can swell the water past the rim for a moment.
+- A scratched floor may film at a lower flame than a polished one, since its bubbles crowd sooner.
 
 ## Its rules
 
