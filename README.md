@@ -37,8 +37,8 @@ The floor starts with three scratches, so that there's something to see. Polish 
 - On any floor, however it's mixed or worked, each wet cell bubbles by its own finish: a scratch above 103 °C and smooth metal above 122, to within 0.002 degrees. So no smooth cell bubbles unless each wet scratch that's hotter, or within 15 degrees, does too. This leaves out a cell in the step that a film covers or leaves it, and a kettle with less than 2 g of water. How much steam each cell of the floor makes is only tested.
 - Until the flame has been at 72% or more, there's never a film, whatever is done to the floor and for however long. After that, the film's rule only starts one over a lower flame within five cells of metal that's above 155 °C. Once the film has drained and no metal is that hot, a lower flame starts none at all. That a film ever forms is only tested.
 - After each step, a ridge is wet, and so are three cells on each side. The film's rule breaks it nowhere else while the metal under it is above 230 °C. Over a flame of 72% or more, a film only drains within eight cells of a ridge.
-- After ten seconds with no ridges and a flame below 72%, the film's rule stops it from coming and going. It can only grow while there's metal above 230 °C and the flame is at 44% or more, and otherwise it can only drain. How soon that ends is only tested.
-- No more than four readings in a row call the water still while it holds ten bubbles, or anything else while it has no bubble, no film and no new steam. A reading is taken four times a second. Showing it is only tested.
+- After ten seconds with no ridges and a flame below 72%, the film's rule stops it from coming and going. It can't drain, and may grow, while there's metal above 230 °C and the flame is at 44% or more, and at other times it can only drain. How soon that ends is only tested.
+- No more than four readings in a row call the water still while it holds ten bubbles, or anything else while it has no bubble, no film and no new steam. How long that takes, and showing the name, are only tested.
 - Only the finger that touched last can drag the tool, the spoon or a bagel, or let go of it. Telling the fingers apart is only tested.
 
 **Checked as it runs.** An index out of range, or a sum that's too large, stops the kettle. That none happens is only tested, and the proofs are about steps that finish.
@@ -48,7 +48,7 @@ The floor starts with three scratches, so that there's something to see. Polish 
 - Bubbles collapse in cool water, burst at the top in hot, and merge when they overlap. Boiling water lets even the smallest that leaves the floor live. If the pockets run out, steam waits on the floor until there's room.
 - Wet metal stays below 155 °C over a flame of less than 72%, unless a film has heated it. A drag with Scratch during the boil settles to the boil that it gives when it's made first.
 - A flame of 72% starts a film on an untouched floor, and a full flame blankets any floor that has no ridges. On such a floor, a flame that's kept at 72% or more turns any film into a blanket. That makes the metal hotter and the boil weaker, and outlasts the flame.
-- Over a steady flame below 72%, on a floor with no ridges that's left alone, a film either goes for good or settles on red-hot metal. That takes a minute at most, unless it's a blanket that's still cooling.
+- Over a steady flame below 72%, on a floor with no ridges that's left alone, a film either goes for good or settles on red-hot metal. That takes a minute at most, unless it's a blanket that's still cooling. On a floor with a ridge, a film that has red-hot metal may go on wavering at its edges.
 - The panel's reason and advice speak only of marks, steam, film and hot metal that the kettle has, or had within the last second. A rolling boil is credited to whichever makes more of its steam, the marks or the smooth metal, and metal is called red above 230 °C.
 - Water that has held ten bubbles for a second and a half isn't called still, and water with no bubble, film or new steam for that long is. Bubbles are only called shy if one has collapsed in the last two and a half seconds. They're only said to live to reach the top if one has in the last second and a half, or the water is at 99 °C. A steady boil keeps one name, though the faintest trickle can pass between still water and a simmer.
 - While the tap runs, the reason says that cold water is cooling the kettle, and that the water was low if the tap opened by itself. After it shuts, the reason speaks of the cold water for ten seconds, or until the water is at 99 °C. Patches and a blanket keep their own reasons.

@@ -91,6 +91,7 @@ pub fn Gauges.read(edit self, kettle: Kettle) -> Reading? {
   claim if kettle.steps - old @last_step >= 15 { result is not none }
 
   // No more than four readings in a row call ten bubbles still, or lifeless water anything else.
+  claim if result is none { @stage == old @stage }
   claim if result is some(reading) and belies(kettle, reading.stage) {
     0 < @stage.doubts == old @stage.doubts + 1 and @stage.doubts <= 4
   }
