@@ -14,11 +14,34 @@ The floor starts with three scratches, so that there's something to see. Polish 
 | Choose a tool | Scratch, Ridge or Polish | 1 2 3 |
 | Work the floor | Press on it, or drag along it | A and D to aim, S to mark |
 | Add cold water | Press Pour, or the tap. It stops at the brim, and opens by itself when the water is low | P |
-| Stir, or dunk a bagel | Drag it | |
+| Stir, or move a bagel | Drag it | |
+| Add dough, or lift it out | Press Add dough, which then reads Lift out | B |
+| Flip a bagel | Click or tap it, without dragging | F, for all three |
+| Hold a bagel under | Drag it down | U, for all three |
+
+## Boiling a batch
+
+**A batch** is three raw bagels at 20 °C, which drop in and replace any that are there. Lift out takes all three, and ends any hold on them. The three baked bagels that the kettle starts with can be dragged, flipped and held under too, but they take no heat and don't cook.
+
+**Heat.** Each raw bagel has one temperature, and takes as much heat for each degree as 100 g of water. It trades heat only with the water around it, from hotter to colder, and soaks up none of the water. Floating in a rolling boil, it reaches 85 °C in 8 to 20 seconds. Its heat leaves with it.
+
+**Two sides.** One is topped, and the other is plain and starts down. A bagel that's left to float has only its lower side wet, however it bobs. Held wholly under, it has both wet. Held clear of the water, or falling toward it, it has neither, and trades no heat. U holds all three under until it's pressed again or one is grabbed, even by a click. It also takes over a bagel that's being dragged. With no bagels, F and U do nothing.
+
+**Cooking.** A side counts its seconds while it's wet and its bagel is at 85 °C or more, at the same rate in any kind of boil, and never loses any. It's underdone below 20 seconds, overdone above 40, and otherwise done. The page rounds seconds and degrees down, so a side that reads 40 may be just overdone.
+
+| A bagel is | If |
+|-|-|
+| just right | both sides are done |
+| uneven | one is underdone and the other overdone |
+| underdone, or overdone | otherwise, like the side that isn't done |
+
+**What you see.** Raw dough is pale and matte. Each side plumps and turns glossy as it's done, and wrinkles when it's overdone. The panel has each bagel's temperature, each side's seconds, and which side is down. It says to flip a bagel whose lower side has had 20 seconds while its upper side hasn't, and to lift out once all six sides have. It lists the last three batches, newest first, with their verdicts, their seconds in the kettle and the vapor that escaped meanwhile. Start over clears the list, and brings back the baked bagels.
+
+**The panel's words.** While dough in the water is more than ten degrees colder than it, the reason says that the cold dough is taking the water's heat. The reasons for the tap, patches and a blanket come first. In a rolling boil with no dough, the advice includes adding some. It's never to dunk a bagel when there's none, nor to pour while the tap runs. These words may lag by a second and a half.
 
 ## Limits
 
-- There are no keys to stir or to dunk a bagel. Both need a pointer.
+- There are no keys to stir, or to move or flip just one bagel. Those need a pointer.
 - The kettle doesn't spill. A quick drag with Ridge across a glowing floor can swell the water past the rim for a moment.
 - A scratched floor may film at a lower flame than a polished one, since its bubbles crowd sooner.
 
