@@ -1,4 +1,5 @@
 import ./hand { Hand, Tool }
+import ./helpers { Stove }
 
 fn run_for(edit kettle: Kettle, seconds: Int) {
   for _ in 0..seconds * 60 { kettle.step() }
@@ -109,4 +110,18 @@ test "no meddling upsets the kettle" (session: Session) {
     run_for(edit kettle, 1)
     expect_sound(kettle)
   }
+}
+
+// These figures were read before there was any dough, in micrograms and microcalories.
+test "a kettle that's given no dough boils exactly as it always has" {
+  var stove = Stove()
+  stove.drag(:ridge)
+  stove.hold(100, 40)
+  expect (stove.kettle.books.water, stove.kettle.books.vapor) == (1_307_967_857, 244_024_008)
+
+  stove.kettle.cold_tap.open()
+  stove.hold(100, 10)
+  expect (stove.kettle.books.water, stove.kettle.books.vapor) == (1_669_059_129, 282_539_556)
+  expect stove.kettle.books.lost == 175_821_346_737
+  expect stove.kettle.tally.delivered == 230_513_352_125
 }
