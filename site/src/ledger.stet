@@ -18,9 +18,13 @@ pub const heat_of_steam = 620
 pub const pocket_count = 1024
 pub type Pocket = Int where 0 <= it < pocket_count
 
+// Each raw bagel of a batch is one piece of dough.
+pub const piece_count = 3
+pub type Piece = Int where 0 <= it < piece_count
+
 // `vapor` has escaped from the kettle. `supplied` came from the flame, and `lost` went to the room.
 // `paid` is the heat that the cells have given up for each pocket's steam, less what they've had
-// back. Only the proofs keep it.
+// back, and `given` is the same for each piece of dough. Only the proofs keep those two.
 pub type Ledger {
   pub readonly poured: Mass = 0,
   pub readonly water: Mass = 0,
@@ -28,21 +32,30 @@ pub type Ledger {
   pub readonly vapor: Mass = 0,
   pub readonly supplied: Heat = 0,
   pub readonly heat: List<Heat>,
+  pub readonly dough: List<Heat>,
   pub readonly lost: Heat = 0,
   pub readonly paid: ProofOnly<List<Int>> = proof_only(List.filled(pocket_count, 0)),
-} where steam.size == pocket_count and heat.size == cells.count
+  pub readonly given: ProofOnly<List<Int>> = proof_only(List.filled(piece_count, 0)),
+} where steam.size == pocket_count and heat.size == cells.count and dough.size == piece_count
   // Water, steam and escaped vapor always total what was poured.
   claim @water + @steam.sum() + @vapor == @poured
-  // All of the flame's heat is in a cell, in the steam or in the room.
-  claim @heat.sum() + @steam.sum() * heat_of_steam + @lost == @supplied
+  // All of the flame's heat is in a cell, in the steam, in the dough or in the room.
+  claim @heat.sum() + @steam.sum() * heat_of_steam + @dough.sum() + @lost == @supplied
   // However a pocket came by its steam, that holds exactly the heat that was paid for it.
   claim @paid.size == pocket_count
   claim every pocket in 0..pocket_count { @paid[pocket] == @steam[pocket] * heat_of_steam }
+  // The dough holds exactly the heat that the water has given it, less what it gave back.
+  claim @given.size == piece_count
+  claim every piece in 0..piece_count { @given[piece] == @dough[piece] }
 
 pub fn Ledger.new() -> Ledger {
   claim result.poured == 0 and result.supplied == 0
 
-  Ledger { steam: List.filled(pocket_count, 0), heat: List.filled(cells.count, 0) }
+  Ledger {
+    steam: List.filled(pocket_count, 0),
+    heat: List.filled(cells.count, 0),
+    dough: List.filled(piece_count, 0),
+  }
 }
 
 // Tap water brings no heat with it.
@@ -83,6 +96,32 @@ pub fn Ledger.trade(edit self, from: Cell, to: Cell, wanted: Int) {
   heat = wanted.clamp(-@heat[to], @heat[from])
   @heat[from] -= heat
   @heat[to] += heat
+}
+
+// ## Dough
+
+// Moves heat from a cell of water to a piece of dough, or the other way if `wanted` is negative.
+pub fn Ledger.warm_dough(edit self, cell: Cell, piece: Piece, wanted: Int) {
+  spec moved = max(-(old @dough[piece]), min(wanted, old @heat[cell]))
+  proved require cell < cells.water_count
+  claim identical(self, Ledger { ..old self, heat: @heat, dough: @dough, given: @given })
+  claim is_changed_by(old @heat, @heat, cell, -moved)
+  claim is_changed_by(old @dough, @dough, piece, moved)
+
+  heat = wanted.clamp(-@dough[piece], @heat[cell])
+  spec before = @heat[cell]
+  @heat[cell] -= heat
+  @dough[piece] += heat
+  @given = proof_only(changed_by(@given, piece, before - @heat[cell]))
+}
+
+// Takes all of the dough out to the room, and its heat with it.
+pub fn Ledger.lift_dough(edit self) {
+  claim @is_lifted_from(old self)
+
+  @lost += @dough.sum()
+  @dough = List.filled(piece_count, 0)
+  @given = proof_only(List.filled(piece_count, 0))
 }
 
 // ## Steam
@@ -178,6 +217,13 @@ pub fn Ledger.evaporate(edit self, cell: Cell, wanted: Mass) {
 fn Ledger.most_steam_from(self, cell: Cell) -> Mass { min(@water, @heat[cell] / heat_of_steam) }
 
 // ## For the claims
+
+// The dough's heat has all gone to the room, and nothing else has changed.
+pub spec fn Ledger.is_lifted_from(self, before: Ledger) -> Bool {
+  @dough == [0, 0, 0]
+    and @lost == before.lost + before.dough.sum()
+    and identical(self, Ledger { ..before, dough: @dough, given: @given, lost: @lost })
+}
 
 // One entry has changed by `change`, and the rest are as they were.
 pub spec fn is_changed_by(before: [Int], after: [Int], at: Int, change: Int) -> Bool {

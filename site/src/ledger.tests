@@ -42,3 +42,16 @@ test "a cell can't give more heat than it has, in either direction" {
   ledger.cool(2, 5000)
   expect ledger.heat[..3] == [0, 60_000, 0] and ledger.lost == 2000
 }
+
+test "dough keeps what it's given, gives back no more than it has, and takes the rest with it" {
+  var ledger = warm_ledger()
+  ledger.warm_dough(0, 1, 50_000)
+  ledger.warm_dough(0, 2, 50_000)
+  expect ledger.dough == [0, 50_000, 12_000] and ledger.heat[0] == 0
+
+  ledger.warm_dough(7, 1, -8000)
+  ledger.warm_dough(8, 2, -99_000)
+  ledger.lift_dough()
+  expect ledger.dough == [0, 0, 0] and ledger.heat[7..9] == [8000, 12_000]
+  expect (ledger.lost, ledger.water) == (42_000, 1000)
+}
