@@ -94,7 +94,7 @@ view Page() {
         on.pointerdown={press(event)}
         on.pointermove={controls.make(:move(event.id, place_of(event)))}
         on.pointerup={controls.make(:release(event.id))}
-        on.pointercancel={controls.make(:release(event.id))}
+        on.pointercancel={controls.make(:cancel(event.id))}
       ></canvas>
       if @has_gpu == false { <p class="alert warning">"This page needs WebGPU."</p> }
     </div>

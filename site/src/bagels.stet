@@ -12,10 +12,19 @@ const gravity: F32 = 55
 // A bagel can't be lifted past the kettle's shoulder.
 const highest: F32 = 34.5
 
-pub type Topping = sesame | poppy | salt
+// How far below the water's level a bagel is held under, which is out of reach of the waves.
+const dunking_depth: F32 = 10
 
-// `roll` is how far it's tipped sideways, and `turn` is how far it has spun about its hole. One
-// that's held is drawn toward `held_at`.
+const seconds_to_flip: F32 = 0.5
+
+pub type Topping = sesame | poppy | salt
+pub type Side = topped | plain
+
+// A pointer draws a bagel `toward` itself.
+pub type Hold = free | toward(Vec2) | under
+
+// `roll` is how far it's tipped sideways, and `turn` is how far it has spun about its hole.
+// `tumble` follows a flip, from 0 with the plain side down to 1 with the topped side down.
 pub data Bagel {
   topping: Topping,
   at: Vec2,
@@ -23,11 +32,19 @@ pub data Bagel {
   roll: F32 = 0,
   roll_speed: F32 = 0,
   turn: F32 = 0,
-  held_at: Vec2? = none,
+  hold: Hold = :free,
+  down: Side = :plain,
+  tumble: F32 = 0,
 }
 
 pub fn batch(level: F32) -> List<Bagel> {
   Topping.all.map(topping => Bagel { topping, at: vec2(14 + F32(Int(topping)) * 14, level) })
+}
+
+pub fn Bagel.flip(edit self) {
+  claim @down != old @down
+
+  @down = if @down == :plain { :topped } else { :plain }
 }
 
 pub fn Bagel.jostle(edit self, burst: Ending) {
@@ -48,7 +65,12 @@ pub fn Bagel.float(edit self, edit top: Surface, flow: Vec2) {
 
   @velocity.y += gravity * (wetness * 2.2 - 1) * step_seconds
   @velocity += (flow * 0.6 - @velocity) * (wetness * 5 * step_seconds)
-  if @held_at is some(goal) { @velocity = (within_kettle(goal) - @at) * 14 }
+  match @hold {
+    :free => {}
+    :toward(goal) => @velocity = (within_kettle(goal) - @at) * 14
+    // It can still be nudged sideways, so that the three make room for each other.
+    :under => @velocity = vec2(@velocity.x * 0.7, (top.level - dunking_depth - @at.y) * 5)
+  }
 
   moved = @at + @velocity * step_seconds
   @at = within_kettle(moved)
@@ -60,6 +82,8 @@ fn Bagel.rock(edit self, slope: F32) {
   @roll_speed += ((slope - @roll) * 22 - @roll_speed * 2.5) * step_seconds
   @roll += @roll_speed * step_seconds
   @turn += (@roll * 2 + @velocity.x * 0.1) * step_seconds
+  flipping = step_seconds / seconds_to_flip
+  @tumble = saturate(if @down == :topped { @tumble + flipping } else { @tumble - flipping })
 }
 
 fn within_kettle(at: Vec2) -> Vec2 {

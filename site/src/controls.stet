@@ -11,7 +11,8 @@ var gestures: List<Gesture> = []
 pub var restarts = 0
 var listener = shortcuts.Listener()
 
-type Action = pick(Tool) | turn_flame(Int) | gesture(Gesture)
+// A `toggle` is a gesture that would undo itself if its key repeated.
+type Action = pick(Tool) | turn_flame(Int) | gesture(Gesture) | toggle(Gesture)
 
 const commands: List<shortcuts.Command<Action>> = [
   shortcuts.Command { id: :turn_flame(5), label: "Turn the flame up", keys: "up" },
@@ -23,6 +24,8 @@ const commands: List<shortcuts.Command<Action>> = [
   shortcuts.Command { id: :gesture(:shift_aim(1)), label: "Move the tool right", keys: "d" },
   shortcuts.Command { id: :gesture(:mark), label: "Use the tool", keys: "s" },
   shortcuts.Command { id: :gesture(:open_tap), label: "Pour cold water", keys: "p" },
+  shortcuts.Command { id: :toggle(:flip_all), label: "Flip the bagels", keys: "f" },
+  shortcuts.Command { id: :toggle(:dunk_all), label: "Hold them under, or let them up", keys: "u" },
 ]
 
 pub fn make(gesture: Gesture) { @gestures.push(gesture) }
@@ -33,6 +36,7 @@ pub fn press_key(event: KeyEvent) {
     :pick(picked) => @tool = picked
     :turn_flame(by) => @flame = (@flame + by).clamp(0, 100)
     :gesture(gesture) => make(gesture)
+    :toggle(gesture) => if not event.repeat { make(gesture) }
   }
 }
 

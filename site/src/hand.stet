@@ -18,23 +18,32 @@ pub table Tool | label: Str | leaves: Finish | gap: Size {
 // The browser's number for the mouse, or for one finger.
 pub type Pointer = Int
 
-// The last two are for the keyboard, which moves the aim along the floor.
+// A press that strays no farther than this is a click, since a finger is never quite still.
+const click_slack: F32 = 1.5
+
+// The browser may `cancel` a touch, which ends it without a click. The last four are for the
+// keyboard, which moves the aim along the floor.
 pub type Gesture =
   | press(Pointer, Vec2)
   | move(Pointer, Vec2)
   | release(Pointer)
+  | cancel(Pointer)
   | open_tap
   | shift_aim(Int)
   | mark
+  | flip_all
+  | dunk_all
 
 type Grip = nothing | tool | spoon | bagel(Int)
 
 // `aim` is the column that the tool is over. `holder` is the pointer that pressed last.
+// `click_at` is where it did, until it's dragged.
 pub type Hand {
   pub readonly aim: Column? = none,
   at: Vec2 = Vec2.zero(),
   grip: Grip = :nothing,
   holder: Pointer? = none,
+  click_at: Vec2? = none,
 }
 
 pub fn Hand.new() -> Hand { Hand {} }
@@ -45,7 +54,8 @@ pub fn Hand.make(edit self, gesture: Gesture, tool: Tool, edit kettle: Kettle) {
 
   // Only the pointer that pressed last can drag what it holds, or let go of it.
   claim if gesture is :press(pointer, _) { @holder == pointer } else { @holder == old @holder }
-  claim if gesture is (:move(pointer, _) | :release(pointer)) and @holder != pointer {
+  claim if gesture is (:move(pointer, _) | :release(pointer) | :cancel(pointer))
+      and @holder != pointer {
     identical(kettle, old kettle) and (old @grip == :nothing or identical(self, old self))
   }
 
@@ -54,25 +64,31 @@ pub fn Hand.make(edit self, gesture: Gesture, tool: Tool, edit kettle: Kettle) {
     :move(pointer, to) => if @grip == :nothing or @holder == pointer {
       @move(to, tool, edit kettle)
     }
-    :release(pointer) => if @holder == pointer { @let_go(edit kettle) }
+    :release(pointer) => if @holder == pointer { @release(edit kettle) }
+    :cancel(pointer) => if @holder == pointer { @let_go(edit kettle) }
     :open_tap => kettle.cold_tap.open()
     :shift_aim(by) =>
       @aim = ((@aim else columns / 2) + by.clamp(-columns, columns)).clamp(0, columns - 1)
     :mark => @mark(tool, edit kettle)
+    :flip_all => kettle.flip_all()
+    :dunk_all => {
+      @let_go_of_bagel(edit kettle)
+      kettle.dunk_all()
+    }
   }
 }
 
 fn Hand.press(edit self, pointer: Pointer, at: Vec2, tool: Tool, edit kettle: Kettle) {
   // A second finger may land before the first has lifted.
   @let_go(edit kettle)
-  (@holder, @at, @aim) = (pointer, at, aim_from(at))
+  (@holder, @at, @click_at, @aim) = (pointer, at, at, aim_from(at))
   touched = kettle.floating.find_where(bagel => (bagel.at - at).length() < bagels.radius)
   if @aim is not none {
     @grip = :tool
     @mark(tool, edit kettle)
   } else if touched is some(index) {
     @grip = :bagel(index)
-    kettle.floating[index].held_at = at
+    kettle.hold_bagel(index, :toward(at))
   } else if is_on_tap(at) {
     kettle.cold_tap.open()
   } else {
@@ -80,9 +96,19 @@ fn Hand.press(edit self, pointer: Pointer, at: Vec2, tool: Tool, edit kettle: Ke
   }
 }
 
+fn Hand.release(edit self, edit kettle: Kettle) {
+  if @grip is :bagel(index) and @click_at is not none { kettle.flip(index) }
+  @let_go(edit kettle)
+}
+
 fn Hand.let_go(edit self, edit kettle: Kettle) {
-  if @grip is :bagel(index) { kettle.floating[index].held_at = none }
+  if @grip is :bagel(index) { kettle.hold_bagel(index, :free) }
   @grip = :nothing
+}
+
+// A drag with a tool or the spoon goes on.
+fn Hand.let_go_of_bagel(edit self, edit kettle: Kettle) {
+  if @grip is :bagel(_) { @let_go(edit kettle) }
 }
 
 fn Hand.mark(self, tool: Tool, edit kettle: Kettle) {
@@ -94,9 +120,10 @@ fn Hand.move(edit self, to: Vec2, tool: Tool, edit kettle: Kettle) {
     :nothing => @aim = aim_from(to)
     :tool => @drag_tool(water.column_at(to.x), tool, edit kettle)
     :spoon => kettle.stir(@at, to)
-    :bagel(index) => kettle.floating[index].held_at = to
+    :bagel(index) => kettle.hold_bagel(index, :toward(to))
   }
 
+  if @click_at is some(start) and (to - start).length() > click_slack { @click_at = none }
   @at = to
 }
 

@@ -84,3 +84,45 @@ test "hot metal bubbles as soon as it's scratched, and stops as soon as it's pol
     }
   }
 }
+
+fn flipped(gestures: [Gesture]) -> List<Bool> {
+  after(:scratch, gestures).floating.map(bagel => bagel.down == :topped)
+}
+
+test "a click flips just that bagel, even if it wobbles, and F flips all three" {
+  click: List<Gesture> = [:press(1, vec2(28, 28)), :move(1, vec2(29, 28.5)), :release(1)]
+  expect flipped(click) == [false, true, false] and flipped(click + click) == [false, false, false]
+  expect flipped(click + [Gesture.flip_all]) == [true, false, true]
+}
+
+test "a bagel isn't flipped by a drag that comes back, or by a touch that's cut short" {
+  rest: List<Gesture> = each(
+    [:move(1, vec2(28, 20)), :move(1, vec2(28, 28)), :release(1)],
+    [:cancel(1), :release(1)],
+    [:release(2)],
+    [:press(2, vec2(5, 15)), :release(1), :release(2)],
+    [:dunk_all, :release(1)],
+  )
+  expect flipped([Gesture.press(1, vec2(28, 28))] + rest) == [false, false, false]
+}
+
+// Whether each bagel is deep in the water, three seconds after the gestures.
+fn sunk(gestures: [Gesture]) -> List<Bool> {
+  var kettle = after(:scratch, gestures)
+  for _ in 0..180 { kettle.step() }
+  kettle.floating.map(bagel => bagel.at.y < 20)
+}
+
+test "U holds all three under, until it's pressed again or one is grabbed" {
+  expect sunk([:dunk_all]) == [true, true, true]
+  expect sunk([:dunk_all, :dunk_all]) == [false, false, false]
+  expect sunk([:dunk_all, :press(1, vec2(14, 28)), :move(1, vec2(14, 12))]) == [true, false, false]
+  expect sunk([:dunk_all, :flip_all, :press(1, vec2(5, 15)), :release(1)]) == [true, true, true]
+}
+
+test "U takes over a bagel that's being dragged, and leaves a tool in the hand" {
+  expect sunk([:press(1, vec2(14, 28)), :dunk_all, :move(1, vec2(14, 33)), :release(1)])
+    == [true, true, true]
+  expect marked(after(:ridge, [:press(1, vec2(2, 0)), :dunk_all, :move(1, vec2(9, 0))]), :ridged)
+    == [2, 8]
+}

@@ -1,7 +1,7 @@
 // The whole kettle, and the order in which its parts move. Nothing here needs a GPU.
 import random { Rng }
 import shading { Vec2, vec2 }
-import ./bagels { Bagel }
+import ./bagels { Bagel, Hold }
 import ./bubbles { Swarm }
 import ./cells
 import ./convection
@@ -30,7 +30,7 @@ pub type Kettle {
   pub readonly currents: Currents = Currents(),
   pub cold_tap: Tap = Tap(),
   pub bottom: Floor,
-  pub floating: List<Bagel>,
+  pub readonly floating: List<Bagel>,
   pub readonly swarm: Swarm = Swarm(),
   pub readonly top: Surface,
   pub readonly splashes: Spray = Spray(),
@@ -134,6 +134,24 @@ fn Kettle.move_bagels(edit self) {
   }
 
   bagels.bump(edit @floating)
+}
+
+// Holds one bagel, or lets go of it. Either way, the others come free.
+pub fn Kettle.hold_bagel(edit self, index: Int, hold: Hold) {
+  for edit bagel in @floating { bagel.hold = :free }
+  @floating[index].hold = hold
+}
+
+// Holds them all under, or lets them up if they are.
+pub fn Kettle.dunk_all(edit self) {
+  hold: Hold = if @floating.any(bagel => bagel.hold is :under) { :free } else { :under }
+  for edit bagel in @floating { bagel.hold = hold }
+}
+
+pub fn Kettle.flip(edit self, index: Int) { @floating[index].flip() }
+
+pub fn Kettle.flip_all(edit self) {
+  for edit bagel in @floating { bagel.flip() }
 }
 
 // Draws a spoon through whatever water lies between two places.
