@@ -9,8 +9,14 @@ pub const radius: F32 = 4.7
 
 const gravity: F32 = 55
 
-// A bagel can't be lifted past the kettle's shoulder.
-const highest: F32 = 34.5
+// It's seen from a little above, so it's not as tall as it's wide.
+const half_height: F32 = 4
+
+// A baked bagel can't be lifted past the kettle's shoulder. A raw one has to clear any boil, so it
+// can go on up into the mouth, which is narrower by `overhang` on each side.
+const shoulder: F32 = 34.5
+const mouth: F32 = 42
+const overhang: F32 = 7
 
 // How far below the water's level a bagel is held under, which is out of reach of the waves.
 const dunking_depth: F32 = 10
@@ -19,6 +25,7 @@ const seconds_to_flip: F32 = 0.5
 
 pub type Topping = sesame | poppy | salt
 pub type Side = topped | plain
+pub type Wetness = dry | lower_side | both_sides
 
 // A pointer draws a bagel `toward` itself.
 pub type Hold = free | toward(Vec2) | under
@@ -27,6 +34,7 @@ pub type Hold = free | toward(Vec2) | under
 // `tumble` follows a flip, from 0 with the plain side down to 1 with the topped side down.
 pub data Bagel {
   topping: Topping,
+  is_raw: Bool = false,
   at: Vec2,
   velocity: Vec2 = Vec2.zero(),
   roll: F32 = 0,
@@ -35,11 +43,15 @@ pub data Bagel {
   hold: Hold = :free,
   down: Side = :plain,
   tumble: F32 = 0,
+  wetness: Wetness = :dry,
 }
 
 pub fn batch(level: F32) -> List<Bagel> {
   Topping.all.map(topping => Bagel { topping, at: vec2(14 + F32(Int(topping)) * 14, level) })
 }
+
+// They drop in from the mouth.
+pub fn raw_batch() -> List<Bagel> { batch(mouth).map(bagel => Bagel { ..bagel, is_raw: true }) }
 
 pub fn Bagel.flip(edit self) {
   claim @down != old @down
@@ -58,24 +70,39 @@ pub fn Bagel.jostle(edit self, burst: Ending) {
 
 // `flow` is the velocity of the water under it.
 pub fn Bagel.float(edit self, edit top: Surface, flow: Vec2) {
-  wetness = saturate((top.height_at(@at.x) - @at.y) / 4 + 0.5)
-  if 0 < wetness < 1 {
+  sunk = saturate((top.height_at(@at.x) - @at.y) / 4 + 0.5)
+  if 0 < sunk < 1 {
     top.toss(@at.x, radius * 0.6, @velocity.y * 1.5 * step_seconds)
   }
 
-  @velocity.y += gravity * (wetness * 2.2 - 1) * step_seconds
-  @velocity += (flow * 0.6 - @velocity) * (wetness * 5 * step_seconds)
+  @velocity.y += gravity * (sunk * 2.2 - 1) * step_seconds
+  @velocity += (flow * 0.6 - @velocity) * (sunk * 5 * step_seconds)
   match @hold {
     :free => {}
-    :toward(goal) => @velocity = (within_kettle(goal) - @at) * 14
+    :toward(goal) => @velocity = (@within_kettle(goal) - @at) * 14
     // It can still be nudged sideways, so that the three make room for each other.
     :under => @velocity = vec2(@velocity.x * 0.7, (top.level - dunking_depth - @at.y) * 5)
   }
 
   moved = @at + @velocity * step_seconds
-  @at = within_kettle(moved)
+  @at = @within_kettle(moved)
   @velocity += (@at - moved) / step_seconds
   @rock((top.height_at(@at.x + 3) - top.height_at(@at.x - 3)) / 6)
+  @wetness = @wetness_at(top.height_at(@at.x) - @at.y)
+}
+
+// `depth` is how far its middle is below the surface.
+fn Bagel.wetness_at(self, depth: F32) -> Wetness {
+  // Once it has landed, one that's left to float has just its lower side wet, however it bobs.
+  claim if @hold is :free { result != :both_sides }
+  claim if @hold is :free and (@wetness != :dry or depth >= -4) { result == :lower_side }
+  claim if @hold is not :free and depth > 4 { result == :both_sides }
+  claim if (@hold is not :free or @wetness == :dry) and depth < -4 { result == :dry }
+  claim if -4 <= depth <= 4 { result == :lower_side }
+
+  is_held = @hold is not :free
+  if depth < -half_height and (is_held or @wetness == :dry) { return :dry }
+  if depth > half_height and is_held { :both_sides } else { :lower_side }
 }
 
 fn Bagel.rock(edit self, slope: F32) {
@@ -86,8 +113,10 @@ fn Bagel.rock(edit self, slope: F32) {
   @tumble = saturate(if @down == :topped { @tumble + flipping } else { @tumble - flipping })
 }
 
-fn within_kettle(at: Vec2) -> Vec2 {
-  vec2(at.x.clamp(radius, water.width - radius), at.y.clamp(radius + 2, highest))
+fn Bagel.within_kettle(self, at: Vec2) -> Vec2 {
+  y = at.y.clamp(radius + 2, if @is_raw { mouth } else { shoulder })
+  margin = radius + ((y - shoulder) * 2).clamp(0, overhang)
+  vec2(at.x.clamp(margin, water.width - margin), y)
 }
 
 // Bagels that overlap push each other apart, softly.
