@@ -15,6 +15,7 @@ import ./ledger { Ledger }
 import ./metal
 import ./panel { Panel }
 import ./tap { Tap }
+import ./warming
 import ./water
 
 // Once the kettle is made, only the tap pours and only the flame supplies heat.
@@ -26,6 +27,10 @@ claim never uses Tap.open except [Hand.make]
 claim never uses Ledger.burst except [Bubble.end]
 claim never uses Ledger.evaporate except [water.evaporate]
 claim never uses Ledger.cool except [metal.step]
+
+// Dough only trades heat with the water, and only takes it away when it's lifted out.
+claim never uses Ledger.warm_dough except [warming.trade]
+claim never uses Ledger.lift_dough except [Kettle.add_or_lift_dough]
 
 var screen: HTMLCanvasElement? = none
 var has_gpu: Bool? = none

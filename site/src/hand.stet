@@ -29,6 +29,7 @@ pub type Gesture =
   | release(Pointer)
   | cancel(Pointer)
   | open_tap
+  | add_or_lift_dough
   | shift_aim(Int)
   | mark
   | flip_all
@@ -49,8 +50,13 @@ pub type Hand {
 pub fn Hand.new() -> Hand { Hand {} }
 
 pub fn Hand.make(edit self, gesture: Gesture, tool: Tool, edit kettle: Kettle) {
-  claim identical(kettle.books, old kettle.books)
-    and identical(kettle.bottom.film, old kettle.bottom.film)
+  claim if gesture is :add_or_lift_dough and old kettle.batch is not none {
+    kettle.books.is_lifted_from(old kettle.books)
+  } else {
+    identical(kettle.books, old kettle.books)
+  }
+
+  claim identical(kettle.bottom.film, old kettle.bottom.film)
 
   // Only the pointer that pressed last can drag what it holds, or let go of it.
   claim if gesture is :press(pointer, _) { @holder == pointer } else { @holder == old @holder }
@@ -67,6 +73,10 @@ pub fn Hand.make(edit self, gesture: Gesture, tool: Tool, edit kettle: Kettle) {
     :release(pointer) => if @holder == pointer { @release(edit kettle) }
     :cancel(pointer) => if @holder == pointer { @let_go(edit kettle) }
     :open_tap => kettle.cold_tap.open()
+    :add_or_lift_dough => {
+      @let_go_of_bagel(edit kettle)
+      kettle.add_or_lift_dough()
+    }
     :shift_aim(by) =>
       @aim = ((@aim else columns / 2) + by.clamp(-columns, columns)).clamp(0, columns - 1)
     :mark => @mark(tool, edit kettle)

@@ -126,3 +126,15 @@ test "U takes over a bagel that's being dragged, and leaves a tool in the hand" 
   expect marked(after(:ridge, [:press(1, vec2(2, 0)), :dunk_all, :move(1, vec2(9, 0))]), :ridged)
     == [2, 8]
 }
+
+test "adding or lifting dough ends a hold, and the rest of the drag does nothing" {
+  hold: List<Gesture> = each([:press(1, vec2(28, 28))], [:press(1, vec2(28, 42))], [:dunk_all])
+  rest: List<Gesture> = [:move(1, vec2(30, 12)), :move(1, vec2(30, 0)), :release(1)]
+  swap: List<Gesture> = [:add_or_lift_dough]
+  for gestures in [hold + swap + rest, swap + hold + swap + swap + rest] {
+    expect sunk(gestures) == [false, false, false] and flipped(gestures) == [false, false, false]
+    expect marked(after(:scratch, gestures), :scratched) == [11, 25, 43]
+  }
+
+  expect sunk(swap + hold + swap + rest + [Gesture.flip_all, Gesture.dunk_all]).is_empty()
+}

@@ -2,6 +2,7 @@
 import random { Rng }
 import shading { Vec2, vec2 }
 import ./bagels { Bagel, Hold }
+import ./batches { Batch }
 import ./bubbles { Swarm }
 import ./cells
 import ./convection
@@ -31,6 +32,7 @@ pub type Kettle {
   pub cold_tap: Tap = Tap(),
   pub bottom: Floor,
   pub readonly floating: List<Bagel>,
+  pub readonly batch: Batch? = none,
   pub readonly swarm: Swarm = Swarm(),
   pub readonly top: Surface,
   pub readonly splashes: Spray = Spray(),
@@ -41,8 +43,10 @@ pub type Kettle {
 }
   // All of the steam is on the floor or in a bubble.
   claim @swarm.holds(@books.steam)
-  // Nothing but a step moves any water or heat.
-  claim every pub method except [step] { identical(@books, old @books) }
+  // A batch is three bagels, and without one no heat is left in dough.
+  claim if @batch is none { @books.dough == [0, 0, 0] } else { @floating.size == 3 }
+  // Nothing but a step moves any water or heat, except that dough takes its own heat out with it.
+  claim every pub method except [step, add_or_lift_dough] { identical(@books, old @books) }
 
 pub fn Kettle.new(water_degrees: F32 = 72) -> Kettle {
   claim result.books.poured == water.full and not result.cold_tap.is_open
@@ -104,6 +108,7 @@ pub fn Kettle.step(edit self) {
   specks.step(edit @flour, @currents, water.depth(@books), @steps)
   @top.step(water.depth(@books) + bubbles.area_of(@books.steam.sum()) / water.width * swelling)
   @move_bagels()
+  if edit @batch is some(batch) { batch.step(edit @books, @floating) }
   @splashes.step(@books.vapor, @top, edit @rng)
 }
 
@@ -134,6 +139,20 @@ fn Kettle.move_bagels(edit self) {
   }
 
   bagels.bump(edit @floating)
+}
+
+pub fn Kettle.add_or_lift_dough(edit self) {
+  claim (@batch is none) != (old @batch is none)
+  claim if @batch is none { @floating.is_empty() and @books.is_lifted_from(old @books) }
+  claim if @batch is not none { identical(@books, old @books) and @books.dough == [0, 0, 0] }
+  claim every bagel in @floating { bagel.hold is :free }
+
+  if @batch is none {
+    (@batch, @floating) = (Batch(), bagels.raw_batch())
+  } else {
+    @books.lift_dough()
+    (@batch, @floating) = (none, [])
+  }
 }
 
 // Holds one bagel, or lets go of it. Either way, the others come free.

@@ -3,7 +3,7 @@
 import shading { Vec2 }
 import ./cells { Cell, Column, Row }
 import ./heat { boiling_point, in_one_step, tap_temperature }
-import ./ledger { Ledger, gram, heat_of_steam }
+import ./ledger { Ledger, Mass, gram, heat_of_steam }
 
 pub const width = F32(cells.columns)
 
@@ -21,6 +21,9 @@ pub fn cell_at(at: Vec2, deep: F32) -> (Column, Row) {
 
 // The grams in each cell. The walls hold a little heat too, so this is never zero.
 pub fn share(books: Ledger) -> F32 { max(F32(books.water) / F32(full), 0.1) }
+
+// The same, for whole numbers.
+pub fn cell_mass(books: Ledger) -> Mass { max(books.water / cells.water_count, gram / 10) }
 
 pub fn temperature(books: Ledger, cell: Cell) -> F32 {
   tap_temperature + F32(books.heat[cell]) / (share(books) * F32(gram))
