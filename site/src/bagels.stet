@@ -53,6 +53,10 @@ pub fn batch(level: F32) -> List<Bagel> {
 // They drop in from the mouth.
 pub fn raw_batch() -> List<Bagel> { batch(mouth).map(bagel => Bagel { ..bagel, is_raw: true }) }
 
+pub fn Bagel.is_wet(self, side: Side) -> Bool {
+  if side == @down { @wetness != :dry } else { @wetness == :both_sides }
+}
+
 pub fn Bagel.flip(edit self) {
   claim @down != old @down
 

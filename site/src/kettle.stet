@@ -2,7 +2,7 @@
 import random { Rng }
 import shading { Vec2, vec2 }
 import ./bagels { Bagel, Hold }
-import ./batches { Batch }
+import ./batches { Batch, Outcome }
 import ./bubbles { Swarm }
 import ./cells
 import ./convection
@@ -19,12 +19,15 @@ import ./water
 pub const first_flame = 25
 pub const first_scratches = [11, 25, 43]
 
+const outcomes_kept = 3
+
 // The share of the bubbles' area by which they lift the surface.
 const swelling: F32 = 0.25
 
 // Running totals, for the gauges. `delivered` is the heat that has left the top of the floor.
 pub data Tally { collapses: Int = 0, bursts: Int = 0, delivered: Int = 0 }
 
+// `outcomes` are those of the last few batches, newest first.
 pub type Kettle {
   pub flame: Flame = first_flame,
   pub readonly books: Ledger,
@@ -33,6 +36,7 @@ pub type Kettle {
   pub bottom: Floor,
   pub readonly floating: List<Bagel>,
   pub readonly batch: Batch? = none,
+  pub readonly outcomes: List<Outcome> = [],
   pub readonly swarm: Swarm = Swarm(),
   pub readonly top: Surface,
   pub readonly splashes: Spray = Spray(),
@@ -47,6 +51,8 @@ pub type Kettle {
   claim if @batch is none { @books.dough == [0, 0, 0] } else { @floating.size == 3 }
   // Nothing but a step moves any water or heat, except that dough takes its own heat out with it.
   claim every pub method except [step, add_or_lift_dough] { identical(@books, old @books) }
+  // Nor does anything else cook or uncook a side.
+  claim every pub method except [step, add_or_lift_dough] { identical(@batch, old @batch) }
 
 pub fn Kettle.new(water_degrees: F32 = 72) -> Kettle {
   claim result.books.poured == water.full and not result.cold_tap.is_open
@@ -97,6 +103,15 @@ pub fn Kettle.step(edit self) {
   // Over a strong flame, nothing but a ridge brings the water back.
   claim if old @flame >= 72 { @bottom.has_drained_only_by_ridges(old @bottom.film) }
 
+  // A side cooks just while it's wet and hot enough, and a bagel that's dry trades no heat.
+  claim (@batch is none) == (old @batch is none)
+  claim if old @batch is some(before) and @batch is some(after) {
+    every piece in 0..3 {
+      after.cooked[piece].follows(before.cooked[piece], @floating[piece], @books.dough[piece])
+        and (@floating[piece].wetness != :dry or @books.dough[piece] == old @books.dough[piece])
+    }
+  }
+
   @steps += 1
   @cold_tap.step(edit @books, edit @currents)
   @top.toss(tap.nozzle.x, 1.5, @cold_tap.stream * F32(@rng.float()) * -2)
@@ -146,12 +161,22 @@ pub fn Kettle.add_or_lift_dough(edit self) {
   claim if @batch is none { @floating.is_empty() and @books.is_lifted_from(old @books) }
   claim if @batch is not none { identical(@books, old @books) and @books.dough == [0, 0, 0] }
   claim every bagel in @floating { bagel.hold is :free }
+  claim if @batch is some(batch) { batch.cooked.all(sides => sides.topped + sides.plain == 0) }
 
-  if @batch is none {
-    (@batch, @floating) = (Batch(), bagels.raw_batch())
+  // A batch that's lifted out is listed first, ahead of the two before it.
+  claim if old @batch is some(batch) {
+    @outcomes == [batch.outcome(old @books)] + (old @outcomes)[..min(old @outcomes.size, 2)]
   } else {
+    @outcomes == old @outcomes
+  }
+
+  if @batch.take() is some(batch) {
+    @outcomes.insert(0, batch.outcome(@books))
+    @outcomes.truncate(outcomes_kept)
     @books.lift_dough()
-    (@batch, @floating) = (none, [])
+    @floating = []
+  } else {
+    (@batch, @floating) = (Batch(@books), bagels.raw_batch())
   }
 }
 

@@ -1,0 +1,128 @@
+import shading { vec2 }
+import ./bagels { Side }
+import ./hand { Gesture, Hand }
+import ./helpers { Stove }
+import ./kettle { Kettle }
+import ./metal { Flame }
+import ./water
+
+fn cooked_in(kettle: Kettle) -> List<Cooked> { kettle.batch?.cooked else [] }
+
+// Flips the bagels when each lower side has had 22 seconds, and lifts them when the others have.
+fn boil_well(edit stove: Stove) {
+  stove.kettle.add_or_lift_dough()
+  while cooked_in(stove.kettle).any(sides => sides.plain < 22 * 60) { stove.step() }
+  stove.kettle.flip_all()
+  while cooked_in(stove.kettle).any(sides => sides.topped < 22 * 60) { stove.step() }
+  stove.kettle.add_or_lift_dough()
+}
+
+test "a batch is listed with the steps and the vapor of its own stay, and only three are kept" {
+  var stove = Stove(), stays = List<Outcome>()
+  for seconds in 1..=4 {
+    stove.hold(55, 5)
+    before = copy stove.kettle.books.vapor
+    stove.kettle.add_or_lift_dough()
+    stove.hold(55, seconds)
+    stove.kettle.add_or_lift_dough()
+    stays.push(Outcome {
+      verdicts: [:underdone, :underdone, :underdone],
+      steps: seconds * 60,
+      vapor: stove.kettle.books.vapor - before,
+    })
+  }
+
+  expect stove.kettle.outcomes == [stays[3], stays[2], stays[1]] and stays[1].vapor > 0
+}
+
+test "a rolling boil cooks hardly faster than a simmer, and wastes far more water" {
+  set_time_limit(5m)
+  var stove = Stove()
+  stove.hold(25, 60)
+  boil_well(edit stove)
+  stove.hold(55, 10)
+  boil_well(edit stove)
+
+  [rolled, simmered] = stove.kettle.outcomes[..] else panic("there were two batches")
+  expect (rolled.verdicts + simmered.verdicts).all(verdict => verdict == :just_right)
+  expect (rolled.steps - simmered.steps).abs() < 12 * 60 and rolled.vapor > simmered.vapor * 2
+}
+
+test "the three stay wholly under in the fiercest boil, as the water falls and is refilled" {
+  set_time_limit(5m)
+  var stove = Stove()
+  stove.drag(:ridge)
+  stove.hold(100, 30)
+  stove.kettle.add_or_lift_dough()
+  stove.kettle.dunk_all()
+  stove.hold(100, 1)
+  stove.watch(60, now => expect now.kettle.floating.all(bagel => bagel.wetness == :both_sides))
+  expect cooked_in(stove.kettle).all(sides => sides.topped == sides.plain and sides.plain > 0)
+  expect stove.kettle.books.poured > water.full
+}
+
+test "a bagel can be held clear of the fiercest boil in a full kettle" {
+  set_time_limit(5m)
+  var stove = Stove()
+  stove.drag(:ridge)
+  stove.hold(100, 20)
+  stove.kettle.add_or_lift_dough()
+  stove.kettle.cold_tap.open()
+  stove.kettle.hold_bagel(0, :toward(vec2(each(0, 28), 60)))
+  stove.hold(100, 30)
+  expect stove.kettle.books.dough[0] == 0 and cooked_in(stove.kettle)[1].plain > 0
+}
+
+type Move = add_or_lift | flip | dunk | pour | drag(piece: ledger.Piece, x: i8, y: i8) | let_go
+data Turn { flame: Flame, move: Move }
+type Session = List<Turn> where it.size <= 8
+
+fn gestures_for(move: Move, kettle: Kettle) -> List<Gesture> {
+  match move {
+    :add_or_lift => [:add_or_lift_dough]
+    :flip => [:flip_all]
+    :dunk => [:dunk_all]
+    :pour => [:open_tap]
+    :let_go => [:release(1)]
+    :drag(piece, x, y) => [
+      :press(1, kettle.floating.get(piece)?.at else vec2(28, 28)),
+      :move(1, vec2(F32(x), F32(y))),
+    ]
+  }
+}
+
+// Goes by where the bagel is and whether it's held, and not by what it says of itself.
+fn may_be_wet(kettle: Kettle, piece: Int, side: Side) -> Bool {
+  bagel = kettle.floating[piece]
+  depth = kettle.top.height_at(bagel.at.x) - bagel.at.y
+  if bagel.hold is :free {
+    side == bagel.down
+  } else {
+    depth >= if side == bagel.down { -4 } else { 4 }
+  }
+}
+
+test "whatever the cook does, no heat is mislaid, and only wet, hot sides cook" (session: Session) {
+  set_time_limit(5m)
+  var kettle = Kettle(water_degrees: 100), cook = Hand()
+  kettle.flame = 55
+  kettle.add_or_lift_dough()
+  for _ in 0..12 * 60 { kettle.step() }
+  for turn in session {
+    kettle.flame = turn.flame
+    for gesture in gestures_for(turn.move, kettle) { cook.make(gesture, :scratch, edit kettle) }
+    for _ in 0..60 {
+      before = cooked_in(kettle)
+      kettle.step()
+      books = kettle.books
+      expect books.heat.sum() + books.steam.sum() * 620 + books.dough.sum() + books.lost
+        == books.supplied
+      for piece, sides in cooked_in(kettle) {
+        for side in Side.all {
+          can_cook = may_be_wet(kettle, piece, side) and books.dough[piece] >= 6_500_000_000
+          expect 0 <= sides.on(side) - before[piece].on(side) <= if can_cook { 1 } else { 0 }
+        }
+      }
+    }
+  }
+}

@@ -1,0 +1,71 @@
+// How a bagel's two sides cook, and what a cook would say of them.
+import ./bagels { Bagel, Side }
+import ./ledger { Heat }
+import ./warming { piece_mass }
+
+pub const steps_in_a_second = 60
+
+// A side is done from the first of these to the second.
+pub const steps_until_done = 20 * steps_in_a_second
+pub const steps_until_overdone = 40 * steps_in_a_second
+
+// This takes a bagel from 20 degrees to 85.
+const cooking_heat = 65 * piece_mass
+
+pub type Doneness = underdone | done | overdone
+
+pub table Verdict | label: Str {
+  just_right      | "just right"
+  uneven          | "uneven"
+  underdone       | "underdone"
+  overdone        | "overdone"
+}
+
+// The steps for which each side has cooked.
+pub data Cooked { topped: Size = 0, plain: Size = 0 }
+
+pub fn Cooked.on(self, side: Side) -> Size {
+  if side == :topped { @topped } else { @plain }
+}
+
+pub fn Cooked.step(edit self, bagel: Bagel, held: Heat) {
+  claim @follows(old self, bagel, held)
+
+  if held < cooking_heat { return }
+  if bagel.is_wet(:topped) { @topped += 1 }
+  if bagel.is_wet(:plain) { @plain += 1 }
+}
+
+pub fn doneness(steps: Size) -> Doneness {
+  claim (result == :underdone) == (steps < 1200) and (result == :overdone) == (steps > 2400)
+
+  if steps < steps_until_done { return :underdone }
+  if steps > steps_until_overdone { :overdone } else { :done }
+}
+
+pub fn Cooked.verdict(self) -> Verdict {
+  spec least = min(@topped, @plain)
+  spec most = max(@topped, @plain)
+  claim (result == :just_right) == (least >= 1200 and most <= 2400)
+  claim (result == :uneven) == (least < 1200 and most > 2400)
+  claim (result == :underdone) == (least < 1200 and most <= 2400)
+
+  verdict_of(doneness(@topped), doneness(@plain))
+}
+
+table verdict_of(one: Doneness, other: Doneness) -> Verdict {
+  :done               | :done               => :just_right
+  :underdone or :done | :underdone or :done => :underdone
+  :overdone or :done  | :overdone or :done  => :overdone
+  _                   | _                   => :uneven
+}
+
+// A side gains one step if it's wet and its bagel is at 85 degrees or more, and else stays as it
+// is.
+pub spec fn Cooked.follows(self, before: Cooked, bagel: Bagel, held: Int) -> Bool {
+  is_hot = held >= (85 - 20) * 100_000_000
+  every side: Side {
+    is_wet = bagel.wetness == :both_sides or (bagel.wetness == :lower_side and bagel.down == side)
+    @on(side) == before.on(side) + (if is_wet and is_hot { 1 } else { 0 })
+  }
+}
