@@ -25,6 +25,9 @@ html, body { height: 100%; margin: 0; background: #0b1113; }
   background: #0b1113;
 }
 
+/* It's as wide with either label, so that the toolbar doesn't shift. */
+.toolbar .dough { min-width: 6.3rem; }
+
 .flame { display: flex; flex: 0 1 18rem; gap: 0.5rem; align-items: center; }
 .flame svg { color: var(--primary-text); font-size: 1.3rem; }
 .flame input { flex: 1; }
@@ -42,6 +45,7 @@ html, body { height: 100%; margin: 0; background: #0b1113; }
   font-variant-numeric: tabular-nums;
 }
 
+.panel > * { flex: none; }
 .panel :is(h1, h2, h3, p, dl, dd) { margin: 0; }
 .panel :is(h1, h3) { color: #93a5a8; font-size: 0.72rem; font-weight: 600; letter-spacing: 0.1em; text-transform: uppercase; }
 .panel section { display: grid; gap: 0.55rem; }
@@ -54,6 +58,23 @@ html, body { height: 100%; margin: 0; background: #0b1113; }
 .figures { display: grid; grid-template-columns: repeat(3, 1fr); gap: 0; }
 .figures dt { font-size: 0.8rem; }
 .figures dd { font-size: 1.3rem; }
+
+/* The columns stay put as their figures change. */
+.batch table { table-layout: fixed; width: 100%; }
+.batch th:nth-child(-n + 2) { width: 21%; }
+.batch :is(div, table, tr, th, td) { background: none; }
+.batch :is(th, td) { height: auto; padding: 0.2rem 0; }
+.batch small { color: #93a5a8; }
+.batch .hint { color: #93a5a8; font-size: 0.8rem; }
+.batch .due { color: #f0a468; font-weight: 600; }
+
+.outcomes ol { display: grid; gap: 0.5rem; margin: 0; padding: 0; list-style: none; }
+.outcomes li + li { padding-top: 0.5rem; border-top: 1px solid #1d282b; }
+.outcomes dl { display: grid; grid-template-columns: repeat(3, 1fr); gap: 0; }
+.outcomes :is(dt, p) { color: #93a5a8; font-size: 0.8rem; }
+
+.side-done, .verdict-just_right { color: #8fd6a0; }
+.side-overdone, .verdict-overdone, .verdict-uneven { color: #f08c7a; }
 
 .curve line { stroke: #1d282b; }
 .curve text { fill: #93a5a8; font-size: 10px; }
@@ -75,4 +96,7 @@ html, body { height: 100%; margin: 0; background: #0b1113; }
 @media (max-aspect-ratio: 1/1) {
   .kitchen { grid-template: "stage" min(88vw, 62dvh) "toolbar" auto "panel" 1fr / minmax(0, 1fr); height: auto; min-height: 100dvh; }
   .panel { border-left: 0; border-top: 1px solid #1d282b; }
+  .batch { order: -3; }
+  .panel h1, .story { order: -2; }
+  .outcomes { order: -1; }
 }

@@ -3,6 +3,7 @@ import browser
 import gpu
 import graphics
 import shading { Vec2, vec2 }
+import ./batch_panel
 import ./bubbles { Bubble }
 import ./controls { Toolbar }
 import ./curve
@@ -70,6 +71,7 @@ task play {
       unspent -= step_seconds
     }
 
+    batch_panel.show(kettle)
     if @has_gpu == true {
       graphics.resize_to_display(canvas, most_pixels: 2_500_000)
       scene.draw(canvas, kettle, hand.aim)
@@ -103,7 +105,7 @@ view Page() {
       ></canvas>
       if @has_gpu == false { <p class="alert warning">"This page needs WebGPU."</p> }
     </div>
-    <Toolbar is_full={panel.is_full}/>
+    <Toolbar is_full={panel.is_full} has_dough={batch_panel.has_dough}/>
     <Panel/>
   </main>
 }

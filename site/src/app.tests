@@ -1,4 +1,5 @@
 import test_tabs { BrowserTab, TestColor, becomes_true, css, open_blank_tab, open_tab, wait }
+import ./bagels { Topping }
 
 with test_tabs
 
@@ -488,4 +489,218 @@ test "the panel tells of a pour as it runs and once it's over, and starting over
   tab.click("Start over")
   wait(500ms)
   expect story(tab)[1].starts_with("Steam forms on the floor")
+}
+
+// ## A batch of bagels
+
+// One column of the batch's table, from the sesame bagel to the salt one.
+fn degrees(tab: BrowserTab) -> List<F64> { numbers(tab, ".batch td:nth-child(2)") }
+fn plain(tab: BrowserTab) -> List<F64> { numbers(tab, ".batch td:nth-child(3)") }
+fn topped(tab: BrowserTab) -> List<F64> { numbers(tab, ".batch td:nth-child(4)") }
+
+fn sides_down(tab: BrowserTab) -> List<Text> {
+  tab.texts(css(".batch td")).chunks(4).map(row => {
+    expect row[2].ends_with(" down") != row[3].ends_with(" down")
+    Text(if row[2].ends_with(" down") { "plain" } else { "topped" })
+  })
+}
+
+fn hint(tab: BrowserTab) -> Text { tab.texts(css(".hint")).join("") }
+fn verdicts(tab: BrowserTab) -> List<Text> { tab.texts(css(".outcomes dd")) }
+
+// The seconds and the grams of vapor of each batch that's listed.
+fn stays(tab: BrowserTab) -> List<List<F64>> {
+  tab.texts(css(".outcomes p")).map(line => line.split(' ').list().filter_map(word => word.to_float()))
+}
+
+// A key or a click takes effect on the next frame.
+fn press_and_wait(tab: BrowserTab, key: Str) {
+  tab.press(key)
+  wait(100ms)
+}
+
+fn click_and_wait(tab: BrowserTab, label: Str) {
+  tab.click(label)
+  wait(100ms)
+}
+
+// This one needs no layout, so it's quicker.
+fn open_with_flame(flame: Int, time: Duration) -> BrowserTab {
+  tab = open_tab("/")
+  tab.set_frame_rate(10)
+  tab.type("Flame", "{flame}")
+  wait(time)
+  tab
+}
+
+test "dough in a kettle with no flame cools the water, and comes out underdone" {
+  set_time_limit(10m)
+  tab = open_with_flame(0, 100ms)
+  expect tab.count(css(".batch")) == 0 and verdicts(tab).is_empty()
+  click_and_wait(tab, "Add dough")
+  expect tab.texts(css(".batch td:nth-child(1)")) == ["Sesame", "Poppy", "Salt"]
+  expect degrees(tab) == [20, 20, 20] and sides_down(tab) == ["plain", "plain", "plain"]
+
+  wait(60s)
+  water_degrees = numbers(tab, ".figures dd")[0]
+  expect 65 <= water_degrees <= 70 and degrees(tab).all(seen => (seen - water_degrees).abs() <= 3)
+  expect plain(tab) == [0, 0, 0] and topped(tab) == [0, 0, 0]
+  expect tab.texts(css(".books dd"))[3] == "1,568.0 g"
+
+  click_and_wait(tab, "Lift out")
+  expect verdicts(tab) == ["underdone", "underdone", "underdone"] and stays(tab)[0][0] == 60
+  wait(1s)
+  expect numbers(tab, ".figures dd")[0] == water_degrees and tab.count(css(".batch")) == 0
+}
+
+// Returns the vapor that escaped meanwhile, by the panel's own total.
+fn boil_well(tab: BrowserTab) -> F64 {
+  before = numbers(tab, ".books dd")[2]
+  click_and_wait(tab, "Add dough")
+  while plain(tab).any(seconds => seconds < 22) {
+    expect hint(tab).contains("flip") == plain(tab).any(seconds => seconds >= 20)
+    wait(100ms)
+  }
+
+  press_and_wait(tab, "f")
+  expect sides_down(tab) == ["topped", "topped", "topped"]
+  while topped(tab).any(seconds => seconds < 22) {
+    expect hint(tab).contains("lift") == topped(tab).all(seconds => seconds >= 20)
+    expect not hint(tab).contains("flip")
+    wait(100ms)
+  }
+
+  click_and_wait(tab, "Lift out")
+  numbers(tab, ".books dd")[2] - before
+}
+
+test "a simmer and a rolling boil both cook a batch just right, but the boil wastes more water" {
+  set_time_limit(10m)
+  tab = open_with_flame(25, 60s)
+  first_loss = boil_well(tab)
+  tab.type("Flame", "55")
+  wait(10s)
+  second_loss = boil_well(tab)
+
+  expect verdicts(tab) == List.filled(6, Text("just right"))
+  (second, first) = (stays(tab)[0], stays(tab)[1])
+  expect 52 < first[0] < 66 and (second[0] - first[0]).abs() <= 12 and second[1] >= first[1] * 2
+  expect (first[1] - first_loss).abs() < 2 and (second[1] - second_loss).abs() < 2
+}
+
+test "a batch that's never flipped comes out uneven" {
+  set_time_limit(10m)
+  tab = open_with_flame(55, 30s)
+  tab.click("Add dough")
+  wait(70s)
+  expect plain(tab).all(seconds => seconds > 40) and topped(tab) == [0, 0, 0]
+  expect hint(tab) == "Time to flip all three. Tap each, or press F."
+  click_and_wait(tab, "Lift out")
+  expect verdicts(tab) == ["uneven", "uneven", "uneven"]
+}
+
+test "a batch that's held under cooks on both sides at once, and the next one floats" {
+  set_time_limit(10m)
+  tab = open_with_flame(55, 30s)
+  tab.press("b")
+  tab.press("u")
+  for _ in 0..70 {
+    wait(1s)
+    expect plain(tab) == topped(tab)
+  }
+
+  press_and_wait(tab, "b")
+  expect verdicts(tab) == ["overdone", "overdone", "overdone"]
+  tab.press("b")
+  wait(25s)
+  expect plain(tab).all(seconds => seconds > 0) and topped(tab) == [0, 0, 0]
+}
+
+test "a key that's held down adds dough and flips it only once" {
+  tab = open_with_flame(25, 100ms)
+  for key in ["b", "f"] {
+    tab.key_down(key)
+    tab.key_repeat(key)
+    tab.key_up(key)
+  }
+
+  wait(100ms)
+  expect sides_down(tab) == ["topped", "topped", "topped"] and verdicts(tab).is_empty()
+}
+
+test "a bagel that's held clear stands still, and a click flips just the one" {
+  set_time_limit(10m)
+  tab = open_panel()
+  tab.type("Flame", "55")
+  wait(30s)
+  tab.click("Add dough")
+  wait(25s)
+
+  // The bagels drift, so the same boil is run beside the page to find them.
+  var twin = Kettle.already_bubbling()
+  for _ in 0..6 { twin.step() }
+  twin.flame = 55
+  for _ in 0..30 * 60 { twin.step() }
+  twin.add_or_lift_dough()
+  for _ in 0..25 * 60 { twin.step() }
+  point_at_bagel(tab, twin, :sesame)
+  tab.pointer_down()
+  point(tab, 14.0, 45.0)
+  wait(500ms)
+  (warmth, seconds) = (degrees(tab)[0], plain(tab))
+  wait(10s)
+  expect degrees(tab)[0] == warmth and seconds[0] > 0
+  expect plain(tab) == [seconds[0], seconds[1] + 10, seconds[2] + 10]
+
+  tab.pointer_up()
+  wait(100ms)
+  expect sides_down(tab) == ["plain", "plain", "plain"]
+  expect hint(tab) == "Time to flip the poppy and the salt."
+
+  twin.hold_bagel(0, :toward(vec2(14, 45)))
+  for _ in 0..636 { twin.step() }
+  point_at_bagel(tab, twin, :poppy)
+  tab.pointer_down()
+  tab.pointer_up()
+  wait(100ms)
+  expect sides_down(tab) == ["plain", "topped", "plain"] and topped(tab) == [0, 0, 0]
+  wait(3s)
+  expect topped(tab) == [0, 3, 0]
+}
+
+fn point_at_bagel(tab: BrowserTab, kettle: Kettle, topping: Topping) {
+  at = kettle.floating[Int(topping)].at.to_f64()
+  point(tab, at.x, at.y)
+}
+
+test "a tap flips a bagel, unless the touch is interrupted" {
+  set_time_limit(10m)
+  tab = open_panel()
+  tab.resize(390, 800)
+  tab.click("Add dough")
+  wait(2s)
+  (sesame, salt) = (on_canvas(tab, 14.0, 28.0), on_canvas(tab, 42.0, 28.0))
+  tab.finger_down(css("canvas"), sesame.0, sesame.1)
+  tab.cancel_touch()
+  tab.finger_down(css("canvas"), salt.0, salt.1)
+  tab.finger_up()
+  wait(100ms)
+  expect sides_down(tab) == ["plain", "plain", "topped"]
+}
+
+test "the batch is in view with the kettle, on a laptop and on a phone" {
+  set_time_limit(10m)
+  (width, height) = each((1200, 720), (390, 800))
+  tab = open_panel()
+  tab.resize(width, height)
+  canvas = tab.bounding_box(css("canvas"))
+  for _ in 0..7 { press_and_wait(tab, "b") }
+  expect verdicts(tab).size == 9 and tab.bounding_box(css("canvas")) == canvas
+  for part in ["canvas", ".dough", ".batch table", ".hint"] {
+    box = tab.bounding_box(css(part))
+    expect box.x >= 0 and box.x + box.width <= F64(width)
+    expect box.y >= 0 and box.y + box.height <= F64(height)
+  }
+
+  expect not tab.overflows_horizontally(css(".panel"))
 }

@@ -23,7 +23,12 @@ const dunking_depth: F32 = 10
 
 const seconds_to_flip: F32 = 0.5
 
-pub type Topping = sesame | poppy | salt
+pub table Topping | label: Str {
+  sesame          | "Sesame"
+  poppy           | "Poppy"
+  salt            | "Salt"
+}
+
 pub type Side = topped | plain
 pub type Wetness = dry | lower_side | both_sides
 

@@ -24,6 +24,7 @@ const commands: List<shortcuts.Command<Action>> = [
   shortcuts.Command { id: :gesture(:shift_aim(1)), label: "Move the tool right", keys: "d" },
   shortcuts.Command { id: :gesture(:mark), label: "Use the tool", keys: "s" },
   shortcuts.Command { id: :gesture(:open_tap), label: "Pour cold water", keys: "p" },
+  shortcuts.Command { id: :toggle(:add_or_lift_dough), label: "Add dough, or lift out", keys: "b" },
   shortcuts.Command { id: :toggle(:flip_all), label: "Flip the bagels", keys: "f" },
   shortcuts.Command { id: :toggle(:dunk_all), label: "Hold them under, or let them up", keys: "u" },
 ]
@@ -53,7 +54,7 @@ pub fn apply(edit hand: Hand, edit kettle: Kettle) {
   for gesture in replace(edit @gestures, []) { hand.make(gesture, @tool, edit kettle) }
 }
 
-pub view Toolbar(is_full: Bool) {
+pub view Toolbar(is_full: Bool, has_dough: Bool) {
   <div class="toolbar">
     <label class="flame">
       <Icon name={icons.flame}/>
@@ -67,6 +68,9 @@ pub view Toolbar(is_full: Bool) {
     </div>
     <button disabled={is_full} on.click={make(:open_tap)}>
       <Icon name={icons.droplet}/>"Pour"
+    </button>
+    <button class="dough" on.click={make(:add_or_lift_dough)}>
+      if has_dough { "Lift out" } else { "Add dough" }
     </button>
     <button class="ghost" on.click={start_over()}>
       <Icon name={icons.rotate_ccw}/>"Start over"

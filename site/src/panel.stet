@@ -1,4 +1,5 @@
 // The panel beside the kettle, which says what's happening in it and why.
+import ./batch_panel { Boiling, Outcomes }
 import ./controls { Keys }
 import ./curve { Curve }
 import ./film
@@ -111,6 +112,8 @@ pub view Panel() {
         <div><dt>"Floor"</dt><dd>"{reading.floor_degrees.to_fixed(0)} °C"</dd></div>
         <div><dt>"Heat passed"</dt><dd>"{(reading.watts / 1000).to_fixed(1)} kW"</dd></div>
       </dl>
+      if batch_panel.has_dough { <Boiling/> }
+      <Outcomes/>
       <Curve/>
       <Books balance={reading.balance}/>
     }
@@ -135,4 +138,4 @@ view Books(balance: Balance) {
   </section>
 }
 
-fn grams(tenths: Int) -> Text { "{(tenths / 10).with_commas()}.{tenths % 10} g" }
+pub fn grams(tenths: Int) -> Text { "{(tenths / 10).with_commas()}.{tenths % 10} g" }

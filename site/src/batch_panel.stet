@@ -1,0 +1,82 @@
+// The parts of the panel that follow the batch in the kettle, and list those before it.
+import extra/data_table
+import ./bagels { Topping }
+import ./batches { Outcome }
+import ./cooking { steps_in_a_second }
+import ./kettle { Kettle }
+import ./ledger { gram }
+import ./panel { grams }
+import ./progress { Hint, Progress, SideReading }
+
+var boiling: List<Progress> = []
+var outcomes: List<Outcome> = []
+pub live has_dough = not @boiling.is_empty()
+
+// This is called on every frame, so that the button and the sides answer at once.
+pub fn show(kettle: Kettle) {
+  now = progress.read(kettle)
+  if now != @boiling { @boiling = now }
+  if kettle.outcomes != @outcomes { @outcomes = kettle.outcomes }
+}
+
+fn words_for(hint: Hint) -> Text {
+  match hint {
+    :wait => "A side needs 20 to 40 wet seconds at 85 °C."
+    :flip(due) if due.size == Topping.all.size => "Time to flip all three. Tap each, or press F."
+    :flip(due) => "Time to flip the {due.map(topping => topping.name).join(" and the ")}."
+    :lift_out => "Time to lift them out."
+  }
+}
+
+pub view Boiling() {
+  live columns = [
+    ("topping", "Bagel"), ("degrees", "Dough"), ("plain", "Plain side"), ("topped", "Topped side"),
+  ].map(((field, label)) => data_table.column(field, label, has_data: false))
+  live table = data_table.table(@boiling, bagel => bagel.topping.name, @columns)
+  live hint = progress.hint(@boiling)
+
+  <section class="batch">
+    <data_table.Table table={@table} label="The batch in the kettle" cards={false}>
+      view cell(bagel, field) {
+        match field {
+          "topping" => "{bagel.topping.label}"
+          "degrees" => "{bagel.degrees} °C"
+          "plain" => <Seconds side={bagel.plain}/>
+          else => <Seconds side={bagel.topped}/>
+        }
+      }
+    </data_table.Table>
+    <p class="hint" class.due={@hint != :wait} role="status">{words_for(@hint)}</p>
+  </section>
+}
+
+view Seconds(side: SideReading) {
+  <span class="side-{side.doneness.name}">"{side.seconds} s"</span>
+  if side.is_down { <small>" down"</small> }
+}
+
+pub view Outcomes() {
+  if not @outcomes.is_empty() {
+    <section class="outcomes">
+      <h3>"Your last batches"</h3>
+      <ol>
+        for index, outcome in @outcomes key index {
+          <li>
+            <dl>
+              for piece, verdict in outcome.verdicts key piece {
+                <div>
+                  <dt>{Topping.all[piece].label}</dt>
+                  <dd class="verdict-{verdict.name}">{verdict.label}</dd>
+                </div>
+              }
+            </dl>
+            <p>
+              "{outcome.steps / steps_in_a_second} s in the kettle, "
+              "{grams(outcome.vapor / (gram / 10))} of vapor lost"
+            </p>
+          </li>
+        }
+      </ol>
+    </section>
+  }
+}

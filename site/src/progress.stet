@@ -1,0 +1,46 @@
+// Reads how the batch in the kettle is coming along, and what the cook should do next.
+import fields
+import ./bagels { Topping }
+import ./cooking { Doneness, doneness, steps_in_a_second }
+import ./kettle { Kettle }
+import ./warming
+
+// Figures are rounded down, so a bagel that reads 85 degrees is cooking, and 20 seconds are done.
+pub data SideReading { seconds: Int, doneness: Doneness, is_down: Bool }
+pub data Progress { topping: Topping, degrees: Int, plain: SideReading, topped: SideReading }
+
+pub Progress is fields.Fields
+
+pub type Hint = wait | flip(List<Topping>) | lift_out
+
+// It's empty while there's no dough.
+pub fn read(kettle: Kettle) -> List<Progress> {
+  batch = kettle.batch else return []
+  List.filled_by(batch.cooked.size, piece => {
+    (bagel, sides) = (kettle.floating[piece], batch.cooked[piece])
+    Progress {
+      topping: bagel.topping,
+      degrees: warming.whole_degrees(kettle.books.dough[piece]),
+      plain: read_side(sides.plain, bagel.down == :plain),
+      topped: read_side(sides.topped, bagel.down == :topped),
+    }
+  })
+}
+
+fn read_side(steps: Size, is_down: Bool) -> SideReading {
+  SideReading { seconds: steps / steps_in_a_second, doneness: doneness(steps), is_down }
+}
+
+pub fn hint(all: [Progress]) -> Hint {
+  if all.all(bagel => bagel.sides_left().is_empty()) { return :lift_out }
+
+  due = all.filter(bagel => bagel.needs_flip()).map(bagel => bagel.topping)
+  if due.is_empty() { :wait } else { :flip(due) }
+}
+
+fn Progress.sides_left(self) -> List<SideReading> {
+  [@plain, @topped].filter(side => side.doneness == :underdone)
+}
+
+// The only side that has yet to be done is the upper one.
+fn Progress.needs_flip(self) -> Bool { @sides_left() is [side] and not side.is_down }
