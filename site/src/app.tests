@@ -541,7 +541,10 @@ test "dough in a kettle with no flame cools the water, and comes out underdone" 
   expect tab.texts(css(".batch td:nth-child(1)")) == ["Sesame", "Poppy", "Salt"]
   expect degrees(tab) == [20, 20, 20] and sides_down(tab) == ["plain", "plain", "plain"]
 
-  wait(60s)
+  wait(2s)
+  expect story(tab)[1] == "The cold dough is taking the water's heat."
+
+  wait(58s)
   water_degrees = numbers(tab, ".figures dd")[0]
   expect 65 <= water_degrees <= 70 and degrees(tab).all(seen => (seen - water_degrees).abs() <= 3)
   expect plain(tab) == [0, 0, 0] and topped(tab) == [0, 0, 0]
@@ -671,6 +674,49 @@ test "a bagel that's held clear stands still, and a click flips just the one" {
 fn point_at_bagel(tab: BrowserTab, kettle: Kettle, topping: Topping) {
   at = kettle.floating[Int(topping)].at.to_f64()
   point(tab, at.x, at.y)
+}
+
+test "a batch can be lifted out in mid-drag, three are listed, and starting over clears them" {
+  set_time_limit(10m)
+  tab = open_panel()
+  tab.type("Flame", "55")
+  wait(30s)
+  expect story(tab)[2] == "Add dough, dunk a bagel, or see what a full flame does."
+  tab.click("Add dough")
+  tab.click("Pour")
+
+  // The poppy bagel is caught as it drops, and held clear.
+  point(tab, 28.0, 42.0)
+  tab.pointer_down()
+  point(tab, 28.0, 46.0)
+  wait(1500ms)
+  expect story(tab)[1] == "The tap is running, and its cold water is cooling the kettle."
+  expect degrees(tab)[0] > 20 and degrees(tab)[1] == 20
+
+  tab.press("b")
+  point(tab, 30.0, 0.0)
+  tab.pointer_up()
+  for key in ["f", "u"] { tab.press(key) }
+  wait(2s)
+  expect tab.count(css(".batch")) == 0 and tab.is_visible("Add dough")
+  expect becomes_true(30s, () => story(tab)[0] == "A rolling boil")
+  expect story(tab)[2] == "Add dough, or see what a full flame does."
+
+  for seconds in [2s, 3s, 4s] {
+    tab.click("Add dough")
+    wait(seconds)
+    click_and_wait(tab, "Lift out")
+  }
+
+  expect stays(tab).map(stay => stay[0]) == [4, 3, 2] and verdicts(tab).size == 9
+  tab.click("Add dough")
+  wait(1s)
+  tab.click("Start over")
+  wait(300ms)
+  expect verdicts(tab).is_empty() and tab.count(css(".batch")) == 0 and tab.is_visible("Add dough")
+  tab.type("Flame", "55")
+  wait(30s)
+  expect story(tab)[2] == "Add dough, dunk a bagel, or see what a full flame does."
 }
 
 test "a tap flips a bagel, unless the touch is interrupted" {

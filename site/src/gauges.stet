@@ -7,6 +7,7 @@ import ./ledger { Ledger, gram }
 import ./metal { Flame }
 import ./signs { Signs }
 import ./tap
+import ./warming
 import ./water
 
 const steps_between_readings = 15
@@ -24,6 +25,9 @@ const lively_bubbles = 10
 const chill_steps = 600
 const recovered_degrees: F32 = 99
 
+// Dough counts as cold while it's more than this many degrees below the water.
+const cold_dough_gap: F32 = 10
+
 const joules_in_a_calorie: F32 = 4.184
 
 pub type Stage = still | shy | simmer | rolling | patchy | blanket | tamed
@@ -31,6 +35,8 @@ pub type Stage = still | shy | simmer | rolling | patchy | blanket | tamed
 // The tap's cold water is coming in at the cook's asking or because the water was low, or it
 // lately has.
 pub type Chill = pouring | refilling | lingering
+
+pub type Bagels = baked | raw | gone
 
 // In tenths of a gram.
 pub data Balance { water: Int, steam: Int, vapor: Int, poured: Int }
@@ -41,6 +47,8 @@ pub data Reading {
   stage: Stage,
   signs: Signs,
   chill: Chill?,
+  bagels: Bagels,
+  is_dough_cold: Bool,
   is_bursting: Bool,
   flame: Flame,
   scratches: Int,
@@ -110,20 +118,38 @@ pub fn Gauges.read(edit self, kettle: Kettle) -> Reading? {
   @stage.see(@stage_of(kettle, watts))
   @signs.see(Signs(kettle))
 
+  water_degrees = water.mean_temperature(kettle.books)
   Reading {
     stage: @stage.shown,
     signs: @signs.shown,
     chill,
+    bagels: bagels_in(kettle),
+    is_dough_cold: has_wet_dough_below(kettle, water_degrees - cold_dough_gap),
     is_bursting: @bursts.each_second > 0,
     flame: kettle.flame,
     scratches: kettle.bottom.count(:scratched),
     ridges: kettle.bottom.count(:ridged),
-    water_degrees: water.mean_temperature(kettle.books),
+    water_degrees,
     floor_degrees: metal.mean_temperature(kettle.books),
     watts: max(watts, 0),
     balance: balance_of(kettle.books),
     is_full: kettle.books.water >= tap.brim,
   }
+}
+
+fn bagels_in(kettle: Kettle) -> Bagels {
+  if kettle.batch is not none { return :raw }
+  if kettle.floating.is_empty() { :gone } else { :baked }
+}
+
+fn has_wet_dough_below(kettle: Kettle, degrees: F32) -> Bool {
+  if kettle.batch is none { return false }
+  for piece, bagel in kettle.floating {
+    is_colder = warming.temperature(kettle.books.dough[piece]) < degrees
+    if is_colder and bagel.wetness != :dry { return true }
+  }
+
+  false
 }
 
 fn Gauges.follow_tap(edit self, kettle: Kettle) -> Chill? {

@@ -3,7 +3,7 @@ import ./batch_panel { Boiling, Outcomes }
 import ./controls { Keys }
 import ./curve { Curve }
 import ./film
-import ./gauges { Balance, Chill, Reading, Stage }
+import ./gauges { Bagels, Balance, Chill, Reading, Stage }
 import ./signs { Marks, Signs }
 
 var latest: Reading? = none
@@ -32,6 +32,7 @@ fn reason(reading: Reading) -> Text {
     :patchy => "Patches of film outlast the flame that made them, and still shut the water out."
     :blanket => insulation
     _ if reading.chill is some(chill) => reason_for_chill(chill)
+    _ if reading.is_dough_cold => "The cold dough is taking the water's heat."
     _ if seen.source == :film => insulation
     :still if seen.source != :nothing => "Steam is only just starting to form on the floor."
     :still if reading.flame > 0 =>
@@ -85,17 +86,24 @@ fn advice(reading: Reading) -> Text {
     :still | :shy | :simmer if reading.flame >= 50 => "The flame is high enough, so give it time."
     :still => "Turn up the flame. A scratch bubbles at 103 °C, and smooth copper at 122."
     :shy | :simmer => "Turn the flame up to about half."
-    :rolling if reading.flame < 100 => "Dunk a bagel, or see what a full flame does."
-    :rolling => "Dunk a bagel, or keep an eye on the floor."
+    :rolling if reading.flame < 100 => "{pastime(reading.bagels)}, or see what a full flame does."
+    :rolling => "{pastime(reading.bagels)}, or keep an eye on the floor."
     :patchy if reading.signs.hottest == :red => "Put a ridge where the metal is turning red."
     :patchy => "Put a ridge where the film is."
     :blanket => "Choose Ridge, and drag along the floor."
     :tamed => {
       ridges = if reading.signs.is_all_wicked { "a few ridges" } else { "a ridge" }
-      other = if reading.is_full { "dunk a bagel" } else { "pour in cold water" }
-      "Polish {ridges} away, or {other}."
+      can_pour = not reading.is_full and reading.chill is (none | some(:lingering))
+      with_bagels = if reading.bagels == :gone { "add dough" } else { "dunk a bagel" }
+      "Polish {ridges} away, or {if can_pour { "pour in cold water" } else { with_bagels }}."
     }
   }
+}
+
+table pastime(bagels: Bagels) -> Str {
+  :baked => "Add dough, dunk a bagel"
+  :raw   => "Dunk a bagel"
+  :gone  => "Add dough"
 }
 
 pub view Panel() {

@@ -1,4 +1,5 @@
 // Reads what the panel says as a cook would, and looks in the kettle for each thing that it names.
+import shading { vec2 }
 import ./cells { Column, columns }
 import ./finish { Finish }
 import ./hand { Tool }
@@ -21,6 +22,15 @@ fn bubbles(kettle: Kettle, wanted: Finish, onset: F32) -> Bool {
       and not kettle.bottom.film.covers(column)
       and metal.temperature(kettle.books, column) > onset
   )
+}
+
+// A bagel that's 100 g and starts at 20 degrees is wet, and more than ten below the water.
+fn has_cold_dough(kettle: Kettle) -> Bool {
+  kettle.batch is not none
+    and [0, 1, 2].any(
+      piece => kettle.floating[piece].wetness != :dry
+        and 20 + F32(kettle.books.dough[piece]) / 1e8 < water.mean_temperature(kettle.books) - 10
+    )
 }
 
 // Each phrase that the panel might use, and whether it's true of the kettle.
@@ -64,11 +74,15 @@ fn truths(kettle: Kettle) -> List<(Str, Bool)> {
     ("up to about half", kettle.flame < 50),
     ("flame is high enough", kettle.flame >= 50),
     ("what a full flame does", kettle.flame < 100),
-    ("pour in", kettle.books.water < tap.brim),
+    ("pour in", kettle.books.water < tap.brim and not kettle.cold_tap.is_open),
+    ("unk a bagel", not kettle.floating.is_empty()),
+    ("dd dough", kettle.batch is none),
+    ("cold dough", has_cold_dough(kettle)),
   ]
 }
 
-// Sets the flame, may give a stretch of the floor a finish or open the tap, and waits.
+// Sets the flame, may give a stretch of the floor a finish, open the tap or press the dough's
+// button, and waits.
 data Turn {
   flame: Flame,
   to: Finish? = none,
@@ -76,6 +90,7 @@ data Turn {
   until: Column = 55,
   stride: Stride = 1,
   pours: Bool = false,
+  swaps_dough: Bool = false,
   seconds: Seconds,
 }
 
@@ -88,6 +103,7 @@ const allowed_lag = 60
 fn Turn.begin(self, edit kettle: Kettle) {
   kettle.flame = @flame
   if @pours { kettle.cold_tap.open() }
+  if @swaps_dough { kettle.add_or_lift_dough() }
   if @to is some(to) {
     for column in min(@from, @until)..=max(@from, @until) by @stride {
       kettle.bottom.refinish(column, to)
@@ -388,4 +404,71 @@ test "the water is called low all through a refill, and not for a pour that foll
     Turn { flame: 100, seconds: 8 },
     Turn { flame: 100, pours: true, seconds: 8 },
   ])
+}
+
+const cold_dough = "The cold dough is taking the water's heat."
+
+test "dough knocks a simmer back, and the panel says so until the dough has warmed" {
+  set_time_limit(5m)
+  var stove = Stove(), coldest: F32 = 200, cold_steps = 0
+  stove.hold(25, 60)
+  collapses = copy stove.kettle.tally.collapses
+  stove.hold(25, 2)
+  expect stove.kettle.tally.collapses == collapses
+
+  stove.kettle.add_or_lift_dough()
+  stove.watch(45, now => {
+    coldest = min(coldest, now.latest.water_degrees)
+    cold_steps = longer_if(has_cold_dough(now.kettle), cold_steps)
+    if cold_steps >= 90 { expect reason(now.latest) == cold_dough }
+  })
+
+  expect coldest < 98 and stove.kettle.tally.collapses > collapses + 50
+  expect stove.latest.water_degrees >= 100 and title(stove.latest.stage) == "A simmer"
+  expect reason(stove.latest) == "The water is now so hot that bubbles live to reach the top."
+}
+
+test "cold dough is only blamed while some of it is in the water" {
+  var stove = Stove()
+  stove.hold(55, 30)
+  stove.kettle.add_or_lift_dough()
+  stove.kettle.hold_bagel(0, :toward(vec2(14, 60)))
+  stove.hold(55, 25)
+  expect stove.kettle.books.dough[0] == 0 and reason(stove.latest) != cold_dough
+
+  stove.kettle.hold_bagel(0, :free)
+  stove.hold(55, 2)
+  expect reason(stove.latest) == cold_dough
+}
+
+test "only the tap, patches and a blanket come before cold dough" (reading: Reading) {
+  comes_first = reading.chill is not none or reading.stage is (:patchy | :blanket)
+  expect (reason(reading) == cold_dough) == (reading.is_dough_cold and not comes_first)
+}
+
+test "the advice fits the bagels that there are, and the tap" (reading: Reading) {
+  said = advice(reading).lower_ascii()
+  if reading.stage == :rolling {
+    expect said.contains("add dough") == (reading.bagels != :raw)
+  }
+
+  if reading.bagels == :gone { expect not said.contains("dunk") }
+  if reading.chill is some(:pouring | :refilling) { expect not said.contains("pour") }
+}
+
+test "a roaring boil advises a pour, but not while the tap runs" {
+  var stove = Stove(), steps_open = 0
+  stove.drag(:ridge)
+  stove.hold(100, 40)
+  expect title(stove.latest.stage) == "A roaring boil" and advice(stove.latest).contains("pour")
+
+  stove.kettle.cold_tap.open()
+  stove.watch(6, now => {
+    if now.kettle.cold_tap.is_open { steps_open += 1 }
+    if now.kettle.cold_tap.is_open and steps_open > 15 {
+      expect not advice(now.latest).contains("pour")
+    }
+  })
+
+  expect steps_open > 3 * 60
 }
