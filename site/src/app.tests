@@ -510,7 +510,8 @@ fn verdicts(tab: BrowserTab) -> List<Text> { tab.texts(css(".outcomes dd")) }
 
 // The seconds and the grams of vapor of each batch that's listed.
 fn stays(tab: BrowserTab) -> List<List<F64>> {
-  tab.texts(css(".outcomes p")).map(line => line.split(' ').list().filter_map(word => word.to_float()))
+  tab.texts(css(".outcomes p"))
+    .map(line => line.split(' ').list().filter_map(word => word.to_float()))
 }
 
 // A key or a click takes effect on the next frame.
@@ -749,4 +750,68 @@ test "the batch is in view with the kettle, on a laptop and on a phone" {
   }
 
   expect not tab.overflows_horizontally(css(".panel"))
+}
+
+// The colors across one half of a bagel that's held at (28, 40), from its hole outward.
+fn across_half(tab: BrowserTab, up: F64) -> List<TestColor> {
+  colors_along(tab, (28.0 - up * 0.8, 40.0), (28.0 - up * 0.8, 40.0 + up * 5.0))
+}
+
+fn is_dough(seen: TestColor) -> Bool { seen.r > 130 and seen.r > seen.b }
+fn is_pale(seen: TestColor) -> Bool { is_dough(seen) and seen.r < seen.b + 35 }
+fn is_glint(seen: TestColor) -> Bool { min(seen.r, min(seen.g, seen.b)) > 245 }
+
+// How often the color jumps, from one side of the lower half to the other.
+fn creases(tab: BrowserTab) -> Int {
+  colors = colors_along(tab, (25.8, 37.9), (30.2, 37.9))
+  List.filled_by(39, k => (Int(colors[k].g) - Int(colors[k + 1].g)).abs()).count(jump => jump > 12)
+}
+
+// Floats the bagel that's being dragged until its plain side has had this long, and holds it up.
+fn boil_and_show(tab: BrowserTab, seconds: F64) {
+  tab.type("Flame", "25")
+  point(tab, 28.0, 28.0)
+  while plain(tab)[1] < seconds { wait(1s) }
+
+  // The waves and the vapor die down.
+  point(tab, 28.0, 40.0)
+  tab.type("Flame", "0")
+  skip_ahead(tab, 8s)
+}
+
+test "dough is pale and matte, then plump and glossy, then wrinkled, and turns as it flips" {
+  set_time_limit(10m)
+  tab = open_kitchen()
+  tab.click("Add dough")
+  point(tab, 28.0, 42.0)
+  tab.pointer_down()
+  point(tab, 28.0, 40.0)
+  skip_ahead(tab, 1s)
+  raw = across_half(tab, -1.0)
+  expect raw.count(is_pale) > 12 and not raw.any(is_glint) and creases(tab) == 0
+
+  boil_and_show(tab, 21.0)
+  done = across_half(tab, -1.0)
+  expect done.count(is_dough) > raw.count(is_dough) + 3 and done.any(is_glint)
+  expect done.count(is_pale) < 8 and creases(tab) == 0
+  expect across_half(tab, 1.0).count(is_pale) > 8 and not across_half(tab, 1.0).any(is_glint)
+
+  boil_and_show(tab, 46.0)
+  expect creases(tab) >= 4
+
+  // It's edge on for a moment, and then has its raw side down.
+  tab.press("f")
+  skip_ahead(tab, 100ms)
+  expect not is_dough(color(tab, 28.0, 37.0)) and is_dough(color(tab, 26.0, 40.0))
+  skip_ahead(tab, 1s)
+  expect across_half(tab, -1.0).count(is_pale) > 8 and across_half(tab, 1.0).count(is_pale) < 8
+
+  tab.press("b")
+  tab.pointer_up()
+  skip_ahead(tab, 100ms)
+  expect not colors_along(tab, (2.0, 28.5), (54.0, 28.5)).any(is_crust)
+  expect not across_half(tab, -1.0).any(is_dough)
+  tab.click("Start over")
+  skip_ahead(tab, 200ms)
+  expect colors_along(tab, (2.0, 28.5), (54.0, 28.5)).count(is_crust) > 6
 }

@@ -21,7 +21,7 @@ pub fn show(kettle: Kettle) {
 
 fn words_for(hint: Hint) -> Text {
   match hint {
-    :wait => "A side needs 20 to 40 wet seconds at 85 °C."
+    :wait => "Boil each side for 20 to 40 s, at 85 °C or more."
     :flip(due) if due.size == Topping.all.size => "Time to flip all three. Tap each, or press F."
     :flip(due) => "Time to flip the {due.map(topping => topping.name).join(" and the ")}."
     :lift_out => "Time to lift them out."

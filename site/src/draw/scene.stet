@@ -60,7 +60,7 @@ pub fn draw(canvas: HTMLCanvasElement, kettle: Kettle, aim: Column?) {
     pass.camera = view
     pass.fill(pixel => backdrop.color_at(pixel.position_2d(), pixel.uv))
     liquid.draw_specks(edit pass, kettle, light)
-    dough.draw_bagels(edit pass, kettle.floating, light, backdrop.strips)
+    dough.draw_bagels(edit pass, kettle, light, backdrop.strips)
     mist.draw_flecks(edit pass, kettle.splashes, light)
     pass.fill_with_alpha(
       :alpha,
