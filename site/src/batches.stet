@@ -1,5 +1,6 @@
 // A batch of raw bagels, from when it's dropped in until it's lifted out.
 import ./bagels { Bagel }
+import ./cells
 import ./cooking { Cooked, Verdict }
 import ./ledger { Ledger, Mass, piece_count }
 import ./warming
@@ -16,6 +17,12 @@ pub fn Batch.new(books: Ledger) -> Batch {
 }
 
 pub fn Batch.step(edit self, edit books: Ledger, floating: [Bagel]) {
+  claim every cell in cells.water_count..cells.count { books.heat[cell] == old books.heat[cell] }
+  claim every piece in 0..piece_count {
+    @cooked[piece].follows(old @cooked[piece], floating[piece], books.dough[piece])
+      and (floating[piece].wetness != :dry or books.dough[piece] == old books.dough[piece])
+  }
+
   @steps += 1
   for piece in 0..piece_count {
     warming.step(edit books, piece, floating[piece])

@@ -3,7 +3,8 @@ import gpu
 import graphics as g
 import math { pi, tau }
 import shading {
-  Quad, Rgb, Rgba, Vec2, direction, floor, fract, mix, noise, rgb, saturate, smoothstep, sqrt, vec2, vec3,
+  Quad, Rgb, Rgba, Vec2, direction, floor, fract, mix, noise, rgb, saturate, smoothstep, sqrt, vec2,
+  vec3,
 }
 import ../bagels { Topping, radius }
 import ../cooking { Cooked, steps_in_a_second, steps_until_done, steps_until_overdone }
