@@ -1,6 +1,6 @@
 # Watching the Pot Boil
 
-A copper kettle on a gas flame, cut away so that you can see why one kind of boiling differs from another. Its first bubbles collapse in the cool water. Later ones reach the top and jostle three bagels. Too much heat joins them into a film, under which the floor glows while the boil dies down, until you add ridges to bring the water back. A panel names each stage, and plots the boiling curve as you explore it.
+A copper kettle on a gas flame, cut away so that you can see why one kind of boiling differs from another. Its first bubbles collapse in the cool water. Later ones reach the top and jostle three bagels. Too much heat joins them into a film, under which the floor glows while the boil dies down, until you add ridges to bring the water back. A panel names each stage, and plots the boiling curve as you explore it. You can also boil raw bagels, and find that a rolling boil cooks them hardly faster than a simmer, and wastes far more water.
 
 The floor starts with three scratches, so that there's something to see. Polish takes them out.
 
@@ -42,6 +42,7 @@ The floor starts with three scratches, so that there's something to see. Polish 
 ## Limits
 
 - There are no keys to stir, or to move or flip just one bagel. Those need a pointer.
+- Only raw bagels can be lifted into the kettle's mouth. The baked ones stop at its shoulder.
 - The kettle doesn't spill. A quick drag with Ridge across a glowing floor can swell the water past the rim for a moment.
 - A scratched floor may film at a lower flame than a polished one, since its bubbles crowd sooner.
 
@@ -50,9 +51,12 @@ The floor starts with three scratches, so that there's something to see. Polish 
 **Proved.** All of the water and heat are whole numbers in `ledger.stet`, and other code can only move them through its methods. Each rule here says where its proof stops.
 
 - Water, steam and escaped vapor always total what was poured. So do the rounded figures that the panel is given, and each is within a tenth of a gram of the truth. Showing them is only tested.
-- All of the heat that was supplied is in a cell, in the steam, or lost to the room.
+- All of the heat that was supplied is in a cell, in the steam, in the dough, or lost to the room.
+- Each raw bagel holds exactly the heat that cells of water have given it, less what it gave back. It goes in with none, and lifting it out takes just its own heat to the room. Between a bagel and a cell, heat only passes from the hotter to the colder, and not at all while the bagel is dry. Which cells it trades with, and how fast, are only tested.
+- In a step, a side gains one sixtieth of a second if it's wet and its bagel is at 85 °C or more, and otherwise stays as it is. Nothing else changes it until it's lifted out. The rule for wetness never wets the upper side of a bagel that isn't held, and goes by the depth of one that is. Applying that rule, with the right depth, is only tested.
+- Each verdict follows from its two sides as above, and a batch that's lifted out is listed ahead of the two before it. What that entry holds, and showing it, are only tested.
 - Once the kettle is made, only the tap pours. It lets in 1.5 g a step while it's open or the water is low, and none at the brim. Nothing but a gesture or low water opens it, though which gestures do is only tested.
-- Only the flame supplies heat, by an amount that depends on its setting alone, and none when it's out. That amount is tested at all 101 settings. No gesture moves any water or heat by itself.
+- Only the flame supplies heat, by an amount that depends on its setting alone, and none when it's out. That amount is tested at all 101 settings. No gesture moves any water or heat by itself, except that lifting out takes the dough's heat.
 - A collapsing bubble returns to the water exactly the heat that its steam took to form, less what it has already given back by shrinking. That holds however it grew or merged. When a bubble collapses, and which cell of water gets the heat, are only tested.
 - The ledger keeps each body of steam in a pocket. No bubble shares one with another, or with a column of the floor. A new bubble is refused only when there are 968 already.
 - All of the steam is on the floor or in a bubble, and the lists that are made for the GPU have each of those at the size that its steam gives it. Working out that size, and painting it, are only tested.
@@ -62,7 +66,7 @@ The floor starts with three scratches, so that there's something to see. Polish 
 - After each step, a ridge is wet, and so are three cells on each side. The film's rule breaks it nowhere else while the metal under it is above 230 °C. Over a flame of 72% or more, a film only drains within eight cells of a ridge.
 - After ten seconds with no ridges and a flame below 72%, the film's rule stops it from coming and going. It can't drain, and may grow, while there's metal above 230 °C and the flame is at 44% or more, and at other times it can only drain. How soon that ends is only tested.
 - No more than four readings in a row call the water still while it holds ten bubbles, or anything else while it has no bubble, no film and no new steam. How long that takes, and showing the name, are only tested.
-- Only the finger that touched last can drag the tool, the spoon or a bagel, or let go of it. Telling the fingers apart is only tested.
+- Only the finger that touched last can drag the tool, the spoon or a bagel, or let go of it, though the dough's button and U also end a hold on a bagel. Telling the fingers apart is only tested.
 
 **Checked as it runs.** An index out of range, or a sum that's too large, stops the kettle. That none happens is only tested, and the proofs are about steps that finish.
 
@@ -76,6 +80,7 @@ The floor starts with three scratches, so that there's something to see. Polish 
 - Water that has held ten bubbles for a second and a half isn't called still, and water with no bubble, film or new steam for that long is. Bubbles are only called shy if one has collapsed in the last two and a half seconds. They're only said to live to reach the top if one has in the last second and a half, or the water is at 99 °C. A steady boil keeps one name, though the faintest trickle can pass between still water and a simmer.
 - While the tap runs, the reason says that cold water is cooling the kettle, and that the water was low if the tap opened by itself. After it shuts, the reason speaks of the cold water for ten seconds, or until the water is at 99 °C. Patches and a blanket keep their own reasons.
 - For shy bubbles, the advice is to scratch only while the floor has no ridges and fewer than ten scratches. Otherwise it's more flame if that's below half, and else patience.
+- Dough knocks a simmer back, and is at 85 °C within 8 to 20 seconds in a rolling boil. It can be held under, or clear of, the fiercest boil. Clicks, keys, hints and the panel's words about dough do as "Boiling a batch" says. With no dough, one long session gives the same water, vapor and heat that it did before there was any.
 - Each dot of the boiling curve stands at the figures that it was read at. The scales start at 90 °C and end at 20 kW, and gain a labeled line whenever a dot needs one, until you start over. Each line above 20 kW doubles the last, so an ordinary boil keeps at least a third of the scale.
 - The kettle doesn't boil dry in five minutes at its fiercest.
 - The picture has each kind of thing in its place, and the controls and the panel work.
@@ -84,6 +89,6 @@ It's a toy, and not a model to cook by. The stove is several times too strong, a
 
 ## The code
 
-It's in site/src. Start with `kettle.stet`, which steps each part in turn on the CPU. `draw/scene.stet` paints it, with no images or meshes, and keeps nothing between frames. `gauges.stet` and `signs.stet` read it for the panel, and `chart.stet` has the curve's scales. The claims about a whole step are on `Kettle.step`, and those about who may pour or supply heat are at the top of `app.stet`.
+It's in site/src. Start with `kettle.stet`, which steps each part in turn on the CPU. `draw/scene.stet` paints it, with no images or meshes, and keeps nothing between frames. `gauges.stet` and `signs.stet` read it for the panel, and `chart.stet` has the curve's scales. A batch is in `batches.stet`, with its heat in `warming.stet` and its sides in `cooking.stet`, and `progress.stet` reads it for `batch_panel.stet`. The claims about a whole step are on `Kettle.step`, and those about who may pour or supply heat are at the top of `app.stet`.
 
-The page uses Stet's look, icons and shortcuts. It leaves out tooltips, toasts and dialogs, since the panel's advice is always in view and nothing should cover the kettle.
+The page uses Stet's look, icons, shortcuts and data table. The last three batches are a plain list, since a table of them wouldn't fit the panel. It leaves out tooltips, toasts and dialogs, since the panel's advice is always in view and nothing should cover the kettle.

@@ -24,7 +24,7 @@ claim never uses Ledger.pour except [Kettle.new, Tap.step]
 claim never uses Ledger.warm except [Kettle.new, metal.step]
 claim never uses Tap.open except [Hand.make]
 
-// Steam and heat only leave by a burst, from the surface, or as the metal radiates.
+// Dough aside, steam and heat only leave by a burst, from the surface, or as the metal radiates.
 claim never uses Ledger.burst except [Bubble.end]
 claim never uses Ledger.evaporate except [water.evaporate]
 claim never uses Ledger.cool except [metal.step]
