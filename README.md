@@ -18,6 +18,7 @@ The floor starts with three scratches, so that there's something to see. Polish 
 | Add dough, or lift it out | Press Add dough, which then reads Lift out | B |
 | Flip a bagel | Click or tap it, without dragging | F, for all three |
 | Hold a bagel under | Drag it down | U, for all three |
+| Switch the units | Choose "°C, g" or "°F, oz", beside the panel's title | M |
 
 ## Boiling a batch
 
@@ -38,6 +39,16 @@ The floor starts with three scratches, so that there's something to see. Polish 
 **What you see.** Raw dough is pale and matte. Each side plumps and turns glossy as it's done, and wrinkles when it's overdone. The panel has each bagel's temperature, each side's seconds, and which side is down. It says to flip a bagel whose lower side has had 20 seconds while its upper side hasn't, and to lift out once all six sides have. It lists the last three batches, newest first, with their verdicts, their seconds in the kettle and the vapor that escaped meanwhile. Start over clears the list, and brings back the baked bagels.
 
 **The panel's words.** While dough in the water is more than ten degrees colder than it, the reason says that the cold dough is taking the water's heat. The reasons for the tap, patches and a blanket come first. In a rolling boil with no dough, the advice includes adding some. It's never to dunk a bagel when there's none, nor to pour while the tap runs. These words may lag by a second and a half.
+
+## Fahrenheit and ounces
+
+A fresh page is metric, and Start over keeps the choice. M changes it once for each press, however long it's held. The whole panel changes at once, and nothing in the kettle does. The rest of this page gives its figures in metric.
+
+**Temperatures** in °F are whole degrees, worked out from the true temperature. A bagel's is rounded down, so it reads 185 °F or more exactly when it's hot enough to cook. The rest are rounded to the nearest. The boiling curve keeps its lines and dots, and only its labels change.
+
+**Weights** in ounces have two decimal places, and are worked out from the true weight, at 28.349523125 g to the ounce. That includes the batches already listed. They're rounded down, as grams are, so the first 1,568 g reads 55.30 oz. In either unit, steam or escaped vapor is rounded up where that's needed to make the figures add up to what was poured.
+
+Kilowatts, seconds and the flame's percent are the same in both.
 
 ## Limits
 
