@@ -102,4 +102,4 @@ It's a toy, and not a model to cook by. The stove is several times too strong, a
 
 It's in site/src. Start with `kettle.stet`, which steps each part in turn on the CPU. `draw/scene.stet` paints it, with no images or meshes, and keeps nothing between frames. `gauges.stet` and `signs.stet` read it for the panel, and `chart.stet` has the curve's scales. A batch is in `batches.stet`, with its heat in `warming.stet` and its sides in `cooking.stet`, and `progress.stet` reads it for `batch_panel.stet`. The claims about a whole step are on `Kettle.step`, and those about who may pour or supply heat are at the top of `app.stet`.
 
-The page uses Stet's look, icons, shortcuts and data table. The last three batches are a plain list, since a table of them wouldn't fit the panel. It leaves out tooltips, toasts and dialogs, since the panel's advice is always in view and nothing should cover the kettle.
+The page uses Stet's look, icons and shortcuts. The batch is a plain table, since extra/data_table brings an opt-out from a safety check and 30 KB of download, which the owner doesn't want. The last three batches are a plain list, since a table of them wouldn't fit the panel. It leaves out tooltips, toasts and dialogs, since the panel's advice is always in view and nothing should cover the kettle.

@@ -60,11 +60,12 @@ html, body { height: 100%; margin: 0; background: #0b1113; }
 .figures dd { font-size: 1.3rem; }
 
 /* The columns stay put as their figures change. */
-.batch table { table-layout: fixed; width: 100%; }
+.batch table { table-layout: fixed; width: 100%; margin: 0; white-space: nowrap; }
 .batch th:nth-child(-n + 2) { width: 21%; }
-.batch :is(div, table, tr, th, td) { background: none; }
-.batch :is(th, td) { height: auto; padding: 0.2rem 0; }
-.batch small { color: #93a5a8; }
+.batch :is(th, td) { padding: 0.2rem 0; }
+.batch td { overflow: hidden; text-overflow: ellipsis; }
+.batch tr:first-child td { padding-top: calc(0.2rem - 1px); }
+.batch small { color: #93a5a8; line-height: 1; }
 .batch .hint { color: #93a5a8; font-size: 0.8rem; }
 .batch .due { color: #f0a468; font-weight: 600; }
 

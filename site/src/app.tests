@@ -1,4 +1,4 @@
-import test_tabs { BrowserTab, TestColor, becomes_true, css, open_blank_tab, open_tab, wait }
+import test_tabs { BrowserTab, TestColor, becomes_true, css, open_blank_tab, open_tab, role, wait }
 import ./bagels { Topping }
 
 with test_tabs
@@ -532,6 +532,18 @@ fn open_with_flame(flame: Int, time: Duration) -> BrowserTab {
   tab.type("Flame", "{flame}")
   wait(time)
   tab
+}
+
+test "the batch is a named table, with a heading for each column and a row for each bagel" {
+  tab = open_with_flame(25, 100ms)
+  click_and_wait(tab, "Add dough")
+  expect tab.name_of(role(:table)) == "The batch in the kettle"
+  expect tab.texts(role(:columnheader)) == ["Bagel", "Dough", "Plain side", "Topped side"]
+  expect tab.texts(role(:cell)).chunks(4).map(row => row.join(" | ")) == [
+    "Sesame | 20 °C | 0 s down | 0 s",
+    "Poppy | 20 °C | 0 s down | 0 s",
+    "Salt | 20 °C | 0 s down | 0 s",
+  ]
 }
 
 test "dough in a kettle with no flame cools the water, and comes out underdone" {

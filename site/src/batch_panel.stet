@@ -1,5 +1,4 @@
 // The parts of the panel that follow the batch in the kettle, and list those before it.
-import extra/data_table
 import ./bagels { Topping }
 import ./batches { Outcome }
 import ./cooking { steps_in_a_second }
@@ -29,23 +28,28 @@ fn words_for(hint: Hint) -> Text {
 }
 
 pub view Boiling() {
-  live columns = [
-    ("topping", "Bagel"), ("degrees", "Dough"), ("plain", "Plain side"), ("topped", "Topped side"),
-  ].map(((field, label)) => data_table.column(field, label, has_data: false))
-  live table = data_table.table(@boiling, bagel => bagel.topping.name, @columns)
   live hint = progress.hint(@boiling)
 
   <section class="batch">
-    <data_table.Table table={@table} label="The batch in the kettle" cards={false}>
-      view cell(bagel, field) {
-        match field {
-          "topping" => "{bagel.topping.label}"
-          "degrees" => "{bagel.degrees} °C"
-          "plain" => <Seconds side={bagel.plain}/>
-          else => <Seconds side={bagel.topped}/>
+    <table aria-label="The batch in the kettle">
+      <thead>
+        <tr>
+          for heading in ["Bagel", "Dough", "Plain side", "Topped side"] {
+            <th scope="col">{heading}</th>
+          }
+        </tr>
+      </thead>
+      <tbody>
+        for bagel in @boiling key bagel.topping {
+          <tr>
+            <td>{bagel.topping.label}</td>
+            <td>"{bagel.degrees} °C"</td>
+            <td><Seconds side={bagel.plain}/></td>
+            <td><Seconds side={bagel.topped}/></td>
+          </tr>
         }
-      }
-    </data_table.Table>
+      </tbody>
+    </table>
     <p class="hint" class.due={@hint != :wait} role="status">{words_for(@hint)}</p>
   </section>
 }

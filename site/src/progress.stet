@@ -1,5 +1,4 @@
 // Reads how the batch in the kettle is coming along, and what the cook should do next.
-import fields
 import ./bagels { Topping }
 import ./cooking { Doneness, doneness, steps_in_a_second }
 import ./kettle { Kettle }
@@ -8,8 +7,6 @@ import ./warming
 // Figures are rounded down, so a bagel that reads 85 degrees is cooking, and 20 seconds are done.
 pub data SideReading { seconds: Int, doneness: Doneness, is_down: Bool }
 pub data Progress { topping: Topping, degrees: Int, plain: SideReading, topped: SideReading }
-
-pub Progress is fields.Fields
 
 pub type Hint = wait | flip(List<Topping>) | lift_out
 
