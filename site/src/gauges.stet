@@ -7,6 +7,7 @@ import ./ledger { Ledger, gram }
 import ./metal { Flame }
 import ./signs { Signs }
 import ./tap
+import ./units { Units }
 import ./warming
 import ./water
 
@@ -38,7 +39,7 @@ pub type Chill = pouring | refilling | lingering
 
 pub type Bagels = baked | raw | gone
 
-// In tenths of a gram.
+// In notches, which are tenths of a gram or hundredths of an ounce.
 pub data Balance { water: Int, steam: Int, vapor: Int, poured: Int }
 
 // `watts` is the heat that's getting from the floor into the water and its steam, which is none
@@ -56,7 +57,8 @@ pub data Reading {
   water_degrees: F32,
   floor_degrees: F32,
   watts: F32,
-  balance: Balance,
+  grams: Balance,
+  ounces: Balance,
   is_full: Bool,
 }
 
@@ -95,7 +97,10 @@ pub fn Gauges.new(kettle: Kettle) -> Gauges {
 
 // Call this after each step. It gives a reading the first time, and then four times a second.
 pub fn Gauges.read(edit self, kettle: Kettle) -> Reading? {
-  claim if result is some(reading) { reading.balance.is_true_of(kettle.books) }
+  claim if result is some(reading) {
+    every units: Units { reading.balance(units).is_true_of(kettle.books, units) }
+  }
+
   claim if kettle.steps - old @last_step >= 15 { result is not none }
 
   // No more than four readings in a row call ten bubbles still, or lifeless water anything else.
@@ -132,7 +137,8 @@ pub fn Gauges.read(edit self, kettle: Kettle) -> Reading? {
     water_degrees,
     floor_degrees: metal.mean_temperature(kettle.books),
     watts: max(watts, 0),
-    balance: balance_of(kettle.books),
+    grams: balance_of(kettle.books, :metric),
+    ounces: balance_of(kettle.books, :customary),
     is_full: kettle.books.water >= tap.brim,
   }
 }
@@ -190,17 +196,20 @@ fn Gauges.stage_of(self, kettle: Kettle, watts: F32) -> Stage {
   if kettle.bottom.count(:ridged) > 0 and kettle.flame >= 80 { :tamed } else { :rolling }
 }
 
-// Running totals are what's rounded, so that the figures on the page add up too.
-fn balance_of(books: Ledger) -> Balance {
-  claim result.is_true_of(books)
+pub fn Reading.balance(self, units: Units) -> Balance {
+  if units == :metric { @grams } else { @ounces }
+}
 
-  tenth = gram / 10
+// Running totals are what's rounded, so that the figures on the page add up too.
+fn balance_of(books: Ledger, units: Units) -> Balance {
+  claim result.is_true_of(books, units)
+
   held = books.water + books.steam.sum()
   Balance {
-    water: books.water / tenth,
-    steam: held / tenth - books.water / tenth,
-    vapor: (held + books.vapor) / tenth - held / tenth,
-    poured: books.poured / tenth,
+    water: units.notches(books.water),
+    steam: units.notches(held) - units.notches(books.water),
+    vapor: units.notches(held + books.vapor) - units.notches(held),
+    poured: units.notches(books.poured),
   }
 }
 
@@ -211,12 +220,12 @@ spec fn belies(kettle: Kettle, stage: Stage) -> Bool {
   }
 }
 
-// The figures add up, none is negative, and each is within a tenth of a gram of the ledger's.
-spec fn Balance.is_true_of(self, books: Ledger) -> Bool {
+// The figures add up, none is negative, and each is within a notch of the ledger's.
+spec fn Balance.is_true_of(self, books: Ledger, units: Units) -> Bool {
   @water + @steam + @vapor == @poured
-    and @poured == books.poured / 100_000
-    and @water == books.water / 100_000
-    and (@steam * 100_000 - books.steam.sum()).abs() < 100_000
-    and (@vapor * 100_000 - books.vapor).abs() < 100_000
+    and units.rounds_down_to(books.poured, @poured)
+    and units.rounds_down_to(books.water, @water)
+    and units.is_near(books.steam.sum(), @steam)
+    and units.is_near(books.vapor, @vapor)
     and min(@steam, @vapor) >= 0
 }

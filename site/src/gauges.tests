@@ -40,6 +40,17 @@ test "the gauges find that a steady boil takes nearly all of the flame's heat" {
   expect gauges.watts is some(watts) and 9100 < watts < 9600
 }
 
+test "the water's figures add up in ounces, even where each one rounded alone wouldn't" {
+  // These are 55.2778 oz of water, and 0.0159 oz each of steam and vapor.
+  var books = Ledger()
+  books.pour(water.full)
+  books.warm(0, 1_000_000_000)
+  books.boil(0, 0, 450_000)
+  books.evaporate(0, 450_000)
+  expect balance_of(books, :customary) == Balance { water: 5527, steam: 2, vapor: 1, poured: 5530 }
+  expect balance_of(books, :metric) == Balance { water: 15671, steam: 4, vapor: 5, poured: 15680 }
+}
+
 test "hot water is still as soon as its bubbles end, and boils as soon as it's relit" {
   set_time_limit(5m)
   var stove = Stove(), lifeless_steps = 0

@@ -123,7 +123,7 @@ pub view Panel() {
       if batch_panel.has_dough { <Boiling/> }
       <Outcomes/>
       <Curve/>
-      <Books balance={reading.balance}/>
+      <Books balance={reading.balance(:metric)}/>
     }
     <Keys/>
   </aside>
