@@ -51,6 +51,11 @@ html, body { height: 100%; margin: 0; background: #0b1113; }
 .panel section { display: grid; gap: 0.55rem; }
 .panel dt { color: #93a5a8; font-weight: 400; }
 
+/* The switch reaches into the margins, so that it pushes nothing down. */
+.panel header { display: flex; gap: 0.5rem; align-items: center; justify-content: space-between; }
+.units { flex: none; margin: -0.6rem 0; }
+.units button { padding: 0 0.4rem; font-size: 0.8rem; }
+
 .story { display: grid; gap: 0.5rem; align-content: start; min-height: 8.6rem; }
 .story h2 { color: #f6e9d8; font: 1.8rem/1.15 Georgia, "Times New Roman", serif; }
 .story .advice { color: #f0a468; }
@@ -64,6 +69,7 @@ html, body { height: 100%; margin: 0; background: #0b1113; }
 .batch th:nth-child(-n + 2) { width: 21%; }
 .batch :is(th, td) { padding: 0.2rem 0; }
 .batch td { overflow: hidden; text-overflow: ellipsis; }
+.batch td:nth-child(2) { text-overflow: clip; }
 .batch tr:first-child td { padding-top: calc(0.2rem - 1px); }
 .batch small { color: #93a5a8; line-height: 1; }
 .batch .hint { color: #93a5a8; font-size: 0.8rem; }
@@ -98,6 +104,6 @@ html, body { height: 100%; margin: 0; background: #0b1113; }
   .kitchen { grid-template: "stage" min(88vw, 62dvh) "toolbar" auto "panel" 1fr / minmax(0, 1fr); height: auto; min-height: 100dvh; }
   .panel { border-left: 0; border-top: 1px solid #1d282b; }
   .batch { order: -3; }
-  .panel h1, .story { order: -2; }
+  .panel header, .story { order: -2; }
   .outcomes { order: -1; }
 }

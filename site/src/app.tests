@@ -747,15 +747,16 @@ test "a tap flips a bagel, unless the touch is interrupted" {
   expect sides_down(tab) == ["plain", "plain", "topped"]
 }
 
-test "the batch is in view with the kettle, on a laptop and on a phone" {
+test "the batch and the switch are in view with the kettle, on a laptop and on a phone" {
   set_time_limit(10m)
   (width, height) = each((1200, 720), (390, 800))
   tab = open_panel()
   tab.resize(width, height)
+  tab.click(each("°C, g", "°F, oz"))
   canvas = tab.bounding_box(css("canvas"))
   for _ in 0..7 { press_and_wait(tab, "b") }
   expect verdicts(tab).size == 9 and tab.bounding_box(css("canvas")) == canvas
-  for part in ["canvas", ".dough", ".batch table", ".hint"] {
+  for part in ["canvas", ".dough", ".batch table", ".hint", ".units"] {
     box = tab.bounding_box(css(part))
     expect box.x >= 0 and box.x + box.width <= F64(width)
     expect box.y >= 0 and box.y + box.height <= F64(height)
@@ -826,4 +827,60 @@ test "dough is pale and matte, then plump and glossy, then wrinkled, and turns a
   tab.click("Start over")
   skip_ahead(tab, 200ms)
   expect colors_along(tab, (2.0, 28.5), (54.0, 28.5)).count(is_crust) > 6
+}
+
+// ## Fahrenheit and ounces
+
+fn chosen_units(tab: BrowserTab) -> List<Text> { tab.texts(css(".units [aria-pressed=true]")) }
+
+// Each unit of temperature or weight that's on the page, apart from the switch.
+fn units_shown(tab: BrowserTab) -> List<Text> {
+  said = tab.texts(css(".toolbar, .panel > :not(header)")).join(" ").replace("\n", " ")
+  found = said.replace(",", " ").replace(".", " ").split(' ').list().map(word => Text(word))
+  ["°C", "g", "°F", "oz"].map(unit => Text(unit)).filter(unit => found.has(unit))
+}
+
+test "M changes the whole panel at once, and just once if it's held down" {
+  tab = open_with_flame(25, 300ms)
+  expect chosen_units(tab) == ["°C, g"] and units_shown(tab) == ["°C", "g"]
+  expect tab.texts(css(".books dd"))[3] == "1,568.0 g"
+
+  tab.press("m")
+  expect chosen_units(tab) == ["°F, oz"] and units_shown(tab) == ["°F", "oz"]
+  expect 165 <= numbers(tab, ".figures dd")[0] <= 175
+  expect tab.texts(css(".books dd"))[3] == "55.30 oz"
+
+  tab.key_down("m")
+  for _ in 0..3 {
+    tab.key_repeat("m")
+    wait(100ms)
+    expect chosen_units(tab) == ["°C, g"] and units_shown(tab) == ["°C", "g"]
+  }
+}
+
+test "the advice, the dough and its hint are in Fahrenheit" {
+  set_time_limit(10m)
+  tab = open_with_flame(0, 0s)
+  tab.click("°F, oz")
+  wait(20s)
+  expect story(tab)[2]
+    == "Turn up the flame. A scratch bubbles at 217 °F, and smooth copper at 252."
+
+  click_and_wait(tab, "Add dough")
+  expect tab.texts(css(".batch td:nth-child(2)")) == ["68 °F", "68 °F", "68 °F"]
+  expect hint(tab) == "Boil each side for 20 to 40 s, at 185 °F or more."
+
+  wait(60s)
+  expect 149 <= numbers(tab, ".figures dd")[0] <= 158
+  expect plain(tab) == [0, 0, 0] and topped(tab) == [0, 0, 0]
+}
+
+test "starting over keeps the units, and a fresh page is metric" {
+  tab = open_with_flame(25, 100ms)
+  for label in ["°F, oz", "°F, oz", "Add dough", "Start over"] { click_and_wait(tab, label) }
+  wait(300ms)
+  expect chosen_units(tab) == ["°F, oz"] and units_shown(tab) == ["°F", "oz"]
+
+  fresh = open_with_flame(25, 300ms)
+  expect chosen_units(fresh) == ["°C, g"] and units_shown(fresh) == ["°C", "g"]
 }

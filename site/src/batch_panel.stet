@@ -3,9 +3,8 @@ import ./bagels { Topping }
 import ./batches { Outcome }
 import ./cooking { steps_in_a_second }
 import ./kettle { Kettle }
-import ./ledger { gram }
-import ./panel { grams }
 import ./progress { Hint, Progress, SideReading }
+import ./units { Units }
 
 var boiling: List<Progress> = []
 var outcomes: List<Outcome> = []
@@ -18,16 +17,16 @@ pub fn show(kettle: Kettle) {
   if kettle.outcomes != @outcomes { @outcomes = kettle.outcomes }
 }
 
-fn words_for(hint: Hint) -> Text {
+fn words_for(hint: Hint, units: Units) -> Text {
   match hint {
-    :wait => "Boil each side for 20 to 40 s, at 85 °C or more."
+    :wait => "Boil each side for 20 to 40 s, at {units.temperature(85)} or more."
     :flip(due) if due.size == Topping.all.size => "Time to flip all three. Tap each, or press F."
     :flip(due) => "Time to flip the {due.map(topping => topping.name).join(" and the ")}."
     :lift_out => "Time to lift them out."
   }
 }
 
-pub view Boiling() {
+pub view Boiling(units: Units) {
   live hint = progress.hint(@boiling)
 
   <section class="batch">
@@ -43,14 +42,14 @@ pub view Boiling() {
         for bagel in @boiling key bagel.topping {
           <tr>
             <td>{bagel.topping.label}</td>
-            <td>"{bagel.degrees} °C"</td>
+            <td>"{units.dough_degrees(bagel.held)} {units.scale}"</td>
             <td><Seconds side={bagel.plain}/></td>
             <td><Seconds side={bagel.topped}/></td>
           </tr>
         }
       </tbody>
     </table>
-    <p class="hint" class.due={@hint != :wait} role="status">{words_for(@hint)}</p>
+    <p class="hint" class.due={@hint != :wait} role="status">{words_for(@hint, units)}</p>
   </section>
 }
 
@@ -59,7 +58,7 @@ view Seconds(side: SideReading) {
   if side.is_down { <small>" down"</small> }
 }
 
-pub view Outcomes() {
+pub view Outcomes(units: Units) {
   if not @outcomes.is_empty() {
     <section class="outcomes">
       <h3>"Your last batches"</h3>
@@ -76,7 +75,7 @@ pub view Outcomes() {
             </dl>
             <p>
               "{outcome.steps / steps_in_a_second} s in the kettle, "
-              "{grams(outcome.vapor / (gram / 10))} of vapor lost"
+              "{units.weight(units.notches(outcome.vapor))} of vapor lost"
             </p>
           </li>
         }

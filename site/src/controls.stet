@@ -4,15 +4,17 @@ import widgets/shortcuts
 import ./hand { Gesture, Hand, Tool }
 import ./kettle { Kettle, first_flame }
 import ./metal { Flame }
+import ./units { Units }
 
 pub var tool = Tool.scratch
 var flame: Flame = first_flame
 var gestures: List<Gesture> = []
 pub var restarts = 0
+pub var shown_units = Units.metric
 var listener = shortcuts.Listener()
 
 // A `toggle` is a gesture that would undo itself if its key repeated.
-type Action = pick(Tool) | turn_flame(Int) | gesture(Gesture) | toggle(Gesture)
+type Action = pick(Tool) | turn_flame(Int) | gesture(Gesture) | toggle(Gesture) | switch_units
 
 const commands: List<shortcuts.Command<Action>> = [
   shortcuts.Command { id: :turn_flame(5), label: "Turn the flame up", keys: "up" },
@@ -27,6 +29,7 @@ const commands: List<shortcuts.Command<Action>> = [
   shortcuts.Command { id: :toggle(:add_or_lift_dough), label: "Add dough, or lift out", keys: "b" },
   shortcuts.Command { id: :toggle(:flip_all), label: "Flip the bagels", keys: "f" },
   shortcuts.Command { id: :toggle(:dunk_all), label: "Hold them under, or let them up", keys: "u" },
+  shortcuts.Command { id: :switch_units, label: "Switch the units", keys: "m" },
 ]
 
 pub fn make(gesture: Gesture) { @gestures.push(gesture) }
@@ -38,6 +41,9 @@ pub fn press_key(event: KeyEvent) {
     :turn_flame(by) => @flame = (@flame + by).clamp(0, 100)
     :gesture(gesture) => make(gesture)
     :toggle(gesture) => if not event.repeat { make(gesture) }
+    :switch_units => if not event.repeat {
+      @shown_units = if @shown_units == :metric { :customary } else { :metric }
+    }
   }
 }
 
@@ -75,6 +81,16 @@ pub view Toolbar(is_full: Bool, has_dough: Bool) {
     <button class="ghost" on.click={start_over()}>
       <Icon name={icons.rotate_ccw}/>"Start over"
     </button>
+  </div>
+}
+
+pub view UnitSwitch() {
+  <div class="segmented units" role="group" aria-label="Units">
+    for choice in Units.all {
+      <button aria-pressed={@shown_units == choice} on.click={@shown_units = choice}>
+        {choice.label}
+      </button>
+    }
   </div>
 }
 

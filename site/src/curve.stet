@@ -2,6 +2,7 @@
 // it as it goes, so a cook can watch it climb, peak, and fall away when a film forms.
 import ./chart { Chart, Dot, bottom, left, right, top }
 import ./gauges { Reading }
+import ./units { Units }
 
 var drawn = Chart()
 
@@ -11,7 +12,7 @@ pub fn plot(reading: Reading) {
 
 pub fn clear() { @drawn = Chart() }
 
-pub view Curve() {
+pub view Curve(units: Units) {
   <section>
     <h3>"Your boiling curve"</h3>
     <svg
@@ -28,10 +29,12 @@ pub view Curve() {
       for degrees in @drawn.degree_lines {
         x = @drawn.x_of(F64(degrees))
         <line x1={x} x2={x} y1={top} y2={bottom}/>
-        <text x={x} y={bottom + 14} text-anchor="middle">"{degrees}"</text>
+        <text x={x} y={bottom + 15} text-anchor="middle">{units.degrees(F64(degrees))}</text>
       }
       <text x={left - 6} y={top + 4} text-anchor="end">"kW"</text>
-      <text x={(left + right) / 2} y={bottom + 30} text-anchor="middle">"Floor, °C"</text>
+      <text x={(left + right) / 2} y={bottom + 30} text-anchor="middle">
+        "Floor, {units.scale}"
+      </text>
       for index, dot in @drawn.trail key index {
         <circle class="past" cx={@drawn.x_of(dot.degrees)} cy={@drawn.y_of(dot.kilowatts)} r="1.7"/>
       }

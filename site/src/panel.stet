@@ -1,10 +1,12 @@
 // The panel beside the kettle, which says what's happening in it and why.
 import ./batch_panel { Boiling, Outcomes }
-import ./controls { Keys }
+import ./controls { Keys, UnitSwitch }
 import ./curve { Curve }
 import ./film
+import ./finish { Finish }
 import ./gauges { Bagels, Balance, Chill, Reading, Stage }
 import ./signs { Marks, Signs }
+import ./units { Units }
 
 var latest: Reading? = none
 pub live is_full = @latest?.is_full == true
@@ -78,13 +80,17 @@ table name(marks: Marks) -> Str {
   :both      => "scratches and ridges"
 }
 
-fn advice(reading: Reading) -> Text {
+fn advice(reading: Reading, units: Units) -> Text {
   match reading.stage {
     // Scratching would wipe out any ridges, and add little to a floor that has ten scratches.
     :shy if reading.ridges == 0 and reading.scratches < 10 =>
       "Choose Scratch, and drag along the copper floor."
     :still | :shy | :simmer if reading.flame >= 50 => "The flame is high enough, so give it time."
-    :still => "Turn up the flame. A scratch bubbles at 103 °C, and smooth copper at 122."
+    :still => {
+      scratch = units.temperature(F64(Finish.scratched.onset))
+      smooth = units.degrees(F64(Finish.smooth.onset))
+      "Turn up the flame. A scratch bubbles at {scratch}, and smooth copper at {smooth}."
+    }
     :shy | :simmer => "Turn the flame up to about half."
     :rolling if reading.flame < 100 => "{pastime(reading.bagels)}, or see what a full flame does."
     :rolling => "{pastime(reading.bagels)}, or keep an eye on the floor."
@@ -107,29 +113,31 @@ table pastime(bagels: Bagels) -> Str {
 }
 
 pub view Panel() {
+  live units = controls.shown_units
+
   <aside class="panel">
-    <h1>"Watching the Pot Boil"</h1>
+    <header><h1>"Watching the Pot Boil"</h1><UnitSwitch/></header>
     if @latest is some(reading) {
       <div class="story" role="status">
         <h2>{title(reading.stage)}</h2>
         <p>{reason(reading)}</p>
-        <p class="advice">{advice(reading)}</p>
+        <p class="advice">{advice(reading, @units)}</p>
       </div>
       <dl class="figures">
-        <div><dt>"Water"</dt><dd>"{reading.water_degrees.to_fixed(0)} °C"</dd></div>
-        <div><dt>"Floor"</dt><dd>"{reading.floor_degrees.to_fixed(0)} °C"</dd></div>
+        <div><dt>"Water"</dt><dd>{@units.temperature(F64(reading.water_degrees))}</dd></div>
+        <div><dt>"Floor"</dt><dd>{@units.temperature(F64(reading.floor_degrees))}</dd></div>
         <div><dt>"Heat passed"</dt><dd>"{(reading.watts / 1000).to_fixed(1)} kW"</dd></div>
       </dl>
-      if batch_panel.has_dough { <Boiling/> }
-      <Outcomes/>
-      <Curve/>
-      <Books balance={reading.balance(:metric)}/>
+      if batch_panel.has_dough { <Boiling units={@units}/> }
+      <Outcomes units={@units}/>
+      <Curve units={@units}/>
+      <Books balance={reading.balance(@units)} units={@units}/>
     }
     <Keys/>
   </aside>
 }
 
-view Books(balance: Balance) {
+view Books(balance: Balance, units: Units) {
   <section>
     <h3>"Where the water is"</h3>
     <div class="shares" aria-hidden="true">
@@ -138,12 +146,10 @@ view Books(balance: Balance) {
       <span class="vapor" style.flex-grow="{balance.vapor}"></span>
     </div>
     <dl class="books">
-      <div class="water"><dt>"Water"</dt><dd>{grams(balance.water)}</dd></div>
-      <div class="steam"><dt>"Steam"</dt><dd>{grams(balance.steam)}</dd></div>
-      <div class="vapor"><dt>"Escaped vapor"</dt><dd>{grams(balance.vapor)}</dd></div>
-      <div class="total"><dt>"Poured"</dt><dd>{grams(balance.poured)}</dd></div>
+      <div class="water"><dt>"Water"</dt><dd>{units.weight(balance.water)}</dd></div>
+      <div class="steam"><dt>"Steam"</dt><dd>{units.weight(balance.steam)}</dd></div>
+      <div class="vapor"><dt>"Escaped vapor"</dt><dd>{units.weight(balance.vapor)}</dd></div>
+      <div class="total"><dt>"Poured"</dt><dd>{units.weight(balance.poured)}</dd></div>
     </dl>
   </section>
 }
-
-pub fn grams(tenths: Int) -> Text { "{(tenths / 10).with_commas()}.{tenths % 10} g" }

@@ -9,7 +9,7 @@ import ./metal { Flame }
 import ./tap
 import ./water
 
-fn words(reading: Reading) -> Text { "{reason(reading)} {advice(reading)}" }
+fn words(reading: Reading) -> Text { "{reason(reading)} {advice(reading, :metric)}" }
 
 fn count_columns(is_wanted: fn(Column) -> Bool) -> Int {
   List.filled_by(columns, column => is_wanted(column)).count(found => found)
@@ -197,7 +197,7 @@ test "a hot floor isn't called too cool just because it has no wet smooth metal"
 
 // What a drag does depends on the tool, which the panel doesn't know.
 test "advice to drag or press always says which tool to choose" (reading: Reading) {
-  said = advice(reading)
+  said = advice(reading, :metric)
   if ["drag", "press"].any(gesture => said.lower_ascii().contains(gesture)) {
     expect Tool.all.any(tool => said.starts_with("Choose {tool.label}, "))
   }
@@ -211,7 +211,7 @@ test "when the tap refills a ridged kettle, the panel says why, and doesn't advi
   stove.drag(:ridge)
   stove.kettle.flame = 100
   stove.watch(100, now => {
-    expect advice(now.latest) != scratch_advice
+    expect advice(now.latest, :metric) != scratch_advice
     if now.kettle.cold_tap.is_open { steps_open += 1 }
     if now.kettle.cold_tap.is_open and steps_open > 90 {
       expect reason(now.latest).contains("cold water is cooling the kettle")
@@ -224,11 +224,11 @@ test "when the tap refills a ridged kettle, the panel says why, and doesn't advi
 
 test "a cook who has scratched the floor as advised is next told to turn up the flame" {
   var stove = Stove()
-  expect advice(stove.latest) == scratch_advice
+  expect advice(stove.latest, :metric) == scratch_advice
   stove.drag(:scratch)
   stove.hold(25, 3)
   expect title(stove.latest.stage) == "Shy bubbles"
-  expect advice(stove.latest) == "Turn the flame up to about half."
+  expect advice(stove.latest, :metric) == "Turn the flame up to about half."
 }
 
 type Scratches = Int where 0 <= it <= 20
@@ -245,7 +245,7 @@ test "shy bubbles call for scratches on a floor with few and no ridges, and else
   for k in 0..scratches { kettle.bottom.refinish(k * 2, :scratched) }
   for k in 0..ridges { kettle.bottom.refinish(columns - 1 - k, :ridged) }
 
-  said = advice(Reading { ..Stove.under(kettle).latest, stage: :shy })
+  said = advice(Reading { ..Stove.under(kettle).latest, stage: :shy }, :metric)
   expect (said == scratch_advice) == (ridges == 0 and scratches < 10)
   if said != scratch_advice {
     expect said.contains(if flame < 50 { "Turn the flame up" } else { "give it time" })
@@ -447,7 +447,7 @@ test "only the tap, patches and a blanket come before cold dough" (reading: Read
 }
 
 test "the advice fits the bagels that there are, and the tap" (reading: Reading) {
-  said = advice(reading).lower_ascii()
+  said = advice(reading, :metric).lower_ascii()
   if reading.stage == :rolling {
     expect said.contains("add dough") == (reading.bagels != :raw)
   }
@@ -460,15 +460,21 @@ test "a roaring boil advises a pour, but not while the tap runs" {
   var stove = Stove(), steps_open = 0
   stove.drag(:ridge)
   stove.hold(100, 40)
-  expect title(stove.latest.stage) == "A roaring boil" and advice(stove.latest).contains("pour")
+  expect title(stove.latest.stage) == "A roaring boil"
+    and advice(stove.latest, :metric).contains("pour")
 
   stove.kettle.cold_tap.open()
   stove.watch(6, now => {
     if now.kettle.cold_tap.is_open { steps_open += 1 }
     if now.kettle.cold_tap.is_open and steps_open > 15 {
-      expect not advice(now.latest).contains("pour")
+      expect not advice(now.latest, :metric).contains("pour")
     }
   })
 
   expect steps_open > 3 * 60
+}
+
+test "the units change no advice but its two temperatures" (reading: Reading) {
+  in_fahrenheit = advice(reading, :metric).replace("103 °C", "217 °F").replace("122", "252")
+  expect advice(reading, :customary) == in_fahrenheit and not in_fahrenheit.contains("°C")
 }

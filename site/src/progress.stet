@@ -2,11 +2,13 @@
 import ./bagels { Topping }
 import ./cooking { Doneness, doneness, steps_in_a_second }
 import ./kettle { Kettle }
-import ./warming
+import ./ledger { Heat }
 
-// Figures are rounded down, so a bagel that reads 85 degrees is cooking, and 20 seconds are done.
+// Seconds are rounded down, so a side that reads 20 is done.
 pub data SideReading { seconds: Int, doneness: Doneness, is_down: Bool }
-pub data Progress { topping: Topping, degrees: Int, plain: SideReading, topped: SideReading }
+
+// `held` is the bagel's heat, from which its temperature is worked out in either scale.
+pub data Progress { topping: Topping, held: Heat, plain: SideReading, topped: SideReading }
 
 pub type Hint = wait | flip(List<Topping>) | lift_out
 
@@ -17,7 +19,7 @@ pub fn read(kettle: Kettle) -> List<Progress> {
     (bagel, sides) = (kettle.floating[piece], batch.cooked[piece])
     Progress {
       topping: bagel.topping,
-      degrees: warming.whole_degrees(kettle.books.dough[piece]),
+      held: kettle.books.dough[piece],
       plain: read_side(sides.plain, bagel.down == :plain),
       topped: read_side(sides.topped, bagel.down == :topped),
     }

@@ -1,6 +1,8 @@
+import ./warming
+
 // A bagel by the steps that its lower and upper sides have had.
 fn bagel(topping: Topping, lower: Size, upper: Size) -> Progress {
-  Progress { topping, degrees: 90, plain: read_side(upper, false), topped: read_side(lower, true) }
+  Progress { topping, held: 0, plain: read_side(upper, false), topped: read_side(lower, true) }
 }
 
 test "the hint is to flip each bagel that has only its upper side left, and then to lift out" {
