@@ -42,7 +42,7 @@ The floor starts with three scratches, so that there's something to see. Polish 
 
 ## Fahrenheit and ounces
 
-A fresh page is metric, and Start over keeps the choice. M changes it once for each press, however long it's held. The whole panel changes at once, and nothing in the kettle does. The rest of this page gives its figures in metric.
+A fresh page is metric, and Start over keeps the choice. M changes it once for each press, however long it's held. The whole panel changes at once, and nothing in the kettle does. The rest of this file gives its figures in metric.
 
 **Temperatures** in °F are whole degrees, worked out from the true temperature. A bagel's is rounded down, so it reads 185 °F or more exactly when it's hot enough to cook. The rest are rounded to the nearest. The boiling curve keeps its lines and dots, and only its labels change.
 
@@ -61,10 +61,11 @@ Kilowatts, seconds and the flame's percent are the same in both.
 
 **Proved.** All of the water and heat are whole numbers in `ledger.stet`, and other code can only move them through its methods. Each rule here says where its proof stops.
 
-- Water, steam and escaped vapor always total what was poured. So do the rounded figures that the panel is given, and each is within a tenth of a gram of the truth. Showing them is only tested.
+- Water, steam and escaped vapor always total what was poured. So do the rounded figures that the panel is given, in grams and in ounces, and each is within a tenth of a gram, or a hundredth of an ounce, of the truth. Showing them is only tested.
 - All of the heat that was supplied is in a cell, in the steam, in the dough, or lost to the room.
 - Each raw bagel holds exactly the heat that cells of water have given it, less what it gave back. It goes in with none, and lifting it out takes just its own heat to the room. Between a bagel and a cell, heat only passes from the hotter to the colder, and not at all while the bagel is dry. Which cells it trades with, and how fast, are only tested.
 - In a step, a side gains one sixtieth of a second if it's wet and its bagel is at 85 °C or more, and otherwise stays as it is. Nothing else changes it until it's lifted out. The rule for wetness never wets the upper side of a bagel that isn't held, and goes by the depth of one that is. Applying that rule, with the right depth, is only tested.
+- A bagel's whole degrees, in either scale, are its true temperature rounded down. A wet side gains time in just the steps that leave that figure at 185 °F or more, or 85 °C. Passing the right bagel's heat to the panel, and showing the figure, are only tested.
 - Each verdict follows from its two sides as above, and a batch that's lifted out is listed ahead of the two before it. What that entry holds, and showing it, are only tested.
 - Once the kettle is made, only the tap pours. It lets in 1.5 g a step while it's open or the water is low, and none at the brim. Nothing but a gesture or low water opens it, though which gestures do is only tested.
 - Only the flame supplies heat, by an amount that depends on its setting alone, and none when it's out. That amount is tested at all 101 settings. No gesture moves any water or heat by itself, except that lifting out takes the dough's heat.
@@ -93,6 +94,7 @@ Kilowatts, seconds and the flame's percent are the same in both.
 - For shy bubbles, the advice is to scratch only while the floor has no ridges and fewer than ten scratches. Otherwise it's more flame if that's below half, and else patience.
 - Dough knocks a simmer back, and is at 85 °C within 8 to 20 seconds in a rolling boil. It can be held under, or clear of, the fiercest boil. Clicks, keys, hints and the panel's words about dough do as "Boiling a batch" says. With no dough, one long session gives the same water, vapor and heat that it did before there was any.
 - Each dot of the boiling curve stands at the figures that it was read at. The scales start at 90 °C and end at 20 kW, and gain a labeled line whenever a dot needs one, until you start over. Each line above 20 kW doubles the last, so an ordinary boil keeps at least a third of the scale.
+- The switch and M change every temperature and weight at once, and move no line or dot of the curve, whose labels stay apart in °F. A page that's switched back and forth reads the same as one that never was. The water's and the floor's degrees are converted before they're rounded.
 - The kettle doesn't boil dry in five minutes at its fiercest.
 - The picture has each kind of thing in its place, and the controls and the panel work.
 
@@ -100,6 +102,6 @@ It's a toy, and not a model to cook by. The stove is several times too strong, a
 
 ## The code
 
-It's in site/src. Start with `kettle.stet`, which steps each part in turn on the CPU. `draw/scene.stet` paints it, with no images or meshes, and keeps nothing between frames. `gauges.stet` and `signs.stet` read it for the panel, and `chart.stet` has the curve's scales. A batch is in `batches.stet`, with its heat in `warming.stet` and its sides in `cooking.stet`, and `progress.stet` reads it for `batch_panel.stet`. The claims about a whole step are on `Kettle.step`, and those about who may pour or supply heat are at the top of `app.stet`.
+It's in site/src. Start with `kettle.stet`, which steps each part in turn on the CPU. `draw/scene.stet` paints it, with no images or meshes, and keeps nothing between frames. `gauges.stet` and `signs.stet` read it for the panel, `chart.stet` has the curve's scales, and `units.stet` puts a figure in the cook's units. A batch is in `batches.stet`, with its heat in `warming.stet` and its sides in `cooking.stet`, and `progress.stet` reads it for `batch_panel.stet`. The claims about a whole step are on `Kettle.step`, and those about who may pour or supply heat are at the top of `app.stet`.
 
 The page uses Stet's look, icons and shortcuts. The batch is a plain table, since extra/data_table brings an opt-out from a safety check and 30 KB of download, which the owner doesn't want. The last three batches are a plain list, since a table of them wouldn't fit the panel. It leaves out tooltips, toasts and dialogs, since the panel's advice is always in view and nothing should cover the kettle.

@@ -51,7 +51,7 @@ html, body { height: 100%; margin: 0; background: #0b1113; }
 .panel section { display: grid; gap: 0.55rem; }
 .panel dt { color: #93a5a8; font-weight: 400; }
 
-/* The switch reaches into the margins, so that it pushes nothing down. */
+/* The switch reaches into the margins, so that it takes little room of its own. */
 .panel header { display: flex; gap: 0.5rem; align-items: center; justify-content: space-between; }
 .units { flex: none; margin: -0.6rem 0; }
 .units button { padding: 0 0.4rem; font-size: 0.8rem; }
