@@ -59,25 +59,46 @@ Kilowatts, seconds and the flame's percent are the same in both.
 
 ## Its rules
 
-**Proved.** All of the water and heat are whole numbers in `ledger.stet`, and other code can only move them through its methods. Each rule here says where its proof stops.
+**Proved.** The kettle moves in steps of a sixtieth of a second. All of its water and heat are whole numbers in `ledger.stet`, and other code can only move them through its methods.
 
-- Water, steam and escaped vapor always total what was poured. So do the rounded figures that the panel is given, in grams and in ounces, and each is within a tenth of a gram, or a hundredth of an ounce, of the truth. Showing them is only tested.
-- All of the heat that was supplied is in a cell, in the steam, in the dough, or lost to the room.
-- Each raw bagel holds exactly the heat that cells of water have given it, less what it gave back. It goes in with none, and lifting it out takes just its own heat to the room. Between a bagel and a cell, heat only passes from the hotter to the colder, and not at all while the bagel is dry. Which cells it trades with, and how fast, are only tested.
-- In a step, a side gains one sixtieth of a second if it's wet and its bagel is at 85 °C or more, and otherwise stays as it is. Nothing else changes it until it's lifted out. The rule for wetness never wets the upper side of a bagel that isn't held, and goes by the depth of one that is. Applying that rule, with the right depth, is only tested.
-- A bagel's whole degrees, in either scale, are its true temperature rounded down. A wet side gains time in just the steps that leave that figure at 185 °F or more, or 85 °C. Passing the right bagel's heat to the panel, and showing the figure, are only tested.
-- Each verdict follows from its two sides as above, and a batch that's lifted out is listed ahead of the two before it. What that entry holds, and showing it, are only tested.
-- Once the kettle is made, only the tap pours. It lets in 1.5 g a step while it's open or the water is low, and none at the brim. Nothing but a gesture or low water opens it, though which gestures do is only tested.
-- Only the flame supplies heat, by an amount that depends on its setting alone, and none when it's out. That amount is tested at all 101 settings. No gesture moves any water or heat by itself, except that lifting out takes the dough's heat.
-- A collapsing bubble returns to the water exactly the heat that its steam took to form, less what it has already given back by shrinking. That holds however it grew or merged. When a bubble collapses, and which cell of water gets the heat, are only tested.
-- The ledger keeps each body of steam in a pocket. No bubble shares one with another, or with a column of the floor. A new bubble is refused only when there are 968 already.
-- All of the steam is on the floor or in a bubble, and the lists that are made for the GPU have each of those at the size that its steam gives it. Working out that size, and painting it, are only tested.
-- A scratched cell's rule starts making steam at least 15 degrees below a smooth one's, and never makes less. No cell's rule makes any at or below 100 °C.
-- On any floor, however it's mixed or worked, each wet cell bubbles by its own finish: a scratch above 103 °C and smooth metal above 122, to within 0.002 degrees. So no smooth cell bubbles unless each wet scratch that's hotter, or within 15 degrees, does too. This leaves out a cell in the step that a film covers or leaves it, and a kettle with less than 2 g of water. How much steam each cell of the floor makes is only tested.
-- Until the flame has been at 72% or more, there's never a film, whatever is done to the floor and for however long. After that, the film's rule only starts one over a lower flame within five cells of metal that's above 155 °C. Once the film has drained and no metal is that hot, a lower flame starts none at all. That a film ever forms is only tested.
-- After each step, a ridge is wet, and so are three cells on each side. The film's rule breaks it nowhere else while the metal under it is above 230 °C. Over a flame of 72% or more, a film only drains within eight cells of a ridge.
-- After ten seconds with no ridges and a flame below 72%, the film's rule stops it from coming and going. It can't drain, and may grow, while there's metal above 230 °C and the flame is at 44% or more, and at other times it can only drain. How soon that ends is only tested.
-- No more than four readings in a row call the water still while it holds ten bubbles, or anything else while it has no bubble, no film and no new steam. How long that takes, and showing the name, are only tested.
+Two gaps run through this list. Showing a figure, a name or a picture on the page is only tested. And a *rule*, such as the film's rule, is proved by itself: that the kettle applies it properly is only tested.
+
+*Water and heat*
+
+- Water, steam and escaped vapor always total what was poured. So do the panel's rounded figures, and each is within a tenth of a gram, or a hundredth of an ounce, of the truth.
+- All of the heat that was supplied is in the water, the metal, the steam or the dough, or was lost to the room.
+- Once the kettle is made, only the tap adds water. It lets in 1.5 g a step while it's open or the water is low, and none at the brim. Only the cook or low water opens it. Which clicks and keys do is only tested.
+- Once the kettle is made, only the flame adds heat. The amount depends on its setting alone, and is none when it's out. The amount itself is tested, at all 101 settings.
+- No click, drag or key moves any water or heat by itself, except that lifting out takes the dough's heat. Start over makes a new kettle.
+
+*Bubbles*
+
+- A collapsing bubble returns to the water exactly the heat that its steam took to form, less what it has already given back by shrinking. That holds however it grew or merged. When it collapses, and which cell of water gets the heat, are only tested.
+- All of the steam is on the floor or in a bubble, and none is counted twice. A new bubble is refused only when there are 968 already.
+- Each bubble, and the steam on each cell of the floor, is handed to the GPU at the size that its steam gives it. Working out that size is only tested.
+- However the floor is worked, a wet scratch bubbles above 103 °C and wet smooth metal above 122, to within 0.002 degrees, and neither does below that. This leaves out a cell in the step that a film covers or leaves it, and a kettle with less than 2 g of water.
+- By the rule for making steam, a scratch never makes less than smooth metal that's just as hot, and no cell makes any at or below 100 °C.
+
+*The film*
+
+- Until the flame has been at 72% or more, there's never a film, whatever is done to the floor and for however long. That a film ever forms is only tested.
+- Over a flame below 72%, the film's rule only forms one within five cells of metal that's above 155 °C. Once the film has drained and no metal is that hot, such a flame forms none at all.
+- After each step, a ridge is wet, and so are three cells on each side. Elsewhere, the film's rule never breaks it on metal that's above 230 °C.
+- Over a flame of 72% or more, a film only drains within eight cells of a ridge.
+- After ten seconds with no ridges and a flame below 72%, the film's rule lets it go just one way at a time. It can only grow while some metal is above 230 °C and the flame is at 44% or more, and otherwise it can only drain. That it then settles, and how soon, are only tested.
+
+*Dough*
+
+- Each raw bagel holds exactly the heat that the water has given it, less what it gave back. It goes in with none, and lifting it out takes just that heat away.
+- Between a bagel and a cell of water, heat only passes from the hotter to the colder, and not at all while the bagel counts as dry. Which cells it trades with, and how fast, are only tested.
+- A side gains time in just those steps when it counts as wet and its bagel is at 85 °C or more. It never loses any.
+- **It isn't proved that a side which counts as wet is in the water.** The rule for wetness goes by depth while the cook holds a bagel. One that has landed and isn't held always counts as wet on just its lower side, even when it's pushed or thrown into the air (see REVIEWS.md).
+- A bagel's whole degrees, in either scale, are its true temperature rounded down. So it's hot enough to cook exactly when that figure is at least 85 °C, or 185 °F. Giving the panel the right bagel's figure is only tested.
+- Each verdict follows from its two sides as above, and a batch that's lifted out is listed ahead of the two before it. That its entry has the right verdicts, seconds and vapor is only tested.
+
+*The panel and the hand*
+
+- The panel never calls the water still for more than four readings in a row while it holds ten bubbles or more. Nor does it call it anything else for longer than that while there's no bubble, no film and no new steam. That those readings take about a second is only tested.
 - Only the finger that touched last can drag the tool, the spoon or a bagel, or let go of it, though the dough's button and U also end a hold on a bagel. Telling the fingers apart is only tested.
 
 **Checked as it runs.** An index out of range, or a sum that's too large, stops the kettle. That none happens is only tested, and the proofs are about steps that finish.
