@@ -689,6 +689,40 @@ fn point_at_bagel(tab: BrowserTab, kettle: Kettle, topping: Topping) {
   point(tab, at.x, at.y)
 }
 
+// Moves the pointer in a straight line, every 100 ms.
+fn glide(tab: BrowserTab, from: (F64, F64), to: (F64, F64), moves: Int) {
+  for move in 1..=moves {
+    part = F64(move) / F64(moves)
+    point(tab, from.0 + (to.0 - from.0) * part, from.1 + (to.1 - from.1) * part)
+    wait(100ms)
+  }
+}
+
+test "a bagel that's lifted clear on top of another stands still, until they fall back in" {
+  set_time_limit(10m)
+  tab = open_panel()
+  tab.type("Flame", "55")
+  wait(85s)
+  tab.press("b")
+
+  // The poppy bagel pushes the sesame one to the wall, slides under it, and lifts it.
+  point(tab, 28.0, 42.0)
+  tab.pointer_down()
+  glide(tab, (28.0, 42.0), (28.0, 25.0), 10)
+  glide(tab, (28.0, 25.0), (13.0, 22.0), 20)
+  glide(tab, (13.0, 22.0), (10.0, 20.0), 5)
+  glide(tab, (10.0, 20.0), (10.0, 28.0), 20)
+  (warmth, seconds) = (degrees(tab), plain(tab))
+  wait(25s)
+  expect degrees(tab)[0] == warmth[0] and plain(tab)[0] == seconds[0]
+  expect topped(tab) == [0, 0, 0] and plain(tab)[2] > seconds[2] + 15
+
+  held_up = degrees(tab)
+  tab.pointer_up()
+  wait(4s)
+  expect degrees(tab)[0] > held_up[0] + 5 and degrees(tab)[1] > held_up[1] + 5
+}
+
 test "a batch can be lifted out in mid-drag, three are listed, and starting over clears them" {
   set_time_limit(10m)
   tab = open_panel()

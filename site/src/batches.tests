@@ -73,6 +73,40 @@ test "a bagel can be held clear of the fiercest boil in a full kettle" {
   expect stove.kettle.books.dough[0] == 0 and cooked_in(stove.kettle)[1].plain > 0
 }
 
+// How far a bagel's middle is below the surface. Its edge is four cells from that.
+fn depth_of(kettle: Kettle, piece: Int) -> F32 {
+  at = kettle.floating[piece].at
+  kettle.top.height_at(at.x) - at.y
+}
+
+test "a bagel that's flicked out of the water stands still until it touches it again" {
+  set_time_limit(5m)
+  var stove = Stove(), cook = Hand()
+  stove.hold(55, 30)
+  stove.kettle.add_or_lift_dough()
+  stove.hold(55, 20)
+  at = stove.kettle.floating[1].at
+  cook.make(:press(1, at), :scratch, edit stove.kettle)
+  cook.make(:move(1, at + vec2(0, 4)), :scratch, edit stove.kettle)
+  stove.step()
+  cook.make(:release(1), :scratch, edit stove.kettle)
+  expect depth_of(stove.kettle, 1) > -4
+
+  var steps_in_air = 0
+  for _ in 0..120 {
+    (held, seconds) = (copy stove.kettle.books.dough[1], cooked_in(stove.kettle)[1].plain)
+    stove.step()
+    if depth_of(stove.kettle, 1) < -4 {
+      steps_in_air += 1
+      expect stove.kettle.books.dough[1] == held and cooked_in(stove.kettle)[1].plain == seconds
+    } else {
+      expect stove.kettle.books.dough[1] != held and cooked_in(stove.kettle)[1].plain == seconds + 1
+    }
+  }
+
+  expect 30 < steps_in_air < 90
+}
+
 type Move = add_or_lift | flip | dunk | pour | drag(piece: ledger.Piece, x: i8, y: i8) | let_go
 data Turn { flame: Flame, move: Move }
 type Session = List<Turn> where it.size <= 8
