@@ -140,3 +140,10 @@ pub fn bump(edit all: List<Bagel>) {
     }
   }
 }
+
+// Its edge is four cells from its middle. Only one that's held can have its upper side wet.
+pub spec fn Bagel.is_as_wet_as_it_lies(self, top: Surface) -> Bool {
+  depth = top.height_at(@at.x) - @at.y
+  (@wetness == :dry) == (depth < -4)
+    and (@wetness == :both_sides) == (depth > 4 and @hold is not :free)
+}

@@ -126,14 +126,9 @@ fn gestures_for(move: Move, kettle: Kettle) -> List<Gesture> {
 }
 
 // Goes by where the bagel is and whether it's held, and not by what it says of itself.
-fn may_be_wet(kettle: Kettle, piece: Int, side: Side) -> Bool {
-  bagel = kettle.floating[piece]
-  depth = kettle.top.height_at(bagel.at.x) - bagel.at.y
-  if bagel.hold is :free {
-    side == bagel.down
-  } else {
-    depth >= if side == bagel.down { -4 } else { 4 }
-  }
+fn is_in_water(kettle: Kettle, piece: Int, side: Side) -> Bool {
+  (bagel, depth) = (kettle.floating[piece], depth_of(kettle, piece))
+  if side == bagel.down { depth >= -4 } else { depth > 4 and bagel.hold is not :free }
 }
 
 test "whatever the cook does, no heat is mislaid, and only wet, hot sides cook" (session: Session) {
@@ -146,15 +141,16 @@ test "whatever the cook does, no heat is mislaid, and only wet, hot sides cook" 
     kettle.flame = turn.flame
     for gesture in gestures_for(turn.move, kettle) { cook.make(gesture, :scratch, edit kettle) }
     for _ in 0..60 {
-      before = cooked_in(kettle)
+      (before, held) = (cooked_in(kettle), copy kettle.books.dough)
       kettle.step()
       books = kettle.books
       expect books.heat.sum() + books.steam.sum() * 620 + books.dough.sum() + books.lost
         == books.supplied
       for piece, sides in cooked_in(kettle) {
+        if depth_of(kettle, piece) < -4 { expect books.dough[piece] == held[piece] }
         for side in Side.all {
-          can_cook = may_be_wet(kettle, piece, side) and books.dough[piece] >= 6_500_000_000
-          expect 0 <= sides.on(side) - before[piece].on(side) <= if can_cook { 1 } else { 0 }
+          cooks = is_in_water(kettle, piece, side) and books.dough[piece] >= 6_500_000_000
+          expect sides.on(side) - before[piece].on(side) == if cooks { 1 } else { 0 }
         }
       }
     }

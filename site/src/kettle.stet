@@ -112,6 +112,9 @@ pub fn Kettle.step(edit self) {
     }
   }
 
+  // However a bagel came to be clear of the water, it's dry. Any other has its lower side wet.
+  claim every bagel in @floating { bagel.is_as_wet_as_it_lies(@top) }
+
   @steps += 1
   @cold_tap.step(edit @books, edit @currents)
   @top.toss(tap.nozzle.x, 1.5, @cold_tap.stream * F32(@rng.float()) * -2)
