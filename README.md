@@ -26,7 +26,7 @@ The floor starts with three scratches, so that there's something to see. Polish 
 
 **Heat.** Each raw bagel has one temperature, and takes as much heat for each degree as 100 g of water. It trades heat only with the water around it, from hotter to colder, and soaks up none of the water. Floating in a rolling boil, it reaches 85 °C in 8 to 20 seconds. Its heat leaves with it.
 
-**Two sides.** One is topped, and the other is plain and starts down. A bagel that's left to float has only its lower side wet, however it bobs. Held wholly under, it has both wet. Held clear of the water, or falling toward it, it has neither, and trades no heat. U holds all three under until it's pressed again or one is grabbed, even by a click. It also takes over a bagel that's being dragged. With no bagels, F and U do nothing.
+**Two sides.** One is topped, and the other is plain and starts down. A free bagel that touches the water has only its lower side wet, however deep it bobs. Held wholly under, it has both wet. Wholly clear of the water, it has neither, and trades no heat, whether it was held, pushed, piled up or thrown there. That includes a hop, so the fiercest boil may cost a side a little time. U holds all three under until it's pressed again or one is grabbed, even by a click. It also takes over a bagel that's being dragged. With no bagels, F and U do nothing.
 
 **Cooking.** A side counts its seconds while it's wet and its bagel is at 85 °C or more, at the same rate in any kind of boil, and never loses any. It's underdone below 20 seconds, overdone above 40, and otherwise done. The page rounds seconds and degrees down, so a side that reads 40 may be just overdone.
 
@@ -90,9 +90,9 @@ Two gaps run through this list. Showing a figure, a name or a picture on the pag
 *Dough*
 
 - Each raw bagel holds exactly the heat that the water has given it, less what it gave back. It goes in with none, and lifting it out takes just that heat away.
-- Between a bagel and a cell of water, heat only passes from the hotter to the colder, and not at all while the bagel counts as dry. Which cells it trades with, and how fast, are only tested.
-- A side gains time in just those steps when it counts as wet and its bagel is at 85 °C or more. It never loses any.
-- **It isn't proved that a side which counts as wet is in the water.** The rule for wetness goes by depth while the cook holds a bagel. One that has landed and isn't held always counts as wet on just its lower side, even when it's pushed or thrown into the air (see REVIEWS.md).
+- Between a bagel and a cell of water, heat only passes from the hotter to the colder, and not at all while the bagel is dry. Which cells it trades with, and how fast, are only tested.
+- A side gains time in just those steps when it's wet and its bagel is at 85 °C or more. It never loses any.
+- After each step, a bagel is dry exactly when it's clear of the water, however it got there, so it then never heats, cools or cooks. Both sides are wet exactly when it's held wholly under. Clear and under mean that its middle is more than four cells above or below the surface there. Working out the surface's height is only tested.
 - A bagel's whole degrees, in either scale, are its true temperature rounded down. So it's hot enough to cook exactly when that figure is at least 85 °C, or 185 °F. Giving the panel the right bagel's figure is only tested.
 - Each verdict follows from its two sides as above, and a batch that's lifted out is listed ahead of the two before it. That its entry has the right verdicts, seconds and vapor is only tested.
 

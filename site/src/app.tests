@@ -701,6 +701,9 @@ fn glide(tab: BrowserTab, from: (F64, F64), to: (F64, F64), moves: Int) {
 test "a bagel that's lifted clear on top of another stands still, until they fall back in" {
   set_time_limit(10m)
   tab = open_panel()
+
+  // The sesame bagel slips off in most boils. With this start, it stays on.
+  wait(100ms)
   tab.type("Flame", "55")
   wait(85s)
   tab.press("b")

@@ -79,6 +79,8 @@ pub fn Bagel.jostle(edit self, burst: Ending) {
 
 // `flow` is the velocity of the water under it.
 pub fn Bagel.float(edit self, edit top: Surface, flow: Vec2) {
+  claim @is_as_wet_as_it_lies(top) and top.has_the_shape_of(old top)
+
   sunk = saturate((top.height_at(@at.x) - @at.y) / 4 + 0.5)
   if 0 < sunk < 1 {
     top.toss(@at.x, radius * 0.6, @velocity.y * 1.5 * step_seconds)
@@ -102,16 +104,12 @@ pub fn Bagel.float(edit self, edit top: Surface, flow: Vec2) {
 
 // `depth` is how far its middle is below the surface.
 fn Bagel.wetness_at(self, depth: F32) -> Wetness {
-  // Once it has landed, one that's left to float has just its lower side wet, however it bobs.
-  claim if @hold is :free { result != :both_sides }
-  claim if @hold is :free and (@wetness != :dry or depth >= -4) { result == :lower_side }
-  claim if @hold is not :free and depth > 4 { result == :both_sides }
-  claim if (@hold is not :free or @wetness == :dry) and depth < -4 { result == :dry }
-  claim if -4 <= depth <= 4 { result == :lower_side }
+  // One that's left to float has just its lower side wet, however deep it bobs.
+  claim (result == :dry) == (depth < -4)
+  claim (result == :both_sides) == (depth > 4 and @hold is not :free)
 
-  is_held = @hold is not :free
-  if depth < -half_height and (is_held or @wetness == :dry) { return :dry }
-  if depth > half_height and is_held { :both_sides } else { :lower_side }
+  if depth < -half_height { return :dry }
+  if depth > half_height and @hold is not :free { :both_sides } else { :lower_side }
 }
 
 fn Bagel.rock(edit self, slope: F32) {
@@ -130,6 +128,11 @@ fn Bagel.within_kettle(self, at: Vec2) -> Vec2 {
 
 // Bagels that overlap push each other apart, softly.
 pub fn bump(edit all: List<Bagel>) {
+  claim all.size == old all.size
+  claim every k in 0..all.size {
+    identical(all[k], Bagel { ..old all[k], velocity: all[k].velocity })
+  }
+
   for later in 0..all.size {
     for earlier in 0..later {
       apart = all[later].at - all[earlier].at

@@ -36,27 +36,27 @@ test "bagels that are sunk in one place bob up side by side" {
   expect across[1] - across[0] > 9 and across[2] - across[1] > 9
 }
 
-// Calls `check` after each step.
-fn float_for(edit bagel: Bagel, steps: Int, level: F32, check: fn(Bagel)) {
+// Calls `check` after each step, with the height of the water under the bagel.
+fn float_for(edit bagel: Bagel, steps: Int, level: F32, check: fn(Bagel, F32)) {
   var top = Surface(level)
   for _ in 0..steps {
     bagel.float(edit top, Vec2.zero())
+    check(bagel, top.height_at(bagel.at.x))
     top.step(level)
-    check(bagel)
   }
 }
 
-test "raw dough is dry until it lands, and then has just its lower side wet, however it bobs" {
+test "free dough is dry in the air, and otherwise has just its lower side wet, however deep" {
   level: F32 = each(19, 28, 32)
   var bagel = raw_batch()[0]
-  float_for(edit bagel, 20, level, now => expect now.wetness == :dry)
-  float_for(edit bagel, 40, level, _ => {})
+  float_for(edit bagel, 20, level, (now, _) => expect now.wetness == :dry)
+  float_for(edit bagel, 40, level, (_, _) => {})
   for speed in [F32(60), F32(-90)] {
     bagel.velocity.y = speed
     var farthest: F32 = 0
-    float_for(edit bagel, 180, level, now => {
+    float_for(edit bagel, 180, level, (now, height) => {
       farthest = max(farthest, (now.at.y - level) * speed / speed.abs())
-      expect now.wetness == :lower_side
+      expect now.wetness == if now.at.y - height > 4 { :dry } else { :lower_side }
     })
 
     expect farthest > half_height
@@ -67,7 +67,7 @@ test "raw dough can be held clear of a full kettle, even by a wall, or partly or
   (y, wetness) =
     each((F32(60), Wetness.dry), (F32(30), Wetness.lower_side), (F32(20), Wetness.both_sides))
   var bagel = Bagel { ..raw_batch()[1], hold: :toward(vec2(each(-9, 28, 70), y)) }
-  float_for(edit bagel, 300, 33, _ => {})
+  float_for(edit bagel, 300, 33, (_, _) => {})
   expect bagel.wetness == wetness
 
   // The mouth runs from 7 to 49.

@@ -150,6 +150,8 @@ fn Kettle.move_bubbles(edit self) {
 }
 
 fn Kettle.move_bagels(edit self) {
+  claim every bagel in @floating { bagel.is_as_wet_as_it_lies(@top) }
+
   depth = water.depth(@books)
   for edit bagel in @floating {
     under = vec2(bagel.at.x, min(bagel.at.y, depth - 2))

@@ -27,6 +27,8 @@ pub fn Surface.height_at(self, x: F32) -> F32 {
 
 // Throws the water within about `reach` of x upward, or downward if `speed` is negative.
 pub fn Surface.toss(edit self, x: F32, reach: F32, speed: F32) {
+  claim @has_the_shape_of(old self)
+
   for column in water.column_at(x - reach * 2)..=water.column_at(x + reach * 2) {
     @waves[column].speed += speed * (-((F32(column) + 0.5 - x) / reach).powi(2)).exp()
   }
@@ -45,4 +47,10 @@ pub fn Surface.step(edit self, level: F32) {
     speed = (here.speed - mean_speed) * (1 - damping * step_seconds) + (pull + drag) * step_seconds
     Wave { height: (here.height + speed * step_seconds).clamp(-tallest_wave, tallest_wave), speed }
   })
+}
+
+// The two differ at most in how fast their waves are moving.
+pub spec fn Surface.has_the_shape_of(self, other: Surface) -> Bool {
+  identical(@level, other.level)
+    and every column in 0..columns { identical(@waves[column].height, other.waves[column].height) }
 }
