@@ -60,7 +60,7 @@ html, body { height: 100%; margin: 0; background: #0b1113; }
 .story h2 { color: #f6e9d8; font: 1.8rem/1.15 Georgia, "Times New Roman", serif; }
 .story .advice { color: #f0a468; }
 
-.figures { display: grid; grid-template-columns: repeat(3, 1fr); gap: 0; }
+.figures { display: grid; grid-template-columns: repeat(3, 1fr); gap: 0; justify-items: start; }
 .figures dt { font-size: 0.8rem; }
 .figures dd { font-size: 1.3rem; }
 
@@ -77,7 +77,7 @@ html, body { height: 100%; margin: 0; background: #0b1113; }
 
 .outcomes ol { display: grid; gap: 0.5rem; margin: 0; padding: 0; list-style: none; }
 .outcomes li + li { padding-top: 0.5rem; border-top: 1px solid #1d282b; }
-.outcomes dl { display: grid; grid-template-columns: repeat(3, 1fr); gap: 0; }
+.outcomes dl { display: grid; grid-template-columns: repeat(3, 1fr); gap: 0; justify-items: start; }
 .outcomes :is(dt, p) { color: #93a5a8; font-size: 0.8rem; }
 
 .side-done, .verdict-just_right { color: #8fd6a0; }

@@ -1,4 +1,6 @@
-import test_tabs { BrowserTab, TestColor, becomes_true, css, open_blank_tab, open_tab, role, wait }
+import test_tabs {
+  BoundingBox, BrowserTab, TestColor, becomes_true, css, open_blank_tab, open_tab, role, wait,
+}
 import ./bagels { Topping }
 
 with test_tabs
@@ -1032,4 +1034,66 @@ test "a page on which M was pressed ten times reads the same as one on which it 
 
   wait(1s)
   expect switched.screen() == untouched.screen() and plain(switched).all(seconds => seconds > 0)
+}
+
+// ## Small windows
+
+// Nothing in the panel spills out or is cut short, each piece of text has a gap beside it, and each
+// figure is on one line.
+fn expect_legible(tab: BrowserTab) {
+  expect not tab.overflows_horizontally(css("html, .panel, .panel :not(svg *, .sr-only)"))
+
+  words = tab.bounding_boxes(css(".panel :is(h1, h2, h3, p, dt, dd, .units, .curve, table span)"))
+  pieces = words + tab.bounding_boxes(css(".batch small"))
+  panel = tab.bounding_box(css(".panel"))
+  for index, piece in pieces {
+    expect panel.x < piece.x and piece.x + piece.width + 5.0 <= panel.x + panel.width
+    with_gap = BoundingBox {
+      x: piece.x + 0.5,
+      y: piece.y + 0.5,
+      width: piece.width + 4.5,
+      height: piece.height - 1.0,
+    }
+
+    for other, word in words { expect other == index or not with_gap.overlaps(word) }
+  }
+
+  expect tab.bounding_boxes(css(".figures dd")).all(figure => figure.height < 35)
+  expect tab.bounding_boxes(css(".batch td span")).all(figure => figure.height < 25)
+}
+
+fn expect_legible_on_phones(tab: BrowserTab) {
+  for (width, height) in [(568, 320), (667, 375), (844, 390), (320, 568)] {
+    tab.resize(width, height)
+    expect_legible(tab)
+    expect tab.texts(css(".batch small")) == ["down", "down", "down"]
+  }
+}
+
+fn open_phone() -> BrowserTab {
+  tab = open_blank_tab()
+  tab.add_touch_screen()
+  tab.resize(667, 375)
+  tab.set_frame_rate(10)
+  tab.visit("/")
+  tab
+}
+
+test "the batch can be read on a small phone, as its seconds and the floor's degrees grow" {
+  set_time_limit(10m)
+  tab = open_phone()
+  tab.type("Flame", "55")
+  tab.click("Add dough")
+  wait(55s)
+  for key in ["m", "f"] { tab.press(key) }
+  wait(12s)
+  expect_legible_on_phones(tab)
+
+  wait(120s)
+  expect topped(tab).all(seconds => seconds > 100)
+  expect_legible_on_phones(tab)
+
+  tab.type("Flame", "100")
+  while numbers(tab, ".figures dd")[1] <= 1000 { wait(1s) }
+  expect_legible_on_phones(tab)
 }

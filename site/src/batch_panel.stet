@@ -34,15 +34,15 @@ pub view Boiling(units: Units) {
       <thead>
         <tr>
           for heading in ["Bagel", "Dough", "Plain side", "Topped side"] {
-            <th scope="col">{heading}</th>
+            <th scope="col"><span>{heading}</span></th>
           }
         </tr>
       </thead>
       <tbody>
         for bagel in @boiling key bagel.topping {
           <tr>
-            <td>{bagel.topping.label}</td>
-            <td>"{units.dough_degrees(bagel.held)} {units.scale}"</td>
+            <td><span>{bagel.topping.label}</span></td>
+            <td><span>"{units.dough_degrees(bagel.held)} {units.scale}"</span></td>
             <td><Seconds side={bagel.plain}/></td>
             <td><Seconds side={bagel.topped}/></td>
           </tr>
