@@ -1097,3 +1097,40 @@ test "the batch can be read on a small phone, as its seconds and the floor's deg
   while numbers(tab, ".figures dd")[1] <= 1000 { wait(1s) }
   expect_legible_on_phones(tab)
 }
+
+test "the whole panel can be read in windows of any size, in either unit" {
+  set_time_limit(10m)
+  tab = open_panel()
+  tab.click("Keys")
+  tab.type("Flame", "55")
+
+  // This gives the widest verdicts and the hottest floor, and each side ten seconds or more.
+  for _ in 0..7 { press_and_wait(tab, "b") }
+  tab.press("u")
+  wait(35s)
+  tab.type("Flame", "100")
+  while numbers(tab, ".figures dd")[1] < 600 { wait(1s) }
+  expect verdicts(tab) == List.filled(9, Text("underdone")) and plain(tab).all(seen => seen >= 10)
+
+  // Beyond these widths, the panel either stays as it is or only gains room.
+  sideways = List.filled_by(48, k => (568 + k * 8, if k % 2 == 0 { 320 } else { 567 }))
+  upright = List.filled_by(12, k => (320 + k * 8, 568))
+  for units in ["°C, g", "°F, oz"] {
+    tab.click(units)
+    for (width, height) in [(1200, 720), (390, 800), (568, 568), (800, 1200)] + sideways + upright {
+      tab.resize(width, height)
+      expect_legible(tab)
+    }
+  }
+}
+
+test "on a laptop and on an upright phone, the figures are large and each row is one line" {
+  (width, height, starts) =
+    each((1200, 720, [889.0, 949.0, 1010.0, 1093.0]), (390, 800, [24.0, 96.0, 168.0, 267.0]))
+  tab = open_panel()
+  tab.resize(width, height)
+  click_and_wait(tab, "Add dough")
+  expect tab.bounding_boxes(css(".batch th")).map(heading => heading.x.round()) == starts
+  expect tab.bounding_boxes(css(".batch tr")).all(row => row.height < 28)
+  expect tab.bounding_boxes(css(".figures dd")).all(figure => figure.height.round() == 30)
+}
