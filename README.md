@@ -52,6 +52,7 @@ Kilowatts, seconds and the flame's percent are the same in both.
 
 ## Limits
 
+- The smallest windows are 320 by 568 upright, and 568 by 320 sideways. From there up, in either unit, nothing in the panel overlaps, runs together or is cut short, and it never scrolls sideways. Each figure in the table, and in the row of three above it, stays on one line with its unit. In a narrow panel, "down" goes under its seconds.
 - There are no keys to stir, or to move or flip just one bagel. Those need a pointer.
 - Only raw bagels can be lifted into the kettle's mouth. The baked ones stop at its shoulder.
 - The kettle doesn't spill. A quick drag with Ridge across a glowing floor can swell the water past the rim for a moment.
@@ -117,6 +118,7 @@ Two gaps run through this list. Showing a figure, a name or a picture on the pag
 - Each dot of the boiling curve stands at the figures that it was read at. The scales start at 90 °C and end at 20 kW, and gain a labeled line whenever a dot needs one, until you start over. Each line above 20 kW doubles the last, so an ordinary boil keeps at least a third of the scale.
 - The switch and M change every temperature and weight at once, and move no line or dot of the curve, whose labels stay apart in °F. A page that's switched back and forth reads the same as one that never was. The water's and the floor's degrees are converted before they're rounded.
 - The kettle doesn't boil dry in five minutes at its fiercest.
+- The panel can be read in windows from the smallest up, in Chromium.
 - The picture has each kind of thing in its place, and the controls and the panel work.
 
 It's a toy, and not a model to cook by. The stove is several times too strong, and steam takes 60 times the room of its water where the real thing takes 1,600.

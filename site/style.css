@@ -6,7 +6,7 @@ html, body { height: 100%; margin: 0; background: #0b1113; }
 
 .kitchen {
   display: grid;
-  grid-template: "stage panel" minmax(0, 1fr) "toolbar panel" auto / minmax(0, 1fr) min(21rem, 36vw);
+  grid-template: "stage panel" minmax(0, 1fr) "toolbar panel" auto / minmax(0, 1fr) clamp(15.5rem, 36vw, 21rem);
   height: 100dvh;
 }
 
@@ -35,6 +35,7 @@ html, body { height: 100%; margin: 0; background: #0b1113; }
 
 .panel {
   grid-area: panel;
+  container-type: inline-size;
   display: flex;
   flex-direction: column;
   gap: 1.2rem;
@@ -61,15 +62,17 @@ html, body { height: 100%; margin: 0; background: #0b1113; }
 .story .advice { color: #f0a468; }
 
 .figures { display: grid; grid-template-columns: repeat(3, 1fr); gap: 0; justify-items: start; }
+.figures div { white-space: nowrap; }
 .figures dt { font-size: 0.8rem; }
 .figures dd { font-size: 1.3rem; }
 
-/* The columns stay put as their figures change. */
-.batch table { table-layout: fixed; width: 100%; margin: 0; white-space: nowrap; }
+/* The columns stay put as their figures change, unless one needs more room. */
+.batch table { width: 100%; margin: 0; }
+.batch th { width: 29%; white-space: normal; }
 .batch th:nth-child(-n + 2) { width: 21%; }
-.batch :is(th, td) { padding: 0.2rem 0; }
-.batch td { overflow: hidden; text-overflow: ellipsis; }
-.batch td:nth-child(2) { text-overflow: clip; }
+.batch :is(th, td) { padding: 0.2rem 0.375rem 0.2rem 0; }
+.batch :is(th, td):last-child { padding-right: 0; }
+.batch td span { white-space: nowrap; }
 .batch tr:first-child td { padding-top: calc(0.2rem - 1px); }
 .batch small { color: #93a5a8; line-height: 1; }
 .batch .hint { color: #93a5a8; font-size: 0.8rem; }
@@ -98,6 +101,22 @@ html, body { height: 100%; margin: 0; background: #0b1113; }
 .books div { display: flex; align-items: baseline; justify-content: space-between; }
 .books dt::before { content: ""; display: inline-block; width: 0.5rem; height: 0.5rem; margin-right: 0.5rem; border-radius: 50%; background: var(--swatch); }
 .books .total { padding-top: 0.2rem; border-top: 1px solid #2a383c; font-weight: 600; }
+
+/* On a phone that's held sideways, the panel is narrow. */
+@media (max-width: 56rem) and (orientation: landscape) {
+  .panel { padding-inline: 0.75rem; }
+}
+
+@container (width < 17rem) {
+  .figures, .outcomes dl { column-gap: 0.5rem; }
+  .figures dd { font-size: 1rem; }
+  .outcomes dd { font-size: 0.8rem; }
+  .batch th:nth-child(n + 2) { width: 24%; }
+  .batch th:first-child { width: 28%; }
+  .batch th { vertical-align: bottom; }
+  .batch td { vertical-align: top; }
+  .batch small { display: block; }
+}
 
 /* A tall window has the panel under the kettle. */
 @media (max-aspect-ratio: 1/1) {
