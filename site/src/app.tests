@@ -143,6 +143,32 @@ fn notches(tab: BrowserTab) -> List<Int> {
     .filter(column => is_dark(color(tab, F64(column) + 0.5, -0.4)))
 }
 
+// Whether the white frame is around this column.
+fn is_aimed_at(tab: BrowserTab, column: F64) -> Bool {
+  skip_ahead(tab, 100ms)
+  colors_along(tab, (column - 1.0, -2.0), (column + 2.0, -2.0)).any(is_bright)
+}
+
+test "a stir from low in the water leaves the floor alone, and the aim hides where it can't mark" {
+  set_time_limit(10m)
+  tab = open_kitchen()
+  point(tab, 4.0, 5.5)
+  expect not is_aimed_at(tab, 4.0)
+  tab.pointer_down()
+  point(tab, 16.0, 20.5)
+  point(tab, 52.0, 20.5)
+  tab.pointer_up()
+  skip_ahead(tab, 100ms)
+  expect notches(tab) == [11, 25, 43]
+
+  point(tab, 4.5, 2.5)
+  tab.pointer_down()
+  point(tab, 4.5, 5.5)
+  expect is_aimed_at(tab, 4.0)
+  point(tab, 4.5, 6.5)
+  expect not is_aimed_at(tab, 4.0)
+}
+
 test "a right click neither works the floor nor opens the tap" {
   set_time_limit(10m)
   tab = open_kitchen()

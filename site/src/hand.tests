@@ -61,6 +61,46 @@ test "a drag through the water stirs it, and marks nothing" {
   expect kettle.currents.flow_at(vec2(25, 15), 28).x > 3 and marked(kettle, :ridged).is_empty()
 }
 
+// A press at the first place, and a straight move to each of the others.
+fn drag_along(path: [Vec2]) -> List<Gesture> {
+  [Gesture.press(1, path[0])] + path[1..].map(to => Gesture.move(1, to))
+}
+
+test "a stir that begins low in the water marks nothing" {
+  var kettle = after(:scratch, drag_along([vec2(4, 5.5), vec2(16, 20.5), vec2(52, 20.5)]))
+  for _ in 0..5 { kettle.step() }
+  expect marked(kettle, :scratched) == [11, 25, 43]
+  expect kettle.currents.flow_at(vec2(34, 20.5), 28).x > 3
+}
+
+test "a press works the floor from three cells up, and above that it can take a sunken bagel" {
+  expect marked(after(:ridge, [:press(1, vec2(4, 3))]), :ridged) == [4]
+  expect marked(after(:ridge, [:press(1, vec2(4, 3.01))]), :ridged).is_empty()
+
+  var kettle = Kettle(), hand = Hand {}
+  kettle.hold_bagel(1, :toward(vec2(28, 0)))
+  for _ in 0..60 { kettle.step() }
+  for gesture in [Gesture.press(1, vec2(28, 4)), Gesture.release(1)] {
+    hand.make(gesture, :ridge, edit kettle)
+  }
+
+  expect kettle.floating[1].down == :topped and marked(kettle, :ridged).is_empty()
+}
+
+test "a tool that's lifted marks nothing, and goes on where it comes back" {
+  path = [vec2(4, -1), vec2(10, -1), vec2(10, 20), vec2(46, 20), vec2(46, -1), vec2(52, -1)]
+  expect marked(after(:ridge, drag_along(path)), :ridged) == [4, 10, 46, 52]
+  expect marked(after(:ridge, drag_along([vec2(4, 0), vec2(10, 6), vec2(50, 6)])), :ridged) == [4]
+}
+
+test "a drag that wobbles as high as five leaves the same marks as a straight one" {
+  wobbly =
+    List.filled_by(12, k => vec2(0.5 + F32(k) * 5, if k % 2 == 1 and k < 11 { 5 } else { -1 }))
+  for path in [wobbly, [vec2(0.5, -1), vec2(55.5, -1)]] {
+    expect marked(after(:ridge, drag_along(path)), :ridged) == List.filled_by(10, k => k * 6)
+  }
+}
+
 test "a bagel can be held under, and comes up when it's let go or another finger lands" {
   ending = each(Gesture.release(1), Gesture.press(2, vec2(5, 15)))
   dunk: List<Gesture> = [:press(1, vec2(28, 28)), :move(1, vec2(30, 12))]
