@@ -58,6 +58,18 @@ pub fn Hand.make(edit self, gesture: Gesture, tool: Tool, edit kettle: Kettle) {
 
   claim identical(kettle.bottom.film, old kettle.bottom.film)
 
+  // Only a press within three cells of the floor takes up the tool. The floor is only worked by
+  // such a press, by a move of the tool that starts or ends below six cells, or by the key.
+  spec is_low_press = gesture is :press(_, at) and at.y <= 3
+  claim if @grip == :tool {
+    is_low_press or (old @grip == :tool and gesture is not :press(_, _))
+  }
+
+  claim identical(kettle.bottom, old kettle.bottom)
+    or is_low_press
+    or (gesture is :move(_, to) and old @grip == :tool and ((old @at).y < 6 or to.y < 6))
+    or gesture is :mark
+
   // Only the pointer that pressed last can drag what it holds, or let go of it.
   claim if gesture is :press(pointer, _) { @holder == pointer } else { @holder == old @holder }
   claim if gesture is (:move(pointer, _) | :release(pointer) | :cancel(pointer))

@@ -101,6 +101,50 @@ test "a drag that wobbles as high as five leaves the same marks as a straight on
   }
 }
 
+// Places are in half cells, and reach a little past the walls.
+type Across = Int where -4 <= it <= 116
+type Up = Int where -4 <= it <= 24
+type Path = List<(Across, Up)> where 1 <= it.size <= 6
+
+// The heights of a straight move while it's over one column, found by taking small steps along it.
+fn heights_over(column: Int, from: Vec2, to: Vec2) -> List<F64> {
+  (start, end) = (from.to_f64(), to.to_f64())
+  List
+    .filled_by(513, k => start + (end - start) * (F64(k) / 512))
+    .filter(at => at.x.floor().clamp(0, 55) == F64(column))
+    .map(at => at.y)
+}
+
+test "any drag works just the columns that it's low over, and aims only there" (places: Path) {
+  path = places.map(((x, y)) => vec2(F32(x), F32(y)) / 2)
+  var kettle = Kettle(), hand = Hand {}
+  for column in 0..columns { kettle.bottom.refinish(column, :ridged) }
+  has_tool = path[0].y <= 3
+  for index, gesture in drag_along(path) {
+    before = marked(kettle, :smooth)
+    hand.make(gesture, :polish, edit kettle)
+    (from, to, polished) = (path[max(index - 1, 0)], path[index], marked(kettle, :smooth))
+    for column in 0..columns {
+      heights = heights_over(column, from, to)
+      if not has_tool or heights.all(y => y >= 6) {
+        expect polished.has(column) == before.has(column)
+      } else if heights.all(y => y < 6) {
+        expect polished.has(column)
+      }
+    }
+
+    expect hand.aim == if has_tool and to.y < 6 { water.column_at(to.x) } else { none }
+    expect hand.aim.map(column => polished.has(column)) != false
+  }
+
+  // Once the tool is put down, it would take a new press to mark.
+  last = path[path.size - 1]
+  hand.make(:release(1), :polish, edit kettle)
+  expect (hand.aim is not none) == (has_tool and last.y <= 3)
+  hand.make(:move(1, last), :polish, edit kettle)
+  expect (hand.aim is not none) == (last.y <= 3)
+}
+
 test "a bagel can be held under, and comes up when it's let go or another finger lands" {
   ending = each(Gesture.release(1), Gesture.press(2, vec2(5, 15)))
   dunk: List<Gesture> = [:press(1, vec2(28, 28)), :move(1, vec2(30, 12))]
