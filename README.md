@@ -20,6 +20,8 @@ The floor starts with three scratches, so that there's something to see. Polish 
 | Hold a bagel under | Drag it down | U, for all three |
 | Switch the units | Choose "°C, g" or "°F, oz", beside the panel's title | M |
 
+**Working the floor.** The floor is 56 cells long, and the water starts 28 deep. A press works the floor from at most three cells above it. Any higher, it stirs or takes a bagel, wherever it's dragged next. A drag that begins on the floor may wobble, but it marks nothing while the pointer is six cells or more above the floor, and goes on when it comes back. A quick drag is taken to go straight from each place to the next. The aim, a white frame, shows only where the tool would mark. The keys work wherever the pointer is.
+
 ## Boiling a batch
 
 **A batch** is three raw bagels at 20 °C, which drop in and replace any that are there. Lift out takes all three, and ends any hold on them. The three baked bagels that the kettle starts with can be dragged, flipped and held under too, but they take no heat and don't cook.
@@ -100,6 +102,7 @@ Two gaps run through this list. Showing a figure, a name or a picture on the pag
 *The panel and the hand*
 
 - The panel never calls the water still for more than four readings in a row while it holds ten bubbles or more. Nor does it call it anything else for longer than that while there's no bubble, no film and no new steam. That those readings take about a second is only tested.
+- A press more than three cells above the floor never works it, and nor does the rest of its drag. No move that starts and ends six cells or more above the floor marks it. Which cells a move marks as it crosses that height, that a low press or drag marks any, and where the aim shows, are only tested.
 - Only the finger that touched last can drag the tool, the spoon or a bagel, or let go of it, though the dough's button and U also end a hold on a bagel. Telling the fingers apart is only tested.
 
 **Checked as it runs.** An index out of range, or a sum that's too large, stops the kettle. That none happens is only tested, and the proofs are about steps that finish.

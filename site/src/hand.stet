@@ -1,6 +1,6 @@
 // What the cook's hand does to the kettle. It works the metal, picks up a bagel or stirs the water,
 // depending on where it's pressed.
-import shading { Vec2 }
+import shading { Vec2, mix }
 import ./bagels
 import ./cells { Column, columns }
 import ./finish { Finish }
@@ -21,6 +21,11 @@ pub type Pointer = Int
 // A press that strays no farther than this is a click, since a finger is never quite still.
 const click_slack: F32 = 1.5
 
+// A press works the floor from as high as the first of these. Its drag may then wobble, but at the
+// second the tool is off the metal.
+const pressing_height: F32 = 3
+const lifting_height: F32 = 6
+
 // The browser may `cancel` a touch, which ends it without a click. The last four are for the
 // keyboard, which moves the aim along the floor.
 pub type Gesture =
@@ -37,7 +42,7 @@ pub type Gesture =
 
 type Grip = nothing | tool | spoon | bagel(Int)
 
-// `aim` is the column that the tool is over. `holder` is the pointer that pressed last.
+// `aim` is the column that the tool would mark. `holder` is the pointer that pressed last.
 // `click_at` is where it did, until it's dragged.
 pub type Hand {
   pub readonly aim: Column? = none,
@@ -125,6 +130,7 @@ fn Hand.release(edit self, edit kettle: Kettle) {
 
 fn Hand.let_go(edit self, edit kettle: Kettle) {
   if @grip is :bagel(index) { kettle.hold_bagel(index, :free) }
+  if @grip == :tool and aim_from(@at) is none { @aim = none }
   @grip = :nothing
 }
 
@@ -140,7 +146,7 @@ fn Hand.mark(self, tool: Tool, edit kettle: Kettle) {
 fn Hand.move(edit self, to: Vec2, tool: Tool, edit kettle: Kettle) {
   match @grip {
     :nothing => @aim = aim_from(to)
-    :tool => @drag_tool(water.column_at(to.x), tool, edit kettle)
+    :tool => @drag_tool(to, tool, edit kettle)
     :spoon => kettle.stir(@at, to)
     :bagel(index) => kettle.hold_bagel(index, :toward(to))
   }
@@ -150,20 +156,29 @@ fn Hand.move(edit self, to: Vec2, tool: Tool, edit kettle: Kettle) {
 }
 
 // A quick drag skips columns between one event and the next, so this visits them all.
-fn Hand.drag_tool(edit self, end: Column, tool: Tool, edit kettle: Kettle) {
+fn Hand.drag_tool(edit self, to: Vec2, tool: Tool, edit kettle: Kettle) {
+  end = water.column_at(to.x)
+  @aim = if to.y < lifting_height { end } else { none }
+  if @at.y >= lifting_height and to.y >= lifting_height { return }
+
   var column = water.column_at(@at.x)
-  while column != end {
+  while (end - column).abs() > 1 {
     column += if column < end { 1 } else { -1 }
-    if not kettle.bottom.has_near(tool.leaves, column, tool.gap) {
-      kettle.bottom.refinish(column, tool.leaves)
-    }
+    height = mix(@at.y, to.y, (F32(column) + 0.5 - @at.x) / (to.x - @at.x))
+    if height < lifting_height { tool.pass_over(column, edit kettle) }
   }
 
-  @aim = end
+  if to.y < lifting_height { tool.pass_over(end, edit kettle) }
 }
 
+fn Tool.pass_over(self, column: Column, edit kettle: Kettle) {
+  if not kettle.bottom.has_near(@leaves, column, @gap) { kettle.bottom.refinish(column, @leaves) }
+}
+
+// The column that a press here would mark.
 fn aim_from(at: Vec2) -> Column? {
-  if -3 < at.x < water.width + 3 and -8 < at.y < 6 { water.column_at(at.x) } else { none }
+  is_by_floor = -3 < at.x < water.width + 3 and -8 < at.y <= pressing_height
+  if is_by_floor { water.column_at(at.x) } else { none }
 }
 
 fn is_on_tap(at: Vec2) -> Bool {
