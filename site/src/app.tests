@@ -660,6 +660,32 @@ test "a batch that's held under cooks on both sides at once, and the next one fl
   expect plain(tab).all(seconds => seconds > 0) and topped(tab) == [0, 0, 0]
 }
 
+// Holds a batch under in a rolling boil, until its sides' seconds are as wanted.
+fn dunk_until(is_wanted: fn(List<F64>) -> Bool) -> BrowserTab {
+  tab = open_with_flame(55, 30s)
+  tab.press("b")
+  press_and_wait(tab, "u")
+  while not is_wanted(plain(tab) + topped(tab)) { wait(100ms) }
+  tab
+}
+
+test "a batch whose sides read 40 is just right" {
+  set_time_limit(10m)
+  tab = dunk_until(sides => sides.has(40))
+  wait(500ms)
+  expect plain(tab).max() == 40 and tab.count(css(".side-done")) == 6
+  click_and_wait(tab, "Lift out")
+  expect verdicts(tab) == ["just right", "just right", "just right"]
+}
+
+test "a batch whose sides read 41 is overdone" {
+  set_time_limit(10m)
+  tab = dunk_until(sides => sides.all(seconds => seconds >= 41))
+  expect plain(tab).min() == 41 and tab.count(css(".side-overdone")) == 6
+  click_and_wait(tab, "Lift out")
+  expect verdicts(tab) == ["overdone", "overdone", "overdone"]
+}
+
 test "a key that's held down adds dough and flips it only once" {
   tab = open_with_flame(25, 100ms)
   for key in ["b", "f"] {
