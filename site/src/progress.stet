@@ -2,10 +2,15 @@
 import ./bagels { Topping }
 import ./cooking { Doneness, doneness, steps_in_a_second }
 import ./kettle { Kettle }
-import ./ledger { Heat }
+import ./ledger { Heat, Piece }
 
-// Seconds are rounded down, so a side that reads 20 is done.
-pub data SideReading { seconds: Int, doneness: Doneness, is_down: Bool }
+// Seconds are rounded down. A cook can only go by them, so the side's doneness does too.
+pub type SideReading {
+  pub readonly seconds: Int,
+  pub readonly doneness: Doneness,
+  pub readonly is_down: Bool,
+}
+  claim (@doneness == :underdone) == (@seconds < 20) and (@doneness == :overdone) == (@seconds > 40)
 
 // `held` is the bagel's heat, from which its temperature is worked out in either scale.
 pub data Progress { topping: Topping, held: Heat, plain: SideReading, topped: SideReading }
@@ -28,6 +33,21 @@ pub fn read(kettle: Kettle) -> List<Progress> {
 
 fn read_side(steps: Size, is_down: Bool) -> SideReading {
   SideReading { seconds: steps / steps_in_a_second, doneness: doneness(steps), is_down }
+}
+
+// Lifting out gives each bagel the verdict that its two figures in the table call for.
+pub proof fn verdict_agrees_with_seconds(kettle: Kettle, piece: Piece) {
+  claim if kettle.batch is some(batch) {
+    (shown, verdict) = (read(kettle)[piece], batch.outcome(kettle.books).verdicts[piece])
+    least = min(shown.plain.seconds, shown.topped.seconds)
+    most = max(shown.plain.seconds, shown.topped.seconds)
+    match verdict {
+      :just_right => least >= 20 and most <= 40
+      :underdone => least < 20 and most <= 40
+      :overdone => least >= 20 and most > 40
+      :uneven => least < 20 and most > 40
+    }
+  }
 }
 
 pub fn hint(all: [Progress]) -> Hint {
