@@ -30,7 +30,7 @@ The floor starts with three scratches, so that there's something to see. Polish 
 
 **Two sides.** One is topped, and the other is plain and starts down. A free bagel that touches the water has only its lower side wet, however deep it bobs. Held wholly under, it has both wet. Wholly clear of the water, it has neither, and trades no heat, whether it was held, pushed, piled up or thrown there. That includes a hop, so the fiercest boil may cost a side a little time. U holds all three under until it's pressed again or one is grabbed, even by a click. It also takes over a bagel that's being dragged. With no bagels, F and U do nothing.
 
-**Cooking.** A side counts its seconds while it's wet and its bagel is at 85 °C or more, at the same rate in any kind of boil, and never loses any. It's underdone below 20 seconds, overdone above 40, and otherwise done. The page rounds seconds and degrees down, so a side that reads 40 may be just overdone.
+**Cooking.** A side counts its seconds while it's wet and its bagel is at 85 °C or more, at the same rate in any kind of boil, and never loses any. The page rounds its seconds and its bagel's degrees down. A side is underdone until it reads 20, done for as long as it reads 20 to 40, and overdone once it reads 41. Its color in the table, its wrinkles and the verdict all follow that.
 
 | A bagel is | If |
 |-|-|
@@ -97,7 +97,7 @@ Two gaps run through this list. Showing a figure, a name or a picture on the pag
 - A side gains time in just those steps when it's wet and its bagel is at 85 °C or more. It never loses any.
 - After each step, a bagel is dry exactly when it's clear of the water, however it got there, so it then never heats, cools or cooks. Both sides are wet exactly when it's held wholly under. Clear and under mean that its middle is more than four cells above or below the surface there. Working out the surface's height is only tested.
 - A bagel's whole degrees, in either scale, are its true temperature rounded down. So it's hot enough to cook exactly when that figure is at least 85 °C, or 185 °F. Giving the panel the right bagel's figure is only tested.
-- Each verdict follows from its two sides as above, and a batch that's lifted out is listed ahead of the two before it. That its entry has the right verdicts, seconds and vapor is only tested.
+- A side is done exactly while the table's figure for it is 20 to 40, and each verdict follows from its bagel's two figures as above. A batch that's lifted out is listed with those verdicts, ahead of the two before it. The wrinkles, the entry's seconds and vapor, and that no step comes between the last figures shown and lifting out, are only tested.
 
 *The panel and the hand*
 

@@ -672,7 +672,9 @@ fn dunk_until(is_wanted: fn(List<F64>) -> Bool) -> BrowserTab {
 test "a batch whose sides read 40 is just right" {
   set_time_limit(10m)
   tab = dunk_until(sides => sides.has(40))
-  wait(500ms)
+
+  // The second of these is the last frame on which it reads 40.
+  wait(each(500ms, 900ms))
   expect plain(tab).max() == 40 and tab.count(css(".side-done")) == 6
   click_and_wait(tab, "Lift out")
   expect verdicts(tab) == ["just right", "just right", "just right"]

@@ -5,9 +5,9 @@ import ./warming { piece_mass }
 
 pub const steps_in_a_second = 60
 
-// A side is done from the first of these to the second.
+// A side is done from the first of these to the second, which is for as long as it reads 20 to 40.
 pub const steps_until_done = 20 * steps_in_a_second
-pub const steps_until_overdone = 40 * steps_in_a_second
+pub const steps_until_overdone = 41 * steps_in_a_second - 1
 
 // This takes a bagel from 20 degrees to 85.
 const cooking_heat = 65 * piece_mass
@@ -37,7 +37,7 @@ pub fn Cooked.step(edit self, bagel: Bagel, held: Heat) {
 }
 
 pub fn doneness(steps: Size) -> Doneness {
-  claim (result == :underdone) == (steps < 1200) and (result == :overdone) == (steps > 2400)
+  claim (result == :underdone) == (steps < 1200) and (result == :overdone) == (steps >= 2460)
 
   if steps < steps_until_done { return :underdone }
   if steps > steps_until_overdone { :overdone } else { :done }
@@ -46,9 +46,9 @@ pub fn doneness(steps: Size) -> Doneness {
 pub fn Cooked.verdict(self) -> Verdict {
   spec least = min(@topped, @plain)
   spec most = max(@topped, @plain)
-  claim (result == :just_right) == (least >= 1200 and most <= 2400)
-  claim (result == :uneven) == (least < 1200 and most > 2400)
-  claim (result == :underdone) == (least < 1200 and most <= 2400)
+  claim (result == :just_right) == (least >= 1200 and most < 2460)
+  claim (result == :uneven) == (least < 1200 and most >= 2460)
+  claim (result == :underdone) == (least < 1200 and most < 2460)
 
   verdict_of(doneness(@topped), doneness(@plain))
 }

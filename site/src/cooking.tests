@@ -1,13 +1,13 @@
 import shading { vec2 }
 
-test "a verdict goes by both sides, and 20 and 40 seconds both count as done" {
+test "a verdict goes by both sides, and a side is done from 20 seconds until it reaches 41" {
   (one, other, verdict) = each(
-    (1200, 2400, Verdict.just_right),
-    (1199, 2400, Verdict.underdone),
+    (1200, 2459, Verdict.just_right),
+    (1199, 2459, Verdict.underdone),
     (0, 0, Verdict.underdone),
-    (1200, 2401, Verdict.overdone),
-    (9000, 2401, Verdict.overdone),
-    (1199, 2401, Verdict.uneven),
+    (1200, 2460, Verdict.overdone),
+    (9000, 2460, Verdict.overdone),
+    (1199, 2460, Verdict.uneven),
   )
   expect Cooked { topped: one, plain: other }.verdict() == verdict
   expect Cooked { topped: other, plain: one }.verdict() == verdict
