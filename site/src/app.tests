@@ -840,6 +840,23 @@ test "a tap flips a bagel, unless the touch is interrupted" {
   expect sides_down(tab) == ["plain", "plain", "topped"]
 }
 
+test "a very quick click on the top of a bagel flips it where it floats" {
+  set_time_limit(10m)
+  tab = open_kitchen()
+  tab.set_frame_rate(60)
+  tab.type("Flame", "0")
+  tab.press("b")
+  wait(5s)
+  point(tab, 28.0, 31.0)
+  tab.pointer_down()
+  wait(20ms)
+  tab.pointer_up()
+  skip_ahead(tab, 400ms)
+  expect sides_down(tab) == ["plain", "topped", "plain"]
+  expect is_dough(color(tab, 25.0, 28.8)) and is_dough(color(tab, 31.0, 28.8))
+  expect not colors_along(tab, (25.0, 33.0), (25.0, 46.0)).any(is_dough)
+}
+
 test "the batch and the switch are in view with the kettle, on a laptop and on a phone" {
   set_time_limit(10m)
   (width, height) = each((1200, 720), (390, 800))

@@ -179,6 +179,38 @@ test "a click flips just that bagel, even if it wobbles, and F flips all three" 
   expect flipped(click + [Gesture.flip_all]) == [true, false, true]
 }
 
+// One whose flame has been out for five seconds, with raw bagels or its first baked ones.
+fn calm_kettle(is_raw: Bool) -> Kettle {
+  var kettle = Kettle.already_bubbling()
+  kettle.flame = 0
+  if is_raw { kettle.add_or_lift_dough() }
+  for _ in 0..300 { kettle.step() }
+  kettle
+}
+
+// Neither clear of the water nor wholly under.
+fn is_afloat(kettle: Kettle, piece: Int) -> Bool {
+  at = kettle.floating[piece].at
+  (kettle.top.height_at(at.x) - at.y).abs() <= 4
+}
+
+test "a click of 20 to 300 ms near a bagel's top or bottom flips it, and leaves it afloat" {
+  calm = calm_kettle(each(true, false))
+  for y in [F32(31), F32(23.6)] {
+    for steps in [1, 2, 3, 6, 18] {
+      var kettle = copy calm, hand = Hand {}
+      hand.make(:press(1, vec2(calm.floating[1].at.x, y)), :scratch, edit kettle)
+      for step in 0..steps + 120 {
+        if step == steps { hand.make(:release(1), :scratch, edit kettle) }
+        kettle.step()
+        expect is_afloat(kettle, 1)
+      }
+
+      expect kettle.floating.map(bagel => bagel.down) == [:plain, :topped, :plain]
+    }
+  }
+}
+
 test "a bagel isn't flipped by a drag that comes back, or by a touch that's cut short" {
   rest: List<Gesture> = each(
     [:move(1, vec2(28, 20)), :move(1, vec2(28, 28)), :release(1)],
