@@ -1,4 +1,6 @@
-import shading { vec2 }
+import math
+import shading { direction, vec2 }
+import ./ledger { Piece }
 
 fn after(tool: Tool, gestures: [Gesture]) -> Kettle {
   var kettle = Kettle(), hand = Hand {}
@@ -209,6 +211,44 @@ test "a click of 20 to 300 ms near a bagel's top or bottom flips it, and leaves 
       expect kettle.floating.map(bagel => bagel.down) == [:plain, :topped, :plain]
     }
   }
+}
+
+// `reach` is how far from the bagel's middle it lands, in tenths of a cell. It's held for one step
+// for each wobble, which takes it up to 1.4 cells from there.
+data Click { piece: Piece, degrees: u16, reach: Reach, wobbles: Wobbles }
+type Reach = Int where 0 <= it <= 46
+type Wobbles = List<(i8, i8)> where it.size <= 20
+
+test "any click holds a bagel still, flips it, and leaves it bobbing in place" (
+  is_raw: Bool,
+  click: Click,
+) {
+  set_time_limit(5m)
+  var kettle = Kettle(), hand = Hand {}
+  kettle.flame = 0
+  if is_raw {
+    kettle.add_or_lift_dough()
+    for _ in 0..180 { kettle.step() }
+  }
+
+  start = copy kettle.floating[click.piece].at
+  outward = direction(F32(click.degrees) / 180 * math.pi)
+  at = start + outward * (F32(click.reach) / 10)
+  hand.make(:press(1, at), :scratch, edit kettle)
+  for step in 0..click.wobbles.size + 45 {
+    if click.wobbles.get(step) is some((x, y)) {
+      hand.make(:move(1, at + vec2(F32(x), F32(y)) / 128), :scratch, edit kettle)
+    } else if step == click.wobbles.size {
+      hand.make(:release(1), :scratch, edit kettle)
+    }
+
+    kettle.step()
+    now = kettle.floating[click.piece].at
+    if step < click.wobbles.size { expect now == start }
+    expect (now.y - kettle.top.height_at(now.x)).abs() < 1
+  }
+
+  for piece, bagel in kettle.floating { expect (bagel.down == :topped) == (piece == click.piece) }
 }
 
 test "a bagel isn't flipped by a drag that comes back, or by a touch that's cut short" {
