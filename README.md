@@ -22,6 +22,8 @@ The floor starts with three scratches, so that there's something to see. Polish 
 
 **Working the floor.** The floor is 56 cells long, and the water starts 28 deep. A press works the floor from at most three cells above it. Any higher, it stirs or takes a bagel, wherever it's dragged next. A drag that begins on the floor may wobble, but it marks nothing while the pointer is six cells or more above the floor, and goes on when it comes back. A quick drag is taken to go straight from each place to the next. The aim, a white frame, shows only where the tool would mark. The keys work wherever the pointer is.
 
+**Taking a bagel.** A press holds a bagel where it is, even one that's falling, and it only follows the pointer once that has moved more than a cell and a half. Anything less is a click, which flips it where it floats, however quick it is and wherever on the bagel it lands.
+
 ## Boiling a batch
 
 **A batch** is three raw bagels at 20 °C, which drop in and replace any that are there. Lift out takes all three, and ends any hold on them. The three baked bagels that the kettle starts with can be dragged, flipped and held under too, but they take no heat and don't cook.
@@ -121,6 +123,7 @@ Two gaps run through this list. Showing a figure, a name or a picture on the pag
 - Each dot of the boiling curve stands at the figures that it was read at. The scales start at 90 °C and end at 20 kW, and gain a labeled line whenever a dot needs one, until you start over. Each line above 20 kW doubles the last, so an ordinary boil keeps at least a third of the scale.
 - The switch and M change every temperature and weight at once, and move no line or dot of the curve, whose labels stay apart in °F. A page that's switched back and forth reads the same as one that never was. The water's and the floor's degrees are converted before they're rounded.
 - The kettle doesn't boil dry in five minutes at its fiercest.
+- A click neither throws a bagel nor dunks it.
 - The panel can be read in windows from the smallest up, in Chromium.
 - The picture has each kind of thing in its place, and the controls and the panel work.
 

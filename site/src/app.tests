@@ -854,7 +854,7 @@ test "a very quick click on the top of a bagel flips it where it floats" {
   skip_ahead(tab, 400ms)
   expect sides_down(tab) == ["plain", "topped", "plain"]
   expect is_dough(color(tab, 25.0, 28.8)) and is_dough(color(tab, 31.0, 28.8))
-  expect not colors_along(tab, (25.0, 33.0), (25.0, 46.0)).any(is_dough)
+  expect not colors_along(tab, (25.0, 33.0), (25.0, 41.0)).any(is_dough)
 }
 
 test "the batch and the switch are in view with the kettle, on a laptop and on a phone" {

@@ -114,8 +114,9 @@ fn Hand.press(edit self, pointer: Pointer, at: Vec2, tool: Tool, edit kettle: Ke
     @grip = :tool
     @mark(tool, edit kettle)
   } else if touched is some(index) {
+    // It's held where it is until it's dragged, so that a click doesn't move it.
     @grip = :bagel(index)
-    kettle.hold_bagel(index, :toward(at))
+    kettle.hold_bagel(index, :toward(kettle.floating[index].at))
   } else if is_on_tap(at) {
     kettle.cold_tap.open()
   } else {
@@ -144,14 +145,14 @@ fn Hand.mark(self, tool: Tool, edit kettle: Kettle) {
 }
 
 fn Hand.move(edit self, to: Vec2, tool: Tool, edit kettle: Kettle) {
+  if @click_at is some(start) and (to - start).length() > click_slack { @click_at = none }
   match @grip {
     :nothing => @aim = aim_from(to)
     :tool => @drag_tool(to, tool, edit kettle)
     :spoon => kettle.stir(@at, to)
-    :bagel(index) => kettle.hold_bagel(index, :toward(to))
+    :bagel(index) => if @click_at is none { kettle.hold_bagel(index, :toward(to)) }
   }
 
-  if @click_at is some(start) and (to - start).length() > click_slack { @click_at = none }
   @at = to
 }
 

@@ -251,6 +251,33 @@ test "any click holds a bagel still, flips it, and leaves it bobbing in place" (
   for piece, bagel in kettle.floating { expect (bagel.down == :topped) == (piece == click.piece) }
 }
 
+test "a press catches a falling bagel where it is, until it's let go" {
+  var kettle = after(:scratch, [:add_or_lift_dough]), hand = Hand {}
+  for _ in 0..12 { kettle.step() }
+  falling = copy kettle.floating[1].at
+  hand.make(:press(1, falling - vec2(0, 4)), :scratch, edit kettle)
+  for _ in 0..120 { kettle.step() }
+  expect kettle.floating[1].at == falling and is_afloat(kettle, 0) and not is_afloat(kettle, 1)
+
+  hand.make(:release(1), :scratch, edit kettle)
+  for _ in 0..120 { kettle.step() }
+  expect is_afloat(kettle, 1)
+}
+
+test "a click ends U's hold, and the bagels come up without leaving the water" {
+  var kettle = after(:scratch, [:add_or_lift_dough, :dunk_all]), hand = Hand {}
+  for _ in 0..120 { kettle.step() }
+  hand.make(:press(1, kettle.floating[1].at + vec2(0, 4)), :scratch, edit kettle)
+  kettle.step()
+  hand.make(:release(1), :scratch, edit kettle)
+  for _ in 0..120 {
+    kettle.step()
+    expect kettle.floating.all(bagel => bagel.wetness == :lower_side)
+  }
+
+  expect [0, 1, 2].all(piece => is_afloat(kettle, piece)) and kettle.floating[1].down == :topped
+}
+
 test "a bagel isn't flipped by a drag that comes back, or by a touch that's cut short" {
   rest: List<Gesture> = each(
     [:move(1, vec2(28, 20)), :move(1, vec2(28, 28)), :release(1)],
