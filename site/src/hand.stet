@@ -75,6 +75,15 @@ pub fn Hand.make(edit self, gesture: Gesture, tool: Tool, edit kettle: Kettle) {
     or (gesture is :move(_, to) and old @grip == :tool and ((old @at).y < 6 or to.y < 6))
     or gesture is :mark
 
+  // The tool's next move starts where its own pointer last was.
+  claim if @grip == :tool {
+    if gesture is (:press(pointer, at) | :move(pointer, at)) and @holder == pointer {
+      identical(@at, at)
+    } else {
+      identical(@at, old @at)
+    }
+  }
+
   // Only the pointer that pressed last can drag what it holds, or let go of it.
   claim if gesture is :press(pointer, _) { @holder == pointer } else { @holder == old @holder }
   claim if gesture is (:move(pointer, _) | :release(pointer) | :cancel(pointer))
@@ -156,7 +165,8 @@ fn Hand.move(edit self, to: Vec2, tool: Tool, edit kettle: Kettle) {
   @at = to
 }
 
-// A quick drag skips columns between one event and the next, so this visits them all.
+// A quick drag skips columns between one event and the next, so this visits them all, each at the
+// height of a straight line between the two.
 fn Hand.drag_tool(edit self, to: Vec2, tool: Tool, edit kettle: Kettle) {
   end = water.column_at(to.x)
   @aim = if to.y < lifting_height { end } else { none }
