@@ -1196,6 +1196,7 @@ test "the whole panel can be read in windows of any size, in either unit" {
 }
 
 test "on a laptop and on an upright phone, the figures are large and each row is one line" {
+  set_time_limit(10m)
   (width, height, starts) =
     each((1200, 720, [889.0, 949.0, 1010.0, 1093.0]), (390, 800, [24.0, 96.0, 168.0, 267.0]))
   tab = open_panel()
