@@ -1107,6 +1107,81 @@ test "a page on which M was pressed ten times reads the same as one on which it 
   expect switched.screen() == untouched.screen() and plain(switched).all(seconds => seconds > 0)
 }
 
+// ## What counts as a rolling boil
+
+const rolling_boil = "A rolling boil"
+const roaring_boil = "A roaring boil"
+
+// The names that the panel shows, in order, from now until this many seconds have passed.
+fn names_for(tab: BrowserTab, seconds: Int) -> List<Text> {
+  var names = tab.texts(css("h2"))
+  for _ in 0..seconds * 10 {
+    wait(100ms)
+    name = story(tab)[0]
+    if names.last() != name { names.push(name) }
+  }
+
+  names
+}
+
+// The times are in seconds from now.
+fn expect_lull(tab: BrowserTab, from: Int, until: Int, back_by: Int) {
+  wait(1s * from)
+  expect not names_for(tab, until - from).has(rolling_boil)
+  wait(1s * (back_by - until))
+  expect story(tab)[0] == rolling_boil
+}
+
+fn open_with_floor(tool: Str, flame: Int) -> BrowserTab {
+  tab = open_panel()
+  drag_floor(tab, tool, () => {})
+  tab.type("Flame", "{flame}")
+  tab
+}
+
+test "a boil that the tap's refill has killed isn't called rolling until it's back" {
+  set_time_limit(10m)
+  expect_lull(open_with_flame(45, 0s), 160, 175, 190)
+}
+
+test "a scratched floor's boil isn't called rolling all through a refill" {
+  set_time_limit(10m)
+  expect_lull(open_with_floor("Scratch", 45), 158, 172, 190)
+}
+
+test "a boil that Pour has killed isn't called rolling until it's back" {
+  set_time_limit(10m)
+  tab = open_with_flame(45, 100s)
+  tab.click("Pour")
+  expect_lull(tab, 4, 12, 25)
+}
+
+test "water that dough and a refill have both cooled isn't called a rolling boil" {
+  set_time_limit(10m)
+  tab = open_with_flame(40, 175s)
+  tab.click("Add dough")
+  expect_lull(tab, 5, 30, 50)
+}
+
+test "a ridged floor's boil isn't called rolling just after Pour" {
+  set_time_limit(10m)
+  tab = open_with_floor("Ridge", 45)
+  wait(70s)
+  tab.click("Pour")
+  expect_lull(tab, 4, 8, 16)
+}
+
+test "a roaring boil is neither roaring nor rolling just after Pour" {
+  set_time_limit(10m)
+  tab = open_with_floor("Ridge", 100)
+  wait(11s)
+  expect names_for(tab, 29) == [roaring_boil]
+  tab.click("Pour")
+  wait(4s)
+  names = names_for(tab, 2)
+  expect not names.has(roaring_boil) and not names.has(rolling_boil)
+}
+
 // ## Small windows
 
 // Nothing in the panel spills out or is cut short, each piece of text has a gap beside it, and each

@@ -336,6 +336,26 @@ test "a steady boil keeps one name, and a steady simmer one reason" {
   })
 }
 
+// This depends on the step at which the dough goes in. At most others, more bubbles collapse than
+// burst for a few seconds, and that isn't a rolling boil however hot the water is.
+test "a rolling boil keeps its name while a batch cools it by a few degrees, and cooks" {
+  set_time_limit(5m)
+  var stove = Stove(), coldest: F32 = 200
+  stove.hold(55, 18)
+  stove.watch(12, now => expect title(now.latest.stage) == "A rolling boil")
+  stove.kettle.add_or_lift_dough()
+  stove.watch(70, now => {
+    coldest = min(coldest, now.latest.water_degrees)
+    expect title(now.latest.stage) == "A rolling boil"
+  })
+
+  stove.kettle.add_or_lift_dough()
+  stove.watch(2, now => expect title(now.latest.stage) == "A rolling boil")
+  listed = stove.kettle.outcomes[0]
+  expect listed.verdicts == [:uneven, :uneven, :uneven] and listed.steps == 70 * 60
+  expect 270_000_000 < listed.vapor < 280_000_000 and coldest < 98
+}
+
 // What a reason tells of the tap.
 type News = nothing | running | running_as_low | has_run
 
