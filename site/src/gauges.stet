@@ -103,10 +103,13 @@ pub fn Gauges.read(edit self, kettle: Kettle) -> Reading? {
 
   claim if kettle.steps - old @last_step >= 15 { result is not none }
 
-  // No more than four readings in a row call ten bubbles still, or lifeless water anything else.
-  claim if result is none { @stage == old @stage }
+  // No more than four readings in a row give a name that the kettle belies, and none is the first
+  // to give it.
+  claim if result is some(reading) { reading.stage == @stage.shown } else { @stage == old @stage }
   claim if result is some(reading) and belies(kettle, reading.stage) {
-    0 < @stage.doubts == old @stage.doubts + 1 and @stage.doubts <= 4
+    0 < @stage.doubts == old @stage.doubts + 1
+      and @stage.doubts <= 4
+      and reading.stage == old @stage.shown
   }
 
   // A pour can begin and end between two readings.
@@ -213,11 +216,44 @@ fn balance_of(books: Ledger, units: Units) -> Balance {
   }
 }
 
+// Ten bubbles aren't still, lifeless water is nothing else, and cool or quiet water isn't a boil.
 spec fn belies(kettle: Kettle, stage: Stage) -> Bool {
   if stage == :still { return kettle.swarm.bubbles.size >= 10 }
+  if stage is (:rolling | :tamed) { return falls_short(kettle) }
   kettle.swarm.bubbles.is_empty() and every column in 0..columns {
     kettle.bottom.sites[column].made == 0 and not kettle.bottom.film.covers(column)
   }
+}
+
+spec fn falls_short(kettle: Kettle) -> Bool {
+  not (water.mean_temperature(kettle.books) >= 95 and kettle.swarm.bubbles.size >= 30)
+}
+
+// Whatever came before, water that has fallen short for 90 steps, or a second and a half, isn't
+// called a rolling or a roaring boil. `kettles` has the kettle after each of those steps. This is
+// only here for its claim, since a proof fn can't edit the gauges.
+fn name_for_short_water(before: Gauges, kettles: [Kettle]) -> Stage {
+  proved require kettles.size >= 90 and before.last_step < kettles[0].steps
+  proved require every k, kettle in kettles {
+    kettle.steps == kettles[0].steps + k and falls_short(kettle)
+  }
+
+  claim result is not (:rolling | :tamed)
+
+  var gauges = copy before
+  first = kettles[0].steps
+  for k, kettle in kettles {
+    // A reading is never overdue, and each one since the first step has doubted the boil.
+    invariant gauges.last_step < first + k
+    invariant k == 0 or first + k - gauges.last_step <= 15
+    invariant if gauges.stage.shown is (:rolling | :tamed) and gauges.last_step >= first {
+      gauges.last_step - first < 15 * gauges.stage.doubts <= 60
+    }
+
+    _ = gauges.read(kettle)
+  }
+
+  gauges.stage.shown
 }
 
 // The figures add up, none is negative, and each is within a notch of the ledger's.

@@ -269,7 +269,13 @@ test "after a pour into a simmer, the panel speaks of the cold water until the s
 }
 
 // The steps for which each of these has been so.
-data Spells { busy: Int = 0, lifeless: Int = 0, no_collapse: Int = 0, no_burst: Int = 0 }
+data Spells {
+  busy: Int = 0,
+  lifeless: Int = 0,
+  cool_or_quiet: Int = 0,
+  no_collapse: Int = 0,
+  no_burst: Int = 0,
+}
 
 fn longer_if(is_so: Bool, steps: Int) -> Int {
   if is_so { steps + 1 } else { 0 }
@@ -280,11 +286,15 @@ fn expect_timely_names(take kettle: Kettle, turns: [Turn]) {
   for turn in turns {
     turn.begin(edit stove.kettle)
     for _ in 0..turn.seconds * 60 {
-      before = copy stove.kettle.tally
+      (before, was_named) = (copy stove.kettle.tally, title(stove.latest.stage))
       stove.step()
       spells = Spells {
         busy: longer_if(stove.kettle.swarm.bubbles.size >= 10, spells.busy),
         lifeless: longer_if(helpers.is_lifeless(stove.kettle), spells.lifeless),
+        cool_or_quiet: longer_if(
+          water.mean_temperature(stove.kettle.books) < 95 or stove.kettle.swarm.bubbles.size < 30,
+          spells.cool_or_quiet,
+        ),
         no_collapse: longer_if(
           stove.kettle.tally.collapses == before.collapses,
           spells.no_collapse,
@@ -295,6 +305,10 @@ fn expect_timely_names(take kettle: Kettle, turns: [Turn]) {
       named = title(stove.latest.stage)
       if spells.busy >= 90 { expect named != "Still water" }
       if spells.lifeless >= 90 { expect named == "Still water" }
+      if named is ("A rolling boil" | "A roaring boil") {
+        expect spells.cool_or_quiet < if named == was_named { 90 } else { 1 }
+      }
+
       if spells.no_collapse >= 150 { expect named != "Shy bubbles" }
       if spells.no_burst >= 90 and stove.latest.water_degrees < 99 {
         expect not reason(stove.latest).contains("live to reach the top")
@@ -320,6 +334,23 @@ test "the stage's name keeps up when water of any warmth is relit" {
     Turn { flame, seconds: 6 },
     Turn { flame: 0, seconds: each(2, 8) },
     Turn { flame, seconds: 6 },
+  ])
+}
+
+type BoilingFlame = Int where 40 <= it <= 100
+
+test "the stage's name keeps up when the tap cools any boil, whatever the cook does next" (
+  flame: BoilingFlame,
+  to: Finish,
+  stride: Stride,
+  swaps_dough: Bool,
+  next: Turn,
+) {
+  set_time_limit(5m)
+  expect_timely_names(Kettle(water_degrees: 100), [
+    Turn { flame, to, stride, seconds: 8 },
+    Turn { flame, pours: true, swaps_dough, seconds: 8 },
+    next,
   ])
 }
 
