@@ -8,6 +8,8 @@ The floor starts with three scratches, so that there's something to see. Polish 
     stet prove
     stet test
 
+**An open question.** Should a rolling boil keep its name when dough goes in? Over a flame of 55%, dough cools the water to about 97 °C. More bubbles then collapse than burst, more often than not, so the panel says "A simmer", or rarely "Shy bubbles", for up to ten seconds. Whether it does depends on the moment that the dough goes in.
+
 | To | Do this | Or press |
 |-|-|-|
 | Set the flame | Move the slider | ↑ ↓ |
@@ -23,6 +25,8 @@ The floor starts with three scratches, so that there's something to see. Polish 
 **Working the floor.** The floor is 56 cells long, and the water starts 28 deep. A press works the floor from at most three cells above it. Any higher, it stirs or takes a bagel, wherever it's dragged next. A drag that begins on the floor may wobble, but it marks nothing while the pointer is six cells or more above the floor, and goes on when it comes back. A quick drag is taken to go straight from each place to the next. The aim, a white frame, shows only where the tool would mark. The keys work wherever the pointer is.
 
 **Taking a bagel.** A press holds a bagel where it is, even one that's falling, and it only follows the pointer once that has moved more than a cell and a half. Anything less is a click, which flips it where it floats, however quick it is and wherever on the bagel it lands.
+
+**A rolling or a roaring boil** needs water that's at 95 °C (203 °F) or more, before rounding, and holds 30 bubbles or more. The panel only changes to either name while both are so, and gives it up by the time that the water has fallen short, on one count or the other, for a second and a half. Such water is a simmer, unless it's still, its bubbles are shy, or it has patches or a blanket.
 
 ## Boiling a batch
 
@@ -104,6 +108,7 @@ Two gaps run through this list. Showing a figure, a name or a picture on the pag
 *The panel and the hand*
 
 - The panel never calls the water still for more than four readings in a row while it holds ten bubbles or more. Nor does it call it anything else for longer than that while there's no bubble, no film and no new steam. That those readings take about a second is only tested.
+- The name never changes to a rolling or a roaring boil while the water is below 95 °C or holds fewer than 30 bubbles. Water that has fallen short on one count or the other for a second and a half is never called either. Working out the water's temperature, what such water is called instead, and that a real boil gets its name, are only tested.
 - A press more than three cells above the floor never works it, and nor does the rest of its drag. No move that starts and ends six cells or more above the floor marks it. Which cells a move marks as it crosses that height, that a low press or drag marks any, and where the aim shows, are only tested.
 - Only the finger that touched last can drag the tool, the spoon or a bagel, or let go of it, though the dough's button and U also end a hold on a bagel. Telling the fingers apart is only tested.
 

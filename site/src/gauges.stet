@@ -22,6 +22,10 @@ const pause_readings = 4
 // Water that holds this many bubbles isn't still, even if none has ended yet.
 const lively_bubbles = 10
 
+// A rolling or roaring boil needs water that's this hot, and holds this many bubbles.
+const rolling_degrees: F32 = 95
+const rolling_bubbles = 30
+
 // After the tap shuts, its cold water counts for this many steps, or until the water is this warm.
 const chill_steps = 600
 const recovered_degrees: F32 = 99
@@ -123,10 +127,10 @@ pub fn Gauges.read(edit self, kettle: Kettle) -> Reading? {
   latest = F32(now.delivered - last.delivered) / seconds / F32(gram) * joules_in_a_calorie
   watts = mix(@watts else latest, latest, 0.5)
   @watts = watts
-  @stage.see(@stage_of(kettle, watts))
+  water_degrees = water.mean_temperature(kettle.books)
+  @stage.see(@stage_of(kettle, watts, water_degrees))
   @signs.see(Signs(kettle))
 
-  water_degrees = water.mean_temperature(kettle.books)
   Reading {
     stage: @stage.shown,
     signs: @signs.shown,
@@ -176,7 +180,7 @@ fn Gauges.follow_tap(edit self, kettle: Kettle) -> Chill? {
   :lingering
 }
 
-fn Gauges.stage_of(self, kettle: Kettle, watts: F32) -> Stage {
+fn Gauges.stage_of(self, kettle: Kettle, watts: F32, water_degrees: F32) -> Stage {
   covered = kettle.bottom.film.width()
   if covered > columns * 9 / 10 { return :blanket }
   if covered > columns / 10 { return :patchy }
@@ -195,6 +199,10 @@ fn Gauges.stage_of(self, kettle: Kettle, watts: F32) -> Stage {
 
   if collapses > bursts * 2 { return :shy }
   if watts < 7000 or collapses > bursts { return :simmer }
+
+  // A hot floor can pass plenty of heat to cool water, and a few bubbles can all reach the top.
+  is_churning = water_degrees >= rolling_degrees and afloat >= rolling_bubbles
+  if not is_churning { return :simmer }
 
   if kettle.bottom.count(:ridged) > 0 and kettle.flame >= 80 { :tamed } else { :rolling }
 }

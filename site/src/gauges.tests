@@ -65,3 +65,21 @@ test "hot water is still as soon as its bubbles end, and boils as soon as it's r
   for _ in 0..150 { stove.step() }
   stove.watch(10, now => expect now.latest.stage is (:simmer | :rolling))
 }
+
+// The name that's seen at 9 kW, with this many bubbles afloat and ending at these rates.
+fn seen_with(water_degrees: F32, afloat: Int, collapses: F32, bursts: F32) -> Stage {
+  var kettle = Kettle(water_degrees: 100)
+  while kettle.swarm.bubbles.size != afloat { kettle.step() }
+  var gauges = Gauges(kettle)
+  (gauges.collapses.each_second, gauges.bursts.each_second) = (collapses, bursts)
+  gauges.stage_of(kettle, 9000, water_degrees)
+}
+
+test "a boil rolls from just 95 degrees and 30 bubbles, and short of either it's a simmer" {
+  expect seen_with(95, 30, 0, 20) == :rolling
+  expect seen_with(94.99, 30, 0, 20) == :simmer and seen_with(100, 29, 0, 20) == :simmer
+}
+
+test "water that falls short of a boil can still be shy, or still" {
+  expect seen_with(80, 29, 20, 1) == :shy and seen_with(80, 0, 0, 0) == :still
+}

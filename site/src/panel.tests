@@ -367,6 +367,15 @@ test "a steady boil keeps one name, and a steady simmer one reason" {
   })
 }
 
+test "a steady boil keeps one name on a marked floor too, where there are fewer bubbles" {
+  set_time_limit(5m)
+  (tool, flame) = each((Tool.ridge, 39), (Tool.scratch, 39), (Tool.ridge, 80))
+  var stove = Stove.under(Kettle(water_degrees: 100))
+  stove.drag(tool)
+  stove.hold(flame, 10)
+  stove.watch(30, now => expect now.latest.stage == if flame < 80 { :rolling } else { :tamed })
+}
+
 // This depends on the step at which the dough goes in. At most others, more bubbles collapse than
 // burst for a few seconds, and that isn't a rolling boil however hot the water is.
 test "a rolling boil keeps its name while a batch cools it by a few degrees, and cooks" {
