@@ -61,6 +61,7 @@ Kilowatts, seconds and the flame's percent are the same in both.
 ## Limits
 
 - The smallest windows are 320 by 568 upright, and 568 by 320 sideways. From there up, in either unit, nothing in the panel overlaps, runs together or is cut short, and it never scrolls sideways. Each figure in the table, and those for Water, Floor and Heat passed, stays on one line with its unit, though a sentence may break anywhere. In a narrow panel, "down" goes under its seconds.
+- A click may wobble by only a cell and a half. That's two or three pixels on a touch screen at 568 by 320, so a tap there can turn into a drag. F flips all three bagels.
 - There are no keys to stir, or to move or flip just one bagel. Those need a pointer.
 - Only raw bagels can be lifted into the kettle's mouth. The baked ones stop at its shoulder.
 - The kettle doesn't spill. A quick drag with Ridge across a glowing floor can swell the water past the rim for a moment.
