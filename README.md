@@ -8,8 +8,6 @@ The floor starts with three scratches, so that there's something to see. Polish 
     stet prove
     stet test
 
-**An open question.** Should a rolling boil keep its name when dough goes in? Over a flame of 55%, dough cools the water to about 97 °C. More bubbles then collapse than burst, more often than not, so the panel says "A simmer", or rarely "Shy bubbles", for up to ten seconds. Whether it does depends on the moment that the dough goes in.
-
 | To | Do this | Or press |
 |-|-|-|
 | Set the flame | Move the slider | ↑ ↓ |
@@ -27,6 +25,8 @@ The floor starts with three scratches, so that there's something to see. Polish 
 **Taking a bagel.** A press holds a bagel where it is, even one that's falling, and it only follows the pointer once that has moved more than a cell and a half. Anything less is a click, which flips it where it floats, however quick it is and wherever on the bagel it lands.
 
 **A rolling or a roaring boil** needs water that's at 95 °C (203 °F) or more, before rounding, and holds 30 bubbles or more. The panel only changes to either name while both are so, and gives it up by the time that the water has fallen short, on one count or the other, for a second and a half. Such water is a simmer, unless it's still, its bubbles are shy, or it has patches or a blanket.
+
+Cold dough knocks a boil back. Over a flame of 55% it cools the water to about 97 °C, and more bubbles may then collapse than burst. The panel then says "A simmer", or rarely "Shy bubbles", for up to ten seconds.
 
 ## Boiling a batch
 
@@ -66,6 +66,8 @@ Kilowatts, seconds and the flame's percent are the same in both.
 - Only raw bagels can be lifted into the kettle's mouth. The baked ones stop at its shoulder.
 - The kettle doesn't spill. A quick drag with Ridge across a glowing floor can swell the water past the rim for a moment.
 - A scratched floor may film at a lower flame than a polished one, since its bubbles crowd sooner.
+- The tap's refill slows a batch. Dough that goes in just as the tap opens by itself can take over half a minute to start cooking.
+- Still water over a polished floor can pass 100 °C, since nothing starts a bubble. Over a flame of 7%, it reaches about 107 °C.
 
 ## Its rules
 
