@@ -1281,3 +1281,85 @@ test "on a laptop and on an upright phone, the figures are large and each row is
   expect tab.bounding_boxes(css(".batch tr")).all(row => row.height < 28)
   expect tab.bounding_boxes(css(".figures dd")).all(figure => figure.height.round() == 30)
 }
+
+// ## The controls, a slow page, and the kettle's limits
+
+fn chosen_tool(tab: BrowserTab) -> List<Text> { tab.texts(css(".toolbar [aria-pressed=true]")) }
+
+test "keys choose the tool and turn the flame to either end, and starting over resets both" {
+  tab = open_with_flame(25, 100ms)
+  for (key, tool) in [("2", "Ridge"), ("3", "Polish"), ("1", "Scratch"), ("2", "Ridge")] {
+    tab.press(key)
+    expect chosen_tool(tab) == [tool]
+  }
+
+  for (key, flame) in [("up", "100%"), ("down", "0%")] {
+    for _ in 0..30 { tab.press(key) }
+    expect tab.texts(css("output")) == [flame]
+  }
+
+  tab.click("Start over")
+  expect chosen_tool(tab) == ["Scratch"] and tab.texts(css("output")) == ["25%"]
+}
+
+test "a page that gets one frame a second slows the kettle, and the batch's clock with it" {
+  set_time_limit(10m)
+  tab = open_with_flame(25, 100ms)
+  tab.press("b")
+  tab.set_frame_rate(1)
+  wait(60s)
+  tab.set_frame_rate(10)
+  wait(1s)
+  press_and_wait(tab, "b")
+  expect stays(tab).map(stay => stay[0]) == [7]
+}
+
+test "a refill keeps a batch from cooking for longer than a rolling boil would" {
+  set_time_limit(10m)
+  tab = open_with_flame(40, 175s)
+  tab.click("Add dough")
+  wait(20s)
+  expect numbers(tab, ".books dd")[3] > 1568 and plain(tab) + topped(tab) == [0, 0, 0, 0, 0, 0]
+  wait(16s)
+  expect plain(tab).all(seconds => seconds > 0)
+}
+
+test "still water over a polished floor passes 100 degrees" {
+  set_time_limit(10m)
+  tab = open_with_floor("Polish", 25)
+  wait(45s)
+  tab.type("Flame", "7")
+  wait(120s)
+  expect story(tab)[0] == "Still water" and numbers(tab, ".figures dd")[0] == 107
+}
+
+test "a film that has had twelve seconds at 80% stays a blanket, at 43% and at 44%" {
+  set_time_limit(10m)
+  (flame, floor_degrees) = each((43, 510.0), (44, 516.0))
+  tab = open_with_flame(80, 12s)
+  tab.type("Flame", "{flame}")
+  wait(60s)
+  expect story(tab)[0] == "A blanket of steam"
+  expect (numbers(tab, ".figures dd")[1] - floor_degrees).abs() <= 1
+}
+
+test "patches that are turned down at once end in a rolling boil, at 43% and at 44%" {
+  set_time_limit(10m)
+  tab = open_with_flame(80, 200ms)
+  expect becomes_true(12s, () => story(tab)[0] == "Patches of film")
+  tab.type("Flame", each("43", "44"))
+  wait(60s)
+  expect story(tab)[0] == rolling_boil
+}
+
+test "Pour knocks a roaring boil back to a simmer that only needs time" {
+  set_time_limit(10m)
+  tab = open_with_floor("Ridge", 100)
+  wait(40s)
+  tab.click("Pour")
+  wait(5s)
+  expect story(tab)[0] == "A simmer"
+  expect story(tab)[2] == "The flame is high enough, so give it time."
+  wait(10s)
+  expect story(tab)[0] == roaring_boil
+}

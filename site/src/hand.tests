@@ -321,3 +321,23 @@ test "adding or lifting dough ends a hold, and the rest of the drag does nothing
 
   expect sunk(swap + hold + swap + rest + [Gesture.flip_all, Gesture.dunk_all]).is_empty()
 }
+
+test "a baked bagel can be lifted to the kettle's shoulder, and a raw one into its mouth" {
+  (is_raw, highest) = each((false, F32(34.5)), (true, F32(42)))
+  var kettle = Kettle.already_bubbling(), hand = Hand {}
+  if is_raw { kettle.add_or_lift_dough() }
+  for _ in 0..120 { kettle.step() }
+  for gesture in drag_along([kettle.floating[1].at, vec2(28, 50)]) {
+    hand.make(gesture, :scratch, edit kettle)
+  }
+
+  for _ in 0..180 { kettle.step() }
+  expect (kettle.floating[1].at - vec2(28, highest)).length() < 0.001
+}
+
+test "a tool that's put down too high to press loses its aim, so the keys start from the middle" {
+  drag = drag_along([vec2(4.5, 0), vec2(4.5, 5), vec2(8.5, 5)]) + [Gesture.release(1)]
+  expect marked(after(:ridge, drag), :ridged) == [4]
+  expect marked(after(:ridge, drag + [Gesture.mark]), :ridged) == [4]
+  expect marked(after(:ridge, drag + [Gesture.mark, :shift_aim(1), :mark]), :ridged) == [4, 29]
+}
