@@ -39,9 +39,13 @@ const fluidity: F32 = 5.5
 // `steps` is how long it has been as it is.
 data Patch { is_dry: Bool = false, steps: Int = 0 }
 
+// What the flame is doing to the film. Over a strong flame it's `forced`. Over a gentle one it's
+// `wavering` at first, and may drain and form again. Then it settles, by `growing` or `draining`.
+type Trend = forced | wavering | growing | draining
+
 // `has_scorched` means that some metal has been overheated ever since there was a film.
-// `idle_steps` is how long it's been since a strong flame, or a ridge on a floor with red-hot
-// metal. `strongest_flame` is the most that it has ever had under it, which only the proofs keep.
+// `idle_steps` is how long it has been left to settle. `strongest_flame` is the most that it has
+// ever had under it, which only the proofs keep.
 pub type Film {
   patches: List<Patch>,
   has_scorched: Bool = false,
@@ -119,43 +123,99 @@ pub fn Film.spread(edit self, books: Ledger, made: [Mass], is_wicked: [Bool], fl
   }
 
   @strongest_flame = proof_only(max(@strongest_flame, flame))
-  overheated = List.filled_by(columns, column => metal.is_overheated(books, column))
-  @has_scorched = (@has_scorched or @width() > 0) and overheated.has(true)
-  is_strong = flame >= crowding_flame
-  has_red_metal = List
-    .filled_by(columns, column => metal.temperature(books, column) > lasting_temperature)
-    .has(true)
-  is_provoked = is_strong or (has_red_metal and is_wicked.has(true))
-  @idle_steps = if is_provoked { 0 } else { @idle_steps + 1 }
-  is_settling = @idle_steps > wavering_steps
-  is_growing = is_settling and has_red_metal and flame >= feeding_flame
-  crowding = List.filled_by(columns, column => {
-    if is_wicked[column] { 0 } else if @covers(column) { crowded } else { made[column] }
-  })
-
+  @track_scorching(books)
+  trend = @follow_flame(books, is_wicked, flame)
+  crowding = @crowding(made, is_wicked)
   for column in 0..columns {
-    edit patch = @patches[column]
-    (from, to) = (max(column - crowd_reach, 0), min(column + crowd_reach + 1, columns))
     is_dry = if is_wicked[column] {
       false
-    } else if patch.is_dry {
-      // Scratches can cool their neighbors enough to drain a young film, again and again. Over a
-      // flame that's strong enough to make one or to grow it, only a ridge can.
-      is_held = (is_strong or is_growing) and not is_wicked[from..to].has(true)
-      is_held
-        or patch.steps < draining_steps
-        or metal.temperature(books, column) > lasting_temperature
+    } else if @covers(column) {
+      not @drains_from(column, trend, books, is_wicked)
     } else {
-      is_crowded = made[column] > 0 and crowding[from..to].sum() > crowded * (to - from)
-
-      // A fresh scratch gives a rush of steam too, as it cools the metal. That soon passes, so it
-      // also takes too much heat, either in the flame or in metal that a film has overheated.
-      has_heat = is_strong or (@has_scorched and overheated[from..to].has(true))
-      patch.steps >= joining_steps and is_crowded and has_heat and (is_growing or not is_settling)
+      @forms_on(column, trend, books, crowding)
     }
 
+    edit patch = @patches[column]
     patch = Patch { is_dry, steps: if is_dry == patch.is_dry { patch.steps + 1 } else { 0 } }
   }
+}
+
+// A film forms on a wet column when its bubbles are crowded and there's too much heat.
+fn Film.forms_on(self, column: Column, trend: Trend, books: Ledger, crowding: [Mass]) -> Bool {
+  if @patches[column].steps < joining_steps or not is_crowded(column, crowding) { return false }
+
+  // A fresh scratch gives a rush of steam too, as it cools the metal. That soon passes, so the heat
+  // has to be in the flame, or in metal that a film has overheated.
+  match trend {
+    :forced => true
+    :wavering | :growing => @has_scorched and has_overheated_metal(books, around(column))
+    :draining => false
+  }
+}
+
+// A film drains from a dry column once it has had time to, unless the metal is red hot or the flame
+// holds it there.
+fn Film.drains_from(self, column: Column, trend: Trend, books: Ledger, is_wicked: [Bool]) -> Bool {
+  if @patches[column].steps < draining_steps or is_red_hot(books, column) { return false }
+
+  // Scratches can cool their neighbors enough to drain a young film, again and again. Over a flame
+  // that's strong enough to make one or to grow it, only a ridge can.
+  (from, to) = around(column)
+  match trend {
+    :forced | :growing => is_wicked[from..to].has(true)
+    :wavering | :draining => true
+  }
+}
+
+fn Film.track_scorching(edit self, books: Ledger) {
+  @has_scorched = (@has_scorched or @width() > 0) and has_overheated_metal(books, (0, columns))
+}
+
+// Counts the steps toward settling. A strong flame starts the count again, and so does a ridge on a
+// floor that has red-hot metal.
+fn Film.follow_flame(edit self, books: Ledger, is_wicked: [Bool], flame: Flame) -> Trend {
+  if flame >= crowding_flame {
+    @idle_steps = 0
+    return :forced
+  }
+
+  has_red_metal = List.filled_by(columns, column => is_red_hot(books, column)).has(true)
+  @idle_steps = if has_red_metal and is_wicked.has(true) { 0 } else { @idle_steps + 1 }
+  if @idle_steps <= wavering_steps { return :wavering }
+  if has_red_metal and flame >= feeding_flame { :growing } else { :draining }
+}
+
+// The steam that each column adds to the crowd. A wicked one adds none, since its steam can always
+// leave. A covered one makes no bubbles, but counting it as none would stop a film at its own edge,
+// and counting it as more than `crowded` would let a film spread by itself. At exactly `crowded` it
+// tips the average neither way, so the wet columns decide.
+fn Film.crowding(self, made: [Mass], is_wicked: [Bool]) -> List<Mass> {
+  List.filled_by(columns, column => {
+    if is_wicked[column] { 0 } else if @covers(column) { crowded } else { made[column] }
+  })
+}
+
+// A wet column is crowded if it's making steam, and those around it make too much.
+fn is_crowded(column: Column, crowding: [Mass]) -> Bool {
+  (from, to) = around(column)
+  crowding[column] > 0 and crowding[from..to].sum() > crowded * (to - from)
+}
+
+// The first column that's within `crowd_reach`, and the one after the last.
+fn around(column: Column) -> (Int, Int) {
+  (max(column - crowd_reach, 0), min(column + crowd_reach + 1, columns))
+}
+
+fn has_overheated_metal(books: Ledger, stretch: (Int, Int)) -> Bool {
+  for column in stretch.0..stretch.1 {
+    if metal.is_overheated(books, column) { return true }
+  }
+
+  false
+}
+
+fn is_red_hot(books: Ledger, column: Column) -> Bool {
+  metal.temperature(books, column) > lasting_temperature
 }
 
 // What little heat crosses the film keeps it supplied with steam, which gathers into crests.
