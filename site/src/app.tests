@@ -1,40 +1,16 @@
-import test_tabs {
-  BoundingBox, BrowserTab, TestColor, becomes_true, css, open_blank_tab, open_tab, role, wait,
-}
+import test_tabs { BoundingBox, BrowserTab, TestColor, becomes_true, css, role, wait }
 import ./bagels { Topping }
+import ./page/helpers {
+  click_and_wait, color, colors_along, degrees, drag_floor, glide, heat_passed, hint, is_bright,
+  is_copper, is_dark, is_dough, is_water, notches, numbers, on_canvas, open_page, plain, point,
+  press_and_wait, sides_down, skip_ahead, stays, story, topped, touch, verdicts,
+}
 
 with test_tabs
 
-fn open_kitchen() -> BrowserTab {
-  tab = open_blank_tab()
-  tab.add_gpu()
-  tab.resize(1000, 640)
-  tab.set_frame_rate(10)
-  tab.visit("/")
-  tab.set_gpu_drawing(false)
-  skip_ahead(tab, 200ms)
-  tab
-}
-
-// Where a point of the kettle is on the canvas. This is worked out apart from the page's camera.
-fn on_canvas(tab: BrowserTab, x: F64, y: F64) -> (F64, F64) {
-  box = tab.bounding_box(css("canvas"))
-  scale = min(box.height / 70.0, box.width / 86.0)
-  (box.width / 2.0 + (x - 27.5) * scale, box.height / 2.0 - (y - 21.0) * scale)
-}
-
-fn color(tab: BrowserTab, x: F64, y: F64) -> TestColor {
-  (across, down) = on_canvas(tab, x, y)
-  tab.color_at(css("canvas"), across, down)
-}
-
-fn is_copper(seen: TestColor) -> Bool { seen.r > 120 and seen.r > seen.g + 35 and seen.g > seen.b }
-fn is_water(seen: TestColor) -> Bool { seen.b > 70 and seen.b > seen.r + 25 }
-fn is_dark(seen: TestColor) -> Bool { max(seen.r, max(seen.g, seen.b)) < 85 }
-
 test "the first screen has a copper kettle that's full of water" {
   set_time_limit(10m)
-  tab = open_kitchen()
+  tab = open_page(has_gpu: true)
   expect is_copper(color(tab, -0.45, 20.0)) and is_copper(color(tab, 56.45, 20.0))
   expect is_copper(color(tab, -7.5, 20.0))  // The spout.
   expect is_water(color(tab, 2.0, 26.5)) and is_dark(color(tab, 2.0, 30.0))
@@ -43,70 +19,36 @@ test "the first screen has a copper kettle that's full of water" {
 }
 
 test "a browser with no GPU is told so" {
-  expect open_tab("/").is_visible("This page needs WebGPU.")
+  expect open_page(age: 0s).is_visible("This page needs WebGPU.")
 }
 
 test "blue flames stand in a row under the copper floor" {
   set_time_limit(10m)
-  tab = open_kitchen()
+  tab = open_page(has_gpu: true)
   expect color(tab, 28.0, -7.6).b > 220 and color(tab, 29.4, -8.2).b < 120
   expect is_copper(color(tab, 1.5, -1.8)) and is_copper(color(tab, 54.5, -1.8))
 }
 
-// The colors at 40 points along a line.
-fn colors_along(tab: BrowserTab, from: (F64, F64), to: (F64, F64)) -> List<TestColor> {
-  (start, end) = (on_canvas(tab, from.0, from.1), on_canvas(tab, to.0, to.1))
-  var colors = List<TestColor>()
-  for k in 0..40 {
-    part = F64(k) / 39.0
-    (x, y) = (start.0 + (end.0 - start.0) * part, start.1 + (end.1 - start.1) * part)
-    colors.push(tab.color_at(css("canvas"), x, y))
-  }
-
-  colors
-}
-
-// Drawing is slow in a test, so only the last moment is drawn.
-fn skip_ahead(tab: BrowserTab, time: Duration) {
-  wait(time)
-  tab.set_gpu_drawing(true)
-  wait(100ms)
-  tab.set_gpu_drawing(false)
-}
-
 test "the water is paler where the floor has warmed it, and has specks in it" {
   set_time_limit(10m)
-  tab = open_kitchen()
+  tab = open_page(has_gpu: true)
   skip_ahead(tab, 1s)
   expect color(tab, 2.0, 0.5).g > color(tab, 2.0, 20.0).g + 60
   expect colors_along(tab, (10.0, 20.0), (46.0, 24.0)).any(seen => seen.r > 45)
 }
 
-fn is_bright(seen: TestColor) -> Bool { seen.r > 100 and seen.b > 160 }
-
 test "bubbles rise from a scratch, which is a notch in the floor, and not from smooth metal" {
   set_time_limit(10m)
-  tab = open_kitchen()
+  tab = open_page(has_gpu: true)
   skip_ahead(tab, 1s)
   expect is_dark(color(tab, 25.5, -0.4)) and is_copper(color(tab, 34.5, -0.4))
   expect colors_along(tab, (25.5, 0.5), (25.5, 5.0)).count(is_bright) >= 3
   expect colors_along(tab, (2.5, 0.5), (2.5, 5.0)).count(is_bright) == 0
 }
 
-fn point(tab: BrowserTab, x: F64, y: F64) {
-  (across, down) = on_canvas(tab, x, y)
-  tab.point_at(css("canvas"), across, down)
-}
-
-fn touch(tab: BrowserTab, x: F64, y: F64) {
-  point(tab, x, y)
-  tab.pointer_down()
-  tab.pointer_up()
-}
-
 test "the pointer scratches and polishes the cell that it's on, and the keys do too" {
   set_time_limit(10m)
-  tab = open_kitchen()
+  tab = open_page(has_gpu: true)
   touch(tab, 34.5, 1.0)
   for key in ["d", "d", "s"] { tab.press(key) }
   skip_ahead(tab, 100ms)
@@ -122,7 +64,7 @@ test "the pointer scratches and polishes the cell that it's on, and the keys do 
 
 test "a finger that's in the water doesn't drag the tool that another has put on the floor" {
   set_time_limit(10m)
-  tab = open_kitchen()
+  tab = open_page(has_gpu: true)
   (in_water, on_floor) = (on_canvas(tab, 50.0, 15.0), on_canvas(tab, 2.5, 0.0))
   tab.finger_down(css("canvas"), in_water.0, in_water.1, finger: 1)
   tab.finger_down(css("canvas"), on_floor.0, on_floor.1, finger: 2)
@@ -136,13 +78,6 @@ test "a finger that's in the water doesn't drag the tool that another has put on
   expect notches(tab) == [2, 5, 11, 25, 43]
 }
 
-// The columns that are drawn with a scratch.
-fn notches(tab: BrowserTab) -> List<Int> {
-  List
-    .filled_by(56, column => column)
-    .filter(column => is_dark(color(tab, F64(column) + 0.5, -0.4)))
-}
-
 // Whether the white frame is around this column.
 fn is_aimed_at(tab: BrowserTab, column: F64) -> Bool {
   skip_ahead(tab, 100ms)
@@ -151,7 +86,7 @@ fn is_aimed_at(tab: BrowserTab, column: F64) -> Bool {
 
 test "a stir from low in the water leaves the floor alone, and the aim hides where it can't mark" {
   set_time_limit(10m)
-  tab = open_kitchen()
+  tab = open_page(has_gpu: true)
   point(tab, 4.0, 5.5)
   expect not is_aimed_at(tab, 4.0)
   tab.pointer_down()
@@ -171,7 +106,7 @@ test "a stir from low in the water leaves the floor alone, and the aim hides whe
 
 test "a right click neither works the floor nor opens the tap" {
   set_time_limit(10m)
-  tab = open_kitchen()
+  tab = open_page(has_gpu: true)
   for (x, y) in [(34.5, 1.0), (54.0, 51.0)] {
     point(tab, x, y)
     tab.right_click(css("canvas"))
@@ -187,7 +122,7 @@ test "a right click neither works the floor nor opens the tap" {
 
 test "the slider and the arrow keys set the height of the flames" {
   set_time_limit(10m)
-  tab = open_kitchen()
+  tab = open_page(has_gpu: true)
   expect color(tab, 28.0, -3.8).b < 100
   tab.type("Flame", "100")
   tab.press("down")
@@ -203,7 +138,7 @@ fn is_glowing_steam(seen: TestColor) -> Bool { seen.r > 180 and seen.r > seen.b 
 
 test "a full flame makes a glowing film on a red-hot floor, and ridges bring the water back" {
   set_time_limit(10m)
-  tab = open_kitchen()
+  tab = open_page(has_gpu: true)
   tab.type("Flame", "100")
   skip_ahead(tab, 20s)
   expect is_red_hot(color(tab, 15.5, -1.8)) and is_glowing_steam(color(tab, 15.5, 0.3))
@@ -227,7 +162,7 @@ fn surface_at(tab: BrowserTab, x: F64) -> F64 {
 
 test "at the boil, the water turns turquoise, its surface heaves and vapor drifts out" {
   set_time_limit(10m)
-  tab = open_kitchen()
+  tab = open_page(has_gpu: true)
   expect colors_along(tab, (10.0, 44.0), (46.0, 44.0)).all(is_dark)
   cool = color(tab, 2.0, 20.0)
 
@@ -243,7 +178,7 @@ fn is_crust(seen: TestColor) -> Bool { seen.r > 100 and seen.r > seen.b + 20 }
 
 test "a bagel floats at the surface, has a hole, and can be dragged under" {
   set_time_limit(10m)
-  tab = open_kitchen()
+  tab = open_page(has_gpu: true)
   afloat = Kettle.already_bubbling().floating[0].at.to_f64()
   expect is_crust(color(tab, afloat.x - 3.0, 28.8)) and is_water(color(tab, 31.0, 15.0))
 
@@ -256,7 +191,7 @@ test "a bagel floats at the surface, has a hole, and can be dragged under" {
 
 test "the brass tap pours a stream and raises the water, and starting over lowers it again" {
   set_time_limit(10m)
-  tab = open_kitchen()
+  tab = open_page(has_gpu: true)
   expect color(tab, 48.0, 51.3).r > 150 and is_dark(color(tab, 41.0, 44.0))
   tab.click("Pour")
   skip_ahead(tab, 500ms)
@@ -269,17 +204,9 @@ test "the brass tap pours a stream and raises the water, and starting over lower
   expect is_dark(color(tab, 0.3, 29.3))
 }
 
-// The numbers that are shown, without their units.
-fn numbers(tab: BrowserTab, selector: Str) -> List<F64> {
-  tab.texts(css(selector))
-    .map(text => text.cut(' ').0.replace(",", "").to_float() else panic("not a number"))
-}
-
 test "the panel names the boil, gives its temperatures, and accounts for the water" {
   set_time_limit(10m)
-  tab = open_tab("/")
-  tab.set_frame_rate(10)
-  wait(500ms)
+  tab = open_page(age: 500ms)
   expect tab.texts(css("h2")) == ["Shy bubbles"]
     and tab.is_visible("Choose Scratch, and drag along the copper floor.")
   figures = numbers(tab, ".figures dd")
@@ -294,48 +221,21 @@ test "the panel names the boil, gives its temperatures, and accounts for the wat
   expect 2 < books[1] < 15 and 20 < books[2] < 80
 }
 
-// These tests only read the panel, so the page has no GPU.
-fn open_panel() -> BrowserTab {
-  tab = open_blank_tab()
-  tab.resize(1000, 640)
-  tab.set_frame_rate(10)
-  tab.visit("/")
-  wait(200ms)
-  tab
-}
-
-// One drag along the whole floor, from left to right, in two seconds. It calls `check` as it goes.
-fn drag_floor(tab: BrowserTab, tool: Str, check: fn()) {
-  tab.click(tool)
-  point(tab, 0.5, 0.0)
-  tab.pointer_down()
-  for part in 1..=20 {
-    point(tab, 0.5 + 55.0 * F64(part) / 20.0, 0.0)
-    wait(100ms)
-    check()
-  }
-
-  tab.pointer_up()
-}
-
-// The stage's name, its reason and the advice.
-fn story(tab: BrowserTab) -> List<Text> { tab.texts(css(".story > *")) }
-
 test "a cook who has Polish in hand, and does as the panel says of shy bubbles, scratches the floor" {
   set_time_limit(10m)
-  tab = open_kitchen()
+  tab = open_page(has_gpu: true)
   tab.click("Polish")
   expect story(tab)[0] == "Shy bubbles"
   named = ["Scratch", "Ridge"].first_where(tool => story(tab)[2].contains("Choose {tool}"))
-  drag_floor(tab, named else "Polish", () => {})
+  drag_floor(tab, named else "Polish")
   skip_ahead(tab, 100ms)
   expect notches(tab).size > 15
 }
 
 test "the panel credits the scratches for a rolling boil on a scratched floor" {
   set_time_limit(10m)
-  tab = open_panel()
-  drag_floor(tab, "Scratch", () => {})
+  tab = open_page()
+  drag_floor(tab, "Scratch")
   tab.type("Flame", "50")
   wait(45s)
   expect story(tab)[..2] == [
@@ -347,8 +247,8 @@ test "the panel credits the scratches for a rolling boil on a scratched floor" {
 
 test "the panel credits smooth metal for a rolling boil on a polished floor" {
   set_time_limit(10m)
-  tab = open_panel()
-  drag_floor(tab, "Polish", () => {})
+  tab = open_page()
+  drag_floor(tab, "Polish")
   tab.type("Flame", "50")
   wait(45s)
   expect story(tab)[..2] == [
@@ -360,7 +260,7 @@ test "the panel credits smooth metal for a rolling boil on a polished floor" {
 
 test "the panel speaks of red metal only once a film has made some" {
   set_time_limit(10m)
-  tab = open_panel()
+  tab = open_page()
   tab.type("Flame", "75")
   expect becomes_true(60s, () => story(tab)[0] == "Patches of film")
   expect story(tab)[2] == "Put a ridge where the film is."
@@ -373,10 +273,7 @@ fn dot_on_curve(tab: BrowserTab, axis: Str) -> F64 {
 
 test "the curve ends up far right and low under a film, and starting over wipes it" {
   set_time_limit(10m)
-  tab = open_tab("/")
-  tab.set_frame_rate(10)
-  tab.type("Flame", "100")
-  wait(25s)
+  tab = open_page(flame: 100, age: 25s)
 
   // 700 degrees is at x = 271, and 4 kilowatts is at y = 110.
   expect tab.texts(css("h2")) == ["A blanket of steam"] and tab.count(css(".past")) > 20
@@ -406,11 +303,9 @@ fn kilowatts_at(tab: BrowserTab, dots: Str) -> List<F64> {
   })
 }
 
-fn heat_passed(tab: BrowserTab) -> F64 { numbers(tab, ".figures dd")[2] }
-
 test "each dot stands at the heat that it was read at, when ridges quench a glowing floor" {
   set_time_limit(10m)
-  tab = open_panel()
+  tab = open_page()
   tab.click("Start over")
   tab.type("Flame", "100")
   var shown = List<F64>()
@@ -419,7 +314,7 @@ test "each dot stands at the heat that it was read at, when ridges quench a glow
     shown.push(heat_passed(tab))
   }
 
-  drag_floor(tab, "Ridge", () => expect_true_dots(tab, edit shown))
+  drag_floor(tab, "Ridge", check: () => expect_true_dots(tab, edit shown))
   for _ in 0..70 {
     wait(100ms)
     expect_true_dots(tab, edit shown)
@@ -446,7 +341,7 @@ fn expect_true_dots(tab: BrowserTab, edit shown: List<F64>) {
 
 test "a floor that has cooled below 90 degrees is plotted between the labels on either side of it" {
   set_time_limit(10m)
-  tab = open_panel()
+  tab = open_page()
   tab.type("Flame", "0")
   wait(10s)
   degrees = numbers(tab, ".figures dd")[1]
@@ -460,7 +355,7 @@ test "a floor that has cooled below 90 degrees is plotted between the labels on 
 
 test "the picture comes back after the GPU is lost, and fits a phone" {
   set_time_limit(10m)
-  tab = open_kitchen()
+  tab = open_page(has_gpu: true)
   tab.resize(390, 800)
   touch(tab, 34.5, 1.0)
   tab.lose_gpu(missing_for: 1s)
@@ -471,8 +366,7 @@ test "the picture comes back after the GPU is lost, and fits a phone" {
 
 test "Pour is disabled once the kettle is full to the brim" {
   set_time_limit(10m)
-  tab = open_tab("/")
-  tab.set_frame_rate(10)
+  tab = open_page(age: 0s)
   expect not tab.is_disabled("Pour")
   tab.press("p")
   wait(2s)
@@ -481,7 +375,7 @@ test "Pour is disabled once the kettle is full to the brim" {
 
 test "the panel counts what the tap pours, and its figures still add up" {
   set_time_limit(10m)
-  tab = open_panel()
+  tab = open_page()
   tab.click("Pour")
   wait(3s)
 
@@ -493,7 +387,7 @@ test "the panel counts what the tap pours, and its figures still add up" {
 
 test "collapsing bubbles leave warm rings, and bursting ones throw droplets" {
   set_time_limit(10m)
-  tab = open_kitchen()
+  tab = open_page(has_gpu: true)
   tab.type("Flame", "60")
   skip_ahead(tab, 3s)
 
@@ -508,7 +402,7 @@ test "collapsing bubbles leave warm rings, and bursting ones throw droplets" {
 
 test "the panel tells of a pour as it runs and once it's over, and starting over forgets it" {
   set_time_limit(10m)
-  tab = open_panel()
+  tab = open_page()
   tab.click("Pour")
   wait(1s)
   expect story(tab)[1] == "The tap is running, and its cold water is cooling the kettle."
@@ -521,49 +415,8 @@ test "the panel tells of a pour as it runs and once it's over, and starting over
 
 // ## A batch of bagels
 
-// One column of the batch's table, from the sesame bagel to the salt one.
-fn degrees(tab: BrowserTab) -> List<F64> { numbers(tab, ".batch td:nth-child(2)") }
-fn plain(tab: BrowserTab) -> List<F64> { numbers(tab, ".batch td:nth-child(3)") }
-fn topped(tab: BrowserTab) -> List<F64> { numbers(tab, ".batch td:nth-child(4)") }
-
-fn sides_down(tab: BrowserTab) -> List<Text> {
-  tab.texts(css(".batch td")).chunks(4).map(row => {
-    expect row[2].ends_with(" down") != row[3].ends_with(" down")
-    Text(if row[2].ends_with(" down") { "plain" } else { "topped" })
-  })
-}
-
-fn hint(tab: BrowserTab) -> Text { tab.texts(css(".hint")).join("") }
-fn verdicts(tab: BrowserTab) -> List<Text> { tab.texts(css(".outcomes dd")) }
-
-// The seconds and the grams of vapor of each batch that's listed.
-fn stays(tab: BrowserTab) -> List<List<F64>> {
-  tab.texts(css(".outcomes p"))
-    .map(line => line.split(' ').list().filter_map(word => word.to_float()))
-}
-
-// A key or a click takes effect on the next frame.
-fn press_and_wait(tab: BrowserTab, key: Str) {
-  tab.press(key)
-  wait(100ms)
-}
-
-fn click_and_wait(tab: BrowserTab, label: Str) {
-  tab.click(label)
-  wait(100ms)
-}
-
-// This one needs no layout, so it's quicker.
-fn open_with_flame(flame: Int, time: Duration) -> BrowserTab {
-  tab = open_tab("/")
-  tab.set_frame_rate(10)
-  tab.type("Flame", "{flame}")
-  wait(time)
-  tab
-}
-
 test "the batch is a named table, with a heading for each column and a row for each bagel" {
-  tab = open_with_flame(25, 100ms)
+  tab = open_page(age: 100ms)
   click_and_wait(tab, "Add dough")
   expect tab.name_of(role(:table)) == "The batch in the kettle"
   expect tab.texts(role(:columnheader)) == ["Bagel", "Dough", "Plain side", "Topped side"]
@@ -576,7 +429,7 @@ test "the batch is a named table, with a heading for each column and a row for e
 
 test "dough in a kettle with no flame cools the water, and comes out underdone" {
   set_time_limit(10m)
-  tab = open_with_flame(0, 100ms)
+  tab = open_page(flame: 0, age: 100ms)
   expect tab.count(css(".batch")) == 0 and verdicts(tab).is_empty()
   click_and_wait(tab, "Add dough")
   expect tab.texts(css(".batch td:nth-child(1)")) == ["Sesame", "Poppy", "Salt"]
@@ -620,7 +473,7 @@ fn boil_well(tab: BrowserTab) -> F64 {
 
 test "a simmer and a rolling boil both cook a batch just right, but the boil wastes more water" {
   set_time_limit(10m)
-  tab = open_with_flame(25, 60s)
+  tab = open_page(age: 60s)
   first_loss = boil_well(tab)
   tab.type("Flame", "55")
   wait(10s)
@@ -634,7 +487,7 @@ test "a simmer and a rolling boil both cook a batch just right, but the boil was
 
 test "a batch that's never flipped comes out uneven" {
   set_time_limit(10m)
-  tab = open_with_flame(55, 30s)
+  tab = open_page(flame: 55, age: 30s)
   tab.click("Add dough")
   wait(70s)
   expect plain(tab).all(seconds => seconds > 40) and topped(tab) == [0, 0, 0]
@@ -645,7 +498,7 @@ test "a batch that's never flipped comes out uneven" {
 
 test "a batch that's held under cooks on both sides at once, and the next one floats" {
   set_time_limit(10m)
-  tab = open_with_flame(55, 30s)
+  tab = open_page(flame: 55, age: 30s)
   tab.press("b")
   tab.press("u")
   for _ in 0..70 {
@@ -662,7 +515,7 @@ test "a batch that's held under cooks on both sides at once, and the next one fl
 
 // Holds a batch under in a rolling boil, until its sides' seconds are as wanted.
 fn dunk_until(is_wanted: fn(List<F64>) -> Bool) -> BrowserTab {
-  tab = open_with_flame(55, 30s)
+  tab = open_page(flame: 55, age: 30s)
   tab.press("b")
   press_and_wait(tab, "u")
   while not is_wanted(plain(tab) + topped(tab)) { wait(100ms) }
@@ -689,7 +542,7 @@ test "a batch whose sides read 41 is overdone" {
 }
 
 test "a key that's held down adds dough and flips it only once" {
-  tab = open_with_flame(25, 100ms)
+  tab = open_page(age: 100ms)
   for key in ["b", "f"] {
     tab.key_down(key)
     tab.key_repeat(key)
@@ -702,7 +555,7 @@ test "a key that's held down adds dough and flips it only once" {
 
 test "a bagel that's held clear stands still, and a click flips just the one" {
   set_time_limit(10m)
-  tab = open_panel()
+  tab = open_page()
   tab.type("Flame", "55")
   wait(30s)
   tab.click("Add dough")
@@ -745,18 +598,9 @@ fn point_at_bagel(tab: BrowserTab, kettle: Kettle, topping: Topping) {
   point(tab, at.x, at.y)
 }
 
-// Moves the pointer in a straight line, every 100 ms.
-fn glide(tab: BrowserTab, from: (F64, F64), to: (F64, F64), moves: Int) {
-  for move in 1..=moves {
-    part = F64(move) / F64(moves)
-    point(tab, from.0 + (to.0 - from.0) * part, from.1 + (to.1 - from.1) * part)
-    wait(100ms)
-  }
-}
-
 test "a bagel that's lifted clear on top of another stands still, until they fall back in" {
   set_time_limit(10m)
-  tab = open_panel()
+  tab = open_page()
 
   // The sesame bagel slips off in most boils. With this start, it stays on.
   wait(100ms)
@@ -784,7 +628,7 @@ test "a bagel that's lifted clear on top of another stands still, until they fal
 
 test "a batch can be lifted out in mid-drag, three are listed, and starting over clears them" {
   set_time_limit(10m)
-  tab = open_panel()
+  tab = open_page()
   tab.type("Flame", "55")
   wait(30s)
   expect story(tab)[2] == "Add dough, dunk a bagel, or see what a full flame does."
@@ -827,7 +671,7 @@ test "a batch can be lifted out in mid-drag, three are listed, and starting over
 
 test "a tap flips a bagel, unless the touch is interrupted" {
   set_time_limit(10m)
-  tab = open_panel()
+  tab = open_page()
   tab.resize(390, 800)
   tab.click("Add dough")
   wait(2s)
@@ -842,7 +686,7 @@ test "a tap flips a bagel, unless the touch is interrupted" {
 
 test "a very quick click on the top of a bagel flips it where it floats" {
   set_time_limit(10m)
-  tab = open_kitchen()
+  tab = open_page(has_gpu: true)
   tab.set_frame_rate(60)
   tab.type("Flame", "0")
   tab.press("b")
@@ -860,7 +704,7 @@ test "a very quick click on the top of a bagel flips it where it floats" {
 test "the batch and the switch are in view with the kettle, on a laptop and on a phone" {
   set_time_limit(10m)
   (width, height) = each((1200, 720), (390, 800))
-  tab = open_panel()
+  tab = open_page()
   tab.resize(width, height)
   tab.click(each("°C, g", "°F, oz"))
   canvas = tab.bounding_box(css("canvas"))
@@ -880,7 +724,6 @@ fn across_half(tab: BrowserTab, up: F64) -> List<TestColor> {
   colors_along(tab, (28.0 - up * 0.8, 40.0), (28.0 - up * 0.8, 40.0 + up * 5.0))
 }
 
-fn is_dough(seen: TestColor) -> Bool { seen.r > 130 and seen.r > seen.b }
 fn is_pale(seen: TestColor) -> Bool { is_dough(seen) and seen.r < seen.b + 35 }
 fn is_glint(seen: TestColor) -> Bool { min(seen.r, min(seen.g, seen.b)) > 245 }
 
@@ -904,7 +747,7 @@ fn boil_and_show(tab: BrowserTab, seconds: F64) {
 
 test "dough is pale and matte, then plump and glossy, then wrinkled, and turns as it flips" {
   set_time_limit(10m)
-  tab = open_kitchen()
+  tab = open_page(has_gpu: true)
   tab.click("Add dough")
   point(tab, 28.0, 42.0)
   tab.pointer_down()
@@ -951,7 +794,7 @@ fn units_shown(tab: BrowserTab) -> List<Text> {
 }
 
 test "M changes the whole panel at once, and just once if it's held down" {
-  tab = open_with_flame(25, 300ms)
+  tab = open_page(age: 300ms)
   expect chosen_units(tab) == ["°C, g"] and units_shown(tab) == ["°C", "g"]
   expect tab.texts(css(".books dd"))[3] == "1,568.0 g"
 
@@ -970,7 +813,7 @@ test "M changes the whole panel at once, and just once if it's held down" {
 
 test "the advice, the dough and its hint are in Fahrenheit" {
   set_time_limit(10m)
-  tab = open_with_flame(0, 0s)
+  tab = open_page(flame: 0, age: 0s)
   tab.click("°F, oz")
   wait(20s)
   expect story(tab)[2]
@@ -986,12 +829,12 @@ test "the advice, the dough and its hint are in Fahrenheit" {
 }
 
 test "starting over keeps the units, and a fresh page is metric" {
-  tab = open_with_flame(25, 100ms)
+  tab = open_page(age: 100ms)
   for label in ["°F, oz", "°F, oz", "Add dough", "Start over"] { click_and_wait(tab, label) }
   wait(300ms)
   expect chosen_units(tab) == ["°F, oz"] and units_shown(tab) == ["°F", "oz"]
 
-  fresh = open_with_flame(25, 300ms)
+  fresh = open_page(age: 300ms)
   expect chosen_units(fresh) == ["°C, g"] and units_shown(fresh) == ["°C", "g"]
 }
 
@@ -1007,7 +850,7 @@ fn expect_labels_apart(tab: BrowserTab) {
 
 test "the switch relabels the curve, and moves none of its lines or dots" {
   set_time_limit(10m)
-  tab = open_panel()
+  tab = open_page()
   tab.type("Flame", "55")
   wait(40s)
   expect floor_labels(tab) == ["90", "100", "125", "200", "400", "700", "Floor, °C"]
@@ -1024,7 +867,7 @@ test "the switch relabels the curve, and moves none of its lines or dots" {
 
 test "the curve's labels stay apart in Fahrenheit, as a cooling floor gains every line" {
   set_time_limit(10m)
-  tab = open_panel()
+  tab = open_page()
   tab.click("°F, oz")
   tab.type("Flame", "0")
 
@@ -1043,7 +886,7 @@ test "the curve's labels stay apart in Fahrenheit, as a cooling floor gains ever
 
 test "a bagel passes through each degree Fahrenheit, and starts to cook at 185" {
   set_time_limit(10m)
-  tab = open_with_flame(25, 0s)
+  tab = open_page(age: 0s)
   tab.click("°F, oz")
   wait(60s)
   click_and_wait(tab, "Add dough")
@@ -1066,7 +909,7 @@ test "a bagel passes through each degree Fahrenheit, and starts to cook at 185" 
 
 test "a batch that's already listed changes to ounces, and back to the very same grams" {
   set_time_limit(10m)
-  tab = open_with_flame(55, 30s)
+  tab = open_page(flame: 55, age: 30s)
   tab.click("Add dough")
   wait(70s)
   click_and_wait(tab, "Lift out")
@@ -1094,7 +937,7 @@ test "a batch that's already listed changes to ounces, and back to the very same
 
 test "a page on which M was pressed ten times reads the same as one on which it never was" {
   set_time_limit(10m)
-  (switched, untouched) = (open_with_flame(55, 0s), open_with_flame(55, 0s))
+  (switched, untouched) = (open_page(flame: 55, age: 0s), open_page(flame: 55, age: 0s))
   wait(30s)
   for tab in [switched, untouched] { tab.click("Add dough") }
   for presses in 1..=10 {
@@ -1132,40 +975,38 @@ fn expect_lull(tab: BrowserTab, from: Int, until: Int, back_by: Int) {
   expect story(tab)[0] == rolling_boil
 }
 
-fn open_with_floor(tool: Str, flame: Int) -> BrowserTab {
-  tab = open_panel()
-  drag_floor(tab, tool, () => {})
-  tab.type("Flame", "{flame}")
-  tab
-}
-
 test "a boil that the tap's refill has killed isn't called rolling until it's back" {
   set_time_limit(10m)
-  expect_lull(open_with_flame(45, 0s), 160, 175, 190)
+  expect_lull(open_page(flame: 45, age: 0s), 160, 175, 190)
 }
 
 test "a scratched floor's boil isn't called rolling all through a refill" {
   set_time_limit(10m)
-  expect_lull(open_with_floor("Scratch", 45), 158, 172, 190)
+  tab = open_page()
+  drag_floor(tab, "Scratch")
+  tab.type("Flame", "45")
+  expect_lull(tab, 158, 172, 190)
 }
 
 test "a boil that Pour has killed isn't called rolling until it's back" {
   set_time_limit(10m)
-  tab = open_with_flame(45, 100s)
+  tab = open_page(flame: 45, age: 100s)
   tab.click("Pour")
   expect_lull(tab, 4, 12, 25)
 }
 
 test "water that dough and a refill have both cooled isn't called a rolling boil" {
   set_time_limit(10m)
-  tab = open_with_flame(40, 175s)
+  tab = open_page(flame: 40, age: 175s)
   tab.click("Add dough")
   expect_lull(tab, 5, 30, 50)
 }
 
 test "a ridged floor's boil isn't called rolling just after Pour" {
   set_time_limit(10m)
-  tab = open_with_floor("Ridge", 45)
+  tab = open_page()
+  drag_floor(tab, "Ridge")
+  tab.type("Flame", "45")
   wait(70s)
   tab.click("Pour")
   expect_lull(tab, 4, 8, 16)
@@ -1173,7 +1014,9 @@ test "a ridged floor's boil isn't called rolling just after Pour" {
 
 test "a roaring boil is neither roaring nor rolling just after Pour" {
   set_time_limit(10m)
-  tab = open_with_floor("Ridge", 100)
+  tab = open_page()
+  drag_floor(tab, "Ridge")
+  tab.type("Flame", "100")
   wait(11s)
   expect names_for(tab, 29) == [roaring_boil]
   tab.click("Pour")
@@ -1216,18 +1059,9 @@ fn expect_legible_on_phones(tab: BrowserTab) {
   }
 }
 
-fn open_phone() -> BrowserTab {
-  tab = open_blank_tab()
-  tab.add_touch_screen()
-  tab.resize(667, 375)
-  tab.set_frame_rate(10)
-  tab.visit("/")
-  tab
-}
-
 test "the batch can be read on a small phone, as its seconds and the floor's degrees grow" {
   set_time_limit(10m)
-  tab = open_phone()
+  tab = open_page(age: 0s, has_touch_screen: true, window: (667, 375))
   tab.type("Flame", "55")
   tab.click("Add dough")
   wait(55s)
@@ -1246,7 +1080,7 @@ test "the batch can be read on a small phone, as its seconds and the floor's deg
 
 test "the whole panel can be read in windows of any size, in either unit" {
   set_time_limit(10m)
-  tab = open_panel()
+  tab = open_page()
   tab.click("Keys")
   tab.type("Flame", "55")
 
@@ -1274,7 +1108,7 @@ test "on a laptop and on an upright phone, the figures are large and each row is
   set_time_limit(10m)
   (width, height, starts) =
     each((1200, 720, [889.0, 949.0, 1010.0, 1093.0]), (390, 800, [24.0, 96.0, 168.0, 267.0]))
-  tab = open_panel()
+  tab = open_page()
   tab.resize(width, height)
   click_and_wait(tab, "Add dough")
   expect tab.bounding_boxes(css(".batch th")).map(heading => heading.x.round()) == starts
@@ -1287,7 +1121,7 @@ test "on a laptop and on an upright phone, the figures are large and each row is
 fn chosen_tool(tab: BrowserTab) -> List<Text> { tab.texts(css(".toolbar [aria-pressed=true]")) }
 
 test "keys choose the tool and turn the flame to either end, and starting over resets both" {
-  tab = open_with_flame(25, 100ms)
+  tab = open_page(age: 100ms)
   for (key, tool) in [("2", "Ridge"), ("3", "Polish"), ("1", "Scratch"), ("2", "Ridge")] {
     tab.press(key)
     expect chosen_tool(tab) == [tool]
@@ -1304,7 +1138,7 @@ test "keys choose the tool and turn the flame to either end, and starting over r
 
 test "a page that gets one frame a second slows the kettle, and the batch's clock with it" {
   set_time_limit(10m)
-  tab = open_with_flame(25, 100ms)
+  tab = open_page(age: 100ms)
   tab.press("b")
   tab.set_frame_rate(1)
   wait(60s)
@@ -1316,7 +1150,7 @@ test "a page that gets one frame a second slows the kettle, and the batch's cloc
 
 test "a refill keeps a batch from cooking for longer than a rolling boil would" {
   set_time_limit(10m)
-  tab = open_with_flame(40, 175s)
+  tab = open_page(flame: 40, age: 175s)
   tab.click("Add dough")
   wait(20s)
   expect numbers(tab, ".books dd")[3] > 1568 and plain(tab) + topped(tab) == [0, 0, 0, 0, 0, 0]
@@ -1326,7 +1160,8 @@ test "a refill keeps a batch from cooking for longer than a rolling boil would" 
 
 test "still water over a polished floor passes 100 degrees" {
   set_time_limit(10m)
-  tab = open_with_floor("Polish", 25)
+  tab = open_page()
+  drag_floor(tab, "Polish")
   wait(45s)
   tab.type("Flame", "7")
   wait(120s)
@@ -1336,7 +1171,7 @@ test "still water over a polished floor passes 100 degrees" {
 test "a film that has had twelve seconds at 80% stays a blanket, at 43% and at 44%" {
   set_time_limit(10m)
   (flame, floor_degrees) = each((43, 510.0), (44, 516.0))
-  tab = open_with_flame(80, 12s)
+  tab = open_page(flame: 80, age: 12s)
   tab.type("Flame", "{flame}")
   wait(60s)
   expect story(tab)[0] == "A blanket of steam"
@@ -1345,7 +1180,7 @@ test "a film that has had twelve seconds at 80% stays a blanket, at 43% and at 4
 
 test "patches that are turned down at once end in a rolling boil, at 43% and at 44%" {
   set_time_limit(10m)
-  tab = open_with_flame(80, 200ms)
+  tab = open_page(flame: 80)
   expect becomes_true(12s, () => story(tab)[0] == "Patches of film")
   tab.type("Flame", each("43", "44"))
   wait(60s)
@@ -1354,7 +1189,9 @@ test "patches that are turned down at once end in a rolling boil, at 43% and at 
 
 test "Pour knocks a roaring boil back to a simmer that only needs time" {
   set_time_limit(10m)
-  tab = open_with_floor("Ridge", 100)
+  tab = open_page()
+  drag_floor(tab, "Ridge")
+  tab.type("Flame", "100")
   wait(40s)
   tab.click("Pour")
   wait(5s)
