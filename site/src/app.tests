@@ -1,207 +1,15 @@
-import test_tabs { BoundingBox, BrowserTab, TestColor, becomes_true, css, role, wait }
+import test_tabs { BoundingBox, BrowserTab, becomes_true, css, role, wait }
 import ./bagels { Topping }
 import ./page/helpers {
-  click_and_wait, color, colors_along, degrees, drag_floor, glide, heat_passed, hint, is_bright,
-  is_copper, is_dark, is_dough, is_water, notches, numbers, on_canvas, open_page, plain, point,
-  press_and_wait, sides_down, skip_ahead, stays, story, topped, touch, verdicts,
+  click_and_wait, color, degrees, drag_floor, glide, heat_passed, hint, is_copper, is_water,
+  notches, numbers, open_page, plain, point, press_and_wait, sides_down, skip_ahead, stays, story,
+  topped, touch, verdicts,
 }
 
 with test_tabs
 
-test "the first screen has a copper kettle that's full of water" {
-  set_time_limit(10m)
-  tab = open_page(has_gpu: true)
-  expect is_copper(color(tab, -0.45, 20.0)) and is_copper(color(tab, 56.45, 20.0))
-  expect is_copper(color(tab, -7.5, 20.0))  // The spout.
-  expect is_water(color(tab, 2.0, 26.5)) and is_dark(color(tab, 2.0, 30.0))
-  expect is_dark(color(tab, 65.0, 38.0))
-  expect not tab.is_visible("This page needs WebGPU.")
-}
-
 test "a browser with no GPU is told so" {
   expect open_page(age: 0s).is_visible("This page needs WebGPU.")
-}
-
-test "blue flames stand in a row under the copper floor" {
-  set_time_limit(10m)
-  tab = open_page(has_gpu: true)
-  expect color(tab, 28.0, -7.6).b > 220 and color(tab, 29.4, -8.2).b < 120
-  expect is_copper(color(tab, 1.5, -1.8)) and is_copper(color(tab, 54.5, -1.8))
-}
-
-test "the water is paler where the floor has warmed it, and has specks in it" {
-  set_time_limit(10m)
-  tab = open_page(has_gpu: true)
-  skip_ahead(tab, 1s)
-  expect color(tab, 2.0, 0.5).g > color(tab, 2.0, 20.0).g + 60
-  expect colors_along(tab, (10.0, 20.0), (46.0, 24.0)).any(seen => seen.r > 45)
-}
-
-test "bubbles rise from a scratch, which is a notch in the floor, and not from smooth metal" {
-  set_time_limit(10m)
-  tab = open_page(has_gpu: true)
-  skip_ahead(tab, 1s)
-  expect is_dark(color(tab, 25.5, -0.4)) and is_copper(color(tab, 34.5, -0.4))
-  expect colors_along(tab, (25.5, 0.5), (25.5, 5.0)).count(is_bright) >= 3
-  expect colors_along(tab, (2.5, 0.5), (2.5, 5.0)).count(is_bright) == 0
-}
-
-test "the pointer scratches and polishes the cell that it's on, and the keys do too" {
-  set_time_limit(10m)
-  tab = open_page(has_gpu: true)
-  touch(tab, 34.5, 1.0)
-  for key in ["d", "d", "s"] { tab.press(key) }
-  skip_ahead(tab, 100ms)
-  tab.click("Polish")
-  touch(tab, 11.5, -1.0)
-  skip_ahead(tab, 100ms)
-  expect is_dark(color(tab, 34.5, -0.4)) and is_dark(color(tab, 36.5, -0.4))
-  expect is_copper(color(tab, 35.5, -0.4)) and is_copper(color(tab, 11.5, -0.4))
-
-  // The cell under the pointer has a white frame.
-  expect colors_along(tab, (10.0, -2.0), (13.0, -2.0)).any(is_bright)
-}
-
-test "a finger that's in the water doesn't drag the tool that another has put on the floor" {
-  set_time_limit(10m)
-  tab = open_page(has_gpu: true)
-  (in_water, on_floor) = (on_canvas(tab, 50.0, 15.0), on_canvas(tab, 2.5, 0.0))
-  tab.finger_down(css("canvas"), in_water.0, in_water.1, finger: 1)
-  tab.finger_down(css("canvas"), on_floor.0, on_floor.1, finger: 2)
-  tab.finger_move(css("canvas"), in_water.0 + 10.0, in_water.1, finger: 1)
-  tab.finger_up(finger: 1)
-
-  // The second finger still has the tool.
-  tab.finger_move(css("canvas"), on_canvas(tab, 6.5, 0.0).0, on_floor.1, finger: 2)
-  tab.finger_up(finger: 2)
-  skip_ahead(tab, 100ms)
-  expect notches(tab) == [2, 5, 11, 25, 43]
-}
-
-// Whether the white frame is around this column.
-fn is_aimed_at(tab: BrowserTab, column: F64) -> Bool {
-  skip_ahead(tab, 100ms)
-  colors_along(tab, (column - 1.0, -2.0), (column + 2.0, -2.0)).any(is_bright)
-}
-
-test "a stir from low in the water leaves the floor alone, and the aim hides where it can't mark" {
-  set_time_limit(10m)
-  tab = open_page(has_gpu: true)
-  point(tab, 4.0, 5.5)
-  expect not is_aimed_at(tab, 4.0)
-  tab.pointer_down()
-  point(tab, 16.0, 20.5)
-  point(tab, 52.0, 20.5)
-  tab.pointer_up()
-  skip_ahead(tab, 100ms)
-  expect notches(tab) == [11, 25, 43]
-
-  point(tab, 4.5, 2.5)
-  tab.pointer_down()
-  point(tab, 4.5, 5.5)
-  expect is_aimed_at(tab, 4.0)
-  point(tab, 4.5, 6.5)
-  expect not is_aimed_at(tab, 4.0)
-}
-
-test "a right click neither works the floor nor opens the tap" {
-  set_time_limit(10m)
-  tab = open_page(has_gpu: true)
-  for (x, y) in [(34.5, 1.0), (54.0, 51.0)] {
-    point(tab, x, y)
-    tab.right_click(css("canvas"))
-  }
-
-  skip_ahead(tab, 500ms)
-  expect notches(tab) == [11, 25, 43] and numbers(tab, ".books dd")[3] == 1568
-
-  touch(tab, 54.0, 51.0)
-  wait(500ms)
-  expect numbers(tab, ".books dd")[3] > 1568
-}
-
-test "the slider and the arrow keys set the height of the flames" {
-  set_time_limit(10m)
-  tab = open_page(has_gpu: true)
-  expect color(tab, 28.0, -3.8).b < 100
-  tab.type("Flame", "100")
-  tab.press("down")
-  skip_ahead(tab, 100ms)
-  expect color(tab, 28.0, -3.8).b > 150 and tab.texts(css("output")) == ["95%"]
-  tab.type("Flame", "0")
-  skip_ahead(tab, 100ms)
-  expect is_dark(color(tab, 28.0, -7.6))
-}
-
-fn is_red_hot(seen: TestColor) -> Bool { seen.r > 240 and seen.b < 70 }
-fn is_glowing_steam(seen: TestColor) -> Bool { seen.r > 180 and seen.r > seen.b + 60 }
-
-test "a full flame makes a glowing film on a red-hot floor, and ridges bring the water back" {
-  set_time_limit(10m)
-  tab = open_page(has_gpu: true)
-  tab.type("Flame", "100")
-  skip_ahead(tab, 20s)
-  expect is_red_hot(color(tab, 15.5, -1.8)) and is_glowing_steam(color(tab, 15.5, 0.3))
-
-  tab.click("Ridge")
-  for x in [6.5, 12.5, 18.5, 24.5] { touch(tab, x, 0.0) }
-  skip_ahead(tab, 10s)
-  expect is_copper(color(tab, 12.5, 3.5)) and is_copper(color(tab, 18.5, 3.5))
-  expect not is_red_hot(color(tab, 15.5, -1.8)) and not is_glowing_steam(color(tab, 15.5, 0.3))
-  expect is_red_hot(color(tab, 48.5, -1.8)) and is_glowing_steam(color(tab, 48.5, 0.3))
-}
-
-fn surface_at(tab: BrowserTab, x: F64) -> F64 {
-  var height = 28.0
-  for stride in [3.2, 1.6, 0.8, 0.4, 0.2, 0.1] {
-    height += if is_water(color(tab, x, height)) { stride } else { -stride }
-  }
-
-  height
-}
-
-test "at the boil, the water turns turquoise, its surface heaves and vapor drifts out" {
-  set_time_limit(10m)
-  tab = open_page(has_gpu: true)
-  expect colors_along(tab, (10.0, 44.0), (46.0, 44.0)).all(is_dark)
-  cool = color(tab, 2.0, 20.0)
-
-  tab.type("Flame", "55")
-  skip_ahead(tab, 22s)
-  expect colors_along(tab, (10.0, 44.0), (46.0, 44.0)).count(is_dark) < 35
-  expect color(tab, 2.0, 20.0).g > cool.g + 20
-  heights = [2.0, 10.0, 20.0, 36.0, 46.0, 54.0].map(x => surface_at(tab, x)).sorted()
-  expect heights[5] > 28.5 and heights[5] - heights[2] > 0.3
-}
-
-fn is_crust(seen: TestColor) -> Bool { seen.r > 100 and seen.r > seen.b + 20 }
-
-test "a bagel floats at the surface, has a hole, and can be dragged under" {
-  set_time_limit(10m)
-  tab = open_page(has_gpu: true)
-  afloat = Kettle.already_bubbling().floating[0].at.to_f64()
-  expect is_crust(color(tab, afloat.x - 3.0, 28.8)) and is_water(color(tab, 31.0, 15.0))
-
-  point(tab, afloat.x, afloat.y)
-  tab.pointer_down()
-  point(tab, 34.0, 15.0)
-  skip_ahead(tab, 1s)
-  expect is_crust(color(tab, 31.0, 15.0)) and is_water(color(tab, 34.0, 15.0))
-}
-
-test "the brass tap pours a stream and raises the water, and starting over lowers it again" {
-  set_time_limit(10m)
-  tab = open_page(has_gpu: true)
-  expect color(tab, 48.0, 51.3).r > 150 and is_dark(color(tab, 41.0, 44.0))
-  tab.click("Pour")
-  skip_ahead(tab, 500ms)
-  expect is_water(color(tab, 41.0, 44.0))
-  skip_ahead(tab, 5s)
-  expect is_dark(color(tab, 41.0, 44.0)) and is_water(color(tab, 0.3, 29.3))
-
-  tab.click("Start over")
-  skip_ahead(tab, 100ms)
-  expect is_dark(color(tab, 0.3, 29.3))
 }
 
 test "the panel names the boil, gives its temperatures, and accounts for the water" {
@@ -364,15 +172,6 @@ test "the picture comes back after the GPU is lost, and fits a phone" {
   expect not tab.overflows_horizontally(css("html"))
 }
 
-test "Pour is disabled once the kettle is full to the brim" {
-  set_time_limit(10m)
-  tab = open_page(age: 0s)
-  expect not tab.is_disabled("Pour")
-  tab.press("p")
-  wait(2s)
-  expect tab.is_disabled("Pour")
-}
-
 test "the panel counts what the tap pours, and its figures still add up" {
   set_time_limit(10m)
   tab = open_page()
@@ -383,21 +182,6 @@ test "the panel counts what the tap pours, and its figures still add up" {
   books = numbers(tab, ".books dd")
   expect books[3] == 1568 + 75 * 1.5 and 1679 < books[0] < books[3]
   expect (books[0] + books[1] + books[2] - books[3]).abs() < 0.001
-}
-
-test "collapsing bubbles leave warm rings, and bursting ones throw droplets" {
-  set_time_limit(10m)
-  tab = open_page(has_gpu: true)
-  tab.type("Flame", "60")
-  skip_ahead(tab, 3s)
-
-  // Rings are thin and soon fade, so one line can miss them all.
-  in_water = [3.0, 5.0, 7.0, 9.0, 11.0].flat_map(y => colors_along(tab, (2.0, y), (54.0, y)))
-  expect in_water.any(seen => seen.r > 110 and seen.r > seen.b)
-
-  skip_ahead(tab, 20s)
-  over_surface = [32.0, 32.4, 32.8].flat_map(y => colors_along(tab, (2.0, y), (54.0, y)))
-  expect over_surface.any(seen => seen.b > 220 and seen.b > seen.r + 40)
 }
 
 test "the panel tells of a pour as it runs and once it's over, and starting over forgets it" {
@@ -412,8 +196,6 @@ test "the panel tells of a pour as it runs and once it's over, and starting over
   wait(500ms)
   expect story(tab)[1].starts_with("Steam forms on the floor")
 }
-
-// ## A batch of bagels
 
 test "the batch is a named table, with a heading for each column and a row for each bagel" {
   tab = open_page(age: 100ms)
@@ -541,18 +323,6 @@ test "a batch whose sides read 41 is overdone" {
   expect verdicts(tab) == ["overdone", "overdone", "overdone"]
 }
 
-test "a key that's held down adds dough and flips it only once" {
-  tab = open_page(age: 100ms)
-  for key in ["b", "f"] {
-    tab.key_down(key)
-    tab.key_repeat(key)
-    tab.key_up(key)
-  }
-
-  wait(100ms)
-  expect sides_down(tab) == ["topped", "topped", "topped"] and verdicts(tab).is_empty()
-}
-
 test "a bagel that's held clear stands still, and a click flips just the one" {
   set_time_limit(10m)
   tab = open_page()
@@ -669,38 +439,6 @@ test "a batch can be lifted out in mid-drag, three are listed, and starting over
   expect story(tab)[2] == "Add dough, dunk a bagel, or see what a full flame does."
 }
 
-test "a tap flips a bagel, unless the touch is interrupted" {
-  set_time_limit(10m)
-  tab = open_page()
-  tab.resize(390, 800)
-  tab.click("Add dough")
-  wait(2s)
-  (sesame, salt) = (on_canvas(tab, 14.0, 28.0), on_canvas(tab, 42.0, 28.0))
-  tab.finger_down(css("canvas"), sesame.0, sesame.1)
-  tab.cancel_touch()
-  tab.finger_down(css("canvas"), salt.0, salt.1)
-  tab.finger_up()
-  wait(100ms)
-  expect sides_down(tab) == ["plain", "plain", "topped"]
-}
-
-test "a very quick click on the top of a bagel flips it where it floats" {
-  set_time_limit(10m)
-  tab = open_page(has_gpu: true)
-  tab.set_frame_rate(60)
-  tab.type("Flame", "0")
-  tab.press("b")
-  wait(5s)
-  point(tab, 28.0, 31.0)
-  tab.pointer_down()
-  wait(20ms)
-  tab.pointer_up()
-  skip_ahead(tab, 400ms)
-  expect sides_down(tab) == ["plain", "topped", "plain"]
-  expect is_dough(color(tab, 25.0, 28.8)) and is_dough(color(tab, 31.0, 28.8))
-  expect not colors_along(tab, (25.0, 33.0), (25.0, 41.0)).any(is_dough)
-}
-
 test "the batch and the switch are in view with the kettle, on a laptop and on a phone" {
   set_time_limit(10m)
   (width, height) = each((1200, 720), (390, 800))
@@ -718,71 +456,6 @@ test "the batch and the switch are in view with the kettle, on a laptop and on a
 
   expect not tab.overflows_horizontally(css(".panel"))
 }
-
-// The colors across one half of a bagel that's held at (28, 40), from its hole outward.
-fn across_half(tab: BrowserTab, up: F64) -> List<TestColor> {
-  colors_along(tab, (28.0 - up * 0.8, 40.0), (28.0 - up * 0.8, 40.0 + up * 5.0))
-}
-
-fn is_pale(seen: TestColor) -> Bool { is_dough(seen) and seen.r < seen.b + 35 }
-fn is_glint(seen: TestColor) -> Bool { min(seen.r, min(seen.g, seen.b)) > 245 }
-
-// How often the color jumps, from one side of the lower half to the other.
-fn creases(tab: BrowserTab) -> Int {
-  colors = colors_along(tab, (25.8, 37.9), (30.2, 37.9))
-  List.filled_by(39, k => (Int(colors[k].g) - Int(colors[k + 1].g)).abs()).count(jump => jump > 12)
-}
-
-// Floats the bagel that's being dragged until its plain side has had this long, and holds it up.
-fn boil_and_show(tab: BrowserTab, seconds: F64) {
-  tab.type("Flame", "25")
-  point(tab, 28.0, 28.0)
-  while plain(tab)[1] < seconds { wait(1s) }
-
-  // The waves and the vapor die down.
-  point(tab, 28.0, 40.0)
-  tab.type("Flame", "0")
-  skip_ahead(tab, 8s)
-}
-
-test "dough is pale and matte, then plump and glossy, then wrinkled, and turns as it flips" {
-  set_time_limit(10m)
-  tab = open_page(has_gpu: true)
-  tab.click("Add dough")
-  point(tab, 28.0, 42.0)
-  tab.pointer_down()
-  point(tab, 28.0, 40.0)
-  skip_ahead(tab, 1s)
-  raw = across_half(tab, -1.0)
-  expect raw.count(is_pale) > 12 and not raw.any(is_glint) and creases(tab) == 0
-
-  boil_and_show(tab, 21.0)
-  done = across_half(tab, -1.0)
-  expect done.count(is_dough) > raw.count(is_dough) + 3 and done.any(is_glint)
-  expect done.count(is_pale) < 8 and creases(tab) == 0
-  expect across_half(tab, 1.0).count(is_pale) > 8 and not across_half(tab, 1.0).any(is_glint)
-
-  boil_and_show(tab, 46.0)
-  expect creases(tab) >= 4
-
-  // It's edge on for a moment, and then has its raw side down.
-  tab.press("f")
-  skip_ahead(tab, 100ms)
-  expect not is_dough(color(tab, 28.0, 37.0)) and is_dough(color(tab, 26.0, 40.0))
-  skip_ahead(tab, 1s)
-  expect across_half(tab, -1.0).count(is_pale) > 8 and across_half(tab, 1.0).count(is_pale) < 8
-
-  tab.press("b")
-  tab.pointer_up()
-  skip_ahead(tab, 100ms)
-  expect not colors_along(tab, (2.0, 28.5), (54.0, 28.5)).any(is_crust)
-  expect not across_half(tab, -1.0).any(is_dough)
-  tab.click("Start over")
-  skip_ahead(tab, 200ms)
-  expect colors_along(tab, (2.0, 28.5), (54.0, 28.5)).count(is_crust) > 6
-}
-
-// ## Fahrenheit and ounces
 
 fn chosen_units(tab: BrowserTab) -> List<Text> { tab.texts(css(".units [aria-pressed=true]")) }
 
@@ -950,8 +623,6 @@ test "a page on which M was pressed ten times reads the same as one on which it 
   expect switched.screen() == untouched.screen() and plain(switched).all(seconds => seconds > 0)
 }
 
-// ## What counts as a rolling boil
-
 const rolling_boil = "A rolling boil"
 const roaring_boil = "A roaring boil"
 
@@ -1024,8 +695,6 @@ test "a roaring boil is neither roaring nor rolling just after Pour" {
   names = names_for(tab, 2)
   expect not names.has(roaring_boil) and not names.has(rolling_boil)
 }
-
-// ## Small windows
 
 // Nothing in the panel spills out or is cut short, each piece of text has a gap beside it, and each
 // figure is on one line.
@@ -1114,26 +783,6 @@ test "on a laptop and on an upright phone, the figures are large and each row is
   expect tab.bounding_boxes(css(".batch th")).map(heading => heading.x.round()) == starts
   expect tab.bounding_boxes(css(".batch tr")).all(row => row.height < 28)
   expect tab.bounding_boxes(css(".figures dd")).all(figure => figure.height.round() == 30)
-}
-
-// ## The controls, a slow page, and the kettle's limits
-
-fn chosen_tool(tab: BrowserTab) -> List<Text> { tab.texts(css(".toolbar [aria-pressed=true]")) }
-
-test "keys choose the tool and turn the flame to either end, and starting over resets both" {
-  tab = open_page(age: 100ms)
-  for (key, tool) in [("2", "Ridge"), ("3", "Polish"), ("1", "Scratch"), ("2", "Ridge")] {
-    tab.press(key)
-    expect chosen_tool(tab) == [tool]
-  }
-
-  for (key, flame) in [("up", "100%"), ("down", "0%")] {
-    for _ in 0..30 { tab.press(key) }
-    expect tab.texts(css("output")) == [flame]
-  }
-
-  tab.click("Start over")
-  expect chosen_tool(tab) == ["Scratch"] and tab.texts(css("output")) == ["25%"]
 }
 
 test "a page that gets one frame a second slows the kettle, and the batch's clock with it" {

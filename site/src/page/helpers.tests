@@ -70,7 +70,13 @@ pub fn touch(tab: BrowserTab, x: F64, y: F64) {
 pub fn no_check() {}
 
 // Moves the pointer in a straight line, every 100 ms, and calls `check` after each move.
-pub fn glide(tab: BrowserTab, from: (F64, F64), to: (F64, F64), moves: Int, check: fn() = no_check) {
+pub fn glide(
+  tab: BrowserTab,
+  from: (F64, F64),
+  to: (F64, F64),
+  moves: Int,
+  check: fn() = no_check,
+) {
   for move in 1..=moves {
     part = F64(move) / F64(moves)
     point(tab, from.0 + (to.0 - from.0) * part, from.1 + (to.1 - from.1) * part)
@@ -142,7 +148,10 @@ pub fn colors_along(tab: BrowserTab, from: (F64, F64), to: (F64, F64)) -> List<T
   colors
 }
 
-pub fn is_copper(seen: TestColor) -> Bool { seen.r > 120 and seen.r > seen.g + 35 and seen.g > seen.b }
+pub fn is_copper(seen: TestColor) -> Bool {
+  seen.r > 120 and seen.r > seen.g + 35 and seen.g > seen.b
+}
+
 pub fn is_water(seen: TestColor) -> Bool { seen.b > 70 and seen.b > seen.r + 25 }
 pub fn is_dark(seen: TestColor) -> Bool { max(seen.r, max(seen.g, seen.b)) < 85 }
 
