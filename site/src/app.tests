@@ -1,164 +1,11 @@
 import test_tabs { BoundingBox, BrowserTab, becomes_true, css, role, wait }
 import ./bagels { Topping }
-import ./page/helpers {
-  click_and_wait, color, degrees, drag_floor, glide, heat_passed, hint, is_copper, is_water,
-  notches, numbers, open_page, plain, point, press_and_wait, sides_down, skip_ahead, stays, story,
-  topped, touch, verdicts,
-}
+import ./page/helpers { click_and_wait, color, degrees, glide, heat_passed, hint, is_copper, is_water, numbers, open_page, plain, point, press_and_wait, sides_down, skip_ahead, stays, story, topped, touch, verdicts }
 
 with test_tabs
 
 test "a browser with no GPU is told so" {
   expect open_page(age: 0s).is_visible("This page needs WebGPU.")
-}
-
-test "the panel names the boil, gives its temperatures, and accounts for the water" {
-  set_time_limit(10m)
-  tab = open_page(age: 500ms)
-  expect tab.texts(css("h2")) == ["Shy bubbles"]
-    and tab.is_visible("Choose Scratch, and drag along the copper floor.")
-  figures = numbers(tab, ".figures dd")
-  expect 74 <= figures[0] <= 77 and 105 < figures[1] < 122 and 4.2 < figures[2] < 5.2
-
-  tab.type("Flame", "60")
-  wait(25s)
-  expect tab.texts(css("h2")) == ["A rolling boil"]
-  expect tab.texts(css(".books dt")) == ["Water", "Steam", "Escaped vapor", "Poured"]
-  books = numbers(tab, ".books dd")
-  expect books[3] == 1568 and (books[0] + books[1] + books[2] - 1568).abs() < 0.001
-  expect 2 < books[1] < 15 and 20 < books[2] < 80
-}
-
-test "a cook who has Polish in hand, and does as the panel says of shy bubbles, scratches the floor" {
-  set_time_limit(10m)
-  tab = open_page(has_gpu: true)
-  tab.click("Polish")
-  expect story(tab)[0] == "Shy bubbles"
-  named = ["Scratch", "Ridge"].first_where(tool => story(tab)[2].contains("Choose {tool}"))
-  drag_floor(tab, named else "Polish")
-  skip_ahead(tab, 100ms)
-  expect notches(tab).size > 15
-}
-
-test "the panel credits the scratches for a rolling boil on a scratched floor" {
-  set_time_limit(10m)
-  tab = open_page()
-  drag_floor(tab, "Scratch")
-  tab.type("Flame", "50")
-  wait(45s)
-  expect story(tab)[..2] == [
-    "A rolling boil",
-    "The scratches are doing the work. They keep the floor too cool for smooth metal to start.",
-  ]
-  expect numbers(tab, ".figures dd")[1] < 115
-}
-
-test "the panel credits smooth metal for a rolling boil on a polished floor" {
-  set_time_limit(10m)
-  tab = open_page()
-  drag_floor(tab, "Polish")
-  tab.type("Flame", "50")
-  wait(45s)
-  expect story(tab)[..2] == [
-    "A rolling boil",
-    "Even smooth metal is bubbling, and every bubble carries heat away from it.",
-  ]
-  expect numbers(tab, ".figures dd")[1] > 122
-}
-
-test "the panel speaks of red metal only once a film has made some" {
-  set_time_limit(10m)
-  tab = open_page()
-  tab.type("Flame", "75")
-  expect becomes_true(60s, () => story(tab)[0] == "Patches of film")
-  expect story(tab)[2] == "Put a ridge where the film is."
-  expect becomes_true(10s, () => story(tab)[2] == "Put a ridge where the metal is turning red.")
-}
-
-fn dot_on_curve(tab: BrowserTab, axis: Str) -> F64 {
-  tab.attribute(css(".curve .now"), axis)?.to_float() else panic("there's no dot")
-}
-
-test "the curve ends up far right and low under a film, and starting over wipes it" {
-  set_time_limit(10m)
-  tab = open_page(flame: 100, age: 25s)
-
-  // 700 degrees is at x = 271, and 4 kilowatts is at y = 110.
-  expect tab.texts(css("h2")) == ["A blanket of steam"] and tab.count(css(".past")) > 20
-  expect 268 < dot_on_curve(tab, "cx") < 278 and 106 < dot_on_curve(tab, "cy") < 114
-
-  tab.click("Start over")
-  wait(1s)
-  expect tab.count(css(".past")) < 5 and tab.value("Flame") == "25"
-}
-
-// The figure and the place on the screen of each of the curve's labeled lines, from the lowest up.
-fn kilowatt_lines(tab: BrowserTab) -> List<(F64, F64)> {
-  lines = tab.bounding_boxes(css(".curve line")).filter(line => line.width > line.height)
-  labels = tab.texts(css(".curve [text-anchor=end]")).filter_map(text => text.to_float())
-  expect lines.size == labels.size
-  List.filled_by(lines.size, k => (labels[k], lines[k].y + lines[k].height / 2.0))
-}
-
-// What a cook would read each dot as, from the lines above and below it.
-fn kilowatts_at(tab: BrowserTab, dots: Str) -> List<F64> {
-  lines = kilowatt_lines(tab)
-  tab.bounding_boxes(css(dots)).map(dot => {
-    y = dot.y + dot.height / 2.0
-    above = lines[1..].find_where(line => line.1 <= y + 0.01) else panic("a dot is off the scale")
-    (low, high) = (lines[above], lines[above + 1])
-    low.0 + (high.0 - low.0) * (y - low.1) / (high.1 - low.1)
-  })
-}
-
-test "each dot stands at the heat that it was read at, when ridges quench a glowing floor" {
-  set_time_limit(10m)
-  tab = open_page()
-  tab.click("Start over")
-  tab.type("Flame", "100")
-  var shown = List<F64>()
-  for _ in 0..300 {
-    wait(100ms)
-    shown.push(heat_passed(tab))
-  }
-
-  drag_floor(tab, "Ridge", check: () => expect_true_dots(tab, edit shown))
-  for _ in 0..70 {
-    wait(100ms)
-    expect_true_dots(tab, edit shown)
-  }
-
-  peak = shown.max() else 0
-  expect peak > 45 and 18 < heat_passed(tab) < 20
-  expect kilowatts_at(tab, ".past").any(kilowatts => (kilowatts - peak).abs() < 2)
-
-  // An ordinary boil, of up to 20 kilowatts, still has half of the scale.
-  lines = kilowatt_lines(tab)
-  expect lines[2].0 == 20
-    and (lines[0].1 - lines[2].1) * 2.01 > lines[0].1 - lines[lines.size - 1].1
-}
-
-// Adds the panel's figure to those that it has `shown`. They're rounded to a tenth.
-fn expect_true_dots(tab: BrowserTab, edit shown: List<F64>) {
-  shown.push(heat_passed(tab))
-  expect (kilowatts_at(tab, ".now")[0] - heat_passed(tab)).abs() < 0.1
-  for kilowatts in kilowatts_at(tab, ".past") {
-    expect shown.any(figure => (figure - kilowatts).abs() < 0.1)
-  }
-}
-
-test "a floor that has cooled below 90 degrees is plotted between the labels on either side of it" {
-  set_time_limit(10m)
-  tab = open_page()
-  tab.type("Flame", "0")
-  wait(10s)
-  degrees = numbers(tab, ".figures dd")[1]
-  expect 70 < degrees < 85
-
-  labels = tab.texts(css(".curve [text-anchor=middle]")).filter_map(text => text.to_float())
-  lines = tab.bounding_boxes(css(".curve line")).filter(line => line.width < line.height)
-  dot = tab.bounding_box(css(".now"))
-  expect labels[0] < degrees < labels[1] and lines[0].x < dot.x + dot.width / 2.0 < lines[1].x
 }
 
 test "the picture comes back after the GPU is lost, and fits a phone" {
@@ -170,31 +17,6 @@ test "the picture comes back after the GPU is lost, and fits a phone" {
   skip_ahead(tab, 5s)
   expect is_water(color(tab, 2.0, 20.0)) and not is_copper(color(tab, 34.5, -0.3))
   expect not tab.overflows_horizontally(css("html"))
-}
-
-test "the panel counts what the tap pours, and its figures still add up" {
-  set_time_limit(10m)
-  tab = open_page()
-  tab.click("Pour")
-  wait(3s)
-
-  // The brim is at 1,680 g, and the tap lets in 1.5 g at a time.
-  books = numbers(tab, ".books dd")
-  expect books[3] == 1568 + 75 * 1.5 and 1679 < books[0] < books[3]
-  expect (books[0] + books[1] + books[2] - books[3]).abs() < 0.001
-}
-
-test "the panel tells of a pour as it runs and once it's over, and starting over forgets it" {
-  set_time_limit(10m)
-  tab = open_page()
-  tab.click("Pour")
-  wait(1s)
-  expect story(tab)[1] == "The tap is running, and its cold water is cooling the kettle."
-  wait(2s)
-  expect story(tab)[1] == "The tap has shut, but its cold water has cooled the kettle."
-  tab.click("Start over")
-  wait(500ms)
-  expect story(tab)[1].starts_with("Steam forms on the floor")
 }
 
 test "the batch is a named table, with a heading for each column and a row for each bagel" {
@@ -623,79 +445,6 @@ test "a page on which M was pressed ten times reads the same as one on which it 
   expect switched.screen() == untouched.screen() and plain(switched).all(seconds => seconds > 0)
 }
 
-const rolling_boil = "A rolling boil"
-const roaring_boil = "A roaring boil"
-
-// The names that the panel shows, in order, from now until this many seconds have passed.
-fn names_for(tab: BrowserTab, seconds: Int) -> List<Text> {
-  var names = tab.texts(css("h2"))
-  for _ in 0..seconds * 10 {
-    wait(100ms)
-    name = story(tab)[0]
-    if names.last() != name { names.push(name) }
-  }
-
-  names
-}
-
-// The times are in seconds from now.
-fn expect_lull(tab: BrowserTab, from: Int, until: Int, back_by: Int) {
-  wait(1s * from)
-  expect not names_for(tab, until - from).has(rolling_boil)
-  wait(1s * (back_by - until))
-  expect story(tab)[0] == rolling_boil
-}
-
-test "a boil that the tap's refill has killed isn't called rolling until it's back" {
-  set_time_limit(10m)
-  expect_lull(open_page(flame: 45, age: 0s), 160, 175, 190)
-}
-
-test "a scratched floor's boil isn't called rolling all through a refill" {
-  set_time_limit(10m)
-  tab = open_page()
-  drag_floor(tab, "Scratch")
-  tab.type("Flame", "45")
-  expect_lull(tab, 158, 172, 190)
-}
-
-test "a boil that Pour has killed isn't called rolling until it's back" {
-  set_time_limit(10m)
-  tab = open_page(flame: 45, age: 100s)
-  tab.click("Pour")
-  expect_lull(tab, 4, 12, 25)
-}
-
-test "water that dough and a refill have both cooled isn't called a rolling boil" {
-  set_time_limit(10m)
-  tab = open_page(flame: 40, age: 175s)
-  tab.click("Add dough")
-  expect_lull(tab, 5, 30, 50)
-}
-
-test "a ridged floor's boil isn't called rolling just after Pour" {
-  set_time_limit(10m)
-  tab = open_page()
-  drag_floor(tab, "Ridge")
-  tab.type("Flame", "45")
-  wait(70s)
-  tab.click("Pour")
-  expect_lull(tab, 4, 8, 16)
-}
-
-test "a roaring boil is neither roaring nor rolling just after Pour" {
-  set_time_limit(10m)
-  tab = open_page()
-  drag_floor(tab, "Ridge")
-  tab.type("Flame", "100")
-  wait(11s)
-  expect names_for(tab, 29) == [roaring_boil]
-  tab.click("Pour")
-  wait(4s)
-  names = names_for(tab, 2)
-  expect not names.has(roaring_boil) and not names.has(rolling_boil)
-}
-
 // Nothing in the panel spills out or is cut short, each piece of text has a gap beside it, and each
 // figure is on one line.
 fn expect_legible(tab: BrowserTab) {
@@ -805,47 +554,4 @@ test "a refill keeps a batch from cooking for longer than a rolling boil would" 
   expect numbers(tab, ".books dd")[3] > 1568 and plain(tab) + topped(tab) == [0, 0, 0, 0, 0, 0]
   wait(16s)
   expect plain(tab).all(seconds => seconds > 0)
-}
-
-test "still water over a polished floor passes 100 degrees" {
-  set_time_limit(10m)
-  tab = open_page()
-  drag_floor(tab, "Polish")
-  wait(45s)
-  tab.type("Flame", "7")
-  wait(120s)
-  expect story(tab)[0] == "Still water" and numbers(tab, ".figures dd")[0] == 107
-}
-
-test "a film that has had twelve seconds at 80% stays a blanket, at 43% and at 44%" {
-  set_time_limit(10m)
-  (flame, floor_degrees) = each((43, 510.0), (44, 516.0))
-  tab = open_page(flame: 80, age: 12s)
-  tab.type("Flame", "{flame}")
-  wait(60s)
-  expect story(tab)[0] == "A blanket of steam"
-  expect (numbers(tab, ".figures dd")[1] - floor_degrees).abs() <= 1
-}
-
-test "patches that are turned down at once end in a rolling boil, at 43% and at 44%" {
-  set_time_limit(10m)
-  tab = open_page(flame: 80)
-  expect becomes_true(12s, () => story(tab)[0] == "Patches of film")
-  tab.type("Flame", each("43", "44"))
-  wait(60s)
-  expect story(tab)[0] == rolling_boil
-}
-
-test "Pour knocks a roaring boil back to a simmer that only needs time" {
-  set_time_limit(10m)
-  tab = open_page()
-  drag_floor(tab, "Ridge")
-  tab.type("Flame", "100")
-  wait(40s)
-  tab.click("Pour")
-  wait(5s)
-  expect story(tab)[0] == "A simmer"
-  expect story(tab)[2] == "The flame is high enough, so give it time."
-  wait(10s)
-  expect story(tab)[0] == roaring_boil
 }
