@@ -1,12 +1,10 @@
-import ./helpers { Stove }
+import ./helpers { Stove, ledger_at }
 
 data Trial { books: Ledger, endings: List<Ending>, heat_taken: Int, heat_returned: Int }
 
 // Boils a bubble at each place with the floor's heat, and follows them to their ends.
 fn release(degrees: F32, places: [Vec2]) -> Trial {
-  var books = Ledger(), swarm = Swarm(), currents = Currents(), rng = random.new(1)
-  books.pour(water.full)
-  water.preheat(edit books, degrees)
+  var books = ledger_at(degrees), swarm = Swarm(), currents = Currents(), rng = random.new(1)
   in_water = books.supplied
   books.warm(cells.metal(0), 100 * gram)
   for at in places {
@@ -68,8 +66,7 @@ test "bubbles that overlap become one, and those that are apart don't" {
 }
 
 test "there are 968 pockets for bubbles, and each comes back when its bubble ends" {
-  var books = Ledger(), swarm = Swarm(), currents = Currents(), rng = random.new(1)
-  books.pour(water.full)
+  var books = ledger_at(20), swarm = Swarm(), currents = Currents(), rng = random.new(1)
   books.warm(cells.metal(0), 100_000 * gram)
   for _ in 0..2 {
     var given = Set<Pocket>()

@@ -1,12 +1,7 @@
-fn lukewarm() -> Ledger {
-  var books = Ledger()
-  books.pour(water.full)
-  water.preheat(edit books, 50)
-  books
-}
+import ./helpers { ledger_at }
 
 test "a warm patch rises, and its heat stays in the water" {
-  var books = lukewarm(), currents = Currents()
+  var books = ledger_at(50), currents = Currents()
   for column in 26..30 { books.warm(cells.water(column, 8), heat.of(45)) }
   for _ in 0..180 { step(edit books, edit currents) }
 
@@ -16,7 +11,7 @@ test "a warm patch rises, and its heat stays in the water" {
 }
 
 test "stirring water that's evenly warm leaves it so" {
-  var books = lukewarm(), currents = Currents()
+  var books = ledger_at(50), currents = Currents()
   for _ in 0..120 {
     currents.push(20, 10, vec2(90, 90))
     step(edit books, edit currents)

@@ -1,14 +1,13 @@
 import ./bubbles { Fate }
 import ./currents { Currents }
+import ./helpers { ledger_at }
 import ./surface { Surface }
 
 // Heats a floor that has one finish, and gives the temperature of the first cell to have steam on
 // it.
 fn first_bubble_at(all_over: Finish) -> F32 {
-  var books = Ledger(), floor = Floor(), swarm = Swarm(), rng = random.new(1)
-  books.pour(water.full)
-  water.preheat(edit books, 90)
-  metal.preheat(edit books, 90)
+  var books = ledger_at(90, metal_degrees: 90)
+  var floor = Floor(), swarm = Swarm(), rng = random.new(1)
   for column in 0..columns { floor.refinish(column, all_over) }
   loop {
     metal.step(edit books, 20)
@@ -26,10 +25,8 @@ test "a scratched floor starts bubbling at 103 degrees, and a smooth one at 122"
 
 test "with every pocket in use, steam waits on the floor, and leaves once there's room" {
   (flame, under_film) = each((40, 0), (100, columns))
-  var books = Ledger(), floor = Floor(), swarm = Swarm(), rng = random.new(1)
-  books.pour(water.full)
-  water.preheat(edit books, 100)
-  metal.preheat(edit books, 125)
+  var books = ledger_at(100, metal_degrees: 125)
+  var floor = Floor(), swarm = Swarm(), rng = random.new(1)
   while swarm.start_bubble(vec2(1, 1)) is not none {}
   for _ in 0..300 {
     metal.step(edit books, flame)
@@ -48,14 +45,6 @@ test "with every pocket in use, steam waits on the floor, and leaves once there'
 
 type Cool = Int where 20 <= it <= 99
 type Hot = Int where 135 <= it <= 300
-
-fn cool_water_on_hot_metal(water_degrees: Cool, metal_degrees: Hot) -> Ledger {
-  var books = Ledger()
-  books.pour(water.full)
-  water.preheat(edit books, F32(water_degrees))
-  metal.preheat(edit books, F32(metal_degrees))
-  books
-}
 
 // Grows a bubble until it lets go, over heat that keeps the metal as hot as it was. Returns the
 // heat that the metal gave it.
@@ -91,7 +80,7 @@ test "a bubble that grew on the floor returns exactly the heat that the metal ga
   made_on: Finish,
   column: Column,
 ) {
-  var books = cool_water_on_hot_metal(water_degrees, metal_degrees), swarm = Swarm()
+  var books = ledger_at(F32(water_degrees), metal_degrees: F32(metal_degrees)), swarm = Swarm()
   taken = grow_one(edit books, edit swarm, Site { finish: made_on, grip: each(0.6, 1.4) }, column)
   (fates, returned) = follow(edit books, edit swarm)
   if fates == [:collapsed] {
@@ -110,16 +99,14 @@ test "boiling water lets any bubble from the floor live to the top" (
   made_on: Finish,
   column: Column,
 ) {
-  var books = Ledger(), swarm = Swarm()
-  books.pour(water.full)
-  water.preheat(edit books, each(100.0, 101.0))
-  metal.preheat(edit books, F32(metal_degrees))
+  var books = ledger_at(each(100.0, 101.0), metal_degrees: F32(metal_degrees))
+  var swarm = Swarm()
   _ = grow_one(edit books, edit swarm, Site { finish: made_on, grip: each(0.6, 1.4) }, column)
   expect follow(edit books, edit swarm).0 == [:burst]
 }
 
 test "two bubbles that merge return the heat of both, in one collapse" (made_on: Finish) {
-  var books = cool_water_on_hot_metal(each(40, 70), 140), swarm = Swarm()
+  var books = ledger_at(each(40.0, 70.0), metal_degrees: 140), swarm = Swarm()
   taken = grow_one(edit books, edit swarm, Site { finish: made_on }, 20)
     + grow_one(edit books, edit swarm, Site { finish: made_on, grip: 0.8 }, 20)
   expect swarm.bubbles.size == 2
@@ -151,10 +138,8 @@ test "each cell of a mixed floor boils by its own finish, even as it's worked ho
   first_degrees: u8,
   strokes: Strokes,
 ) {
-  var books = Ledger(), floor = Floor(), swarm = Swarm(), rng = random.new(1)
-  books.pour(water.full)
-  water.preheat(edit books, 95)
-  metal.preheat(edit books, F32(first_degrees % 100) + 80)
+  var books = ledger_at(95, metal_degrees: F32(first_degrees % 100) + 80)
+  var floor = Floor(), swarm = Swarm(), rng = random.new(1)
   var finishes = List.filled_by(columns, column => [pattern.0, pattern.1, pattern.2][column % 3])
   for column in 0..columns { floor.refinish(column, finishes[column]) }
   for stroke in strokes {
@@ -178,10 +163,8 @@ test "each cell of a mixed floor boils by its own finish, even as it's worked ho
 
 test "as a mixed floor warms, every scratch has steam on it before any smooth cell does" {
   stride = each(2, 5, 11, 28)
-  var books = Ledger(), floor = Floor(), swarm = Swarm(), rng = random.new(1)
-  books.pour(water.full)
-  water.preheat(edit books, 90)
-  metal.preheat(edit books, 90)
+  var books = ledger_at(90, metal_degrees: 90)
+  var floor = Floor(), swarm = Swarm(), rng = random.new(1)
   for column in 0..columns by stride { floor.refinish(column, :scratched) }
 
   var bubbled = Set<Int>()

@@ -1,4 +1,4 @@
-import ./helpers { Stove, is_lifeless }
+import ./helpers { Stove, is_lifeless, ledger_at }
 
 // The stages that are named, in order, while the flame is held at one setting.
 fn stages(
@@ -42,8 +42,7 @@ test "the gauges find that a steady boil takes nearly all of the flame's heat" {
 
 test "the water's figures add up in ounces, even where each one rounded alone wouldn't" {
   // These are 55.2778 oz of water, and 0.0159 oz each of steam and vapor.
-  var books = Ledger()
-  books.pour(water.full)
+  var books = ledger_at(20)
   books.warm(0, 1_000_000_000)
   books.boil(0, 0, 450_000)
   books.evaporate(0, 450_000)

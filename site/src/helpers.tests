@@ -2,7 +2,19 @@ import shading { vec2 }
 import ./gauges { Gauges, Reading }
 import ./hand { Hand, Tool }
 import ./kettle { Kettle }
+import ./ledger { Ledger, gram }
 import ./metal
+import ./water
+
+// A ledger with evenly warm water. Unless it's told otherwise, it has as much as a new kettle, and
+// its metal has no heat.
+pub fn ledger_at(water_degrees: F32, metal_degrees: F32 = 20, grams: Size = 1568) -> Ledger {
+  var books = Ledger()
+  books.pour(grams * gram)
+  water.preheat(edit books, water_degrees)
+  metal.preheat(edit books, metal_degrees)
+  books
+}
 
 // What a fresh page has, without the browser. `latest` is the reading that's on the panel.
 pub data Stove { kettle: Kettle, dials: Gauges, latest: Reading }

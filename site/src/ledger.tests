@@ -1,4 +1,5 @@
-fn warm_ledger() -> Ledger {
+// A milligram of water, and the heat to boil a tenth of it, so that the sums can be done by hand.
+fn tiny_ledger() -> Ledger {
   var ledger = Ledger()
   ledger.pour(1000)
   ledger.warm(0, 62_000)
@@ -6,7 +7,7 @@ fn warm_ledger() -> Ledger {
 }
 
 test "two bubbles that join and then shrink away repay all that they took" {
-  var ledger = warm_ledger()
+  var ledger = tiny_ledger()
   ledger.boil(0, 1, 30)
   ledger.boil(0, 2, 20)
   expect (ledger.water, ledger.heat[0]) == (950, 31_000)
@@ -18,7 +19,7 @@ test "two bubbles that join and then shrink away repay all that they took" {
 }
 
 test "steam that bursts and water that evaporates both count as vapor" {
-  var ledger = warm_ledger()
+  var ledger = tiny_ledger()
   ledger.boil(0, 1, 30)
   ledger.burst(1)
   ledger.evaporate(0, 5)
@@ -26,7 +27,7 @@ test "steam that bursts and water that evaporates both count as vapor" {
 }
 
 test "boiling stops when the heat or the water runs out" {
-  var ledger = warm_ledger()
+  var ledger = tiny_ledger()
   ledger.boil(0, 1, 5000)
   expect (ledger.steam[1], ledger.heat[0]) == (100, 0)
 
@@ -36,7 +37,7 @@ test "boiling stops when the heat or the water runs out" {
 }
 
 test "a cell can't give more heat than it has, in either direction" {
-  var ledger = warm_ledger()
+  var ledger = tiny_ledger()
   ledger.trade(0, 1, 99_000)
   ledger.trade(2, 1, -2000)
   ledger.cool(2, 5000)
@@ -44,7 +45,7 @@ test "a cell can't give more heat than it has, in either direction" {
 }
 
 test "dough keeps what it's given, gives back no more than it has, and takes the rest with it" {
-  var ledger = warm_ledger()
+  var ledger = tiny_ledger()
   ledger.warm_dough(0, 1, 50_000)
   ledger.warm_dough(0, 2, 50_000)
   expect ledger.dough == [0, 50_000, 12_000] and ledger.heat[0] == 0

@@ -1,4 +1,4 @@
-import ./helpers { Stove }
+import ./helpers { Stove, ledger_at }
 import ./kettle { Kettle }
 
 fn dough_degrees(kettle: Kettle) -> List<F32> { kettle.books.dough.map(held => temperature(held)) }
@@ -36,20 +36,13 @@ test "with the flame out, dough takes the heat of 300 g of water, and leaves wit
   expect dough_degrees(stove.kettle) == [20, 20, 20]
 }
 
-fn books_at(degrees: F32) -> Ledger {
-  var books = Ledger()
-  books.pour(water.full)
-  water.preheat(edit books, degrees)
-  books
-}
-
 test "dough cools just the water around it, and twice as much of that when it's under" {
   (y, wetness, cell_count) = each(
     (F32(40), bagels.Wetness.dry, 0),
     (F32(30), bagels.Wetness.lower_side, 34),
     (F32(15), bagels.Wetness.both_sides, 68),
   )
-  var books = books_at(80)
+  var books = ledger_at(80)
   step(edit books, 1, Bagel { topping: :poppy, at: vec2(20, y), wetness })
 
   expect books.heat.count(held => 0 < held < 60 * gram) == cell_count
