@@ -2,86 +2,95 @@ import ./finish { Finish }
 import ./helpers { Stove }
 import ./kettle { Kettle }
 
-fn after(take kettle: Kettle, flame: metal.Flame, seconds: Int) -> Kettle {
-  kettle.flame = flame
-  for _ in 0..seconds * 60 { kettle.step() }
-  kettle
+fn grams_boiled_off_next(stove: Stove) -> Int {
+  var later = copy stove
+  later.hold(stove.kettle.flame, 5)
+  (later.kettle.books.vapor - stove.kettle.books.vapor) / ledger.gram
 }
 
-fn grams_boiled_off_next(kettle: Kettle) -> Int {
-  (after(kettle, kettle.flame, 5).books.vapor - kettle.books.vapor) / ledger.gram
-}
+fn film_width(stove: Stove) -> Int { stove.kettle.bottom.film.width() }
+fn floor_degrees(stove: Stove) -> F32 { metal.mean_temperature(stove.kettle.books) }
 
 test "too much heat makes a film, under which the metal is hotter and less water boils" {
-  rolling = after(Kettle(water_degrees: 99), 55, 15)
-  expect rolling.bottom.film.width() == 0 and metal.mean_temperature(rolling.books) < 140
+  var stove = Stove.at(99)
+  stove.hold(55, 15)
+  expect film_width(stove) == 0 and floor_degrees(stove) < 140
+  rolling = grams_boiled_off_next(stove)
 
-  blanketed = after(rolling, 100, 15)
-  expect blanketed.bottom.film.width() == columns and metal.mean_temperature(blanketed.books) > 500
-  expect grams_boiled_off_next(blanketed) * 2 < grams_boiled_off_next(rolling)
+  stove.hold(100, 15)
+  expect film_width(stove) == columns and floor_degrees(stove) > 500
+  expect grams_boiled_off_next(stove) * 2 < rolling
 }
 
 test "a film outlasts the flame that made it, and goes when the metal has cooled" {
-  turned_down = after(after(Kettle(water_degrees: 99), 100, 10), 40, 20)
-  expect turned_down.bottom.film.width() == columns
-  expect after(turned_down, 0, 25).bottom.film.width() == 0
+  var stove = Stove.at(99)
+  stove.hold(100, 10)
+  stove.hold(40, 20)
+  expect film_width(stove) == columns
+  stove.hold(0, 25)
+  expect film_width(stove) == 0
 }
 
 test "a film spreads back over metal that it has overheated, even over a gentle flame" {
-  var kettle = Kettle(water_degrees: 99)
-  for column in 0..columns by 3 { kettle.bottom.refinish(column, :scratched) }
-  kettle = after(kettle, 100, 15)
-  kettle.bottom.refinish(30, :ridged)
-  kettle = after(kettle, 50, 3)
-  expect not kettle.bottom.film.covers(30)
-  kettle.bottom.refinish(30, :smooth)
-  expect after(kettle, 50, 10).bottom.film.width() == columns
+  var stove = Stove.at(99)
+  for column in 0..columns by 3 { stove.kettle.bottom.refinish(column, :scratched) }
+  stove.hold(100, 15)
+  stove.kettle.bottom.refinish(30, :ridged)
+  stove.hold(50, 3)
+  expect not stove.kettle.bottom.film.covers(30)
+  stove.kettle.bottom.refinish(30, :smooth)
+  stove.hold(50, 10)
+  expect film_width(stove) == columns
 }
 
 test "a flame of 72% is enough to start a film on an untouched floor" {
   set_time_limit(5m)
-  var kettle = after(Kettle(water_degrees: 99), 71, 30)
-  expect kettle.bottom.film.width() == 0
-  kettle.flame = 72
-  while kettle.bottom.film.width() == 0 {
-    kettle.step()
-    expect kettle.steps < 90 * 60
+  var stove = Stove.at(99)
+  stove.hold(71, 30)
+  expect film_width(stove) == 0
+  stove.kettle.flame = 72
+  while film_width(stove) == 0 {
+    stove.step()
+    expect stove.kettle.steps < 90 * 60
   }
 }
 
 test "a film that has drained and cooled doesn't come back over a gentle flame" {
   set_time_limit(5m)
-  var stove = Stove.under(after(after(Kettle(water_degrees: 99), 100, 10), 0, 25))
+  var stove = Stove.at(99)
+  stove.hold(100, 10)
+  stove.hold(0, 25)
   stove.hold(71, 10)
   stove.drag(:scratch)
   stove.watch(10, expect_no_film)
 }
 
-fn with_ridges(take kettle: Kettle) -> Kettle {
-  for column in 3..columns by 7 { kettle.bottom.refinish(column, :ridged) }
-  kettle
-}
-
 test "one ridge keeps water on the three columns to each side of it" {
-  var kettle = after(Kettle(water_degrees: 99), 100, 10)
-  kettle.bottom.refinish(30, :ridged)
-  kettle.step()
+  var stove = Stove.at(99)
+  stove.hold(100, 10)
+  stove.kettle.bottom.refinish(30, :ridged)
+  stove.step()
   for column in 0..columns {
-    expect kettle.bottom.film.covers(column) == not (27 <= column <= 33)
+    expect stove.kettle.bottom.film.covers(column) == not (27 <= column <= 33)
   }
 
-  expect after(kettle, 100, 15).bottom.film.width() > 30
+  stove.hold(100, 15)
+  expect film_width(stove) > 30
 }
 
 test "a row of ridges breaks up a film, and then a full flame boils hardest of all" {
-  blanketed = after(Kettle(water_degrees: 99), 100, 15)
-  ridged = after(with_ridges(blanketed), 100, 10)
-  expect ridged.bottom.film.width() == 0 and metal.mean_temperature(ridged.books) < 150
-  expect grams_boiled_off_next(ridged) > 3 * grams_boiled_off_next(blanketed)
+  var stove = Stove.at(99)
+  stove.hold(100, 15)
+  blanketed = grams_boiled_off_next(stove)
+
+  for column in 3..columns by 7 { stove.kettle.bottom.refinish(column, :ridged) }
+  stove.hold(100, 10)
+  expect film_width(stove) == 0 and floor_degrees(stove) < 150
+  expect grams_boiled_off_next(stove) > 3 * blanketed
 }
 
 fn expect_no_film(stove: Stove) {
-  expect stove.kettle.bottom.film.width() == 0
+  expect film_width(stove) == 0
   expect stove.latest.stage is not (:patchy | :blanket)
 }
 
@@ -160,24 +169,30 @@ type Workings = List<Working> where it.size <= 5
 
 test "no working of the floor makes a film over a gentle flame" (is_hot: Bool, all: Workings) {
   set_time_limit(5m)
-  var kettle = after(Kettle(water_degrees: if is_hot { 100 } else { 72 }), 50, 1)
+  var stove = Stove.at(if is_hot { 100 } else { 72 })
+  stove.hold(50, 1)
   for working in all {
-    kettle.flame = working.flame
+    stove.kettle.flame = working.flame
     (left, right) = (min(working.from, working.until), max(working.from, working.until))
-    for column in left..=right by working.stride { kettle.bottom.refinish(column, working.to) }
+    for column in left..=right by working.stride {
+      stove.kettle.bottom.refinish(column, working.to)
+    }
+
     for _ in 0..=working.steps {
-      kettle.step()
-      expect kettle.bottom.film.width() == 0
-      expect metal.temperature(kettle.books, metal.hottest_column(kettle.books)) < 155
+      stove.step()
+      expect film_width(stove) == 0
+      books = stove.kettle.books
+      expect metal.temperature(books, metal.hottest_column(books)) < 155
     }
   }
 }
 
 test "a full flame blankets a floor that's scratched all over" {
-  var kettle = Kettle.already_bubbling()
-  for column in 0..columns { kettle.bottom.refinish(column, :scratched) }
-  kettle = after(after(kettle, 25, 10), 100, 20)
-  expect kettle.bottom.film.width() == columns and metal.mean_temperature(kettle.books) > 500
+  var stove = Stove()
+  for column in 0..columns { stove.kettle.bottom.refinish(column, :scratched) }
+  stove.hold(25, 10)
+  stove.hold(100, 20)
+  expect film_width(stove) == columns and floor_degrees(stove) > 500
 }
 
 // `polished` has the columns that are left smooth, and `before` is the flame until it's turned up.
@@ -187,11 +202,12 @@ test "a full flame blankets any floor that has no ridges" (
   before: metal.Flame,
 ) {
   set_time_limit(5m)
-  var kettle = Kettle(water_degrees: 99)
-  for column in 0..columns by stride { kettle.bottom.refinish(column, :scratched) }
-  for column in polished { kettle.bottom.refinish(column, :smooth) }
-  kettle = after(after(kettle, before, 3), 100, 15)
-  expect kettle.bottom.film.width() == columns and metal.mean_temperature(kettle.books) > 500
+  var stove = Stove.at(99)
+  for column in 0..columns by stride { stove.kettle.bottom.refinish(column, :scratched) }
+  for column in polished { stove.kettle.bottom.refinish(column, :smooth) }
+  stove.hold(before, 3)
+  stove.hold(100, 15)
+  expect film_width(stove) == columns and floor_degrees(stove) > 500
 }
 
 type StrongFlame = Int where 72 <= it <= 100
@@ -203,11 +219,11 @@ test "over any strong flame, a film on a floor with no ridges insulates it and o
   polished: List<Column>,
 ) {
   set_time_limit(5m)
-  var stove = Stove.under(Kettle(water_degrees: 99))
+  var stove = Stove.at(99)
   for column in 0..columns by stride { stove.kettle.bottom.refinish(column, :scratched) }
   for column in polished { stove.kettle.bottom.refinish(column, :smooth) }
   stove.kettle.flame = 100
-  while stove.kettle.bottom.film.width() == 0 {
+  while film_width(stove) == 0 {
     stove.step()
     expect stove.kettle.steps < 15 * 60
   }
@@ -216,7 +232,7 @@ test "over any strong flame, a film on a floor with no ridges insulates it and o
   stove.hold(flame, 15)
   expect stove.latest.floor_degrees > 500 and stove.latest.watts < 5000
   stove.hold(40, 3)
-  expect stove.kettle.bottom.film.width() == columns
+  expect film_width(stove) == columns
 }
 
 test "young patches die out when the flame is turned down, with or without a far-off ridge" {
@@ -253,39 +269,39 @@ fn is_red_under_film(kettle: Kettle) -> Bool {
 }
 
 // A film that has had `head_start` steps over a strong flame.
-fn young_film(scratches: [Column], flame: StrongFlame, head_start: Int) -> Kettle {
-  var kettle = Kettle(water_degrees: 99)
-  for column in scratches { kettle.bottom.refinish(column, :scratched) }
+fn young_film(scratches: [Column], flame: StrongFlame, head_start: Int) -> Stove {
+  var stove = Stove.at(99)
+  for column in scratches { stove.kettle.bottom.refinish(column, :scratched) }
 
   // Only a full flame is sure to start one on every floor.
-  kettle.flame = flame
-  while kettle.bottom.film.width() == 0 {
-    kettle.step()
-    if kettle.steps == 5 * 60 { kettle.flame = 100 }
-    expect kettle.steps < 20 * 60
+  stove.kettle.flame = flame
+  while film_width(stove) == 0 {
+    stove.step()
+    if stove.kettle.steps == 5 * 60 { stove.kettle.flame = 100 }
+    expect stove.kettle.steps < 20 * 60
   }
 
-  for _ in 0..head_start { kettle.step() }
-  kettle
+  for _ in 0..head_start { stove.step() }
+  stove
 }
 
-fn expect_to_settle(take kettle: Kettle, flame: GentleFlame) {
+fn expect_to_settle(take stove: Stove, flame: GentleFlame) {
   for second in 1..=60 {
-    before = metal.total_heat(kettle.books)
-    kettle = after(kettle, flame, 1)
-    width = kettle.bottom.film.width()
+    before = metal.total_heat(stove.kettle.books)
+    stove.hold(flame, 1)
+    width = film_width(stove)
 
     // It's proved that no film comes back from this.
-    if width == 0 and not kettle.bottom.film.has_scorched { return }
+    if width == 0 and not stove.kettle.bottom.film.has_scorched { return }
 
     // A blanket that's still cooling may take longer, and may have begun to drain by the minute.
-    if second > 50 and width == columns and metal.total_heat(kettle.books) < before { return }
+    if second > 50 and width == columns and metal.total_heat(stove.kettle.books) < before { return }
   }
 
-  settled = dry_columns(kettle)
+  settled = dry_columns(stove.kettle)
   for _ in 0..10 * 60 {
-    kettle.step()
-    expect dry_columns(kettle) == settled and is_red_under_film(kettle)
+    stove.step()
+    expect dry_columns(stove.kettle) == settled and is_red_under_film(stove.kettle)
   }
 }
 
@@ -302,6 +318,6 @@ test "over any gentle flame, a film goes for good or settles on red-hot metal wi
 // Between a third and a half of a flame, a film gains about as fast as it drains.
 test "a film settles over the flames that nearly balance it, however old it is" {
   set_time_limit(5m)
-  kettle = young_film([], 80, each(30, 90, 150, 210))
-  expect_to_settle(kettle, each(30, 35, 40, 43, 44, 45, 48, 50))
+  stove = young_film([], 80, each(30, 90, 150, 210))
+  expect_to_settle(stove, each(30, 35, 40, 43, 44, 45, 48, 50))
 }

@@ -1,43 +1,31 @@
 import ./helpers { Stove, is_lifeless, ledger_at }
 
 // The stages that are named, in order, while the flame is held at one setting.
-fn stages(
-  edit kettle: Kettle,
-  edit gauges: Gauges,
-  flame: metal.Flame,
-  seconds: Int,
-) -> List<Stage> {
+fn stages_named(edit stove: Stove, flame: metal.Flame, seconds: Int) -> List<Stage> {
   var seen = List<Stage>()
-  kettle.flame = flame
-  for _ in 0..seconds * 60 {
-    kettle.step()
-    reading = gauges.read(kettle) else continue
-    if seen.last() != reading.stage { seen.push(reading.stage) }
-  }
-
+  stove.kettle.flame = flame
+  stove.watch(seconds, now => if seen.last() != now.latest.stage { seen.push(now.latest.stage) })
   seen
 }
 
 test "the gauges name every kind of boiling in turn" {
   set_time_limit(5m)
-  var kettle = Kettle.already_bubbling()
-  var gauges = Gauges(kettle)
-  expect stages(edit kettle, edit gauges, 25, 50) == [:shy, :simmer]
-  expect stages(edit kettle, edit gauges, 55, 10) == [:simmer, :rolling]
-  expect stages(edit kettle, edit gauges, 75, 20) == [:rolling, :patchy, :blanket]
+  var stove = Stove()
+  expect stages_named(edit stove, 25, 50) == [:shy, :simmer]
+  expect stages_named(edit stove, 55, 10) == [:simmer, :rolling]
+  expect stages_named(edit stove, 75, 20) == [:rolling, :patchy, :blanket]
 
-  for column in 2..columns by 6 { kettle.bottom.refinish(column, :ridged) }
-  expect stages(edit kettle, edit gauges, 100, 15) == [:blanket, :tamed]
-  expect stages(edit kettle, edit gauges, 0, 30).last() == :still
+  for column in 2..columns by 6 { stove.kettle.bottom.refinish(column, :ridged) }
+  expect stages_named(edit stove, 100, 15) == [:blanket, :tamed]
+  expect stages_named(edit stove, 0, 30).last() == :still
 }
 
 test "the gauges find that a steady boil takes nearly all of the flame's heat" {
-  var kettle = Kettle(water_degrees: 100)
-  var gauges = Gauges(kettle)
-  _ = stages(edit kettle, edit gauges, 50, 10)
+  var stove = Stove.at(100)
+  stove.hold(50, 10)
 
   // Half a flame is 40 calories a second for each of 56 cells, or 9,372 watts.
-  expect gauges.watts is some(watts) and 9100 < watts < 9600
+  expect 9100 < stove.latest.watts < 9600
 }
 
 test "the water's figures add up in ounces, even where each one rounded alone wouldn't" {

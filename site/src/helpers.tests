@@ -21,6 +21,9 @@ pub data Stove { kettle: Kettle, dials: Gauges, latest: Reading }
 
 pub fn Stove.new() -> Stove { Stove.under(Kettle.already_bubbling()) }
 
+// One whose kettle has only just been put on, with water that's this warm.
+pub fn Stove.at(water_degrees: F32) -> Stove { Stove.under(Kettle(water_degrees)) }
+
 pub fn Stove.under(take kettle: Kettle) -> Stove {
   var dials = Gauges(kettle)
   kettle.step()
@@ -33,7 +36,7 @@ pub fn Stove.step(edit self) {
   if @dials.read(@kettle) is some(reading) { @latest = reading }
 }
 
-// Calls `check` after each step.
+// Lets this long pass over the flame as it is, and calls `check` after each step.
 pub fn Stove.watch(edit self, seconds: Int, check: fn(Stove)) {
   for _ in 0..seconds * 60 {
     @step()
@@ -41,6 +44,7 @@ pub fn Stove.watch(edit self, seconds: Int, check: fn(Stove)) {
   }
 }
 
+// Sets the flame, and lets this long pass.
 pub fn Stove.hold(edit self, flame: metal.Flame, seconds: Int) {
   @kettle.flame = flame
   for _ in 0..seconds * 60 { @step() }

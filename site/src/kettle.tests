@@ -1,16 +1,11 @@
 import ./hand { Hand, Tool }
 import ./helpers { Stove }
 
-fn run_for(edit kettle: Kettle, seconds: Int) {
-  for _ in 0..seconds * 60 { kettle.step() }
-}
-
 test "a full flame gives the floor 80 calories a second for each cell" {
-  var kettle = Kettle()
-  before = kettle.books.supplied
-  kettle.flame = 100
-  run_for(edit kettle, 1)
-  expect (kettle.books.supplied - before) / 1_000_000 == 80 * 56
+  var stove = Stove.at(72)
+  before = stove.kettle.books.supplied
+  stove.hold(100, 1)
+  expect (stove.kettle.books.supplied - before) / 1_000_000 == 80 * 56
 }
 
 // A step's heat is proved to depend on the flame alone, so one kettle stands for them all.
@@ -26,13 +21,12 @@ test "every flame gives its share of that, to within a hundredth of a percent" {
 }
 
 test "with the flame out, the floor gives its heat to the water" {
-  var kettle = Kettle()
+  var stove = Stove.at(72)
   (floor_before, water_before) =
-    (metal.mean_temperature(kettle.books), water.mean_temperature(kettle.books))
-  kettle.flame = 0
-  run_for(edit kettle, 1)
-  expect metal.mean_temperature(kettle.books) < floor_before - 10
-  expect water.mean_temperature(kettle.books) > water_before
+    (metal.mean_temperature(stove.kettle.books), water.mean_temperature(stove.kettle.books))
+  stove.hold(0, 1)
+  expect metal.mean_temperature(stove.kettle.books) < floor_before - 10
+  expect water.mean_temperature(stove.kettle.books) > water_before
 }
 
 fn highest_bubble(kettle: Kettle) -> F32 {
@@ -40,13 +34,13 @@ fn highest_bubble(kettle: Kettle) -> F32 {
 }
 
 test "early bubbles die in the cool water, and later ones reach the top" {
-  var kettle = Kettle()
-  run_for(edit kettle, 3)
-  expect 2 < highest_bubble(kettle) < 20
+  var stove = Stove.at(72)
+  stove.hold(25, 3)
+  expect 2 < highest_bubble(stove.kettle) < 20
 
-  run_for(edit kettle, 40)
-  expect highest_bubble(kettle) > water.depth(kettle.books) - 2
-  expect 99 < water.mean_temperature(kettle.books) < 103
+  stove.hold(25, 40)
+  expect highest_bubble(stove.kettle) > water.depth(stove.kettle.books) - 2
+  expect 99 < water.mean_temperature(stove.kettle.books) < 103
 }
 
 // All of the ledger's steam is somewhere that's drawn, and nothing has run away.
@@ -63,37 +57,36 @@ fn expect_sound(kettle: Kettle) {
 
 test "the tap keeps the fiercest boil from running dry for five minutes" {
   set_time_limit(5m)
-  var kettle = Kettle()
-  kettle.flame = 100
+  var stove = Stove.at(72)
   for column in 0..56 {
-    kettle.bottom.refinish(column, if column % 6 == 1 { :ridged } else { :scratched })
+    stove.kettle.bottom.refinish(column, if column % 6 == 1 { :ridged } else { :scratched })
   }
 
   for _ in 0..300 {
-    run_for(edit kettle, 1)
-    expect_sound(kettle)
+    stove.hold(100, 1)
+    expect_sound(stove.kettle)
   }
 
-  expect kettle.books.vapor > water.full
+  expect stove.kettle.books.vapor > water.full
 }
 
 test "a boil that runs out of pockets stays sound, and picks up again" {
-  var kettle = Kettle(water_degrees: 100)
-  kettle.flame = each(60, 100)
-  run_for(edit kettle, 5)
+  var stove = Stove.at(100)
+  flame: Flame = each(60, 100)
+  stove.hold(flame, 5)
   for _ in 0..120 {
-    while kettle.swarm.start_bubble(vec2(1, 1)) is not none {}
-    kettle.step()
-    expect_sound(kettle)
+    while stove.kettle.swarm.start_bubble(vec2(1, 1)) is not none {}
+    stove.step()
+    expect_sound(stove.kettle)
   }
 
   for _ in 0..10 {
-    run_for(edit kettle, 1)
-    expect_sound(kettle)
+    stove.hold(flame, 1)
+    expect_sound(stove.kettle)
   }
 
-  expect kettle.swarm.bubbles.any(bubble => bubble.age < 1)
-  expect kettle.books.steam[..56].all(steam => bubbles.area_of(steam) < 6)
+  expect stove.kettle.swarm.bubbles.any(bubble => bubble.age < 1)
+  expect stove.kettle.books.steam[..56].all(steam => bubbles.area_of(steam) < 6)
 }
 
 data Meddling { flame: Flame, tool: Tool, from: (u8, u8), to: (i8, i8) }
@@ -101,14 +94,14 @@ type Session = List<Meddling> where it.size <= 5
 
 test "no meddling upsets the kettle" (session: Session) {
   set_time_limit(5m)
-  var kettle = Kettle(water_degrees: 98), cook = Hand()
+  var stove = Stove.at(98), cook = Hand()
   for meddling in session {
-    kettle.flame = meddling.flame
     from = vec2(F32(meddling.from.0 % 64), F32(meddling.from.1 % 64))
-    cook.make(:press(1, from), meddling.tool, edit kettle)
-    cook.make(:move(1, vec2(F32(meddling.to.0), F32(meddling.to.1))), meddling.tool, edit kettle)
-    run_for(edit kettle, 1)
-    expect_sound(kettle)
+    to = vec2(F32(meddling.to.0), F32(meddling.to.1))
+    cook.make(:press(1, from), meddling.tool, edit stove.kettle)
+    cook.make(:move(1, to), meddling.tool, edit stove.kettle)
+    stove.hold(meddling.flame, 1)
+    expect_sound(stove.kettle)
   }
 }
 

@@ -163,7 +163,7 @@ test "the panel's words stay true as a chilled floor creeps back to its first bu
 
 // The reason for a rolling boil on a floor that repeats a pattern of finishes.
 fn reason_on(pattern: [Finish], flame: Flame) -> Text {
-  var stove = Stove.under(Kettle(water_degrees: 100))
+  var stove = Stove.at(100)
   for column in 0..columns {
     stove.kettle.bottom.refinish(column, pattern[column % pattern.size])
   }
@@ -357,7 +357,7 @@ test "the stage's name keeps up when the tap cools any boil, whatever the cook d
 test "a steady boil keeps one name, and a steady simmer one reason" {
   set_time_limit(5m)
   flame: Flame = each(3, 10, 25, 50, 70)
-  var stove = Stove.under(Kettle(water_degrees: 100))
+  var stove = Stove.at(100)
   stove.hold(flame, 30)
   first = copy stove.latest
   expect first.stage == if flame < 50 { :simmer } else { :rolling }
@@ -370,7 +370,7 @@ test "a steady boil keeps one name, and a steady simmer one reason" {
 test "a steady boil keeps one name on a marked floor too, where there are fewer bubbles" {
   set_time_limit(5m)
   (tool, flame) = each((Tool.ridge, 39), (Tool.scratch, 39), (Tool.ridge, 80))
-  var stove = Stove.under(Kettle(water_degrees: 100))
+  var stove = Stove.at(100)
   stove.drag(tool)
   stove.hold(flame, 10)
   stove.watch(30, now => expect now.latest.stage == if flame < 80 { :rolling } else { :tamed })
@@ -438,12 +438,12 @@ fn expect_news_of_tap(take stove: Stove, turns: [Turn]) {
 
 test "the reason follows the tap, whatever the cook does" (is_hot: Bool, session: Session) {
   set_time_limit(5m)
-  expect_news_of_tap(Stove.under(Kettle(water_degrees: if is_hot { 100 } else { 72 })), session)
+  expect_news_of_tap(Stove.at(if is_hot { 100 } else { 72 }), session)
 }
 
 test "the cold water is spoken of for ten seconds after the tap shuts, or until it's at 99 degrees" {
   flame: Flame = each(0, 25, 70)
-  expect_news_of_tap(Stove.under(Kettle(water_degrees: 100)), [
+  expect_news_of_tap(Stove.at(100), [
     Turn { flame, pours: true, seconds: 8 },
     Turn { flame, seconds: 8 },
     Turn { flame, pours: true, seconds: 8 },
