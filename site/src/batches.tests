@@ -108,8 +108,8 @@ test "a bagel that's flicked out of the water stands still until it touches it a
 }
 
 type Move = add_or_lift | flip | dunk | pour | drag(piece: ledger.Piece, x: i8, y: i8) | let_go
-data Turn { flame: Flame, move: Move }
-type Session = List<Turn> where it.size <= 8
+data Handling { flame: Flame, move: Move }
+type Handlings = List<Handling> where it.size <= 8
 
 fn gestures_for(move: Move, kettle: Kettle) -> List<Gesture> {
   match move {
@@ -131,15 +131,15 @@ fn is_in_water(kettle: Kettle, piece: Int, side: Side) -> Bool {
   if side == bagel.down { depth >= -4 } else { depth > 4 and bagel.hold is not :free }
 }
 
-test "whatever the cook does, no heat is mislaid, and only wet, hot sides cook" (session: Session) {
+test "whatever the cook does, no heat is mislaid, and only wet, hot sides cook" (all: Handlings) {
   set_time_limit(5m)
   var kettle = Kettle(water_degrees: 100), cook = Hand()
   kettle.flame = 55
   kettle.add_or_lift_dough()
   for _ in 0..12 * 60 { kettle.step() }
-  for turn in session {
-    kettle.flame = turn.flame
-    for gesture in gestures_for(turn.move, kettle) { cook.make(gesture, :scratch, edit kettle) }
+  for handling in all {
+    kettle.flame = handling.flame
+    for gesture in gestures_for(handling.move, kettle) { cook.make(gesture, :scratch, edit kettle) }
     for _ in 0..60 {
       (before, held) = (cooked_in(kettle), copy kettle.books.dough)
       kettle.step()

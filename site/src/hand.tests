@@ -2,7 +2,8 @@ import math
 import shading { direction, vec2 }
 import ./ledger { Piece }
 
-fn after(tool: Tool, gestures: [Gesture]) -> Kettle {
+// A new kettle, on which these gestures have been made and no time has passed.
+fn kettle_given(tool: Tool, gestures: [Gesture]) -> Kettle {
   var kettle = Kettle(), hand = Hand {}
   for gesture in gestures { hand.make(gesture, tool, edit kettle) }
   kettle
@@ -15,25 +16,26 @@ fn marked(kettle: Kettle, wanted: Finish) -> List<Int> {
 }
 
 test "a press by the floor marks one column, and the tool is put down when it ends" {
-  kettle = after(:scratch, [
+  kettle = kettle_given(:scratch, [
     :move(1, vec2(1, 1)), :press(1, vec2(4.5, 1)), :release(1), :move(1, vec2(50, 1)),
   ])
   expect marked(kettle, :scratched) == [4, 11, 25, 43]
 }
 
 test "a drag spaces its marks, in either direction, and stops at the wall" {
-  expect marked(after(:ridge, [:press(1, vec2(2, 0)), :move(1, vec2(21, 0))]), :ridged)
+  expect marked(kettle_given(:ridge, [:press(1, vec2(2, 0)), :move(1, vec2(21, 0))]), :ridged)
     == [2, 8, 14, 20]
-  expect marked(after(:ridge, [:press(1, vec2(15, 0)), :move(1, vec2(-90, 30))]), :ridged)
+  expect marked(kettle_given(:ridge, [:press(1, vec2(15, 0)), :move(1, vec2(-90, 30))]), :ridged)
     == [3, 9, 15]
 }
 
 test "polishing takes out every mark that it passes" {
-  expect marked(after(:polish, [:press(1, vec2(0, 0)), :move(1, vec2(30, 0))]), :scratched) == [43]
+  expect marked(kettle_given(:polish, [:press(1, vec2(0, 0)), :move(1, vec2(30, 0))]), :scratched)
+    == [43]
 }
 
 test "a press on the tap opens it" {
-  var kettle = after(:scratch, [:press(1, vec2(54, 51))])
+  var kettle = kettle_given(:scratch, [:press(1, vec2(54, 51))])
   kettle.step()
   expect kettle.books.poured > water.full
 }
@@ -48,17 +50,18 @@ test "no other gesture opens the tap" {
     :shift_aim(13),
     :mark,
   ]
-  var kettle = after(:scratch, gestures)
+  var kettle = kettle_given(:scratch, gestures)
   kettle.step()
   expect kettle.books.poured == water.full
 }
 
 test "the keyboard aims from the middle" {
-  expect marked(after(:ridge, [:shift_aim(-2), :mark, :shift_aim(99), :mark]), :ridged) == [26, 55]
+  expect marked(kettle_given(:ridge, [:shift_aim(-2), :mark, :shift_aim(99), :mark]), :ridged)
+    == [26, 55]
 }
 
 test "a drag through the water stirs it, and marks nothing" {
-  var kettle = after(:ridge, [:press(1, vec2(20, 15)), :move(1, vec2(30, 15))])
+  var kettle = kettle_given(:ridge, [:press(1, vec2(20, 15)), :move(1, vec2(30, 15))])
   for _ in 0..5 { kettle.step() }
   expect kettle.currents.flow_at(vec2(25, 15), 28).x > 3 and marked(kettle, :ridged).is_empty()
 }
@@ -69,15 +72,15 @@ fn drag_along(path: [Vec2]) -> List<Gesture> {
 }
 
 test "a stir that begins low in the water marks nothing" {
-  var kettle = after(:scratch, drag_along([vec2(4, 5.5), vec2(16, 20.5), vec2(52, 20.5)]))
+  var kettle = kettle_given(:scratch, drag_along([vec2(4, 5.5), vec2(16, 20.5), vec2(52, 20.5)]))
   for _ in 0..5 { kettle.step() }
   expect marked(kettle, :scratched) == [11, 25, 43]
   expect kettle.currents.flow_at(vec2(34, 20.5), 28).x > 3
 }
 
 test "a press works the floor from three cells up, and above that it can take a sunken bagel" {
-  expect marked(after(:ridge, [:press(1, vec2(4, 3))]), :ridged) == [4]
-  expect marked(after(:ridge, [:press(1, vec2(4, 3.01))]), :ridged).is_empty()
+  expect marked(kettle_given(:ridge, [:press(1, vec2(4, 3))]), :ridged) == [4]
+  expect marked(kettle_given(:ridge, [:press(1, vec2(4, 3.01))]), :ridged).is_empty()
 
   var kettle = Kettle(), hand = Hand {}
   kettle.hold_bagel(1, :toward(vec2(28, 0)))
@@ -91,15 +94,16 @@ test "a press works the floor from three cells up, and above that it can take a 
 
 test "a tool that's lifted marks nothing, and goes on where it comes back" {
   path = [vec2(4, -1), vec2(10, -1), vec2(10, 20), vec2(46, 20), vec2(46, -1), vec2(52, -1)]
-  expect marked(after(:ridge, drag_along(path)), :ridged) == [4, 10, 46, 52]
-  expect marked(after(:ridge, drag_along([vec2(4, 0), vec2(10, 6), vec2(50, 6)])), :ridged) == [4]
+  expect marked(kettle_given(:ridge, drag_along(path)), :ridged) == [4, 10, 46, 52]
+  expect marked(kettle_given(:ridge, drag_along([vec2(4, 0), vec2(10, 6), vec2(50, 6)])), :ridged)
+    == [4]
 }
 
 test "a drag that wobbles as high as five leaves the same marks as a straight one" {
   wobbly =
     List.filled_by(12, k => vec2(0.5 + F32(k) * 5, if k % 2 == 1 and k < 11 { 5 } else { -1 }))
   for path in [wobbly, [vec2(0.5, -1), vec2(55.5, -1)]] {
-    expect marked(after(:ridge, drag_along(path)), :ridged) == List.filled_by(10, k => k * 6)
+    expect marked(kettle_given(:ridge, drag_along(path)), :ridged) == List.filled_by(10, k => k * 6)
   }
 }
 
@@ -150,7 +154,7 @@ test "any drag works just the columns that it's low over, and aims only there" (
 test "a bagel can be held under, and comes up when it's let go or another finger lands" {
   ending = each(Gesture.release(1), Gesture.press(2, vec2(5, 15)))
   dunk: List<Gesture> = [:press(1, vec2(28, 28)), :move(1, vec2(30, 12))]
-  var held = after(:scratch, dunk), freed = after(:scratch, dunk + [ending])
+  var held = kettle_given(:scratch, dunk), freed = kettle_given(:scratch, dunk + [ending])
   for _ in 0..180 {
     held.step()
     freed.step()
@@ -172,7 +176,7 @@ test "hot metal bubbles as soon as it's scratched, and stops as soon as it's pol
 }
 
 fn flipped(gestures: [Gesture]) -> List<Bool> {
-  after(:scratch, gestures).floating.map(bagel => bagel.down == :topped)
+  kettle_given(:scratch, gestures).floating.map(bagel => bagel.down == :topped)
 }
 
 test "a click flips just that bagel, even if it wobbles, and F flips all three" {
@@ -252,7 +256,7 @@ test "any click holds a bagel still, flips it, and leaves it bobbing in place" (
 }
 
 test "a press catches a falling bagel where it is, until it's let go" {
-  var kettle = after(:scratch, [:add_or_lift_dough]), hand = Hand {}
+  var kettle = kettle_given(:scratch, [:add_or_lift_dough]), hand = Hand {}
   for _ in 0..12 { kettle.step() }
   falling = copy kettle.floating[1].at
   hand.make(:press(1, falling - vec2(0, 4)), :scratch, edit kettle)
@@ -265,7 +269,7 @@ test "a press catches a falling bagel where it is, until it's let go" {
 }
 
 test "a click ends U's hold, and the bagels come up without leaving the water" {
-  var kettle = after(:scratch, [:add_or_lift_dough, :dunk_all]), hand = Hand {}
+  var kettle = kettle_given(:scratch, [:add_or_lift_dough, :dunk_all]), hand = Hand {}
   for _ in 0..120 { kettle.step() }
   hand.make(:press(1, kettle.floating[1].at + vec2(0, 4)), :scratch, edit kettle)
   kettle.step()
@@ -291,7 +295,7 @@ test "a bagel isn't flipped by a drag that comes back, or by a touch that's cut 
 
 // Whether each bagel is deep in the water, three seconds after the gestures.
 fn sunk(gestures: [Gesture]) -> List<Bool> {
-  var kettle = after(:scratch, gestures)
+  var kettle = kettle_given(:scratch, gestures)
   for _ in 0..180 { kettle.step() }
   kettle.floating.map(bagel => bagel.at.y < 20)
 }
@@ -306,8 +310,10 @@ test "U holds all three under, until it's pressed again or one is grabbed" {
 test "U takes over a bagel that's being dragged, and leaves a tool in the hand" {
   expect sunk([:press(1, vec2(14, 28)), :dunk_all, :move(1, vec2(14, 33)), :release(1)])
     == [true, true, true]
-  expect marked(after(:ridge, [:press(1, vec2(2, 0)), :dunk_all, :move(1, vec2(9, 0))]), :ridged)
-    == [2, 8]
+  expect marked(
+    kettle_given(:ridge, [:press(1, vec2(2, 0)), :dunk_all, :move(1, vec2(9, 0))]),
+    :ridged,
+  ) == [2, 8]
 }
 
 test "adding or lifting dough ends a hold, and the rest of the drag does nothing" {
@@ -316,7 +322,7 @@ test "adding or lifting dough ends a hold, and the rest of the drag does nothing
   swap: List<Gesture> = [:add_or_lift_dough]
   for gestures in [hold + swap + rest, swap + hold + swap + swap + rest] {
     expect sunk(gestures) == [false, false, false] and flipped(gestures) == [false, false, false]
-    expect marked(after(:scratch, gestures), :scratched) == [11, 25, 43]
+    expect marked(kettle_given(:scratch, gestures), :scratched) == [11, 25, 43]
   }
 
   expect sunk(swap + hold + swap + rest + [Gesture.flip_all, Gesture.dunk_all]).is_empty()
@@ -337,7 +343,8 @@ test "a baked bagel can be lifted to the kettle's shoulder, and a raw one into i
 
 test "a tool that's put down too high to press loses its aim, so the keys start from the middle" {
   drag = drag_along([vec2(4.5, 0), vec2(4.5, 5), vec2(8.5, 5)]) + [Gesture.release(1)]
-  expect marked(after(:ridge, drag), :ridged) == [4]
-  expect marked(after(:ridge, drag + [Gesture.mark]), :ridged) == [4]
-  expect marked(after(:ridge, drag + [Gesture.mark, :shift_aim(1), :mark]), :ridged) == [4, 29]
+  expect marked(kettle_given(:ridge, drag), :ridged) == [4]
+  expect marked(kettle_given(:ridge, drag + [Gesture.mark]), :ridged) == [4]
+  expect marked(kettle_given(:ridge, drag + [Gesture.mark, :shift_aim(1), :mark]), :ridged)
+    == [4, 29]
 }

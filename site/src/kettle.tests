@@ -90,12 +90,12 @@ test "a boil that runs out of pockets stays sound, and picks up again" {
 }
 
 data Meddling { flame: Flame, tool: Tool, from: (u8, u8), to: (i8, i8) }
-type Session = List<Meddling> where it.size <= 5
+type Meddlings = List<Meddling> where it.size <= 5
 
-test "no meddling upsets the kettle" (session: Session) {
+test "no meddling upsets the kettle" (all: Meddlings) {
   set_time_limit(5m)
   var stove = Stove.at(98), cook = Hand()
-  for meddling in session {
+  for meddling in all {
     from = vec2(F32(meddling.from.0 % 64), F32(meddling.from.1 % 64))
     to = vec2(F32(meddling.to.0), F32(meddling.to.1))
     cook.make(:press(1, from), meddling.tool, edit stove.kettle)

@@ -9,6 +9,50 @@ import ./metal { Flame }
 import ./tap
 import ./water
 
+// Sets the flame, may give a stretch of the floor a finish, open the tap or press the dough's
+// button, and waits.
+data Turn {
+  flame: Flame,
+  to: Finish? = none,
+  from: Column = 0,
+  until: Column = 55,
+  stride: Stride = 1,
+  pours: Bool = false,
+  swaps_dough: Bool = false,
+  seconds: Seconds,
+}
+
+type Stride = Int where 1 <= it <= 7
+type Seconds = Int where 1 <= it <= 8
+
+fn Turn.begin(self, edit kettle: Kettle) {
+  kettle.flame = @flame
+  if @pours { kettle.cold_tap.open() }
+  if @swaps_dough { kettle.add_or_lift_dough() }
+  if @to is some(to) {
+    for column in min(@from, @until)..=max(@from, @until) by @stride {
+      kettle.bottom.refinish(column, to)
+    }
+  }
+}
+
+type Session = List<Turn> where it.size <= 5
+
+// A bagel that's 100 g and starts at 20 degrees is wet, and more than ten below the water.
+fn has_cold_dough(kettle: Kettle) -> Bool {
+  kettle.batch is not none
+    and [0, 1, 2].any(
+      piece => kettle.floating[piece].wetness != :dry
+        and 20 + F32(kettle.books.dough[piece]) / 1e8 < water.mean_temperature(kettle.books) - 10
+    )
+}
+
+fn longer_if(is_so: Bool, steps: Int) -> Int {
+  if is_so { steps + 1 } else { 0 }
+}
+
+// ## The panel names only what the kettle has
+
 fn words(reading: Reading) -> Text { "{reason(reading)} {advice(reading, :metric)}" }
 
 fn count_columns(is_wanted: fn(Column) -> Bool) -> Int {
@@ -22,15 +66,6 @@ fn bubbles(kettle: Kettle, wanted: Finish, onset: F32) -> Bool {
       and not kettle.bottom.film.covers(column)
       and metal.temperature(kettle.books, column) > onset
   )
-}
-
-// A bagel that's 100 g and starts at 20 degrees is wet, and more than ten below the water.
-fn has_cold_dough(kettle: Kettle) -> Bool {
-  kettle.batch is not none
-    and [0, 1, 2].any(
-      piece => kettle.floating[piece].wetness != :dry
-        and 20 + F32(kettle.books.dough[piece]) / 1e8 < water.mean_temperature(kettle.books) - 10
-    )
 }
 
 // Each phrase that the panel might use, and whether it's true of the kettle.
@@ -81,35 +116,8 @@ fn truths(kettle: Kettle) -> List<(Str, Bool)> {
   ]
 }
 
-// Sets the flame, may give a stretch of the floor a finish, open the tap or press the dough's
-// button, and waits.
-data Turn {
-  flame: Flame,
-  to: Finish? = none,
-  from: Column = 0,
-  until: Column = 55,
-  stride: Stride = 1,
-  pours: Bool = false,
-  swaps_dough: Bool = false,
-  seconds: Seconds,
-}
-
-type Stride = Int where 1 <= it <= 7
-type Seconds = Int where 1 <= it <= 8
-
 // Five readings take a second from the first to the last, which is how long a name takes to settle.
 const allowed_lag = 60
-
-fn Turn.begin(self, edit kettle: Kettle) {
-  kettle.flame = @flame
-  if @pours { kettle.cold_tap.open() }
-  if @swaps_dough { kettle.add_or_lift_dough() }
-  if @to is some(to) {
-    for column in min(@from, @until)..=max(@from, @until) by @stride {
-      kettle.bottom.refinish(column, to)
-    }
-  }
-}
 
 fn expect_true_words(take kettle: Kettle, turns: [Turn]) {
   var stove = Stove.under(kettle), last_true = Map<Text, Int>()
@@ -126,8 +134,6 @@ fn expect_true_words(take kettle: Kettle, turns: [Turn]) {
     }
   }
 }
-
-type Session = List<Turn> where it.size <= 5
 
 test "the panel names nothing that the kettle doesn't have" (is_hot: Bool, session: Session) {
   set_time_limit(5m)
@@ -160,6 +166,10 @@ test "the panel's words stay true as a chilled floor creeps back to its first bu
     Turn { flame: 15, seconds: 8 },
   ])
 }
+
+// ## Reasons and advice
+
+const scratch_advice = "Choose Scratch, and drag along the copper floor."
 
 // The reason for a rolling boil on a floor that repeats a pattern of finishes.
 fn reason_on(pattern: [Finish], flame: Flame) -> Text {
@@ -202,8 +212,6 @@ test "advice to drag or press always says which tool to choose" (reading: Readin
     expect Tool.all.any(tool => said.starts_with("Choose {tool.label}, "))
   }
 }
-
-const scratch_advice = "Choose Scratch, and drag along the copper floor."
 
 test "when the tap refills a ridged kettle, the panel says why, and doesn't advise scratching" {
   set_time_limit(5m)
@@ -252,21 +260,40 @@ test "shy bubbles call for scratches on a floor with few and no ridges, and else
   }
 }
 
-test "after a pour into a simmer, the panel speaks of the cold water until the simmer is back" {
-  set_time_limit(5m)
-  var stove = Stove()
-  stove.hold(25, 120)
+test "the advice fits the bagels that there are, and the tap" (reading: Reading) {
+  said = advice(reading, :metric).lower_ascii()
+  if reading.stage == :rolling {
+    expect said.contains("add dough") == (reading.bagels != :raw)
+  }
+
+  if reading.bagels == :gone { expect not said.contains("dunk") }
+  if reading.chill is some(:pouring | :refilling) { expect not said.contains("pour") }
+}
+
+test "a roaring boil advises a pour, but not while the tap runs" {
+  var stove = Stove(), steps_open = 0
+  stove.drag(:ridge)
+  stove.hold(100, 40)
+  expect title(stove.latest.stage) == "A roaring boil"
+    and advice(stove.latest, :metric).contains("pour")
+
   stove.kettle.cold_tap.open()
-  stove.hold(25, 2)
-  stove.watch(10, now => {
-    said = reason(now.latest)
-    expect said.contains("cold water") and not said.contains("hot") and not said.contains("low")
+  stove.watch(6, now => {
+    if now.kettle.cold_tap.is_open { steps_open += 1 }
+    if now.kettle.cold_tap.is_open and steps_open > 15 {
+      expect not advice(now.latest, :metric).contains("pour")
+    }
   })
 
-  stove.hold(25, 48)
-  expect title(stove.latest.stage) == "A simmer"
-  expect reason(stove.latest) == "The water is now so hot that bubbles live to reach the top."
+  expect steps_open > 3 * 60
 }
+
+test "the units change no advice but its two temperatures" (reading: Reading) {
+  in_fahrenheit = advice(reading, :metric).replace("103 °C", "217 °F").replace("122", "252")
+  expect advice(reading, :customary) == in_fahrenheit and not in_fahrenheit.contains("°C")
+}
+
+// ## The stage's name
 
 // The steps for which each of these has been so.
 data Spells {
@@ -275,10 +302,6 @@ data Spells {
   cool_or_quiet: Int = 0,
   no_collapse: Int = 0,
   no_burst: Int = 0,
-}
-
-fn longer_if(is_so: Bool, steps: Int) -> Int {
-  if is_so { steps + 1 } else { 0 }
 }
 
 fn expect_timely_names(take kettle: Kettle, turns: [Turn]) {
@@ -376,9 +399,23 @@ test "a steady boil keeps one name on a marked floor too, where there are fewer 
   stove.watch(30, now => expect now.latest.stage == if flame < 80 { :rolling } else { :tamed })
 }
 
-// This depends on the step at which the dough goes in. At most others, more bubbles collapse than
-// burst for a few seconds, and that isn't a rolling boil however hot the water is.
-test "a rolling boil keeps its name while a batch cools it by a few degrees, and cooks" {
+test "cold dough knocks a rolling boil back to a simmer, for a few seconds" {
+  set_time_limit(5m)
+  var stove = Stove(), simmering_steps = 0
+  stove.hold(55, each(31, 35, 40))
+  stove.kettle.add_or_lift_dough()
+  stove.watch(20, now => {
+    if title(now.latest.stage) == "A rolling boil" { return }
+    expect title(now.latest.stage) == "A simmer" and 96 < now.latest.water_degrees < 100
+    simmering_steps += 1
+  })
+
+  expect 60 < simmering_steps <= 10 * 60 and title(stove.latest.stage) == "A rolling boil"
+}
+
+// At this timing, bursts happen to keep ahead of collapses. So it shows that the few degrees which
+// the water loses don't change the name by themselves.
+test "a batch that goes in after just 30 seconds at 55% cools the boil, and cooks, with no dip" {
   set_time_limit(5m)
   var stove = Stove(), coldest: F32 = 200
   stove.hold(55, 18)
@@ -395,6 +432,8 @@ test "a rolling boil keeps its name while a batch cools it by a few degrees, and
   expect listed.verdicts == [:uneven, :uneven, :uneven] and listed.steps == 70 * 60
   expect 270_000_000 < listed.vapor < 280_000_000 and coldest < 98
 }
+
+// ## News of the tap
 
 // What a reason tells of the tap.
 type News = nothing | running | running_as_low | has_run
@@ -466,6 +505,24 @@ test "the water is called low all through a refill, and not for a pour that foll
   ])
 }
 
+test "after a pour into a simmer, the panel speaks of the cold water until the simmer is back" {
+  set_time_limit(5m)
+  var stove = Stove()
+  stove.hold(25, 120)
+  stove.kettle.cold_tap.open()
+  stove.hold(25, 2)
+  stove.watch(10, now => {
+    said = reason(now.latest)
+    expect said.contains("cold water") and not said.contains("hot") and not said.contains("low")
+  })
+
+  stove.hold(25, 48)
+  expect title(stove.latest.stage) == "A simmer"
+  expect reason(stove.latest) == "The water is now so hot that bubbles live to reach the top."
+}
+
+// ## Dough
+
 const cold_dough = "The cold dough is taking the water's heat."
 
 test "dough knocks a simmer back, and the panel says so until the dough has warmed" {
@@ -504,37 +561,4 @@ test "cold dough is only blamed while some of it is in the water" {
 test "only the tap, patches and a blanket come before cold dough" (reading: Reading) {
   comes_first = reading.chill is not none or reading.stage is (:patchy | :blanket)
   expect (reason(reading) == cold_dough) == (reading.is_dough_cold and not comes_first)
-}
-
-test "the advice fits the bagels that there are, and the tap" (reading: Reading) {
-  said = advice(reading, :metric).lower_ascii()
-  if reading.stage == :rolling {
-    expect said.contains("add dough") == (reading.bagels != :raw)
-  }
-
-  if reading.bagels == :gone { expect not said.contains("dunk") }
-  if reading.chill is some(:pouring | :refilling) { expect not said.contains("pour") }
-}
-
-test "a roaring boil advises a pour, but not while the tap runs" {
-  var stove = Stove(), steps_open = 0
-  stove.drag(:ridge)
-  stove.hold(100, 40)
-  expect title(stove.latest.stage) == "A roaring boil"
-    and advice(stove.latest, :metric).contains("pour")
-
-  stove.kettle.cold_tap.open()
-  stove.watch(6, now => {
-    if now.kettle.cold_tap.is_open { steps_open += 1 }
-    if now.kettle.cold_tap.is_open and steps_open > 15 {
-      expect not advice(now.latest, :metric).contains("pour")
-    }
-  })
-
-  expect steps_open > 3 * 60
-}
-
-test "the units change no advice but its two temperatures" (reading: Reading) {
-  in_fahrenheit = advice(reading, :metric).replace("103 °C", "217 °F").replace("122", "252")
-  expect advice(reading, :customary) == in_fahrenheit and not in_fahrenheit.contains("°C")
 }
