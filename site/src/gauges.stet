@@ -1,9 +1,10 @@
 // Measures the kettle, and names the kind of boiling that it's doing.
 import shading { mix }
+import ./balance { Balance }
 import ./cells { columns }
 import ./heat { step_seconds }
 import ./kettle { Kettle, Tally }
-import ./ledger { Ledger, gram }
+import ./ledger { gram }
 import ./metal { Flame }
 import ./signs { Signs }
 import ./tap
@@ -42,9 +43,6 @@ pub type Stage = still | shy | simmer | rolling | patchy | blanket | tamed
 pub type Chill = pouring | refilling | lingering
 
 pub type Bagels = baked | raw | gone
-
-// In notches, which are tenths of a gram or hundredths of an ounce.
-pub data Balance { water: Int, steam: Int, vapor: Int, poured: Int }
 
 // `watts` is the heat that's getting from the floor into the water and its steam, which is none
 // while the water is the hotter of the two.
@@ -144,8 +142,8 @@ pub fn Gauges.read(edit self, kettle: Kettle) -> Reading? {
     water_degrees,
     floor_degrees: metal.mean_temperature(kettle.books),
     watts: max(watts, 0),
-    grams: balance_of(kettle.books, :metric),
-    ounces: balance_of(kettle.books, :customary),
+    grams: Balance(kettle.books, :metric),
+    ounces: Balance(kettle.books, :customary),
     is_full: kettle.books.water >= tap.brim,
   }
 }
@@ -211,19 +209,6 @@ pub fn Reading.balance(self, units: Units) -> Balance {
   if units == :metric { @grams } else { @ounces }
 }
 
-// Running totals are what's rounded, so that the figures on the page add up too.
-fn balance_of(books: Ledger, units: Units) -> Balance {
-  claim result.is_true_of(books, units)
-
-  held = books.water + books.steam.sum()
-  Balance {
-    water: units.notches(books.water),
-    steam: units.notches(held) - units.notches(books.water),
-    vapor: units.notches(held + books.vapor) - units.notches(held),
-    poured: units.notches(books.poured),
-  }
-}
-
 // Ten bubbles aren't still, lifeless water is nothing else, and cool or quiet water isn't a boil.
 spec fn belies(kettle: Kettle, stage: Stage) -> Bool {
   if stage == :still { return kettle.swarm.bubbles.size >= 10 }
@@ -262,14 +247,4 @@ fn name_for_short_water(before: Gauges, kettles: [Kettle]) -> Stage {
   }
 
   gauges.stage.shown
-}
-
-// The figures add up, none is negative, and each is within a notch of the ledger's.
-spec fn Balance.is_true_of(self, books: Ledger, units: Units) -> Bool {
-  @water + @steam + @vapor == @poured
-    and units.rounds_down_to(books.poured, @poured)
-    and units.rounds_down_to(books.water, @water)
-    and units.is_near(books.steam.sum(), @steam)
-    and units.is_near(books.vapor, @vapor)
-    and min(@steam, @vapor) >= 0
 }

@@ -1,4 +1,4 @@
-import ./helpers { Stove, is_lifeless, ledger_at }
+import ./helpers { Stove, is_lifeless }
 
 // The stages that are named, in order, while the flame is held at one setting.
 fn stages_named(edit stove: Stove, flame: metal.Flame, seconds: Int) -> List<Stage> {
@@ -26,16 +26,6 @@ test "the gauges find that a steady boil takes nearly all of the flame's heat" {
 
   // Half a flame is 40 calories a second for each of 56 cells, or 9,372 watts.
   expect 9100 < stove.latest.watts < 9600
-}
-
-test "the water's figures add up in ounces, even where each one rounded alone wouldn't" {
-  // These are 55.2778 oz of water, and 0.0159 oz each of steam and vapor.
-  var books = ledger_at(20)
-  books.warm(0, 1_000_000_000)
-  books.boil(0, 0, 450_000)
-  books.evaporate(0, 450_000)
-  expect balance_of(books, :customary) == Balance { water: 5527, steam: 2, vapor: 1, poured: 5530 }
-  expect balance_of(books, :metric) == Balance { water: 15671, steam: 4, vapor: 5, poured: 15680 }
 }
 
 test "hot water is still as soon as its bubbles end, and boils as soon as it's relit" {

@@ -1,10 +1,11 @@
 // The panel beside the kettle, which says what's happening in it and why.
+import ./balance { Balance }
 import ./batch_panel { Boiling, Outcomes }
 import ./controls { Keys, UnitSwitch }
 import ./curve { Curve }
 import ./film
 import ./finish { Finish }
-import ./gauges { Bagels, Balance, Chill, Reading, Stage }
+import ./gauges { Bagels, Chill, Reading, Stage }
 import ./signs { Marks, Signs }
 import ./units { Units }
 
