@@ -1,4 +1,4 @@
-// Measures the kettle, and names the kind of boiling that it's doing.
+// Measures the kettle for the panel, and holds what it says steady from one reading to the next.
 import shading { mix }
 import ./balance { Balance }
 import ./cells { columns }
@@ -7,6 +7,7 @@ import ./kettle { Kettle, Tally }
 import ./ledger { gram }
 import ./metal { Flame }
 import ./signs { Signs }
+import ./stages { Measures, Stage, stage_of }
 import ./tap
 import ./units { Units }
 import ./warming
@@ -20,13 +21,6 @@ const settling_readings = 5
 // Bubbles have stopped collapsing, or bursting, once this many readings in a row have found none.
 const pause_readings = 4
 
-// Water that holds this many bubbles isn't still, even if none has ended yet.
-const lively_bubbles = 10
-
-// A rolling or roaring boil needs water that's this hot, and holds this many bubbles.
-const rolling_degrees: F32 = 95
-const rolling_bubbles = 30
-
 // After the tap shuts, its cold water counts for this many steps, or until the water is this warm.
 const chill_steps = 600
 const recovered_degrees: F32 = 99
@@ -35,8 +29,6 @@ const recovered_degrees: F32 = 99
 const cold_dough_gap: F32 = 10
 
 const joules_in_a_calorie: F32 = 4.184
-
-pub type Stage = still | shy | simmer | rolling | patchy | blanket | tamed
 
 // The tap's cold water is coming in at the cook's asking or because the water was low, or it
 // lately has.
@@ -126,7 +118,8 @@ pub fn Gauges.read(edit self, kettle: Kettle) -> Reading? {
   watts = mix(@watts else latest, latest, 0.5)
   @watts = watts
   water_degrees = water.mean_temperature(kettle.books)
-  @stage.see(@stage_of(kettle, watts, water_degrees))
+  (collapses, bursts) = (@collapses.each_second, @bursts.each_second)
+  @stage.see(stage_of(kettle, Measures { watts, water_degrees, collapses, bursts }, @stage.shown))
   @signs.see(Signs(kettle))
 
   Reading {
@@ -135,7 +128,7 @@ pub fn Gauges.read(edit self, kettle: Kettle) -> Reading? {
     chill,
     bagels: bagels_in(kettle),
     is_dough_cold: has_wet_dough_below(kettle, water_degrees - cold_dough_gap),
-    is_bursting: @bursts.each_second > 0,
+    is_bursting: bursts > 0,
     flame: kettle.flame,
     scratches: kettle.bottom.count(:scratched),
     ridges: kettle.bottom.count(:ridged),
@@ -178,41 +171,16 @@ fn Gauges.follow_tap(edit self, kettle: Kettle) -> Chill? {
   :lingering
 }
 
-fn Gauges.stage_of(self, kettle: Kettle, watts: F32, water_degrees: F32) -> Stage {
-  covered = kettle.bottom.film.width()
-  if covered > columns * 9 / 10 { return :blanket }
-  if covered > columns / 10 { return :patchy }
-
-  afloat = kettle.swarm.bubbles.size
-  if afloat == 0 and covered == 0 and kettle.bottom.sites.all(site => site.made == 0) {
-    return :still
-  }
-
-  (collapses, bursts) = (@collapses.each_second, @bursts.each_second)
-  if collapses + bursts < 0.5 {
-    // A slow simmer keeps its name between one burst and the next.
-    is_lively = afloat >= lively_bubbles or (afloat > 0 and @stage.shown == :simmer)
-    return if is_lively { :simmer } else { :still }
-  }
-
-  if collapses > bursts * 2 { return :shy }
-  if watts < 7000 or collapses > bursts { return :simmer }
-
-  // A hot floor can pass plenty of heat to cool water, and a few bubbles can all reach the top.
-  is_churning = water_degrees >= rolling_degrees and afloat >= rolling_bubbles
-  if not is_churning { return :simmer }
-
-  if kettle.bottom.count(:ridged) > 0 and kettle.flame >= 80 { :tamed } else { :rolling }
-}
-
 pub fn Reading.balance(self, units: Units) -> Balance {
   if units == :metric { @grams } else { @ounces }
 }
 
+// ## For the claims
+
 // Ten bubbles aren't still, lifeless water is nothing else, and cool or quiet water isn't a boil.
 spec fn belies(kettle: Kettle, stage: Stage) -> Bool {
   if stage == :still { return kettle.swarm.bubbles.size >= 10 }
-  if stage is (:rolling | :tamed) { return falls_short(kettle) }
+  if stage is (:rolling | :roaring) { return falls_short(kettle) }
   kettle.swarm.bubbles.is_empty() and every column in 0..columns {
     kettle.bottom.sites[column].made == 0 and not kettle.bottom.film.covers(column)
   }
@@ -223,15 +191,15 @@ spec fn falls_short(kettle: Kettle) -> Bool {
 }
 
 // Whatever came before, water that has fallen short for 90 steps, or a second and a half, isn't
-// called a rolling or a roaring boil. `kettles` has the kettle after each of those steps. This is
-// only here for its claim, since a proof fn can't edit the gauges.
-fn name_for_short_water(before: Gauges, kettles: [Kettle]) -> Stage {
+// called a rolling or a roaring boil. `kettles` has the kettle after each of those steps. Nothing
+// calls this. It would be a proof fn, if one could edit the gauges.
+fn lemma_short_water_is_no_boil(before: Gauges, kettles: [Kettle]) -> Stage {
   proved require kettles.size >= 90 and before.last_step < kettles[0].steps
   proved require every k, kettle in kettles {
     kettle.steps == kettles[0].steps + k and falls_short(kettle)
   }
 
-  claim result is not (:rolling | :tamed)
+  claim result is not (:rolling | :roaring)
 
   var gauges = copy before
   first = kettles[0].steps
@@ -239,7 +207,7 @@ fn name_for_short_water(before: Gauges, kettles: [Kettle]) -> Stage {
     // A reading is never overdue, and each one since the first step has doubted the boil.
     invariant gauges.last_step < first + k
     invariant k == 0 or first + k - gauges.last_step <= 15
-    invariant if gauges.stage.shown is (:rolling | :tamed) and gauges.last_step >= first {
+    invariant if gauges.stage.shown is (:rolling | :roaring) and gauges.last_step >= first {
       gauges.last_step - first < 15 * gauges.stage.doubts <= 60
     }
 

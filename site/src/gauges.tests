@@ -16,7 +16,7 @@ test "the gauges name every kind of boiling in turn" {
   expect stages_named(edit stove, 75, 20) == [:rolling, :patchy, :blanket]
 
   for column in 2..columns by 6 { stove.kettle.bottom.refinish(column, :ridged) }
-  expect stages_named(edit stove, 100, 15) == [:blanket, :tamed]
+  expect stages_named(edit stove, 100, 15) == [:blanket, :roaring]
   expect stages_named(edit stove, 0, 30).last() == :still
 }
 
@@ -41,22 +41,4 @@ test "hot water is still as soon as its bubbles end, and boils as soon as it's r
   stove.kettle.flame = 50
   for _ in 0..150 { stove.step() }
   stove.watch(10, now => expect now.latest.stage is (:simmer | :rolling))
-}
-
-// The name that's seen at 9 kW, with this many bubbles afloat and ending at these rates.
-fn seen_with(water_degrees: F32, afloat: Int, collapses: F32, bursts: F32) -> Stage {
-  var kettle = Kettle(water_degrees: 100)
-  while kettle.swarm.bubbles.size != afloat { kettle.step() }
-  var gauges = Gauges(kettle)
-  (gauges.collapses.each_second, gauges.bursts.each_second) = (collapses, bursts)
-  gauges.stage_of(kettle, 9000, water_degrees)
-}
-
-test "a boil rolls from just 95 degrees and 30 bubbles, and short of either it's a simmer" {
-  expect seen_with(95, 30, 0, 20) == :rolling
-  expect seen_with(94.99, 30, 0, 20) == :simmer and seen_with(100, 29, 0, 20) == :simmer
-}
-
-test "water that falls short of a boil can still be shy, or still" {
-  expect seen_with(80, 29, 20, 1) == :shy and seen_with(80, 0, 0, 0) == :still
 }

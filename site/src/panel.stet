@@ -5,8 +5,9 @@ import ./controls { Keys, UnitSwitch }
 import ./curve { Curve }
 import ./film
 import ./finish { Finish }
-import ./gauges { Bagels, Chill, Reading, Stage }
+import ./gauges { Bagels, Chill, Reading }
 import ./signs { Marks, Signs }
+import ./stages { Stage }
 import ./units { Units }
 
 var latest: Reading? = none
@@ -24,7 +25,7 @@ table title(stage: Stage) -> Str {
   :rolling => "A rolling boil"
   :patchy  => "Patches of film"
   :blanket => "A blanket of steam"
-  :tamed   => "A roaring boil"
+  :roaring => "A roaring boil"
 }
 
 fn reason(reading: Reading) -> Text {
@@ -49,9 +50,9 @@ fn reason(reading: Reading) -> Text {
       "The water is now so hot that bubbles live to reach the top."
     :simmer => "Steam forms on the floor, but no bubble is reaching the top just now."
     :rolling => reason_for_rolling(seen)
-    :tamed if seen.is_all_wicked and seen.hottest is (:cool | :hot) =>
+    :roaring if seen.is_all_wicked and seen.hottest is (:cool | :hot) =>
       "Ridges wick water down through the steam, so the floor stays wet and cool."
-    :tamed => "Each ridge wicks water down through the steam, which cools the metal near it."
+    :roaring => "Each ridge wicks water down through the steam, which cools the metal near it."
   }
 }
 
@@ -98,7 +99,7 @@ fn advice(reading: Reading, units: Units) -> Text {
     :patchy if reading.signs.hottest == :red => "Put a ridge where the metal is turning red."
     :patchy => "Put a ridge where the film is."
     :blanket => "Choose Ridge, and drag along the floor."
-    :tamed => {
+    :roaring => {
       ridges = if reading.signs.is_all_wicked { "a few ridges" } else { "a ridge" }
       can_pour = not reading.is_full and reading.chill is (none | some(:lingering))
       with_bagels = if reading.bagels == :gone { "add dough" } else { "dunk a bagel" }

@@ -396,7 +396,7 @@ test "a steady boil keeps one name on a marked floor too, where there are fewer 
   var stove = Stove.at(100)
   stove.drag(tool)
   stove.hold(flame, 10)
-  stove.watch(30, now => expect now.latest.stage == if flame < 80 { :rolling } else { :tamed })
+  stove.watch(30, now => expect now.latest.stage == if flame < 80 { :rolling } else { :roaring })
 }
 
 test "cold dough knocks a rolling boil back to a simmer, for a few seconds" {
