@@ -2,7 +2,7 @@
 import shading { mix }
 import ./balance { Balance }
 import ./cells { columns }
-import ./heat { step_seconds }
+import ./heat { nearly_boiling, step_seconds }
 import ./kettle { Kettle, Tally }
 import ./ledger { gram }
 import ./metal { Flame }
@@ -21,9 +21,8 @@ const settling_readings = 5
 // Bubbles have stopped collapsing, or bursting, once this many readings in a row have found none.
 const pause_readings = 4
 
-// After the tap shuts, its cold water counts for this many steps, or until the water is this warm.
+// After the tap shuts, its cold water counts for this many steps, or until it's nearly boiling.
 const chill_steps = 600
-const recovered_degrees: F32 = 99
 
 // Dough counts as cold while it's more than this many degrees below the water.
 const cold_dough_gap: F32 = 10
@@ -162,7 +161,7 @@ fn Gauges.follow_tap(edit self, kettle: Kettle) -> Chill? {
     return if kettle.cold_tap.is_refilling { :refilling } else { :pouring }
   }
 
-  if @chill_steps_left == 0 or water.mean_temperature(kettle.books) >= recovered_degrees {
+  if @chill_steps_left == 0 or water.mean_temperature(kettle.books) >= nearly_boiling {
     @chill_steps_left = 0
     return none
   }

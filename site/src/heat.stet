@@ -8,6 +8,9 @@ pub const step_seconds = 1.0 / 60.0
 pub const tap_temperature: F32 = 20
 pub const boiling_point: F32 = 100
 
+// Water that's this hot has got over any cold pour, and lets its bubbles reach the top.
+pub const nearly_boiling: F32 = 99
+
 const most_at_once = 2000 * gram
 
 pub fn of(calories: F32) -> Int {

@@ -6,9 +6,16 @@ import ./curve { Curve }
 import ./film
 import ./finish { Finish }
 import ./gauges { Bagels, Chill, Reading }
+import ./heat { nearly_boiling }
 import ./signs { Marks, Signs }
 import ./stages { Stage }
 import ./units { Units }
+
+// From this flame up, water that isn't boiling yet only needs time.
+const ample_flame = 50
+
+// More scratches add little to a floor that has this many.
+const ample_scratches = 10
 
 var latest: Reading? = none
 pub live is_full = @latest?.is_full == true
@@ -46,7 +53,7 @@ fn reason(reading: Reading) -> Text {
     // A stage is named for the bubbles in the water, so it can outlast those on the floor.
     _ if seen.source == :nothing => "For now, the floor isn't hot enough to start another bubble."
     :shy => "Steam forms on the floor, collapses in the cool water, and gives back its heat."
-    :simmer if reading.is_bursting or reading.water_degrees >= 99 =>
+    :simmer if reading.is_bursting or reading.water_degrees >= nearly_boiling =>
       "The water is now so hot that bubbles live to reach the top."
     :simmer => "Steam forms on the floor, but no bubble is reaching the top just now."
     :rolling => reason_for_rolling(seen)
@@ -84,10 +91,11 @@ table name(marks: Marks) -> Str {
 
 fn advice(reading: Reading, units: Units) -> Text {
   match reading.stage {
-    // Scratching would wipe out any ridges, and add little to a floor that has ten scratches.
-    :shy if reading.ridges == 0 and reading.scratches < 10 =>
+    // Scratching would wipe out any ridges.
+    :shy if reading.ridges == 0 and reading.scratches < ample_scratches =>
       "Choose Scratch, and drag along the copper floor."
-    :still | :shy | :simmer if reading.flame >= 50 => "The flame is high enough, so give it time."
+    :still | :shy | :simmer if reading.flame >= ample_flame =>
+      "The flame is high enough, so give it time."
     :still => {
       scratch = units.temperature(F64(Finish.scratched.onset))
       smooth = units.degrees(F64(Finish.smooth.onset))
