@@ -1,7 +1,8 @@
 // The parts of the panel that follow the batch in the kettle, and list those before it.
 import ./bagels { Topping }
 import ./batches { Outcome }
-import ./cooking { steps_in_a_second }
+import ./cooking { cooking_degrees, seconds_until_done, seconds_until_overdone }
+import ./heat { steps_in_a_second }
 import ./kettle { Kettle }
 import ./progress { Hint, Progress, SideReading }
 import ./units { Units }
@@ -19,7 +20,10 @@ pub fn show(kettle: Kettle) {
 
 fn words_for(hint: Hint, units: Units) -> Text {
   match hint {
-    :wait => "Boil each side for 20 to 40 s, at {units.temperature(85)} or more."
+    :wait => {
+      seconds = "{seconds_until_done} to {seconds_until_overdone - 1} s"
+      "Boil each side for {seconds}, at {units.temperature(cooking_degrees)} or more."
+    }
     :flip(due) if due.size == Topping.all.size => "Time to flip all three. Tap each, or press F."
     :flip(due) => "Time to flip the {due.map(topping => topping.name).join(" and the ")}."
     :lift_out => "Time to lift them out."

@@ -1,16 +1,19 @@
 // How a bagel's two sides cook, and what a cook would say of them.
 import ./bagels { Bagel, Side }
+import ./heat { steps_in_a_second, tap_temperature }
 import ./ledger { Heat }
 import ./warming { piece_mass }
 
-pub const steps_in_a_second = 60
+// A side is done as soon as it has had the first of these, and overdone as soon as it has had the
+// second.
+pub const seconds_until_done = 20
+pub const seconds_until_overdone = 41
+pub const steps_until_done = seconds_until_done * steps_in_a_second
+pub const steps_until_overdone = seconds_until_overdone * steps_in_a_second
 
-// A side is done from the first of these to the second, which is for as long as it reads 20 to 40.
-pub const steps_until_done = 20 * steps_in_a_second
-pub const steps_until_overdone = 41 * steps_in_a_second - 1
-
-// This takes a bagel from 20 degrees to 85.
-const cooking_heat = 65 * piece_mass
+// A bagel cooks once it's this hot, which takes this much heat.
+pub const cooking_degrees = 85
+const cooking_heat = (cooking_degrees - tap_temperature) * piece_mass
 
 pub type Doneness = underdone | done | overdone
 
@@ -40,7 +43,7 @@ pub fn doneness(steps: Size) -> Doneness {
   claim (result == :underdone) == (steps < 1200) and (result == :overdone) == (steps >= 2460)
 
   if steps < steps_until_done { return :underdone }
-  if steps > steps_until_overdone { :overdone } else { :done }
+  if steps < steps_until_overdone { :done } else { :overdone }
 }
 
 pub fn Cooked.verdict(self) -> Verdict {

@@ -2,10 +2,11 @@
 // numbers.
 import ./ledger { gram }
 
-pub const step_seconds = 1.0 / 60.0
+pub const steps_in_a_second = 60
+pub const step_seconds = 1.0 / steps_in_a_second
 
 // The room is as warm as the tap.
-pub const tap_temperature: F32 = 20
+pub const tap_temperature = 20
 pub const boiling_point: F32 = 100
 
 // Water that's this hot has got over any cold pour, and lets its bubbles reach the top.

@@ -1,6 +1,7 @@
 // Reads how the batch in the kettle is coming along, and what the cook should do next.
 import ./bagels { Topping }
-import ./cooking { Doneness, doneness, steps_in_a_second }
+import ./cooking { Doneness, doneness }
+import ./heat { steps_in_a_second }
 import ./kettle { Kettle }
 import ./ledger { Heat, Piece }
 

@@ -1,4 +1,4 @@
-import ./warming
+import ./units { Units }
 
 // A bagel by the steps that its lower and upper sides have had.
 fn bagel(topping: Topping, lower: Size, upper: Size) -> Progress {
@@ -15,5 +15,5 @@ test "the hint is to flip each bagel that has only its upper side left, and then
 
 test "seconds and degrees are rounded down" {
   expect read_side(1199, true).seconds == 19 and read_side(1200, true).seconds == 20
-  expect warming.whole_degrees(6_499_999_999) == 84 and warming.whole_degrees(6_500_000_000) == 85
+  expect [6_499_999_999, 6_500_000_000].map(held => Units.metric.dough_degrees(held)) == [84, 85]
 }

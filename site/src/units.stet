@@ -2,6 +2,7 @@
 // reads.
 import ./bagels { Bagel, Side }
 import ./cooking { Cooked }
+import ./heat { tap_temperature }
 import ./ledger { Heat, gram }
 import ./warming { piece_mass }
 
@@ -27,7 +28,11 @@ pub fn Units.dough_degrees(self, held: Heat) -> Int {
   spec exact = if self == :metric { celsius } else { celsius * 9 / 5 + 3_200_000_000 }
   claim result == exact / 100_000_000
 
-  if self == :metric { warming.whole_degrees(held) } else { 68 + held * 9 / (5 * piece_mass) }
+  // Dough starts at a whole degree in either scale, so only what it has gained needs rounding.
+  match self {
+    :metric => tap_temperature + held / piece_mass
+    :customary => tap_temperature * 9 / 5 + 32 + held * 9 / (5 * piece_mass)
+  }
 }
 
 // A wet side cooks exactly when its bagel reads 185 °F or more, or 85 °C.

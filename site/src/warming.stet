@@ -15,8 +15,6 @@ const pace = 100
 // Dough goes in as warm as the tap, so it brings no heat with it.
 pub fn temperature(held: Heat) -> F32 { tap_temperature + F32(held) / F32(piece_mass) }
 
-pub fn whole_degrees(held: Heat) -> Int { 20 + held / piece_mass }
-
 pub fn step(edit books: Ledger, piece: Piece, bagel: Bagel) {
   claim if bagel.wetness == :dry { identical(books, old books) }
 

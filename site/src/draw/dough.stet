@@ -7,7 +7,8 @@ import shading {
   vec3,
 }
 import ../bagels { Topping, radius }
-import ../cooking { Cooked, steps_in_a_second, steps_until_done, steps_until_overdone }
+import ../cooking { Cooked, steps_until_done, steps_until_overdone }
+import ../heat { steps_in_a_second }
 import ../kettle { Kettle }
 import ./light { Light, lamplight, to_lamp }
 import ./plate { Strip }
@@ -57,9 +58,11 @@ data Look {
 }
 
 fn skin_after(steps: Size) -> Skin {
+  // The first step at which it's overdone counts, so that it already has wrinkles then.
+  overdone_steps = steps - steps_until_overdone + 1
   Skin {
     boiled: smoothstep(F32(steps_until_done) / 2, F32(steps_until_done), F32(steps)),
-    wrinkled: sqrt(saturate(F32(steps - steps_until_overdone) / F32(4 * steps_in_a_second))),
+    wrinkled: sqrt(saturate(F32(overdone_steps) / F32(4 * steps_in_a_second))),
   }
 }
 
