@@ -35,6 +35,7 @@ pub type Wetness = dry | lower_side | both_sides
 // A pointer draws a bagel `toward` itself.
 pub type Hold = free | toward(Vec2) | under
 
+// `is_raw` never changes, and a Kettle claims that it's true just while there's a batch.
 // `roll` is how far it's tipped sideways, and `turn` is how far it has spun about its hole.
 // `tumble` follows a flip, from 0 with the plain side down to 1 with the topped side down.
 pub data Bagel {
@@ -51,12 +52,19 @@ pub data Bagel {
   wetness: Wetness = :dry,
 }
 
-pub fn batch(level: F32) -> List<Bagel> {
-  Topping.all.map(topping => Bagel { topping, at: vec2(14 + F32(Int(topping)) * 14, level) })
-}
+// The three that a new kettle has, afloat at this level.
+pub fn baked(level: F32) -> List<Bagel> { in_a_row(level, is_raw: false) }
 
 // They drop in from the mouth.
-pub fn raw_batch() -> List<Bagel> { batch(mouth).map(bagel => Bagel { ..bagel, is_raw: true }) }
+pub fn raw_batch() -> List<Bagel> { in_a_row(mouth, is_raw: true) }
+
+fn in_a_row(level: F32, is_raw: Bool) -> List<Bagel> {
+  Topping.all.map(topping => Bagel {
+    topping,
+    is_raw,
+    at: vec2(14 + F32(Int(topping)) * 14, level),
+  })
+}
 
 pub fn Bagel.is_wet(self, side: Side) -> Bool {
   if side == @down { @wetness != :dry } else { @wetness == :both_sides }
@@ -99,15 +107,14 @@ pub fn Bagel.float(edit self, edit top: Surface, flow: Vec2) {
   @at = @within_kettle(moved)
   @velocity += (@at - moved) / step_seconds
   @rock((top.height_at(@at.x + 3) - top.height_at(@at.x - 3)) / 6)
-  @wetness = @wetness_at(top.height_at(@at.x) - @at.y)
+  @wetness = @wetness_in(top)
 }
 
-// `depth` is how far its middle is below the surface.
-fn Bagel.wetness_at(self, depth: F32) -> Wetness {
-  // One that's left to float has just its lower side wet, however deep it bobs.
-  claim (result == :dry) == (depth < -4)
-  claim (result == :both_sides) == (depth > 4 and @hold is not :free)
+// One that's left to float has just its lower side wet, however deep it bobs.
+fn Bagel.wetness_in(self, top: Surface) -> Wetness {
+  claim Bagel { ..self, wetness: result }.is_as_wet_as_it_lies(top)
 
+  depth = top.height_at(@at.x) - @at.y
   if depth < -half_height { return :dry }
   if depth > half_height and @hold is not :free { :both_sides } else { :lower_side }
 }

@@ -25,7 +25,7 @@ test "a burst lifts the side of a bagel that it's under, and a far one does noth
 }
 
 test "bagels that are sunk in one place bob up side by side" {
-  var all = batch(8).map(bagel => Bagel { ..bagel, at: vec2(28, 8) }), top = Surface(25)
+  var all = baked(8).map(bagel => Bagel { ..bagel, at: vec2(28, 8) }), top = Surface(25)
   for _ in 0..900 {
     for edit bagel in all { bagel.float(edit top, Vec2.zero()) }
     bump(edit all)

@@ -33,7 +33,8 @@ const joules_in_a_calorie: F32 = 4.184
 // lately has.
 pub type Chill = pouring | refilling | lingering
 
-pub type Bagels = baked | raw | gone
+// What the kettle has in it. The bagels are `gone` once a batch has been lifted out.
+pub type BagelState = baked | raw | gone
 
 // `watts` is the heat that's getting from the floor into the water and its steam, which is none
 // while the water is the hotter of the two.
@@ -41,7 +42,7 @@ pub data Reading {
   stage: Stage,
   signs: Signs,
   chill: Chill?,
-  bagels: Bagels,
+  bagel_state: BagelState,
   is_dough_cold: Bool,
   is_bursting: Bool,
   flame: Flame,
@@ -125,7 +126,7 @@ pub fn Gauges.read(edit self, kettle: Kettle) -> Reading? {
     stage: @stage.shown,
     signs: @signs.shown,
     chill,
-    bagels: bagels_in(kettle),
+    bagel_state: bagel_state_of(kettle),
     is_dough_cold: has_wet_dough_below(kettle, water_degrees - cold_dough_gap),
     is_bursting: bursts > 0,
     flame: kettle.flame,
@@ -140,7 +141,7 @@ pub fn Gauges.read(edit self, kettle: Kettle) -> Reading? {
   }
 }
 
-fn bagels_in(kettle: Kettle) -> Bagels {
+fn bagel_state_of(kettle: Kettle) -> BagelState {
   if kettle.batch is not none { return :raw }
   if kettle.floating.is_empty() { :gone } else { :baked }
 }

@@ -49,6 +49,8 @@ pub type Kettle {
   claim @swarm.holds(@books.steam)
   // A batch is three bagels, and without one no heat is left in dough.
   claim if @batch is none { @books.dough == [0, 0, 0] } else { @floating.size == 3 }
+  // The bagels are all raw while there's a batch, and any that there are without one are baked.
+  claim every bagel in @floating { bagel.is_raw == (@batch is not none) }
   // Nothing but a step moves any water or heat, except that dough takes its own heat out with it.
   claim every pub method except [step, add_or_lift_dough] { identical(@books, old @books) }
   // Nor does anything else cook or uncook a side.
@@ -68,7 +70,7 @@ pub fn Kettle.new(water_degrees: F32 = 72) -> Kettle {
   Kettle {
     books,
     bottom,
-    floating: bagels.batch(depth),
+    floating: bagels.baked(depth),
     top: Surface(depth),
     flour: specks.scatter(depth),
   }

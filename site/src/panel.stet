@@ -5,7 +5,7 @@ import ./controls { Keys, UnitSwitch }
 import ./curve { Curve }
 import ./film
 import ./finish { Finish }
-import ./gauges { Bagels, Chill, Reading }
+import ./gauges { BagelState, Chill, Reading }
 import ./heat { nearly_boiling }
 import ./signs { Marks, Signs }
 import ./stages { Stage }
@@ -102,21 +102,22 @@ fn advice(reading: Reading, units: Units) -> Text {
       "Turn up the flame. A scratch bubbles at {scratch}, and smooth copper at {smooth}."
     }
     :shy | :simmer => "Turn the flame up to about half."
-    :rolling if reading.flame < 100 => "{pastime(reading.bagels)}, or see what a full flame does."
-    :rolling => "{pastime(reading.bagels)}, or keep an eye on the floor."
+    :rolling if reading.flame < 100 =>
+      "{pastime(reading.bagel_state)}, or see what a full flame does."
+    :rolling => "{pastime(reading.bagel_state)}, or keep an eye on the floor."
     :patchy if reading.signs.hottest == :red => "Put a ridge where the metal is turning red."
     :patchy => "Put a ridge where the film is."
     :blanket => "Choose Ridge, and drag along the floor."
     :roaring => {
       ridges = if reading.signs.is_all_wicked { "a few ridges" } else { "a ridge" }
       can_pour = not reading.is_full and reading.chill is (none | some(:lingering))
-      with_bagels = if reading.bagels == :gone { "add dough" } else { "dunk a bagel" }
+      with_bagels = if reading.bagel_state == :gone { "add dough" } else { "dunk a bagel" }
       "Polish {ridges} away, or {if can_pour { "pour in cold water" } else { with_bagels }}."
     }
   }
 }
 
-table pastime(bagels: Bagels) -> Str {
+table pastime(state: BagelState) -> Str {
   :baked => "Add dough, dunk a bagel"
   :raw   => "Dunk a bagel"
   :gone  => "Add dough"

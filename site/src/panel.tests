@@ -263,10 +263,10 @@ test "shy bubbles call for scratches on a floor with few and no ridges, and else
 test "the advice fits the bagels that there are, and the tap" (reading: Reading) {
   said = advice(reading, :metric).lower_ascii()
   if reading.stage == :rolling {
-    expect said.contains("add dough") == (reading.bagels != :raw)
+    expect said.contains("add dough") == (reading.bagel_state != :raw)
   }
 
-  if reading.bagels == :gone { expect not said.contains("dunk") }
+  if reading.bagel_state == :gone { expect not said.contains("dunk") }
   if reading.chill is some(:pouring | :refilling) { expect not said.contains("pour") }
 }
 
