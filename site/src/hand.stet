@@ -26,8 +26,9 @@ const click_slack: F32 = 1.5
 const pressing_height: F32 = 3
 const lifting_height: F32 = 6
 
-// The browser may `cancel` a touch, which ends it without a click. The last four are for the
-// keyboard, which moves the aim along the floor.
+// The first four are a pointer's. The browser may `cancel` a touch, which ends it without a click.
+// The rest come from keys or buttons. Of those, `shift_aim` moves the aim along the floor, and
+// `mark` uses the tool there.
 pub type Gesture =
   | press(Pointer, Vec2)
   | move(Pointer, Vec2)
@@ -55,39 +56,15 @@ pub type Hand {
 pub fn Hand.new() -> Hand { Hand {} }
 
 pub fn Hand.make(edit self, gesture: Gesture, tool: Tool, edit kettle: Kettle) {
-  claim if gesture is :add_or_lift_dough and old kettle.batch is not none {
-    kettle.books.is_lifted_from(old kettle.books)
-  } else {
-    identical(kettle.books, old kettle.books)
-  }
-
+  claim moves_no_water_or_heat(gesture, old kettle, kettle)
   claim identical(kettle.bottom.film, old kettle.bottom.film)
-
-  // Only a press within three cells of the floor takes up the tool. The floor is only worked by
-  // such a press, by a move of the tool that starts or ends below six cells, or by the key.
-  spec is_low_press = gesture is :press(_, at) and at.y <= 3
-  claim if @grip == :tool {
-    is_low_press or (old @grip == :tool and gesture is not :press(_, _))
-  }
-
-  claim identical(kettle.bottom, old kettle.bottom)
-    or is_low_press
-    or (gesture is :move(_, to) and old @grip == :tool and ((old @at).y < 6 or to.y < 6))
-    or gesture is :mark
-
-  // The tool's next move starts where its own pointer last was.
-  claim if @grip == :tool {
-    if gesture is (:press(pointer, at) | :move(pointer, at)) and @holder == pointer {
-      identical(@at, at)
-    } else {
-      identical(@at, old @at)
-    }
-  }
+  claim identical(kettle.bottom, old kettle.bottom) or (old self).may_work_floor(gesture)
+  claim if @grip == :tool { (old self).may_hold_tool_after(gesture) }
+  claim if @grip == :tool { @is_where_its_pointer_was(gesture, old self) }
 
   // Only the pointer that pressed last can drag what it holds, or let go of it.
   claim if gesture is :press(pointer, _) { @holder == pointer } else { @holder == old @holder }
-  claim if gesture is (:move(pointer, _) | :release(pointer) | :cancel(pointer))
-      and @holder != pointer {
+  claim if @is_from_another_pointer(gesture) {
     identical(kettle, old kettle) and (old @grip == :nothing or identical(self, old self))
   }
 
@@ -165,21 +142,25 @@ fn Hand.move(edit self, to: Vec2, tool: Tool, edit kettle: Kettle) {
   @at = to
 }
 
+fn Hand.drag_tool(edit self, to: Vec2, tool: Tool, edit kettle: Kettle) {
+  (was_down, is_down) = (is_tool_down(@at.y), is_tool_down(to.y))
+  if was_down or is_down { tool.pass_between(@at, to, edit kettle) }
+  @aim = if is_down { water.column_at(to.x) } else { none }
+  if @aim is some(column) { tool.pass_over(column, edit kettle) }
+}
+
+fn is_tool_down(height: F32) -> Bool { height < lifting_height }
+
 // A quick drag skips columns between one event and the next, so this visits them all, each at the
 // height of a straight line between the two.
-fn Hand.drag_tool(edit self, to: Vec2, tool: Tool, edit kettle: Kettle) {
+fn Tool.pass_between(self, from: Vec2, to: Vec2, edit kettle: Kettle) {
   end = water.column_at(to.x)
-  @aim = if to.y < lifting_height { end } else { none }
-  if @at.y >= lifting_height and to.y >= lifting_height { return }
-
-  var column = water.column_at(@at.x)
+  var column = water.column_at(from.x)
   while (end - column).abs() > 1 {
     column += if column < end { 1 } else { -1 }
-    height = mix(@at.y, to.y, (F32(column) + 0.5 - @at.x) / (to.x - @at.x))
-    if height < lifting_height { tool.pass_over(column, edit kettle) }
+    height = mix(from.y, to.y, (F32(column) + 0.5 - from.x) / (to.x - from.x))
+    if is_tool_down(height) { @pass_over(column, edit kettle) }
   }
-
-  if to.y < lifting_height { tool.pass_over(end, edit kettle) }
 }
 
 fn Tool.pass_over(self, column: Column, edit kettle: Kettle) {
@@ -194,4 +175,43 @@ fn aim_from(at: Vec2) -> Column? {
 
 fn is_on_tap(at: Vec2) -> Bool {
   -2 < at.x - tap.nozzle.x < 17 and 0 < at.y - tap.nozzle.y < 10
+}
+
+// ## For the claims
+
+// The one exception is that dough takes its own heat with it when it's lifted out.
+spec fn moves_no_water_or_heat(gesture: Gesture, before: Kettle, after: Kettle) -> Bool {
+  if gesture is :add_or_lift_dough and before.batch is not none {
+    after.books.is_lifted_from(before.books)
+  } else {
+    identical(after.books, before.books)
+  }
+}
+
+spec fn is_low_press(gesture: Gesture) -> Bool { gesture is :press(_, at) and at.y <= 3 }
+
+// The floor is only worked by a press within three cells of it, by a move of the tool that starts
+// or ends below six cells, or by the key.
+spec fn Hand.may_work_floor(self, gesture: Gesture) -> Bool {
+  is_low_press(gesture)
+    or (gesture is :move(_, to) and @grip == :tool and (@at.y < 6 or to.y < 6))
+    or gesture is :mark
+}
+
+// Only such a press takes up the tool, and any other press puts it down.
+spec fn Hand.may_hold_tool_after(self, gesture: Gesture) -> Bool {
+  is_low_press(gesture) or (@grip == :tool and gesture is not :press(_, _))
+}
+
+// The hand's next move starts where its own pointer last was.
+spec fn Hand.is_where_its_pointer_was(self, gesture: Gesture, before: Hand) -> Bool {
+  if gesture is (:press(pointer, at) | :move(pointer, at)) and @holder == pointer {
+    identical(@at, at)
+  } else {
+    identical(@at, before.at)
+  }
+}
+
+spec fn Hand.is_from_another_pointer(self, gesture: Gesture) -> Bool {
+  gesture is (:move(pointer, _) | :release(pointer) | :cancel(pointer)) and @holder != pointer
 }
